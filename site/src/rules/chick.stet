@@ -1,0 +1,65 @@
+// One chick, from the egg until it leaves the hollow, alive or not.
+import ./hunger { Hunger }
+
+pub const full_growth = 200
+
+pub type Growth = Int where 0 <= it <= full_growth
+pub type Life = egg(seconds_left: Size) | nestling | fledged | starved | taken
+
+pub data Chick {
+  life: Life,
+  hunger: Hunger = 0,
+  growth: Growth = 0,
+  seconds_starving: Int = 0,
+  figs_eaten: Int = 0,
+}
+
+pub fn Chick.is_nestling(self) -> Bool { @life is :nestling }
+
+pub fn Chick.is_in_nest(self) -> Bool { @life is :egg(_) | :nestling }
+
+pub fn Chick.is_grown(self) -> Bool { @growth == full_growth }
+
+// How much hungrier it gets each second.
+pub fn Chick.appetite(self) -> u8 {
+  if not @is_nestling() { 0 } else if @growth < full_growth / 3 { 1 } else { 2 }
+}
+
+pub fn Chick.after_fig(self) -> Chick {
+  Chick { ..self, hunger: hunger.after_fig(@hunger), figs_eaten: @figs_eaten + 1 }
+}
+
+pub fn Chick.after_second(self) -> Chick {
+  claim result.figs_eaten == @figs_eaten
+
+  // Time harms only a chick that's starving, and never brings one back.
+  claim if @is_in_nest() and not result.is_in_nest() {
+    result.life == :starved and result.hunger >= hunger.starving
+  }
+
+  claim if not @is_in_nest() { result == self }
+
+  match @life {
+    :egg(0) => Chick { ..self, life: :nestling }
+    :egg(seconds_left) => Chick { ..self, life: :egg(seconds_left - 1) }
+    :nestling => @older_nestling()
+    else => self
+  }
+}
+
+fn Chick.older_nestling(self) -> Chick {
+  var older = Chick { ..self, hunger: hunger.after_second(@hunger, @appetite()) }
+  if older.hunger < hunger.starving {
+    gain = if older.hunger < hunger.underfed { 2 } else { 1 }
+    older.growth = min(@growth + gain, full_growth)
+    older.seconds_starving = max(@seconds_starving - 1, 0)
+  } else {
+    older.seconds_starving += 1
+    if older.seconds_starving > @endurance() { older.life = :starved }
+  }
+
+  older
+}
+
+// A larger chick lasts longer without food, so a famine takes the youngest first.
+fn Chick.endurance(self) -> Int { 15 + @growth / 5 }
