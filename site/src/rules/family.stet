@@ -2,7 +2,7 @@
 // the type hold whatever they do.
 import ./chick { Chick }
 import ./hunger { Hunger }
-import ./mother { Mother, Patience }
+import ./mother { Evidence, Mother, Patience, Verdict }
 
 // A mother judges by the deliveries of this many seconds.
 pub const memory_seconds = 20
@@ -13,6 +13,11 @@ const self_denial = 15
 const first_hatching = 12
 const hatching_gap = 6
 
+// The wall's strength. Chicks plaster it up again once their mother has left, but not as well.
+pub const full_wall = 12
+const chicks_wall = 6
+
+pub type Wall = Int where 0 <= it <= full_wall
 pub type Clutch = Int where 1 <= it <= 4
 
 // Between broods the pair is `courting`, and the hollow is empty.
@@ -26,6 +31,7 @@ pub type Family {
   pub readonly mother: Mother,
   pub readonly chicks: List<Chick> = [],
   pub readonly stage: Stage = :courting,
+  pub readonly wall: Wall = 0,
   pub readonly recent: List<Int>,
   pub readonly delivered: Int = 0,
   eaten_by_past_broods: Int = 0,
@@ -124,4 +130,87 @@ pub fn Family.feed(edit self) -> Eater? {
   @delivered += 1
   @recent[memory_seconds - 1] += 1
   eater
+}
+
+// ## The passing of time
+
+pub fn Family.evidence(self) -> Evidence {
+  appetite = @chicks.sum(chick => Int(chick.appetite())) + 1
+  Evidence {
+    figs_delivered: @recent.sum(),
+    figs_needed: (appetite * memory_seconds).ceil_div(hunger.fig_worth),
+    worst_hunger: @worst_hunger(),
+  }
+}
+
+pub fn Family.verdict(self) -> Verdict { @mother.judge(@evidence()) }
+
+// Whether every chick that's left is ready to fly, which is also true if none is left.
+pub fn Family.is_brood_raised(self) -> Bool {
+  @chicks.all(chick => not chick.is_in_nest() or chick.is_grown())
+}
+
+pub fn Family.pass_second(edit self) {
+  claim @delivered == old @delivered
+  claim @recent == old @recent[1..] + [0]
+
+  // A sealed mother starts on the wall when she judges that she must help, or when she can fly and
+  // has no chick left to raise. Nothing else lets her out.
+  claim if old @stage == :sealed {
+    wants_out = old @verdict() == :must_help or (old @mother.can_fly() and old @is_brood_raised())
+    @stage == (if wants_out { :breaking_out } else { :sealed })
+  }
+
+  claim if old @stage == :sealed { @mother.can_fly() or @mother.feathers > old @mother.feathers }
+
+  // She never sits by, able to fly, while a chick starves and nothing comes.
+  claim if old @stage == :sealed and old @mother.can_fly() and old @recent.sum() == 0 {
+    every chick in old @chicks {
+      if chick.is_nestling() and chick.hunger >= hunger.starving { @stage == :breaking_out }
+    }
+  }
+
+  match @stage {
+    :courting => {}
+    :sealed => @keep_watch()
+    :breaking_out => @chip_at_wall()
+    :helping => @wait_for_parents()
+  }
+
+  if @is_mother_inside() { @mother = @mother.after_second_inside() }
+  @chicks = @chicks.map(chick => chick.after_second())
+  @recent = @recent[1..] + [0]
+}
+
+fn Family.keep_watch(edit self) {
+  if @verdict() == :must_help or (@mother.can_fly() and @is_brood_raised()) {
+    @stage = :breaking_out
+  } else {
+    @wall = min(@wall + 2, full_wall)
+  }
+}
+
+// Once she's out she feeds herself, so her hunger is forgotten.
+fn Family.chip_at_wall(edit self) {
+  proved require @stage == :breaking_out
+
+  @wall = max(@wall - 3, 0)
+  if @wall > 0 { return }
+  @stage = :helping
+  @mother.hunger = 0
+}
+
+// Grown chicks leave one at a time, and each breaks the wall as it goes.
+fn Family.wait_for_parents(edit self) {
+  proved require @stage == :helping
+
+  if @chicks.find_where(chick => chick.is_nestling() and chick.is_grown()) is some(k) {
+    @chicks[k].life = :fledged
+    @wall = 0
+  } else if @chicks.any(chick => chick.is_in_nest()) {
+    @wall = min(@wall + 1, chicks_wall)
+  } else {
+    @stage = :courting
+    @wall = 0
+  }
 }

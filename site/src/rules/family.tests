@@ -30,3 +30,59 @@ test "eggs don't eat, and an empty hollow takes nothing" {
   family.seal_in(3)
   expect family.feed() == some(:mother)
 }
+
+// Lets time pass, and delivers a fig every `gap` seconds.
+fn live(edit family: Family, seconds: Int, gap: Int? = none) {
+  for second in 0..seconds {
+    if gap is some(every_seconds) and second % every_seconds == 0 { _ = family.feed() }
+    family.pass_second()
+  }
+}
+
+fn newly_sealed(eggs: Clutch) -> Family {
+  var family = Family.new(50)
+  family.seal_in(eggs)
+  family
+}
+
+test "a well supplied mother stays until her chicks are grown, and they all fledge" {
+  var family = newly_sealed(3)
+  live(edit family, 120, gap: 1)
+  expect family.stage == :sealed and family.wall == full_wall and family.mother.can_fly()
+  live(edit family, 20, gap: 1)
+  expect family.stage == :courting
+  expect family.chicks.map(chick => chick.life) == [:fledged, :fledged, :fledged]
+}
+
+test "a poorly supplied mother breaks out, and the chicks rebuild half the wall" {
+  var family = newly_sealed(3)
+  live(edit family, 50, gap: 4)
+  expect family.stage == :sealed
+  live(edit family, 46, gap: 4)
+  expect family.stage == :helping and family.wall == 6
+  expect family.chicks.count(chick => chick.is_nestling()) == 3
+}
+
+test "in a famine she's trapped until her feathers are back" {
+  var family = newly_sealed(2)
+  family.mother.hunger = 100
+  live(edit family, 99)
+  expect family.stage == :sealed and family.verdict() == :cannot_fly
+  live(edit family, 6)
+  expect family.stage == :helping
+}
+
+test "she remembers twenty seconds of deliveries, and counts every mouth" {
+  var family = family_with([30, 10])
+  _ = family.feed()
+  live(edit family, 19)
+  expect family.evidence() == Evidence { figs_delivered: 1, figs_needed: 5, worst_hunger: 37 }
+  live(edit family, 1)
+  expect family.evidence().figs_delivered == 0
+}
+
+test "every brood comes to an end, however it's fed" {
+  var family = newly_sealed(each(1..=4))
+  live(edit family, 400, gap: each(1, 2, 3, 5, 8, 13, 400))
+  expect family.stage == :courting
+}
