@@ -1,0 +1,57 @@
+// Two sealed families and one tree with ten figs. The second family's father has just listened.
+fn small_forest() -> Ledger {
+  var ledger = Ledger.new(1, [50, 50])
+  ledger.ripen(0, 10)
+  ledger.seal_in(0, 2)
+  ledger.seal_in(1, 2)
+  ledger.listen(father_of(1))
+  ledger
+}
+
+fn fill_beak(edit ledger: Ledger, parent: Size) {
+  while ledger.pick(parent, 0) {}
+}
+
+test "a fig goes from the tree to the beak, and then to that bird's own family" {
+  var ledger = small_forest()
+  fill_beak(edit ledger, father_of(1))
+  expect ledger.crops == [7] and ledger.parents[father_of(1)].load == 3
+  expect ledger.hand_over(father_of(1)) == some(:mother)
+  expect ledger.families.map(family => family.delivered) == [0, 1]
+}
+
+test "a father fetches for the begging that he heard, however hungry the family has become" {
+  var ledger = small_forest()
+  for _ in 0..70 { ledger.pass_second(1) }
+  fill_beak(edit ledger, father_of(1))
+  expect ledger.parents[father_of(1)] == Provider { load: 3, heard: :murmur }
+
+  ledger.listen(father_of(1))
+  fill_beak(edit ledger, father_of(1))
+  expect ledger.parents[father_of(1)] == Provider { load: 6, heard: :screaming }
+}
+
+test "the begging gets louder as the hollow gets hungrier" {
+  var ledger = small_forest(), heard = List<provider.Begging>()
+  for _ in 0..4 {
+    heard.push(provider.begging_of(ledger.families[0]))
+    for _ in 0..20 { ledger.pass_second(0) }
+  }
+
+  expect heard == [:murmur, :calling, :clamor, :screaming]
+}
+
+test "a tree holds only so many figs, and sheds only those that it has" {
+  var ledger = small_forest()
+  ledger.ripen(0, 1000)
+  ledger.shed(0, 1000)
+  expect (ledger.crops[0], ledger.ripened, ledger.fallen) == (0, full_crop, full_crop)
+}
+
+test "a fig that's brought to an empty hollow falls" {
+  var ledger = small_forest()
+  fill_beak(edit ledger, father_of(1))
+  for _ in 0..200 { ledger.pass_second(1) }
+  expect ledger.hand_over(father_of(1)) is none
+  expect ledger.fallen == 1
+}

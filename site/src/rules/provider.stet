@@ -1,0 +1,39 @@
+// What a foraging parent carries, and all that it knows of its family's needs.
+import ./family { Family }
+
+pub const largest_load = 6
+
+pub type Load = Int where 0 <= it <= largest_load
+
+// What can be heard at a slit, and what it makes a parent do: how many figs it gathers on its next
+// trip, how long it idles in the fig tree first, and how fast it flies.
+pub table Begging | figs_to_fetch: Load | idle_seconds: F32 | speed: F32 {
+  silence         | 0                   | 0.0               | 55.0
+  murmur          | 3                   | 6.0               | 55.0
+  calling         | 4                   | 3.0               | 65.0
+  clamor          | 5                   | 1.0               | 75.0
+  screaming       | 6                   | 0.0               | 85.0
+}
+
+pub data Provider { load: Load = 0, heard: Begging = :silence }
+
+// The hungriest one in the hollow is the loudest.
+pub fn begging_of(family: Family) -> Begging {
+  // A parent that hears silence fetches nothing, so that must never happen with a mouth to feed.
+  claim (result == :silence)
+    == (not family.is_mother_inside() and every chick in family.chicks { not chick.is_in_nest() })
+
+  if not family.is_mother_inside() {
+    has_young = family.chicks.any(chick => chick.is_in_nest())
+    return if has_young { loudness(family.worst_hunger()) } else { :silence }
+  }
+
+  loudness(max(family.worst_hunger(), family.mother.hunger))
+}
+
+table loudness(hunger: Int) -> Begging {
+  ..=14   => :murmur
+  15..=34 => :calling
+  35..=59 => :clamor
+  else    => :screaming
+}
