@@ -1,3 +1,4 @@
+import shading { Vec2, vec2 }
 import test_tabs { BrowserTab, TestColor, css, open_blank_tab, open_tab, role, wait }
 
 with test_tabs
@@ -20,6 +21,20 @@ test "the sun is low over a hillside that's darker toward the viewer" {
   tab = open_forest()
   expect brightness(tab.color_at(forest_canvas, 685.0, 65.0)) > 680
   expect brightness(tab.color_at(forest_canvas, 100.0, 620.0)) < 150
+}
+
+fn color_of(tab: BrowserTab, at: Vec2) -> TestColor {
+  tab.color_at(forest_canvas, F64(at.x) / 2.0, F64(at.y) / 2.0)
+}
+
+test "a fig tree has a green crown, and a nest tree has a brown trunk" {
+  tab = open_forest()
+  var dice = Dice.new(1)
+  trees = Hillside.new(edit dice)
+  crown = color_of(tab, trees.fig_trees[trees.fig_trees.size - 1].crown)
+  expect crown.g > crown.r and crown.g > crown.b + 10
+  trunk = color_of(tab, trees.nest_trees[trees.nest_trees.size - 3].place(0, 19))
+  expect trunk.r > trunk.g
 }
 
 test "a browser that has no GPU is told so" {

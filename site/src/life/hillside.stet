@@ -1,7 +1,7 @@
 // Where the trees stand. The forest is seen from the side, on terraces that climb away from the
 // viewer. x runs right and y runs down. A tree's parts are measured in its own units, which its
 // `scale` makes smaller with distance.
-import shading { Vec2, mix, sin, vec2 }
+import shading { Vec2, clamp, mix, sin, vec2 }
 import ./dice { Dice }
 
 pub const width: F32 = 2000
@@ -13,7 +13,7 @@ const fig_tree_room: F32 = 104
 
 // The half widths and half heights of a hollow, and of the two kinds of crown.
 pub const hollow_size = vec2(11, 14.5)
-pub const nest_crown_size = vec2(31, 13)
+pub const nest_crown_size = vec2(37, 19)
 pub const fig_crown_size = vec2(50, 27)
 
 // `depth` runs from 0.0 for the nearest terrace to 1.0 for the farthest.
@@ -58,22 +58,30 @@ fn Hillside.plant_terrace(edit self, number: Size, edit dice: Dice) {
   var left = dice.between(0, 25), nests_before_fig = dice.roll(0, 6)
   loop {
     room = (if nests_before_fig == 0 { fig_tree_room } else { nest_tree_room }) * scale
-    if left + room > width { return }
-    x = left + room / 2 + dice.between(-5, 5) * scale
+    if left + room * 0.8 > width { return }
+    x = left + room / 2 + dice.between(-9, 9) * scale
     foot = vec2(x, terrace.ground_at(x))
     left += room
     if nests_before_fig == 0 {
       @fig_trees.push(FigTree { terrace: number, foot, crown: foot - vec2(0, 62) * scale, scale })
       nests_before_fig = dice.roll(4, 8)
     } else {
-      @nest_trees.push(nest_tree_at(foot, number, scale, edit dice))
+      @nest_trees.push(@nest_tree_at(foot, number, edit dice))
       nests_before_fig -= 1
     }
   }
 }
 
-fn nest_tree_at(foot: Vec2, terrace: Size, scale: F32, edit dice: Dice) -> NestTree {
-  hollow = foot - vec2(0, dice.between(30, 50)) * scale
-  crown = hollow - vec2(dice.between(-4, 4), dice.between(34, 41)) * scale
+// A tree stays low enough that its crown doesn't hide the hollows on the terrace behind it.
+fn Hillside.nest_tree_at(self, foot: Vec2, terrace: Size, edit dice: Dice) -> NestTree {
+  scale = @terraces[terrace].scale * dice.between(0.88, 1.06)
+  headroom = if terrace == 0 {
+    110
+  } else {
+    (foot.y - @terraces[terrace - 1].ground_at(foot.x)) / scale
+  }
+
+  hollow = foot - vec2(0, dice.between(27, clamp(headroom - 50, 27, 62))) * scale
+  crown = hollow - vec2(dice.between(-7, 7), dice.between(36, 44)) * scale
   NestTree { terrace, foot, hollow, crown, scale, facing: if dice.chance(0.5) { 1 } else { -1 } }
 }

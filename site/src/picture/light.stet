@@ -11,15 +11,15 @@ pub fn Light.sunlight(self) -> Rgb { rgb(1.0, 0.5, 0.24) }
 
 // The color of the air in front of something at this depth. It's warmer toward the sun.
 pub fn Light.haze(self, at: Vec2, depth: F32) -> Rgb {
-  near = rgb(0.006, 0.035, 0.055)
-  far = rgb(0.1, 0.1, 0.21)
-  glare = exp(((at - sun) / vec2(620, 210)).length() * -1.3)
+  near = rgb(0.004, 0.024, 0.04)
+  far = rgb(0.04, 0.05, 0.135)
+  glare = exp(((at - sun) / vec2(620, 140)).length() * -1.4)
   near.mix(far, depth * depth) + @sunlight() * (glare * 0.5 * depth)
 }
 
 // How a surface of this color looks through the air.
 pub fn Light.through_air(self, color: Rgb, at: Vec2, depth: F32) -> Rgb {
-  color.mix(@haze(at, depth), 0.05 + depth * depth * 0.52)
+  color.mix(@haze(at, depth), 0.05 + depth * depth * 0.6)
 }
 
 // How much of a pixel is covered by a shape whose outline is this far away.

@@ -2,18 +2,35 @@
 import browser
 import gpu
 import graphics { Frame, RenderPass }
-import shading { Camera2d, Rgb, black, exp, transparent, vec2 }
+import shading { Camera2d, Rgb, Vec2, black, exp, transparent, vec2 }
 import ../life/hillside { Hillside, Terrace }
 import ./ground
+import ./grove { Grove }
 import ./light { Light }
+import ./plants { Leaf, Limb }
 
-data Layer { ground: gpu.Buffer<Terrace> }
+data Layer {
+  terrace: Terrace,
+  thicket: gpu.Buffer<Leaf>,
+  limbs: gpu.Buffer<Limb>,
+  leaves: gpu.Buffer<Leaf>,
+}
 
 // The parts of the picture that never change, which stay on the GPU.
 pub type Scene { layers: List<Layer> }
 
 pub fn Scene.new(hillside: Hillside) -> Scene {
-  Scene { layers: hillside.terraces.map(terrace => Layer { ground: gpu.Buffer.of([terrace]) }) }
+  layers = List.filled_by(hillside.terraces.size, number => {
+    grove = Grove.new(hillside, number)
+    Layer {
+      terrace: hillside.terraces[number],
+      thicket: gpu.Buffer.of(grove.thicket),
+      limbs: gpu.Buffer.of(grove.limbs),
+      leaves: gpu.Buffer.of(grove.leaves),
+    }
+  })
+
+  Scene { layers }
 }
 
 pub fn Scene.draw(self, canvas: HTMLCanvasElement, camera: Camera2d, time: F32) {
@@ -35,10 +52,41 @@ pub fn Scene.draw(self, canvas: HTMLCanvasElement, camera: Camera2d, time: F32) 
 fn develop(color: Rgb) -> Rgb { color.map(amount => 1 - exp(amount * -1.35)) }
 
 fn Layer.draw(self, edit pass: RenderPass, light: Light) {
+  depth = @terrace.depth
   pass.draw_quads(
-    @ground,
+    gpu.Buffer.of([@terrace]),
     :alpha,
     terrace => ground.quad(terrace),
     (pixel, terrace) => ground.color(terrace, pixel.position_2d(), light),
+  )
+  draw_leaves(edit pass, @thicket, depth * 0.85 + 0.25, light)
+  pass.draw_quads(
+    @limbs,
+    :alpha,
+    limb => limb.quad(light),
+    (pixel, limb) => limb.color_at(pixel.position_2d(), depth, light),
+  )
+  draw_leaves(edit pass, @leaves, depth, light)
+}
+
+// The corners of a quad's two triangles.
+const corners: [Vec2; 6] = [vec2(0, 0), vec2(1, 0), vec2(0, 1), vec2(0, 1), vec2(1, 0), vec2(1, 1)]
+
+// There are tens of thousands of leaves, and a GPU that's drawn in software is much quicker with
+// one long list of triangles than with a quad for each.
+fn draw_leaves(edit pass: RenderPass, leaves: gpu.Buffer<Leaf>, depth: F32, light: Light) {
+  camera = pass.camera
+  pass.draw(
+    :triangles,
+    leaves.size * 6,
+    1,
+    :alpha,
+    (number, _) => {
+      leaf = try leaves.items().get(number / 6)
+      (quad, uv) = (leaf.quad(light), corners[number % 6])
+      at = quad.center + quad.across * (uv.x * 2 - 1) + quad.down * (uv.y * 2 - 1)
+      (camera.project(at), (uv, leaf))
+    },
+    (_, (uv, leaf), _) => leaf.color_at(uv, depth, light),
   )
 }
