@@ -1,0 +1,69 @@
+// When each fig tree fruits. Trees keep their own time, so some are always ripe, but a slow wave of
+// plenty also crosses the hillside, with a lean season behind it.
+import math { tau }
+import shading { sin }
+import ../rules/ledger { Ledger, full_crop }
+import ./dice { Dice }
+import ./hillside { FigTree }
+
+const year_seconds = 300.0
+const figs_ripened_a_second = 16
+const figs_rotted_a_second = 12
+
+// A tree that the viewer has touched stays as it was left for longer than it would by itself.
+const gift_seconds = 60
+const stripped_seconds = 110
+
+pub type Phase = bare | ripening | ripe
+
+// A bare tree's `seconds_left` runs down faster in a season of plenty, and slower in a lean one.
+pub data Cycle { phase: Phase, seconds_left: F32 }
+
+pub type Orchard { pub readonly cycles: List<Cycle> }
+
+pub fn Orchard.new(tree_count: Size, edit dice: Dice) -> Orchard {
+  var cycles = List<Cycle>()
+  for _ in 0..tree_count {
+    cycles.push(Cycle { phase: :bare, seconds_left: dice.between(0, 90) })
+  }
+
+  Orchard { cycles }
+}
+
+fn pace_of_season(x: F32, time: F64) -> F32 {
+  1 + sin((F32((time / year_seconds).floor_mod(1.0)) - x / hillside.width * 0.6) * tau) * 0.6
+}
+
+pub fn Orchard.pass_second(
+  edit self,
+  trees: [FigTree],
+  time: F64,
+  edit ledger: Ledger,
+  edit dice: Dice,
+) {
+  for k, tree in trees {
+    edit cycle = @cycles[k]
+    cycle.seconds_left -= if cycle.phase == :bare { pace_of_season(tree.foot.x, time) } else { 1 }
+    if cycle.phase == :ripening { ledger.ripen(k, figs_ripened_a_second) }
+    if cycle.phase == :bare { ledger.shed(k, figs_rotted_a_second) }
+    if cycle.seconds_left <= 0 { cycle = next_cycle(cycle.phase, edit dice) }
+  }
+}
+
+fn next_cycle(ended: Phase, edit dice: Dice) -> Cycle {
+  match ended {
+    :bare => Cycle { phase: :ripening, seconds_left: dice.between(14, 24) }
+    :ripening => Cycle { phase: :ripe, seconds_left: 25 }
+    :ripe => Cycle { phase: :bare, seconds_left: dice.between(35, 85) }
+  }
+}
+
+pub fn Orchard.ripen(edit self, tree: Size, edit ledger: Ledger) {
+  ledger.ripen(tree, full_crop)
+  @cycles[tree] = Cycle { phase: :ripe, seconds_left: gift_seconds }
+}
+
+pub fn Orchard.strip(edit self, tree: Size, edit ledger: Ledger) {
+  ledger.shed(tree, ledger.crops[tree])
+  @cycles[tree] = Cycle { phase: :bare, seconds_left: stripped_seconds }
+}
