@@ -1,0 +1,137 @@
+// A parent's round, from the slit to a fig tree and back. Nothing here is given a Family, so all
+// that a bird can know of its family is the begging that its Provider has heard.
+import shading { vec2 }
+import ../rules/ledger { Crop }
+import ../rules/provider { Provider }
+import ./dice { Dice }
+import ./flight { Arc, Flight, Perch }
+import ./hillside { FigTree }
+
+const seconds_to_pick = 0.2
+pub const seconds_to_hand_over = 0.5
+
+// After this many bare trees a bird goes home empty, to hear how things are.
+const most_bare_visits = 4
+const bare_trees_remembered = 7
+
+// A bird is on its way to the place that its errand names until its flight ends.
+pub type Errand = look_at(tree: Size) | gather_at(tree: Size) | feed_family | set_out
+
+// What a bird does that others can see.
+pub type Deed = take_off | pick(tree: Size) | hand_over | listen
+
+// What's there to be seen from the air.
+pub data Canopy { trees: [FigTree], crops: [Crop] }
+
+pub type Forager {
+  pub readonly home: Perch,
+  pub readonly errand: Errand = :feed_family,
+  pub readonly flight: Flight,
+  busy_until: F64 = 0.0,
+  favorite_tree: Size? = none,
+  bare_trees: List<Size> = [],
+  bare_visits: Int = 0,
+}
+
+pub fn Forager.new(home: Perch) -> Forager {
+  Forager { home, flight: Flight { arc: Arc.new(home, home, 0), start: -1.0, seconds: 1 } }
+}
+
+pub fn Forager.is_flying(self, time: F64) -> Bool { time < @flight.end() }
+
+pub fn Forager.is_home(self, time: F64) -> Bool {
+  @errand is :feed_family | :set_out and not @is_flying(time)
+}
+
+pub fn Forager.act(edit self, time: F64, beak: Provider, canopy: Canopy, edit dice: Dice) -> Deed? {
+  if time < @busy_until { return none }
+  match @errand {
+    :feed_family if beak.load > 0 => @spend(time, seconds_to_hand_over, :hand_over)
+    :feed_family => {
+      (@errand, @bare_visits) = (:set_out, 0)
+      @spend(time, 0.3, :listen)
+    }
+    :set_out if beak.heard == :silence => @spend(time, 1.0, :listen)
+    :set_out => @search(time, beak, canopy, edit dice)
+    :look_at(tree) | :gather_at(tree) if canopy.crops[tree] == 0 => {
+      @remember_bare(tree)
+      gives_up = beak.load > 0 or @bare_visits >= most_bare_visits
+      if gives_up {
+        @fly_home(time, beak, edit dice)
+      } else {
+        @search(time, beak, canopy, edit dice)
+      }
+    }
+    :look_at(tree) => {
+      (@errand, @favorite_tree) = (:gather_at(tree), tree)
+      @busy_until = time + beak.heard.idle_seconds * dice.between(0.6, 1.4)
+      none
+    }
+    :gather_at(tree) if beak.load < beak.heard.figs_to_fetch =>
+      @spend(time, seconds_to_pick, :pick(tree))
+    :gather_at(_) => @fly_home(time, beak, edit dice)
+  }
+}
+
+fn Forager.spend(edit self, time: F64, seconds: F64, deed: Deed) -> Deed {
+  @busy_until = time + seconds
+  deed
+}
+
+fn Forager.remember_bare(edit self, tree: Size) {
+  if @favorite_tree == tree { @favorite_tree = none }
+  @bare_visits += 1
+  @bare_trees.push(tree)
+  if @bare_trees.size > bare_trees_remembered { _ = @bare_trees.remove(0) }
+}
+
+fn Forager.search(edit self, time: F64, beak: Provider, canopy: Canopy, edit dice: Dice) -> Deed {
+  number = @best_tree_in_sight(canopy) else @favorite_tree else @tree_to_try(canopy)
+  tree = canopy.trees[number]
+  branch = tree.crown + (dice.in_disc() * vec2(0.7, 0.55) * hillside.fig_crown_size) * tree.scale
+  @errand = :look_at(number)
+  @fly_to(Perch { at: branch, scale: tree.scale }, time, beak, edit dice)
+}
+
+fn Forager.fly_home(edit self, time: F64, beak: Provider, edit dice: Dice) -> Deed {
+  @errand = :feed_family
+  @fly_to(@home, time, beak, edit dice)
+}
+
+fn Forager.fly_to(edit self, to: Perch, time: F64, beak: Provider, edit dice: Dice) -> Deed {
+  from = @flight.arc.to
+  seconds = 0.5 + from.distance_to(to) / beak.heard.speed
+  @flight = Flight { arc: Arc.new(from, to, dice.between(0.14, 0.3)), start: time, seconds }
+  @spend(time, seconds, :take_off)
+}
+
+// ## Choosing a tree
+
+fn crown_of(tree: FigTree) -> Perch { Perch { at: tree.crown, scale: tree.scale } }
+
+// A heavy crop shows from much farther away than a few figs do.
+fn Forager.can_see_figs(self, tree: FigTree, crop: Crop) -> Bool {
+  crop > 0 and @flight.arc.to.distance_to(crown_of(tree)) < 110 + F32(crop) * 1.1
+}
+
+// How far it is to the tree, and from there to the nest.
+fn Forager.trip_by(self, tree: FigTree) -> F32 {
+  @flight.arc.to.distance_to(crown_of(tree)) + @home.distance_to(crown_of(tree))
+}
+
+fn Forager.best_tree_in_sight(self, canopy: Canopy) -> Size? {
+  @nearest_tree(canopy, k => @can_see_figs(canopy.trees[k], canopy.crops[k]))
+}
+
+fn Forager.tree_to_try(self, canopy: Canopy) -> Size {
+  @nearest_tree(canopy, k => not @bare_trees.has(k)) else @bare_trees[0]
+}
+
+fn Forager.nearest_tree(self, canopy: Canopy, is_wanted: fn(Size) -> Bool) -> Size? {
+  var nearest: Size? = none, shortest = F32.infinity()
+  for k, tree in canopy.trees {
+    if is_wanted(k) and @trip_by(tree) < shortest { (nearest, shortest) = (k, @trip_by(tree)) }
+  }
+
+  nearest
+}
