@@ -23,6 +23,7 @@ pub type Deed = take_off | pick(tree: Size) | hand_over | listen
 // What's there to be seen from the air.
 pub data Canopy { trees: [FigTree], crops: [Crop] }
 
+// Each bird has its own dice, so that not even its luck depends on what happens in a hollow.
 pub type Forager {
   pub readonly home: Perch,
   pub readonly errand: Errand = :feed_family,
@@ -31,10 +32,15 @@ pub type Forager {
   favorite_tree: Size? = none,
   bare_trees: List<Size> = [],
   bare_visits: Int = 0,
+  dice: Dice,
 }
 
-pub fn Forager.new(home: Perch) -> Forager {
-  Forager { home, flight: Flight { arc: Arc.new(home, home, 0), start: -1.0, seconds: 1 } }
+pub fn Forager.new(home: Perch, seed: Int) -> Forager {
+  Forager {
+    home,
+    flight: Flight { arc: Arc.new(home, home, 0), start: -1.0, seconds: 1 },
+    dice: Dice.new(seed),
+  }
 }
 
 pub fn Forager.is_flying(self, time: F64) -> Bool { time < @flight.end() }
@@ -43,7 +49,7 @@ pub fn Forager.is_home(self, time: F64) -> Bool {
   @errand is :feed_family | :set_out and not @is_flying(time)
 }
 
-pub fn Forager.act(edit self, time: F64, beak: Provider, canopy: Canopy, edit dice: Dice) -> Deed? {
+pub fn Forager.act(edit self, time: F64, beak: Provider, canopy: Canopy) -> Deed? {
   if time < @busy_until { return none }
   match @errand {
     :feed_family if beak.load > 0 => @spend(time, seconds_to_hand_over, :hand_over)
@@ -52,24 +58,20 @@ pub fn Forager.act(edit self, time: F64, beak: Provider, canopy: Canopy, edit di
       @spend(time, 0.3, :listen)
     }
     :set_out if beak.heard == :silence => @spend(time, 1.0, :listen)
-    :set_out => @search(time, beak, canopy, edit dice)
+    :set_out => @search(time, beak, canopy)
     :look_at(tree) | :gather_at(tree) if canopy.crops[tree] == 0 => {
       @remember_bare(tree)
       gives_up = beak.load > 0 or @bare_visits >= most_bare_visits
-      if gives_up {
-        @fly_home(time, beak, edit dice)
-      } else {
-        @search(time, beak, canopy, edit dice)
-      }
+      if gives_up { @fly_home(time, beak) } else { @search(time, beak, canopy) }
     }
     :look_at(tree) => {
       (@errand, @favorite_tree) = (:gather_at(tree), tree)
-      @busy_until = time + beak.heard.idle_seconds * dice.between(0.6, 1.4)
+      @busy_until = time + beak.heard.idle_seconds * @dice.between(0.6, 1.4)
       none
     }
     :gather_at(tree) if beak.load < beak.heard.figs_to_fetch =>
       @spend(time, seconds_to_pick, :pick(tree))
-    :gather_at(_) => @fly_home(time, beak, edit dice)
+    :gather_at(_) => @fly_home(time, beak)
   }
 }
 
@@ -85,23 +87,23 @@ fn Forager.remember_bare(edit self, tree: Size) {
   if @bare_trees.size > bare_trees_remembered { _ = @bare_trees.remove(0) }
 }
 
-fn Forager.search(edit self, time: F64, beak: Provider, canopy: Canopy, edit dice: Dice) -> Deed {
+fn Forager.search(edit self, time: F64, beak: Provider, canopy: Canopy) -> Deed {
   number = @best_tree_in_sight(canopy) else @favorite_tree else @tree_to_try(canopy)
   tree = canopy.trees[number]
-  branch = tree.crown + (dice.in_disc() * vec2(0.7, 0.55) * hillside.fig_crown_size) * tree.scale
+  branch = tree.crown + (@dice.in_disc() * vec2(0.7, 0.55) * hillside.fig_crown_size) * tree.scale
   @errand = :look_at(number)
-  @fly_to(Perch { at: branch, scale: tree.scale }, time, beak, edit dice)
+  @fly_to(Perch { at: branch, scale: tree.scale }, time, beak)
 }
 
-fn Forager.fly_home(edit self, time: F64, beak: Provider, edit dice: Dice) -> Deed {
+fn Forager.fly_home(edit self, time: F64, beak: Provider) -> Deed {
   @errand = :feed_family
-  @fly_to(@home, time, beak, edit dice)
+  @fly_to(@home, time, beak)
 }
 
-fn Forager.fly_to(edit self, to: Perch, time: F64, beak: Provider, edit dice: Dice) -> Deed {
+fn Forager.fly_to(edit self, to: Perch, time: F64, beak: Provider) -> Deed {
   from = @flight.arc.to
   seconds = 0.5 + from.distance_to(to) / beak.heard.speed
-  @flight = Flight { arc: Arc.new(from, to, dice.between(0.14, 0.3)), start: time, seconds }
+  @flight = Flight { arc: Arc.new(from, to, @dice.between(0.14, 0.3)), start: time, seconds }
   @spend(time, seconds, :take_off)
 }
 

@@ -6,17 +6,17 @@ const row: List<FigTree> = List.filled_by(6, k => {
   FigTree { terrace: 0, foot: vec2(x, 60), crown: vec2(x, 0), scale: 1 }
 })
 
-fn new_forager() -> Forager { Forager.new(Perch { at: vec2(0, 0), scale: 1 }) }
+fn new_forager() -> Forager { Forager.new(Perch { at: vec2(0, 0), scale: 1 }, 1) }
 
 data Trip { trees: List<Size> = [], figs: Int = 0, seconds: F64 = 0.0 }
 
 // Follows a bird from the slit until it has listened there again.
 fn trip_of(edit bird: Forager, heard: Begging, crops: [Crop]) -> Trip {
-  var trip = Trip {}, beak = Provider { heard }, dice = Dice.new(1)
+  var trip = Trip {}, beak = Provider { heard }
   (bird.errand, bird.busy_until) = (:set_out, 0.0)
   loop {
     trip.seconds += 0.1
-    match bird.act(trip.seconds, beak, Canopy { trees: row, crops }, edit dice) else continue {
+    match bird.act(trip.seconds, beak, Canopy { trees: row, crops }) else continue {
       :take_off => if bird.errand is :look_at(tree) { trip.trees.push(tree) }
       :pick(_) => beak.load += 1
       :hand_over => (beak.load, trip.figs) = (beak.load - 1, trip.figs + 1)

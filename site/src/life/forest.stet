@@ -1,0 +1,125 @@
+// The whole living forest. It moves in ticks of a tenth of a second, and the picture works out
+// where everything is between them.
+import ../rules/family { Eater }
+import ../rules/ledger { Ledger, father_of, mother_of, nest_of }
+import ../rules/mother { Patience }
+import ./dice { Dice }
+import ./flight { Perch }
+import ./forager { Canopy, Forager }
+import ./hillside { Hillside }
+import ./orchard { Orchard }
+
+const ticks_a_second = 10
+
+// The pairs begin nesting over this many seconds. That time passes before anyone is watching, so
+// that the first picture has families at every stage.
+const settling_seconds = 170
+
+// The last fig that went through a slit, and who brought it.
+pub data Meal { time: F64, parent: Size, eater: Eater }
+
+// The pair lays again when they've sat at the empty hollow for `courtship_left` more seconds.
+pub data Nest { courtship_left: Int, last_meal: Meal? = none }
+
+// A nest has the same number in `nests`, in the hillside and in the ledger. So does a parent in
+// `birds` and in the ledger.
+pub type Forest {
+  pub readonly hillside: Hillside,
+  pub readonly ledger: Ledger,
+  pub readonly orchard: Orchard,
+  pub readonly nests: List<Nest>,
+  pub readonly birds: List<Forager>,
+  pub readonly time: F64 = 0.0,
+  ticks: Int = 0,
+  dice: Dice,
+}
+
+pub fn Forest.new(seed: Int) -> Forest {
+  var dice = Dice.new(seed)
+  hillside = Hillside.new(edit dice)
+  var mothers = List<Patience>(), nests = List<Nest>(), birds = List<Forager>()
+  for tree in hillside.nest_trees {
+    mothers.push(dice.roll(30, 70))
+    nests.push(Nest { courtship_left: dice.roll(0, settling_seconds) })
+    birds.push(
+      Forager.new(Perch { at: tree.place(25, 2.6), scale: tree.scale }, dice.roll(0, 999_999))
+    )
+    birds.push(
+      Forager.new(Perch { at: tree.place(32, 1.4), scale: tree.scale }, dice.roll(0, 999_999))
+    )
+  }
+
+  orchard = Orchard.new(hillside.fig_trees.size, edit dice)
+  var forest = Forest {
+    ledger: Ledger.new(hillside.fig_trees.size, mothers),
+    hillside,
+    orchard,
+    nests,
+    birds,
+    dice,
+  }
+
+  forest.advance(settling_seconds)
+  forest
+}
+
+pub fn Forest.advance(edit self, seconds: F64) {
+  @time += seconds
+  while F64(@ticks + 1) / ticks_a_second <= @time {
+    @ticks += 1
+    @tick(F64(@ticks) / ticks_a_second)
+  }
+}
+
+// A tenth of the families live their second at each tick, so the forest doesn't pulse in step.
+fn Forest.tick(edit self, now: F64) {
+  turn = @ticks % ticks_a_second
+  if turn == 0 {
+    @orchard.pass_second(@hillside.fig_trees, now, edit @ledger, edit @dice)
+  }
+
+  for nest in turn..@nests.size by ticks_a_second { @pass_second_in(nest, now) }
+  for parent in 0..@birds.size {
+    if @is_outside(parent) { @move_bird(parent, now) }
+  }
+}
+
+pub fn Forest.is_outside(self, parent: Size) -> Bool {
+  parent == father_of(nest_of(parent)) or not @ledger.families[nest_of(parent)].is_mother_inside()
+}
+
+fn Forest.pass_second_in(edit self, nest: Size, now: F64) {
+  @ledger.pass_second(nest)
+  if @ledger.families[nest].stage != :courting { return }
+  if not @is_idle_at_home(father_of(nest), now) or not @is_idle_at_home(mother_of(nest), now) {
+    return
+  }
+
+  @nests[nest].courtship_left -= 1
+  if @nests[nest].courtship_left > 0 { return }
+  @ledger.seal_in(nest, @dice.roll(2, 4))
+  @nests[nest].courtship_left = @dice.roll(5, 14)
+}
+
+fn Forest.is_idle_at_home(self, parent: Size, now: F64) -> Bool {
+  @birds[parent].is_home(now) and @ledger.parents[parent].heard == :silence
+}
+
+fn Forest.move_bird(edit self, parent: Size, now: F64) {
+  canopy = Canopy { trees: @hillside.fig_trees, crops: @ledger.crops }
+  match @birds[parent].act(now, @ledger.parents[parent], canopy) else return {
+    :take_off => {}
+    :pick(tree) => _ = @ledger.pick(parent, tree)
+    :hand_over => {
+      eater = @ledger.hand_over(parent) else return
+      @nests[nest_of(parent)].last_meal = Meal { time: now, parent, eater }
+    }
+    :listen => @ledger.listen(parent)
+  }
+}
+
+// ## What the viewer can do
+
+pub fn Forest.ripen(edit self, tree: Size) { @orchard.ripen(tree, edit @ledger) }
+
+pub fn Forest.strip(edit self, tree: Size) { @orchard.strip(tree, edit @ledger) }

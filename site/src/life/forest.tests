@@ -1,0 +1,82 @@
+import ../rules/chick { Life }
+
+fn Forest.chicks_that_are(self, life: Life) -> Int {
+  @ledger.families.sum(family => family.chicks.count(chick => chick.life == life))
+}
+
+fn Forest.mothers_helping(self) -> Int {
+  @ledger.families.count(family => family.stage == :helping)
+}
+
+// Keeps every fig tree full, or bare, for this long.
+fn Forest.hold_trees(edit self, seconds: Int, are_ripe: Bool) {
+  for _ in 0..seconds {
+    for tree in 0..@hillside.fig_trees.size {
+      if are_ripe { @ripen(tree) } else { @strip(tree) }
+    }
+
+    @advance(1.0)
+  }
+}
+
+test "left alone, the forest always has mothers inside and out, and few chicks starve" {
+  set_time_limit(120s)
+  var forest = Forest.new(each(1..=3))
+  for _ in 0..30 {
+    expect forest.ledger.families.count(family => family.stage == :sealed) > 80
+    expect forest.mothers_helping() > 15
+    expect forest.chicks_that_are(:starved) * 5 < forest.chicks_that_are(:nestling)
+    forest.advance(30.0)
+  }
+}
+
+test "plenty keeps mothers in, and famine drives them out" {
+  var plenty = Forest.new(1), famine = Forest.new(1)
+  plenty.hold_trees(70, are_ripe: true)
+  famine.hold_trees(70, are_ripe: false)
+  expect plenty.mothers_helping() * 4 < famine.mothers_helping()
+  expect plenty.chicks_that_are(:starved) * 10 < famine.chicks_that_are(:starved)
+}
+
+test "the forest recovers from a long famine" {
+  var forest = Forest.new(1)
+  forest.hold_trees(300, are_ripe: false)
+  expect forest.chicks_that_are(:fledged) == 0
+  forest.advance(400.0)
+  expect forest.chicks_that_are(:fledged) > 50
+}
+
+test "a father who's away acts the same whatever happens at home, until he's back at the slit" {
+  var calm = Forest.new(1)
+  calm.hold_trees(30, are_ripe: true)
+  nest = List.filled_by(calm.nests.size, n => n).first_where(n => {
+    calm.ledger.families[n].mother.feathers < 20 and not calm.birds[father_of(n)].is_home(calm.time)
+  }) else panic("some mother has only just been sealed in")
+
+  var hungry = copy calm
+  for _ in 0..50 { hungry.ledger.pass_second(nest) }
+  father = father_of(nest)
+  while calm.birds[father].errand != :set_out {
+    expect hungry.birds[father].flight == calm.birds[father].flight
+    expect hungry.birds[father].errand == calm.birds[father].errand
+    expect hungry.ledger.parents[father] == calm.ledger.parents[father]
+    calm.advance(0.1)
+    hungry.advance(0.1)
+  }
+
+  expect Int(hungry.ledger.parents[father].heard) > Int(calm.ledger.parents[father].heard)
+}
+
+test "a bird listens and hands over only at its own slit, and a sealed mother stays put" {
+  var forest = Forest.new(1)
+  for _ in 0..600 {
+    before = copy forest.ledger.parents
+    forest.advance(0.1)
+    for parent, beak in forest.ledger.parents {
+      bird = forest.birds[parent]
+      is_at_slit = bird.flight.arc.to == bird.home and not bird.is_flying(forest.time + 0.001)
+      if beak.heard != before[parent].heard or beak.load < before[parent].load { expect is_at_slit }
+      if not forest.is_outside(parent) { expect is_at_slit and beak.load == 0 }
+    }
+  }
+}
