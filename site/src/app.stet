@@ -3,10 +3,15 @@ import browser
 import gpu
 import graphics
 import shading { Camera2d, vec2 }
-import ./life/dice { Dice }
-import ./life/hillside { Hillside }
+import ./life/forest { Forest }
+import ./life/hillside
+import ./picture/cast { Cast }
 import ./picture/scene { Scene }
 
+// A hidden tab gets no frames, so the gap between two is limited.
+const longest_frame = 0.25
+
+var forest = Forest.new(1)
 var screen: HTMLCanvasElement? = none
 var has_gpu: Bool? = none
 
@@ -26,13 +31,15 @@ task find_gpu {
 task play {
   run while @has_gpu == true and @screen is some(canvas)
 
-  var dice = Dice.new(1)
-  scene = Scene.new(Hillside.new(edit dice))
+  scene = Scene.new(@forest.hillside)
   camera = Camera2d { top_left: vec2(0, 0), size: vec2(hillside.width, hillside.height) }
+  var last_frame = await Window.next_frame()
   loop {
     now = await Window.next_frame()
+    @forest.advance(min((now - last_frame) / 1000.0, longest_frame))
+    last_frame = now
     graphics.resize_to_display(canvas)
-    scene.draw(canvas, camera, F32(now / 1000.0))
+    scene.draw(canvas, camera, Cast.new(@forest), F32(@forest.time))
   }
 }
 

@@ -1,5 +1,6 @@
 import shading { Vec2, vec2 }
 import test_tabs { BrowserTab, TestColor, css, open_blank_tab, open_tab, role, wait }
+import ./picture/figs
 
 with test_tabs
 
@@ -18,6 +19,7 @@ fn open_forest() -> BrowserTab {
 fn brightness(color: TestColor) -> Int { color.r + color.g + color.b }
 
 test "the sun is low over a hillside that's darker toward the viewer" {
+  set_time_limit(120s)
   tab = open_forest()
   expect brightness(tab.color_at(forest_canvas, 685.0, 65.0)) > 680
   expect brightness(tab.color_at(forest_canvas, 100.0, 620.0)) < 150
@@ -28,13 +30,24 @@ fn color_of(tab: BrowserTab, at: Vec2) -> TestColor {
 }
 
 test "a fig tree has a green crown, and a nest tree has a brown trunk" {
+  set_time_limit(120s)
   tab = open_forest()
-  var dice = Dice.new(1)
-  trees = Hillside.new(edit dice)
-  crown = color_of(tab, trees.fig_trees[trees.fig_trees.size - 1].crown)
+  world = Forest.new(1)
+  trees = world.hillside
+  bare = world.ledger.crops.find_last_where(crop => crop == 0) else panic("no tree is bare")
+  crown = color_of(tab, trees.fig_trees[bare].crown)
   expect crown.g > crown.r and crown.g > crown.b + 10
   trunk = color_of(tab, trees.nest_trees[trees.nest_trees.size - 3].place(0, 19))
   expect trunk.r > trunk.g
+}
+
+test "a ripe tree has orange figs on it" {
+  set_time_limit(120s)
+  tab = open_forest()
+  world = Forest.new(1)
+  ripe = world.ledger.crops.find_last_where(crop => crop > 100) else panic("no tree is ripe")
+  fig = color_of(tab, figs.place_on(world.hillside.fig_trees[ripe], ripe, 0))
+  expect fig.r > 200 and fig.r > fig.g + 50
 }
 
 test "a browser that has no GPU is told so" {

@@ -4,6 +4,7 @@ import gpu
 import graphics { Frame, RenderPass }
 import shading { Camera2d, Rgb, Vec2, black, exp, transparent, vec2 }
 import ../life/hillside { Hillside, Terrace }
+import ./cast { Cast }
 import ./ground
 import ./grove { Grove }
 import ./light { Light }
@@ -33,13 +34,14 @@ pub fn Scene.new(hillside: Hillside) -> Scene {
   Scene { layers }
 }
 
-pub fn Scene.draw(self, canvas: HTMLCanvasElement, camera: Camera2d, time: F32) {
+pub fn Scene.draw(self, canvas: HTMLCanvasElement, camera: Camera2d, cast: Cast, time: F32) {
   var frame = Frame.new(canvas)
   light = Light { time, pixel: camera.size.y / F32(frame.height) }
   picture = frame.render_to_texture(frame.width, frame.height, transparent, (edit pass) => {
     pass.camera = camera
     pass.fill(pixel => light.sky(pixel.position_2d()))
     for layer in @layers { layer.draw(edit pass, light) }
+    cast.draw(edit pass, light)
   })
 
   frame.render_to_screen(black, (edit pass) => pass.fill(pixel => {

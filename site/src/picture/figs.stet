@@ -1,0 +1,61 @@
+// Figs, and the glow of a tree that's heavy with them.
+import math { tau }
+import shading { Quad, Rgb, Rgba, Vec2, direction, random, rgb, saturate, smoothstep, sqrt, vec2 }
+import ../life/forest { Forest }
+import ../life/hillside { FigTree }
+import ../rules/ledger { full_crop }
+import ./light { Light }
+
+// Each fig that's drawn on a tree stands for this many.
+const figs_to_a_dot = 5
+
+pub const fig_color = rgb(1.7, 0.3, 0.035)
+const dark_fig_color = rgb(1.2, 0.07, 0.09)
+
+pub data Fig { at: Vec2, radius: F32, color: Rgb = fig_color }
+
+pub fn Fig.quad(self, light: Light) -> Quad { Quad.square(@at, @radius + light.pixel) }
+
+pub fn Fig.color_at(self, at: Vec2, light: Light) -> Rgba {
+  offset = (at - @at) / @radius
+  shine = smoothstep(1.3, 0, (offset - vec2(0.3, -0.4)).length())
+  (@color * (0.4 + shine) + rgb(0.9, 0.7, 0.3) * shine.powi(5)).with_alpha(
+    light.coverage((offset.length() - 1) * @radius)
+  )
+}
+
+// Where one of a tree's figs hangs. They grow in bunches of three.
+pub fn place_on(tree: FigTree, tree_number: Int, dot: Int) -> Vec2 {
+  bunch = dot / 3
+  around = direction(F32(bunch) * 2.4 + F32(tree_number)) * sqrt(random(tree_number * 100 + bunch))
+  in_crown = vec2(around.x * 0.86, around.y * 0.62 - 0.08) * hillside.fig_crown_size
+  tree.crown + (in_crown + direction(F32(dot) * tau / 3 + F32(bunch)) * 2.1) * tree.scale
+}
+
+pub fn on_trees(forest: Forest) -> List<Fig> {
+  var figs = List<Fig>()
+  for number, tree in forest.hillside.fig_trees {
+    for dot in 0..forest.ledger.crops[number].ceil_div(figs_to_a_dot) {
+      color = fig_color.mix(dark_fig_color, random(number * 100 + dot).powi(2))
+      figs.push(Fig { at: place_on(tree, number, dot), radius: 2 * tree.scale, color })
+    }
+  }
+
+  figs
+}
+
+pub data Glow { at: Vec2, radius: F32, color: Rgb }
+
+pub fn Glow.quad(self) -> Quad { Quad.square(@at, @radius) }
+
+pub fn Glow.color_at(self, at: Vec2) -> Rgba {
+  @color.with_alpha(saturate(1 - (at - @at).length() / @radius).powi(3))
+}
+
+pub fn glows(forest: Forest) -> List<Glow> {
+  List.filled_by(forest.hillside.fig_trees.size, number => {
+    tree = forest.hillside.fig_trees[number]
+    fullness = F32(forest.ledger.crops[number]) / F32(full_crop)
+    Glow { at: tree.crown, radius: 115 * tree.scale, color: rgb(0.6, 0.2, 0.04) * sqrt(fullness) }
+  })
+}
