@@ -1,58 +1,22 @@
-// The page: it finds the GPU, and draws the forest on each frame.
-import browser
-import gpu
-import graphics
-import shading { Camera2d, vec2 }
-import ./life/forest { Forest }
-import ./life/hillside
-import ./picture/cast { Cast }
-import ./picture/scene { Scene }
+// The page: the forest fills the window, and a few controls float over it.
+import extra/gestures
+import extra/zoomable/buttons
+import ./page/lookout { closest_zoom }
+import ./page/session
+import ./page/stage { Stage }
 
-// A hidden tab gets no frames, so the gap between two is limited.
-const longest_frame = 0.25
-
-var forest = Forest.new(1)
-var screen: HTMLCanvasElement? = none
-var has_gpu: Bool? = none
-
-// A browser may take its GPU away, as after a long sleep, and then have none for a while.
-task find_gpu {
-  loop {
-    @has_gpu = await gpu.start()
-    if @has_gpu == true {
-      await gpu.lost()
-      @has_gpu = none
-    }
-
-    await sleep(2s)
-  }
-}
-
-task play {
-  run while @has_gpu == true and @screen is some(canvas)
-
-  scene = Scene.new(@forest.hillside)
-  camera = Camera2d { top_left: vec2(0, 0), size: vec2(hillside.width, hillside.height) }
-  var last_frame = await Window.next_frame()
-  loop {
-    now = await Window.next_frame()
-    @forest.advance(min((now - last_frame) / 1000.0, longest_frame))
-    last_frame = now
-    graphics.resize_to_display(canvas)
-    scene.draw(canvas, camera, Cast.new(@forest), F32(@forest.time))
-  }
+fn press_key(event: KeyEvent) {
+  (width, height) = Window.size()
+  if gestures.key(event, F64(width), F64(height)) is some(motion) { session.follow(motion) }
 }
 
 view Page() {
-  <main>
-    <canvas
-      id="forest"
-      role="img"
-      aria-label="A forest at dusk, where hornbills carry figs to families that are sealed in trees."
-      on.mount={@screen = element}
-    ></canvas>
-    if @has_gpu == false {
-      <p role="alert">"This page needs a browser that has WebGPU."</p>
-    }
+  <main class="dark" on.keydown={press_key(event)}>
+    <Stage/>
+    <buttons.Buttons
+      can_zoom_in={session.lookout.zoom < closest_zoom}
+      can_zoom_out={session.lookout.zoom > 1}
+      on.zoom={session.zoom_by(value)}
+    />
   </main>
 }

@@ -1,5 +1,6 @@
 import shading { Vec2, vec2 }
 import test_tabs { BrowserTab, TestColor, css, open_blank_tab, open_tab, role, wait }
+import ./life/forest { Forest }
 import ./picture/figs
 
 with test_tabs
@@ -48,6 +49,21 @@ test "a ripe tree has orange figs on it" {
   ripe = world.ledger.crops.find_last_where(crop => crop > 100) else panic("no tree is ripe")
   fig = color_of(tab, figs.place_on(world.hillside.fig_trees[ripe], ripe, 0))
   expect fig.r > 200 and fig.r > fig.g + 50
+}
+
+test "zooming in enlarges the middle, and a drag slides the forest" {
+  set_time_limit(120s)
+  tab = open_forest()
+  tab.click("Zoom in")
+  tab.point_at(forest_canvas, 700.0, 200.0)
+  tab.pointer_down()
+  tab.point_at(forest_canvas, 500.0, 600.0)
+  tab.pointer_up()
+  wait(20ms)
+
+  // The drag stops at the top edge, so the window's corner is at (700, 0) in the forest.
+  expect brightness(tab.color_at(forest_canvas, 670.0, 130.0)) > 680
+  expect brightness(tab.color_at(forest_canvas, 685.0, 65.0)) < 680
 }
 
 test "a browser that has no GPU is told so" {
