@@ -2,6 +2,7 @@ import shading { Vec2, vec2 }
 import test_tabs { BrowserTab, TestColor, css, open_blank_tab, open_tab, role, wait }
 import ./life/forest { Forest }
 import ./picture/figs
+import ./rules/family { Family }
 
 with test_tabs
 
@@ -38,7 +39,10 @@ test "a fig tree has a green crown, and a nest tree has a brown trunk" {
   bare = world.ledger.crops.find_last_where(crop => crop == 0) else panic("no tree is bare")
   crown = color_of(tab, trees.fig_trees[bare].crown)
   expect crown.g > crown.r and crown.g > crown.b + 10
-  trunk = color_of(tab, trees.nest_trees[trees.nest_trees.size - 3].place(0, 19))
+  trunk = color_of(
+    tab,
+    trees.nest_trees[nest_where(world, family => family.stage == :courting)].place(0, 21),
+  )
   expect trunk.r > trunk.g
 }
 
@@ -49,6 +53,28 @@ test "a ripe tree has orange figs on it" {
   ripe = world.ledger.crops.find_last_where(crop => crop > 100) else panic("no tree is ripe")
   fig = color_of(tab, figs.place_on(world.hillside.fig_trees[ripe], ripe, 0))
   expect fig.r > 200 and fig.r > fig.g + 50
+}
+
+// The nearest nest that's wanted, and isn't under the controls along the bottom.
+fn nest_where(world: Forest, is_wanted: fn(Family) -> Bool) -> Size {
+  nests = List.filled_by(world.nests.size, nest => nest)
+  nests.last_where(nest => {
+    world.hillside.nest_trees[nest].hollow.y < 1000 and is_wanted(world.ledger.families[nest])
+  }) else panic("there's no such nest")
+}
+
+fn glow_in(tab: BrowserTab, world: Forest, is_wanted: fn(Family) -> Bool) -> TestColor {
+  color_of(tab, world.hillside.nest_trees[nest_where(world, is_wanted)].place(2, -11))
+}
+
+test "a hollow is amber with its mother in, blue with her out, and dark when it's empty" {
+  set_time_limit(120s)
+  (tab, world) = (open_forest(), Forest.new(1))
+  amber = glow_in(tab, world, family => family.wall == 12 and family.worst_hunger() < 50)
+  expect amber.r > 170 and amber.r > amber.g > amber.b and amber.g > 120
+  blue = glow_in(tab, world, family => family.stage == :helping and family.worst_hunger() < 50)
+  expect blue.b > 170 and blue.b > blue.r + 60
+  expect brightness(glow_in(tab, world, family => family.stage == :courting)) < 270
 }
 
 test "zooming in enlarges the middle, and a drag slides the forest" {

@@ -3,12 +3,17 @@ import gpu { Buffer }
 import graphics { RenderPass }
 import ../life/forest { Forest }
 import ./figs { Fig, Glow }
+import ./hollows { Hollow }
 import ./light { Light }
 
-pub type Cast { glows: Buffer<Glow>, figs: Buffer<Fig> }
+pub type Cast { glows: Buffer<Glow>, hollows: Buffer<Hollow>, figs: Buffer<Fig> }
 
 pub fn Cast.new(forest: Forest) -> Cast {
-  Cast { glows: Buffer.of(figs.glows(forest)), figs: Buffer.of(figs.on_trees(forest)) }
+  Cast {
+    glows: Buffer.of(figs.glows(forest)),
+    hollows: Buffer.of(hollows.all(forest)),
+    figs: Buffer.of(figs.on_trees(forest)),
+  }
 }
 
 pub fn Cast.draw(self, edit pass: RenderPass, light: Light) {
@@ -17,6 +22,18 @@ pub fn Cast.draw(self, edit pass: RenderPass, light: Light) {
     :add,
     glow => glow.quad(),
     (pixel, glow) => glow.color_at(pixel.position_2d()),
+  )
+  pass.draw_quads(
+    @hollows,
+    :add,
+    hollow => hollow.halo_quad(),
+    (pixel, hollow) => hollow.halo_at(pixel.position_2d(), light),
+  )
+  pass.draw_quads(
+    @hollows,
+    :premultiplied,
+    hollow => hollow.quad(),
+    (pixel, hollow) => hollow.color_at(pixel.position_2d(), light),
   )
   pass.draw_quads(
     @figs,
