@@ -3,6 +3,7 @@ import test_tabs { BrowserTab, TestColor, css, open_blank_tab, open_tab, role, w
 import ./life/forest { Forest }
 import ./picture/figs
 import ./rules/family { Family }
+import ./rules/ledger { father_of }
 
 with test_tabs
 
@@ -13,16 +14,24 @@ fn open_forest() -> BrowserTab {
   tab = open_blank_tab()
   tab.add_gpu()
   tab.resize(1000, 625)
+  tab.set_gpu_drawing(false)
   tab.visit("/")
-  wait(50ms)
+  tab
+}
+
+// The GPU is drawn in software, so it's only turned on for the frames that a test looks at.
+fn look(tab: BrowserTab) -> ignorable BrowserTab {
+  tab.set_gpu_drawing(true)
+  wait(34ms)
+  tab.set_gpu_drawing(false)
   tab
 }
 
 fn brightness(color: TestColor) -> Int { color.r + color.g + color.b }
 
 test "the sun is low over a hillside that's darker toward the viewer" {
-  set_time_limit(120s)
-  tab = open_forest()
+  set_time_limit(8m)
+  tab = look(open_forest())
   expect brightness(tab.color_at(forest_canvas, 685.0, 65.0)) > 680
   expect brightness(tab.color_at(forest_canvas, 100.0, 620.0)) < 150
 }
@@ -32,8 +41,8 @@ fn color_of(tab: BrowserTab, at: Vec2) -> TestColor {
 }
 
 test "a fig tree has a green crown, and a nest tree has a brown trunk" {
-  set_time_limit(120s)
-  tab = open_forest()
+  set_time_limit(8m)
+  tab = look(open_forest())
   world = Forest.new(1)
   trees = world.hillside
   bare = world.ledger.crops.find_last_where(crop => crop == 0) else panic("no tree is bare")
@@ -47,20 +56,27 @@ test "a fig tree has a green crown, and a nest tree has a brown trunk" {
 }
 
 test "a ripe tree has orange figs on it" {
-  set_time_limit(120s)
-  tab = open_forest()
+  set_time_limit(8m)
+  tab = look(open_forest())
   world = Forest.new(1)
   ripe = world.ledger.crops.find_last_where(crop => crop > 100) else panic("no tree is ripe")
   fig = color_of(tab, figs.place_on(world.hillside.fig_trees[ripe], ripe, 0))
   expect fig.r > 200 and fig.r > fig.g + 50
 }
 
-// The nearest nest that's wanted, and isn't under the controls along the bottom.
+fn nests_of(world: Forest) -> List<Size> { List.filled_by(world.nests.size, nest => nest) }
+
+// Whether the nest is far enough from the edges to be brought to the middle of the window.
+fn is_inland(world: Forest, nest: Size) -> Bool {
+  at = world.hillside.nest_trees[nest].hollow
+  150 < at.x < 1850 and at.y < 1000
+}
+
+// The nearest nest that's wanted.
 fn nest_where(world: Forest, is_wanted: fn(Family) -> Bool) -> Size {
-  nests = List.filled_by(world.nests.size, nest => nest)
-  nests.last_where(nest => {
-    world.hillside.nest_trees[nest].hollow.y < 1000 and is_wanted(world.ledger.families[nest])
-  }) else panic("there's no such nest")
+  nests_of(world)
+      .last_where(nest => is_inland(world, nest) and is_wanted(world.ledger.families[nest]))
+    else panic("there's no such nest")
 }
 
 fn glow_in(tab: BrowserTab, world: Forest, is_wanted: fn(Family) -> Bool) -> TestColor {
@@ -68,8 +84,8 @@ fn glow_in(tab: BrowserTab, world: Forest, is_wanted: fn(Family) -> Bool) -> Tes
 }
 
 test "a hollow is amber with its mother in, blue with her out, and dark when it's empty" {
-  set_time_limit(120s)
-  (tab, world) = (open_forest(), Forest.new(1))
+  set_time_limit(8m)
+  (tab, world) = (look(open_forest()), Forest.new(1))
   amber = glow_in(tab, world, family => family.wall == 12 and family.worst_hunger() < 50)
   expect amber.r > 170 and amber.r > amber.g > amber.b and amber.g > 120
   blue = glow_in(tab, world, family => family.stage == :helping and family.worst_hunger() < 50)
@@ -77,15 +93,69 @@ test "a hollow is amber with its mother in, blue with her out, and dark when it'
   expect brightness(glow_in(tab, world, family => family.stage == :courting)) < 270
 }
 
+// Zooms in eight times, and brings `place` to the middle of the window in eight drags.
+fn close_in_on(tab: BrowserTab, place: Vec2) {
+  for _ in 0..3 { tab.click("Zoom in") }
+  end = vec2(500, 312) + (vec2(1000, 625) - place) / 2
+  for _ in 0..8 {
+    tab.point_at(forest_canvas, 500.0, 312.0)
+    tab.pointer_down()
+    tab.point_at(forest_canvas, F64(end.x), F64(end.y))
+    tab.pointer_up()
+  }
+
+  look(tab)
+}
+
+// The color at a place, once the window has closed in on `middle`.
+fn color_near(tab: BrowserTab, middle: Vec2, at: Vec2) -> TestColor {
+  in_window = vec2(500, 312.5) + (at - middle) * 4
+  tab.color_at(forest_canvas, F64(in_window.x), F64(in_window.y))
+}
+
+fn is_black(color: TestColor) -> Bool { brightness(color) < 150 }
+
+fn is_white(color: TestColor) -> Bool { min(color.r, color.b) > 190 }
+
+test "a sealed mother and her eggs show in the cutaway, behind a wall with a slit" {
+  set_time_limit(8m)
+  (tab, world) = (open_forest(), Forest.new(1))
+  nest = nest_where(world, family => family.wall == 12 and family.chicks[0].life is :egg(2..))
+  tree = world.hillside.nest_trees[nest]
+  close_in_on(tab, tree.hollow)
+  expect is_black(color_near(tab, tree.hollow, tree.place(-4.5, 2.2)))
+  expect is_white(color_near(tab, tree.hollow, tree.place(6.2, 8.4)))
+  mud = color_near(tab, tree.hollow, tree.place(12, -5.6))
+  slit = color_near(tab, tree.hollow, tree.place(11.5, -3.2))
+  expect mud.r > mud.b + 40 and slit.b < mud.b
+}
+
+test "chicks are pink at first, and a father stands at their slit" {
+  set_time_limit(8m)
+  (tab, world) = (open_forest(), Forest.new(1))
+  nest = nests_of(world).last_where(nest => {
+    chick = world.ledger.families[nest].chicks.first() else return false
+    is_visited = world.birds[father_of(nest)].is_home(world.time)
+    is_visited and chick.is_nestling() and chick.growth < 50 and is_inland(world, nest)
+  }) else panic("no father is with small chicks")
+
+  tree = world.hillside.nest_trees[nest]
+  close_in_on(tab, tree.hollow)
+  chick = color_near(tab, tree.hollow, tree.place(6.2, 8.4))
+  expect chick.r > chick.g + 40 and chick.b > 90
+  expect is_black(color_near(tab, tree.hollow, tree.place(24.5, 2)))
+  expect is_white(color_near(tab, tree.hollow, tree.place(28.8, 9)))
+}
+
 test "zooming in enlarges the middle, and a drag slides the forest" {
-  set_time_limit(120s)
+  set_time_limit(8m)
   tab = open_forest()
   tab.click("Zoom in")
   tab.point_at(forest_canvas, 700.0, 200.0)
   tab.pointer_down()
   tab.point_at(forest_canvas, 500.0, 600.0)
   tab.pointer_up()
-  wait(20ms)
+  look(tab)
 
   // The drag stops at the top edge, so the window's corner is at (700, 0) in the forest.
   expect brightness(tab.color_at(forest_canvas, 670.0, 130.0)) > 680

@@ -4,15 +4,27 @@ import graphics { RenderPass }
 import ../life/forest { Forest }
 import ./figs { Fig, Glow }
 import ./hollows { Hollow }
+import ./hornbills { Hornbill }
+import ./inmates { Hatchling, Sitter }
 import ./light { Light }
 
-pub type Cast { glows: Buffer<Glow>, hollows: Buffer<Hollow>, figs: Buffer<Fig> }
+pub type Cast {
+  glows: Buffer<Glow>,
+  hollows: Buffer<Hollow>,
+  sitters: Buffer<Sitter>,
+  hatchlings: Buffer<Hatchling>,
+  figs: Buffer<Fig>,
+  birds: Buffer<Hornbill>,
+}
 
 pub fn Cast.new(forest: Forest) -> Cast {
   Cast {
     glows: Buffer.of(figs.glows(forest)),
     hollows: Buffer.of(hollows.all(forest)),
-    figs: Buffer.of(figs.on_trees(forest)),
+    sitters: Buffer.of(inmates.sitters(forest)),
+    hatchlings: Buffer.of(inmates.hatchlings(forest)),
+    figs: Buffer.of(figs.on_trees(forest) + inmates.figs_being_eaten(forest)),
+    birds: Buffer.of(hornbills.parents(forest)),
   }
 }
 
@@ -36,9 +48,27 @@ pub fn Cast.draw(self, edit pass: RenderPass, light: Light) {
     (pixel, hollow) => hollow.color_at(pixel.position_2d(), light),
   )
   pass.draw_quads(
+    @sitters,
+    :premultiplied,
+    sitter => sitter.quad(),
+    (pixel, sitter) => sitter.color_at(pixel.position_2d(), light),
+  )
+  pass.draw_quads(
+    @hatchlings,
+    :premultiplied,
+    chick => chick.quad(),
+    (pixel, chick) => chick.color_at(pixel.position_2d(), light),
+  )
+  pass.draw_quads(
     @figs,
     :alpha,
     fig => fig.quad(light),
     (pixel, fig) => fig.color_at(pixel.position_2d(), light),
+  )
+  pass.draw_quads(
+    @birds,
+    :premultiplied,
+    bird => bird.quad(),
+    (pixel, bird) => bird.color_at(pixel.position_2d(), light),
   )
 }

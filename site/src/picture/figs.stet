@@ -10,7 +10,7 @@ import ./light { Light }
 const figs_to_a_dot = 5
 
 pub const fig_color = rgb(1.7, 0.3, 0.035)
-const dark_fig_color = rgb(1.2, 0.07, 0.09)
+pub const dark_fig_color = rgb(1.2, 0.07, 0.09)
 
 pub data Fig { at: Vec2, radius: F32, color: Rgb = fig_color }
 
@@ -56,6 +56,6 @@ pub fn glows(forest: Forest) -> List<Glow> {
   List.filled_by(forest.hillside.fig_trees.size, number => {
     tree = forest.hillside.fig_trees[number]
     fullness = F32(forest.ledger.crops[number]) / F32(full_crop)
-    Glow { at: tree.crown, radius: 115 * tree.scale, color: rgb(0.6, 0.2, 0.04) * sqrt(fullness) }
+    Glow { at: tree.crown, radius: 95 * tree.scale, color: rgb(0.34, 0.1, 0.012) * sqrt(fullness) }
   })
 }

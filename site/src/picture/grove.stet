@@ -121,8 +121,8 @@ fn Grove.add_limb(
 fn Grove.add_clump(edit self, center: Vec2, own_size: Vec2, green: Rgb) {
   size = own_size * @scale
   @leaves.push(Leaf {
-    stalk: center - vec2(size.x, 0),
-    span: vec2(size.x * 2, 0),
+    stalk: center - vec2(size.x * 0.8, 0),
+    span: vec2(size.x * 1.6, 0),
     width: size.y / size.x,
     green: green * 0.3,
   })

@@ -12,10 +12,10 @@ import ./paint { Brush, Pose, oval }
 
 pub const slit = vec2(13.5, -3.2)
 
-const guarded_glow = rgb(1.0, 0.46, 0.08)
-const unguarded_glow = rgb(0.1, 0.55, 1.0)
-const hungry_glow = rgb(1.0, 0.045, 0.06)
-const empty_glow = rgb(0.035, 0.03, 0.045)
+const guarded_glow = rgb(1.0, 0.31, 0.035)
+const unguarded_glow = rgb(0.05, 0.42, 0.85)
+const hungry_glow = rgb(0.95, 0.022, 0.05)
+const empty_glow = rgb(0.018, 0.013, 0.018)
 
 // `wall` and `begging` run from 0.0 to 1.0.
 pub data Hollow { pose: Pose, glow: Rgb, wall: F32, begging: F32 }
@@ -42,7 +42,7 @@ fn glow_of(family: Family) -> Rgb {
   calm = match family.stage {
     :courting => empty_glow
     :sealed => empty_glow.mix(guarded_glow, wall)
-    :breaking_out => unguarded_glow.mix(guarded_glow, wall)
+    :breaking_out => guarded_glow
     :helping => unguarded_glow
   }
 
@@ -66,7 +66,7 @@ pub fn Hollow.color_at(self, place: Vec2, light: Light) -> Rgba {
   brush.fill(min(chamber - 1.7, passage - 0.7), (rgb(0.05, 0.025, 0.015) + @glow * 0.14) * rings)
 
   flicker = 1 + sin(light.time * mix(1.3, 6, @begging.powi(4).round()) + @pose.at.x) * 0.09
-  depth = 0.3 + smoothstep(0.5, -8, chamber) * 1.5 + smoothstep(-14, 12, at.y) * 0.45
+  depth = 0.3 + smoothstep(0.5, -8, chamber) * 1.15 + smoothstep(-14, 12, at.y) * 0.4
   fibers = 0.88 + noise(vec2(at.x * 1.6, at.y * 0.16) + @pose.at) * 0.24
   brush.fill(min(chamber, passage), @glow * (depth * flicker * fibers))
 
@@ -92,7 +92,7 @@ pub fn Hollow.halo_quad(self) -> Quad { @pose.quad(46) }
 // The light that spills around the trunk, and the rings of begging that spread from the slit.
 pub fn Hollow.halo_at(self, place: Vec2, light: Light) -> Rgba {
   at = @pose.own(place)
-  spill = saturate(1 - at.length() / 46).powi(3) * 0.3
+  spill = saturate(1 - at.length() / 46).powi(4) * 0.3
 
   outward = at - slit
   reach = outward.length()

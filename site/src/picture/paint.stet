@@ -22,6 +22,12 @@ pub fn Brush.fill(edit self, shape: F32, color: Rgb) {
   @color = @color.mix(color.opaque(), @coverage(shape))
 }
 
+// Fills a shape, with a line of another color around it.
+pub fn Brush.outline(edit self, shape: F32, color: Rgb, line: Rgb) {
+  @fill(shape - 0.2, line)
+  @fill(shape, color)
+}
+
 // One color inside a shape, and another outside it.
 pub fn Brush.pattern(self, shape: F32, inside: Rgb, outside: Rgb) -> Rgb {
   outside.mix(inside, @coverage(shape))
