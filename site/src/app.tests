@@ -147,6 +147,31 @@ test "chicks are pink at first, and a father stands at their slit" {
   expect is_white(color_near(tab, tree.hollow, tree.place(28.8, 9)))
 }
 
+test "a father who's flying home with figs leaves a golden trail" {
+  set_time_limit(8m)
+  (tab, world) = (open_forest(), Forest.new(1))
+  trail = world.trails.last_where(trail => {
+    is_father = trail.parent % 2 == 0 and is_inland(world, trail.parent / 2)
+    is_father
+      and trail.is_laden
+      and trail.flight.seconds > 3
+      and 0.6 < trail.flight.progress(world.time) < 0.8
+  }) else panic("no father is on his way home")
+
+  progress = trail.flight.progress(world.time)
+  bird = trail.flight.arc.point(progress)
+  close_in_on(tab, bird)
+
+  // Trails pass behind hollows and other birds, so a few of these places may be covered.
+  behind = List.filled_by(10, k => trail.flight.arc.point(progress - 0.1 - F32(k) * 0.015))
+  colors = behind.map(at => color_near(tab, bird, at))
+  expect colors.count(gold => gold.r > 170 and gold.r > gold.g > gold.b) >= 6
+
+  heading = trail.flight.arc.heading(progress)
+  along_bird = List.filled_by(40, k => color_near(tab, bird, bird + heading * (F32(k) - 20)))
+  expect along_bird.any(is_black) and along_bird.any(is_white)
+}
+
 test "zooming in enlarges the middle, and a drag slides the forest" {
   set_time_limit(8m)
   tab = open_forest()

@@ -4,7 +4,7 @@ import ../rules/family { Eater }
 import ../rules/ledger { Ledger, father_of, mother_of, nest_of }
 import ../rules/mother { Patience }
 import ./dice { Dice }
-import ./flight { Perch }
+import ./flight { Flight, Perch }
 import ./forager { Canopy, Forager }
 import ./hillside { Hillside }
 import ./orchard { Orchard }
@@ -14,6 +14,11 @@ const ticks_a_second = 10
 // The pairs begin nesting over this many seconds. That time passes before anyone is watching, so
 // that the first picture has families at every stage.
 const settling_seconds = 170
+
+// A flight is remembered for this long after it ends.
+pub const trail_seconds = 22
+
+pub data Trail { flight: Flight, parent: Size, is_laden: Bool }
 
 // The last fig that went through a slit, and who brought it.
 pub data Meal { time: F64, parent: Size, eater: Eater }
@@ -29,6 +34,7 @@ pub type Forest {
   pub readonly orchard: Orchard,
   pub readonly nests: List<Nest>,
   pub readonly birds: List<Forager>,
+  pub readonly trails: List<Trail> = [],
   pub readonly time: F64 = 0.0,
   ticks: Int = 0,
   dice: Dice,
@@ -76,6 +82,7 @@ fn Forest.tick(edit self, now: F64) {
   turn = @ticks % ticks_a_second
   if turn == 0 {
     @orchard.pass_second(@hillside.fig_trees, now, edit @ledger, edit @dice)
+    @trails.retain(trail => now < trail.flight.end() + trail_seconds)
   }
 
   for nest in turn..@nests.size by ticks_a_second { @pass_second_in(nest, now) }
@@ -108,7 +115,10 @@ fn Forest.is_idle_at_home(self, parent: Size, now: F64) -> Bool {
 fn Forest.move_bird(edit self, parent: Size, now: F64) {
   canopy = Canopy { trees: @hillside.fig_trees, crops: @ledger.crops }
   match @birds[parent].act(now, @ledger.parents[parent], canopy) else return {
-    :take_off => {}
+    :take_off => {
+      is_laden = @ledger.parents[parent].load > 0
+      @trails.push(Trail { flight: @birds[parent].flight, parent, is_laden })
+    }
     :pick(tree) => _ = @ledger.pick(parent, tree)
     :hand_over => {
       eater = @ledger.hand_over(parent) else return

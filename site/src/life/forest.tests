@@ -80,3 +80,23 @@ test "a bird listens and hands over only at its own slit, and a sealed mother st
     }
   }
 }
+
+// How many laden flights have lately begun in a tree's crown.
+fn Forest.fan_from(self, number: Size) -> Int {
+  tree = @hillside.fig_trees[number]
+  @trails.count(
+    trail => trail.is_laden and (trail.flight.arc.from.at - tree.crown).length() < 45 * tree.scale
+  )
+}
+
+test "ripening a tree opens a fan of flights from it, and stripping it closes the fan" {
+  var forest = Forest.new(1)
+  forest.hold_trees(40, are_ripe: false)
+  expect forest.fan_from(25) == 0
+  forest.ripen(25)
+  forest.advance(20.0)
+  expect forest.fan_from(25) > 15
+  forest.strip(25)
+  forest.advance(40.0)
+  expect forest.fan_from(25) == 0
+}

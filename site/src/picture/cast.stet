@@ -7,9 +7,11 @@ import ./hollows { Hollow }
 import ./hornbills { Hornbill }
 import ./inmates { Hatchling, Sitter }
 import ./light { Light }
+import ./trails { Ribbon }
 
 pub type Cast {
   glows: Buffer<Glow>,
+  ribbons: Buffer<Ribbon>,
   hollows: Buffer<Hollow>,
   sitters: Buffer<Sitter>,
   hatchlings: Buffer<Hatchling>,
@@ -20,6 +22,7 @@ pub type Cast {
 pub fn Cast.new(forest: Forest) -> Cast {
   Cast {
     glows: Buffer.of(figs.glows(forest)),
+    ribbons: Buffer.of(trails.ribbons(forest)),
     hollows: Buffer.of(hollows.all(forest)),
     sitters: Buffer.of(inmates.sitters(forest)),
     hatchlings: Buffer.of(inmates.hatchlings(forest)),
@@ -35,6 +38,7 @@ pub fn Cast.draw(self, edit pass: RenderPass, light: Light) {
     glow => glow.quad(),
     (pixel, glow) => glow.color_at(pixel.position_2d()),
   )
+  trails.draw(edit pass, @ribbons, light)
   pass.draw_quads(
     @hollows,
     :add,

@@ -66,7 +66,7 @@ fn perched(forest: Forest, parent: Size) -> Hornbill {
   perch = bird.flight.arc.to
   sway = sin(F32(forest.time - bird.flight.end()) * 7)
   if not bird.is_home(forest.time) {
-    pose = Pose { at: perch.at, scale: perch.scale * 0.8, facing: facing_of(bird.flight) }
+    pose = Pose { at: perch.at, scale: perch.scale * 0.72, facing: facing_of(bird.flight) }
     return Hornbill { pose, nod: max(sway, 0) * 0.6 }
   }
 

@@ -50,8 +50,11 @@ pub fn Scene.draw(self, canvas: HTMLCanvasElement, camera: Camera2d, cast: Cast,
   }))
 }
 
-// Lets bright colors fade gently to white, as film does, so that lights can pile up.
-fn develop(color: Rgb) -> Rgb { color.map(amount => 1 - exp(amount * -1.35)) }
+// Deepens the shadows, and lets bright colors fade gently to white, as film does, so that lights
+// can pile up.
+fn develop(color: Rgb) -> Rgb {
+  color.map(amount => (1 - exp(max(amount, 0) * -1.6)).pow(1.2))
+}
 
 fn Layer.draw(self, edit pass: RenderPass, light: Light) {
   depth = @terrace.depth
