@@ -15,3 +15,9 @@ main { position: fixed; inset: 0; }
 }
 
 [role="alert"].panel { top: 40%; left: 50%; translate: -50%; }
+
+#forest.tool-ripen, #forest.tool-strip { cursor: crosshair; }
+#forest.tool-explore { cursor: grab; }
+
+.toolbar { bottom: 0.75rem; left: 50%; translate: -50%; display: flex; gap: 0.25rem; padding: 0.35rem; }
+.toolbar [aria-pressed="true"] { color: #1c1204; background: #f6b854; }

@@ -4,6 +4,7 @@ import extra/zoomable/buttons
 import ./page/lookout { closest_zoom }
 import ./page/session
 import ./page/stage { Stage }
+import ./page/toolbar { Toolbar }
 
 fn press_key(event: KeyEvent) {
   (width, height) = Window.size()
@@ -13,6 +14,7 @@ fn press_key(event: KeyEvent) {
 view Page() {
   <main class="dark" on.keydown={press_key(event)}>
     <Stage/>
+    <Toolbar/>
     <buttons.Buttons
       can_zoom_in={session.lookout.zoom < closest_zoom}
       can_zoom_out={session.lookout.zoom > 1}

@@ -9,13 +9,15 @@ with test_tabs
 
 const forest_canvas = css("#forest")
 
-// At this size the whole forest shows, at half a pixel to each of its units.
+// At this size the whole forest shows, at half a pixel to each of its units. It's paused
+// before its first tick, so it's the same as a new Forest.
 fn open_forest() -> BrowserTab {
   tab = open_blank_tab()
   tab.add_gpu()
   tab.resize(1000, 625)
   tab.set_gpu_drawing(false)
   tab.visit("/")
+  tab.click("Pause")
   tab
 }
 
@@ -95,6 +97,7 @@ test "a hollow is amber with its mother in, blue with her out, and dark when it'
 
 // Zooms in eight times, and brings `place` to the middle of the window in eight drags.
 fn close_in_on(tab: BrowserTab, place: Vec2) {
+  tab.click("Explore")
   for _ in 0..3 { tab.click("Zoom in") }
   end = vec2(500, 312) + (vec2(1000, 625) - place) / 2
   for _ in 0..8 {
@@ -172,13 +175,53 @@ test "a father who's flying home with figs leaves a golden trail" {
   expect along_bird.any(is_black) and along_bird.any(is_white)
 }
 
+fn click_at(tab: BrowserTab, place: Vec2) {
+  tab.point_at(forest_canvas, F64(place.x) / 2.0, F64(place.y) / 2.0)
+  tab.pointer_down()
+  tab.pointer_up()
+}
+
+// How many of a tree's first twelve figs show where they would hang.
+fn figs_seen_on(tab: BrowserTab, world: Forest, number: Size) -> Int {
+  places = List.filled_by(12, dot => figs.place_on(world.hillside.fig_trees[number], number, dot))
+  places
+    .map(at => color_of(tab, at))
+    .count(color => color.r > 200 and color.r > color.b + 70 and color.g < 205)
+}
+
+fn run_for(tab: BrowserTab, time: Duration) {
+  tab.click("Pause")
+  wait(time)
+  tab.click("Pause")
+}
+
+test "a click ripens a bare tree, and a drag strips it again" {
+  set_time_limit(8m)
+  (tab, world) = (open_forest(), Forest.new(1))
+  bare = world.ledger.crops[..35].find_last_where(crop => crop == 0) else panic("no tree is bare")
+  crown = world.hillside.fig_trees[bare].crown
+  expect figs_seen_on(look(tab), world, bare) == 0
+  click_at(tab, crown)
+  run_for(tab, 1700ms)
+  expect figs_seen_on(look(tab), world, bare) >= 6
+
+  tab.click("Strip")
+  tab.point_at(forest_canvas, 500.0, 300.0)
+  tab.pointer_down()
+  tab.point_at(forest_canvas, F64(crown.x) / 2.0, F64(crown.y) / 2.0)
+  tab.pointer_up()
+  run_for(tab, 2s)
+  expect figs_seen_on(look(tab), world, bare) <= 1
+}
+
 test "zooming in enlarges the middle, and a drag slides the forest" {
   set_time_limit(8m)
   tab = open_forest()
+  tab.click("Explore")
   tab.click("Zoom in")
-  tab.point_at(forest_canvas, 700.0, 200.0)
+  tab.point_at(forest_canvas, 700.0, 150.0)
   tab.pointer_down()
-  tab.point_at(forest_canvas, 500.0, 600.0)
+  tab.point_at(forest_canvas, 500.0, 550.0)
   tab.pointer_up()
   look(tab)
 

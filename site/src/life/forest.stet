@@ -20,6 +20,12 @@ pub const trail_seconds = 22
 
 pub data Trail { flight: Flight, parent: Size, is_laden: Bool }
 
+// Something that the picture marks for a few seconds.
+pub type Event = ripened(tree: Size) | stripped(tree: Size, crop: Int)
+pub data Happening { event: Event, time: F64 }
+
+const happening_seconds = 10
+
 // The last fig that went through a slit, and who brought it.
 pub data Meal { time: F64, parent: Size, eater: Eater }
 
@@ -35,6 +41,7 @@ pub type Forest {
   pub readonly nests: List<Nest>,
   pub readonly birds: List<Forager>,
   pub readonly trails: List<Trail> = [],
+  pub readonly happenings: List<Happening> = [],
   pub readonly time: F64 = 0.0,
   ticks: Int = 0,
   dice: Dice,
@@ -83,6 +90,7 @@ fn Forest.tick(edit self, now: F64) {
   if turn == 0 {
     @orchard.pass_second(@hillside.fig_trees, now, edit @ledger, edit @dice)
     @trails.retain(trail => now < trail.flight.end() + trail_seconds)
+    @happenings.retain(happening => now < happening.time + happening_seconds)
   }
 
   for nest in turn..@nests.size by ticks_a_second { @pass_second_in(nest, now) }
@@ -130,6 +138,12 @@ fn Forest.move_bird(edit self, parent: Size, now: F64) {
 
 // ## What the viewer can do
 
-pub fn Forest.ripen(edit self, tree: Size) { @orchard.ripen(tree, edit @ledger) }
+pub fn Forest.ripen(edit self, tree: Size) {
+  @happenings.push(Happening { event: :ripened(tree), time: @time })
+  @orchard.ripen(tree, edit @ledger)
+}
 
-pub fn Forest.strip(edit self, tree: Size) { @orchard.strip(tree, edit @ledger) }
+pub fn Forest.strip(edit self, tree: Size) {
+  @happenings.push(Happening { event: :stripped(tree, @ledger.crops[tree]), time: @time })
+  @orchard.strip(tree, edit @ledger)
+}

@@ -52,6 +52,11 @@ pub fn Hillside.new(edit dice: Dice) -> Hillside {
   hillside
 }
 
+pub fn Hillside.fig_tree_nearest(self, place: Vec2) -> Size {
+  List.filled_by(@fig_trees.size, k => k).min_by(k => (@fig_trees[k].crown - place).length())
+    else panic("every terrace has a fig tree")
+}
+
 fn Hillside.plant_terrace(edit self, number: Size, edit dice: Dice) {
   terrace = @terraces[number]
   scale = terrace.scale

@@ -39,13 +39,19 @@ task play {
     last_frame = now
 
     graphics.resize_to_display(canvas)
-    scene.draw(canvas, session.lookout.camera(), Cast.new(session.forest), F32(session.forest.time))
+    scene.draw(
+      canvas,
+      session.lookout.camera(),
+      Cast.new(session.forest, session.marks()),
+      F32(session.forest.time),
+    )
   }
 }
 
 pub view Stage() {
   <canvas
     id="forest"
+    class="tool-{session.tool.name}"
     role="img"
     aria-label="A forest at dusk, where hornbills carry figs to families that are sealed in trees."
     on.mount={@screen = element}
@@ -53,6 +59,8 @@ pub view Stage() {
     on.pointermove={session.move(event)}
     on.pointerup={session.lift(event)}
     on.pointercancel={session.cancel(event)}
+    on.pointerleave={session.leave()}
+    on.contextmenu.prevent={}
     on.wheel.prevent={session.follow(gestures.wheel(event, always_zooms: true))}
   ></canvas>
   if @has_gpu == false {

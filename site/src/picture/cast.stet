@@ -2,6 +2,7 @@
 import gpu { Buffer }
 import graphics { RenderPass }
 import ../life/forest { Forest }
+import ./effects { Effects, Ring }
 import ./figs { Fig, Glow }
 import ./hollows { Hollow }
 import ./hornbills { Hornbill }
@@ -17,17 +18,21 @@ pub type Cast {
   hatchlings: Buffer<Hatchling>,
   figs: Buffer<Fig>,
   birds: Buffer<Hornbill>,
+  rings: Buffer<Ring>,
 }
 
-pub fn Cast.new(forest: Forest) -> Cast {
+// `marks` are the rings that show what the viewer is pointing at.
+pub fn Cast.new(forest: Forest, marks: [Ring]) -> Cast {
+  effects = Effects.of(forest)
   Cast {
-    glows: Buffer.of(figs.glows(forest)),
+    glows: Buffer.of(figs.glows(forest) + effects.glows),
     ribbons: Buffer.of(trails.ribbons(forest)),
     hollows: Buffer.of(hollows.all(forest)),
     sitters: Buffer.of(inmates.sitters(forest)),
     hatchlings: Buffer.of(inmates.hatchlings(forest)),
-    figs: Buffer.of(figs.on_trees(forest) + inmates.figs_being_eaten(forest)),
+    figs: Buffer.of(figs.on_trees(forest) + inmates.figs_being_eaten(forest) + effects.figs),
     birds: Buffer.of(hornbills.parents(forest)),
+    rings: Buffer.of(effects.rings + marks),
   }
 }
 
@@ -74,5 +79,11 @@ pub fn Cast.draw(self, edit pass: RenderPass, light: Light) {
     :premultiplied,
     bird => bird.quad(),
     (pixel, bird) => bird.color_at(pixel.position_2d(), light),
+  )
+  pass.draw_quads(
+    @rings,
+    :add,
+    ring => ring.quad(light),
+    (pixel, ring) => ring.color_at(pixel.position_2d(), light),
   )
 }

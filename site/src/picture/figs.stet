@@ -7,7 +7,7 @@ import ../rules/ledger { full_crop }
 import ./light { Light }
 
 // Each fig that's drawn on a tree stands for this many.
-const figs_to_a_dot = 5
+pub const figs_to_a_dot = 5
 
 pub const fig_color = rgb(1.7, 0.3, 0.035)
 pub const dark_fig_color = rgb(1.2, 0.07, 0.09)
@@ -32,11 +32,15 @@ pub fn place_on(tree: FigTree, tree_number: Int, dot: Int) -> Vec2 {
   tree.crown + (in_crown + direction(F32(dot) * tau / 3 + F32(bunch)) * 2.1) * tree.scale
 }
 
+pub fn color_of(tree_number: Int, dot: Int) -> Rgb {
+  fig_color.mix(dark_fig_color, random(tree_number * 100 + dot).powi(2))
+}
+
 pub fn on_trees(forest: Forest) -> List<Fig> {
   var figs = List<Fig>()
   for number, tree in forest.hillside.fig_trees {
     for dot in 0..forest.ledger.crops[number].ceil_div(figs_to_a_dot) {
-      color = fig_color.mix(dark_fig_color, random(number * 100 + dot).powi(2))
+      color = color_of(number, dot)
       figs.push(Fig { at: place_on(tree, number, dot), radius: 2 * tree.scale, color })
     }
   }
