@@ -3,6 +3,7 @@
 import ../rules/family { Eater }
 import ../rules/ledger { Ledger, father_of, mother_of, nest_of }
 import ../rules/mother { Patience }
+import ./chronicle { Chronicle, Tally }
 import ./dice { Dice }
 import ./flight { Flight, Perch }
 import ./forager { Canopy, Forager }
@@ -20,12 +21,6 @@ pub const trail_seconds = 22
 
 pub data Trail { flight: Flight, parent: Size, is_laden: Bool }
 
-// Something that the picture marks for a few seconds.
-pub type Event = ripened(tree: Size) | stripped(tree: Size, crop: Int)
-pub data Happening { event: Event, time: F64 }
-
-const happening_seconds = 10
-
 // The last fig that went through a slit, and who brought it.
 pub data Meal { time: F64, parent: Size, eater: Eater }
 
@@ -41,7 +36,7 @@ pub type Forest {
   pub readonly nests: List<Nest>,
   pub readonly birds: List<Forager>,
   pub readonly trails: List<Trail> = [],
-  pub readonly happenings: List<Happening> = [],
+  pub readonly chronicle: Chronicle = Chronicle.new(),
   pub readonly time: F64 = 0.0,
   ticks: Int = 0,
   dice: Dice,
@@ -73,6 +68,7 @@ pub fn Forest.new(seed: Int) -> Forest {
   }
 
   forest.advance(settling_seconds)
+  forest.chronicle.tally = Tally {}
   forest
 }
 
@@ -90,7 +86,7 @@ fn Forest.tick(edit self, now: F64) {
   if turn == 0 {
     @orchard.pass_second(@hillside.fig_trees, now, edit @ledger, edit @dice)
     @trails.retain(trail => now < trail.flight.end() + trail_seconds)
-    @happenings.retain(happening => now < happening.time + happening_seconds)
+    @chronicle.forget_old(now)
   }
 
   for nest in turn..@nests.size by ticks_a_second { @pass_second_in(nest, now) }
@@ -104,7 +100,9 @@ pub fn Forest.is_outside(self, parent: Size) -> Bool {
 }
 
 fn Forest.pass_second_in(edit self, nest: Size, now: F64) {
+  before = copy @ledger.families[nest]
   @ledger.pass_second(nest)
+  @chronicle.compare(nest, before, @ledger.families[nest], now)
   if @ledger.families[nest].stage != :courting { return }
   if not @is_idle_at_home(father_of(nest), now) or not @is_idle_at_home(mother_of(nest), now) {
     return
@@ -139,11 +137,11 @@ fn Forest.move_bird(edit self, parent: Size, now: F64) {
 // ## What the viewer can do
 
 pub fn Forest.ripen(edit self, tree: Size) {
-  @happenings.push(Happening { event: :ripened(tree), time: @time })
+  @chronicle.note(:ripened(tree), @time)
   @orchard.ripen(tree, edit @ledger)
 }
 
 pub fn Forest.strip(edit self, tree: Size) {
-  @happenings.push(Happening { event: :stripped(tree, @ledger.crops[tree]), time: @time })
+  @chronicle.note(:stripped(tree, @ledger.crops[tree]), @time)
   @orchard.strip(tree, edit @ledger)
 }

@@ -31,7 +31,7 @@ pub fn Cast.new(forest: Forest, marks: [Ring]) -> Cast {
     sitters: Buffer.of(inmates.sitters(forest)),
     hatchlings: Buffer.of(inmates.hatchlings(forest)),
     figs: Buffer.of(figs.on_trees(forest) + inmates.figs_being_eaten(forest) + effects.figs),
-    birds: Buffer.of(hornbills.parents(forest)),
+    birds: Buffer.of(hornbills.parents(forest) + effects.fledglings),
     rings: Buffer.of(effects.rings + marks),
   }
 }

@@ -1,10 +1,14 @@
 // What marks an event for a few seconds. Effects have no state, since an event's age says where
 // each part of its effect is.
-import shading { Quad, Rgb, Rgba, Vec2, abs, random, rgb, saturate, sqrt, vec2 }
+import shading { Quad, Rgb, Rgba, Vec2, abs, mix, random, rgb, saturate, sqrt, vec2 }
+import ../life/chronicle { Happening }
+import ../life/flight { Arc, Flight, Perch }
 import ../life/forest { Forest }
-import ../life/hillside { FigTree }
+import ../life/hillside { FigTree, Hillside, NestTree }
 import ./figs { Fig, Glow }
-import ./light { Light }
+import ./hollows
+import ./hornbills { Hornbill }
+import ./light { Light, sun }
 
 pub const ripen_color = rgb(1.4, 0.7, 0.12)
 pub const strip_color = rgb(0.75, 0.45, 1.3)
@@ -18,24 +22,48 @@ pub fn Ring.color_at(self, at: Vec2, light: Light) -> Rgba {
   @color.with_alpha(saturate(1.2 - abs((at - @at).length() - @radius) / light.pixel / 1.6))
 }
 
-pub data Effects { rings: List<Ring> = [], glows: List<Glow> = [], figs: List<Fig> = [] }
+pub data Effects {
+  rings: List<Ring> = [],
+  glows: List<Glow> = [],
+  figs: List<Fig> = [],
+  fledglings: List<Hornbill> = [],
+}
 
 pub fn Effects.of(forest: Forest) -> Effects {
   var effects = Effects {}
-  trees = forest.hillside.fig_trees
-  for happening in forest.happenings {
-    age = max(F32(forest.time - happening.time), 0)
-    match happening.event {
-      :ripened(tree) =>
-        effects.add_ripple(trees[tree].crown, 260 * trees[tree].scale, ripen_color, age)
-      :stripped(tree, crop) => {
-        effects.add_ripple(trees[tree].crown, 130 * trees[tree].scale, strip_color, age)
-        effects.add_windfall(trees[tree], tree, crop, age)
-      }
-    }
+  for happening in forest.chronicle.happenings {
+    effects.add(happening, forest.hillside, forest.time)
   }
 
   effects
+}
+
+fn Effects.add(edit self, happening: Happening, trees: Hillside, now: F64) {
+  age = max(F32(now - happening.time), 0)
+  match happening.event {
+    :ripened(number) => {
+      tree = trees.fig_trees[number]
+      @add_ripple(tree.crown, 260 * tree.scale, ripen_color, age)
+    }
+    :stripped(number, crop) => {
+      tree = trees.fig_trees[number]
+      @add_ripple(tree.crown, 130 * tree.scale, strip_color, age)
+      @add_windfall(tree, number, crop, age)
+    }
+    :broke_out(nest) => {
+      tree = trees.nest_trees[nest]
+      @add_ripple(tree.hollow, 42 * tree.scale, hollows.unguarded_glow, age)
+      @add_rubble(tree, age)
+    }
+    :lost_chick(nest) => {
+      tree = trees.nest_trees[nest]
+      @add_ripple(tree.hollow, 55 * tree.scale, hollows.hungry_glow * 2, age)
+    }
+    :fledged(nest) => {
+      flight = first_flight(trees.nest_trees[nest], happening.time)
+      if now < flight.end() { @fledglings.push(hornbills.in_flight(flight, now)) }
+    }
+  }
 }
 
 // A flash, and a ring that spreads from it.
@@ -65,4 +93,26 @@ fn Effects.add_windfall(edit self, tree: FigTree, number: Size, crop: Int, age: 
       color: figs.color_of(number, dot),
     })
   }
+}
+
+// Lumps of the wall tumble from the slit as the mother squeezes out.
+fn Effects.add_rubble(edit self, tree: NestTree, age: F32) {
+  if age >= 1 { return }
+  for lump in 0..8 {
+    thrown = vec2(4 + random(lump) * 18, random(lump + 50) * -22 + age * 55) * age
+    at = tree.place(hollows.slit.x + thrown.x, hollows.slit.y + thrown.y)
+    @figs.push(Fig { at, radius: (1 - age * age) * 1.1 * tree.scale + 0.01, color: hollows.mud })
+  }
+}
+
+// A young bird climbs away toward the sun, until it's too small to see.
+pub fn first_flight(tree: NestTree, start: F64) -> Flight {
+  scatter = random(start.to_int_clamped() + tree.hollow.x.to_int_clamped())
+  from = Perch { at: tree.place(hollows.slit.x + 5, hollows.slit.y), scale: tree.scale * 0.7 }
+  to = Perch {
+    at: vec2(mix(tree.hollow.x, sun.x, 0.35 + scatter * 0.3), 30 + scatter * 100),
+    scale: 0.06,
+  }
+
+  Flight { arc: Arc.new(from, to, 0.12), start, seconds: chronicle.remembered_seconds }
 }

@@ -11,10 +11,11 @@ import ./light { Light }
 import ./paint { Brush, Pose, oval }
 
 pub const slit = vec2(13.5, -3.2)
+pub const mud = rgb(0.3, 0.13, 0.06)
 
 const guarded_glow = rgb(1.0, 0.31, 0.035)
-const unguarded_glow = rgb(0.05, 0.42, 0.85)
-const hungry_glow = rgb(0.95, 0.022, 0.05)
+pub const unguarded_glow = rgb(0.05, 0.42, 0.85)
+pub const hungry_glow = rgb(0.95, 0.022, 0.05)
 const empty_glow = rgb(0.018, 0.013, 0.018)
 
 // `wall` and `begging` run from 0.0 to 1.0.
@@ -84,7 +85,7 @@ fn Hollow.paint_wall(self, edit brush: Brush, at: Vec2) {
   lumps = noise(at * 1.3 + @pose.at)
   plug = oval(at, slit, vec2(3.1, 5.2)) + (lumps - 0.5) * 0.8
   gap = mix(5.6, 0.75, @wall) - abs(at.y - slit.y) + (lumps - 0.5) * 0.4
-  brush.fill(max(plug, gap), (rgb(0.3, 0.13, 0.06) + @glow * 0.08) * (0.55 + lumps * 0.7))
+  brush.fill(max(plug, gap), (mud + @glow * 0.08) * (0.55 + lumps * 0.7))
 }
 
 pub fn Hollow.halo_quad(self) -> Quad { @pose.quad(46) }

@@ -2,7 +2,7 @@
 import shading { Rgb, Vec2, exp, mix, noise, rgb, saturate, sin, smoothstep, vec2 }
 
 const horizon: F32 = 265
-const sun = vec2(1370, 150)
+pub const sun = vec2(1370, 150)
 
 // `time` is in seconds, and `pixel` is the size of one of the picture's pixels in the forest.
 pub data Light { time: F32, pixel: F32 }
