@@ -1,7 +1,9 @@
-import shading { Vec2, vec2 }
+import shading { Vec2, direction, vec2 }
 import test_tabs { BrowserTab, TestColor, css, open_blank_tab, open_tab, role, wait }
 import ./life/forest { Forest }
+import ./picture/effects
 import ./picture/figs
+import ./picture/martens
 import ./rules/family { Family }
 import ./rules/ledger { father_of }
 
@@ -48,8 +50,10 @@ test "a fig tree has a green crown, and a nest tree has a brown trunk" {
   world = Forest.new(1)
   trees = world.hillside
   bare = world.ledger.crops.find_last_where(crop => crop == 0) else panic("no tree is bare")
-  crown = color_of(tab, trees.fig_trees[bare].crown)
-  expect crown.g > crown.r and crown.g > crown.b + 10
+
+  // Birds and their trails cover some of any crown.
+  leaves = List.filled_by(12, dot => color_of(tab, figs.place_on(trees.fig_trees[bare], bare, dot)))
+  expect leaves.count(leaf => leaf.g > leaf.r and leaf.g > leaf.b + 10) >= 6
   trunk = color_of(
     tab,
     trees.nest_trees[nest_where(world, family => family.stage == :courting)].place(0, 21),
@@ -62,8 +66,7 @@ test "a ripe tree has orange figs on it" {
   tab = look(open_forest())
   world = Forest.new(1)
   ripe = world.ledger.crops.find_last_where(crop => crop > 100) else panic("no tree is ripe")
-  fig = color_of(tab, figs.place_on(world.hillside.fig_trees[ripe], ripe, 0))
-  expect fig.r > 200 and fig.r > fig.g + 50
+  expect figs_seen_on(tab, world, ripe) >= 6
 }
 
 fn nests_of(world: Forest) -> List<Size> { List.filled_by(world.nests.size, nest => nest) }
@@ -173,6 +176,31 @@ test "a father who's flying home with figs leaves a golden trail" {
   heading = trail.flight.arc.heading(progress)
   along_bird = List.filled_by(40, k => color_near(tab, bird, bird + heading * (F32(k) - 20)))
   expect along_bird.any(is_black) and along_bird.any(is_white)
+}
+
+test "a marten has a golden coat and a dark rump" {
+  set_time_limit(8m)
+  (tab, world) = (open_forest(), Forest.new(1))
+  marten = world.martens.last_where(marten => is_inland(world, marten.nest)) else panic("no marten")
+  pose = martens.pose_of(marten, world)
+  close_in_on(tab, pose.at)
+  forward = direction(pose.tilt) * vec2(pose.facing, 1) * pose.scale
+  coat = color_near(tab, pose.at, pose.at + forward * 3)
+  expect coat.r > 190 and coat.g > 150 and coat.b < 110
+  rump = color_near(tab, pose.at, pose.at - forward * 6.5)
+  expect brightness(rump) < 150 and rump.r > rump.b
+}
+
+test "a fledgling shows on its way to the sky" {
+  set_time_limit(8m)
+  (tab, world) = (open_forest(), Forest.new(1))
+  young = effects.Effects.of(world).fledglings.last_where(bird => {
+    bird.pose.scale > 0.6 and 150 < bird.pose.at.x < 1850 and bird.pose.at.y < 1000
+  }) else panic("no chick has just fledged")
+
+  close_in_on(tab, young.pose.at)
+  forward = direction(young.pose.tilt) * vec2(young.pose.facing, 1) * young.pose.scale
+  expect is_white(color_near(tab, young.pose.at, young.pose.at - forward * 7.8))
 }
 
 fn click_at(tab: BrowserTab, place: Vec2) {

@@ -1,6 +1,6 @@
 // The whole living forest. It moves in ticks of a tenth of a second, and the picture works out
 // where everything is between them.
-import ../rules/family { Eater }
+import ../rules/family { Eater, Raid }
 import ../rules/ledger { Ledger, father_of, mother_of, nest_of }
 import ../rules/mother { Patience }
 import ./chronicle { Chronicle, Tally }
@@ -8,9 +8,11 @@ import ./dice { Dice }
 import ./flight { Flight, Perch }
 import ./forager { Canopy, Forager }
 import ./hillside { Hillside }
+import ./marten { Marten }
 import ./orchard { Orchard }
 
 const ticks_a_second = 10
+const nests_to_a_marten = 20
 
 // The pairs begin nesting over this many seconds. That time passes before anyone is watching, so
 // that the first picture has families at every stage.
@@ -35,6 +37,7 @@ pub type Forest {
   pub readonly orchard: Orchard,
   pub readonly nests: List<Nest>,
   pub readonly birds: List<Forager>,
+  pub readonly martens: List<Marten>,
   pub readonly trails: List<Trail> = [],
   pub readonly chronicle: Chronicle = Chronicle.new(),
   pub readonly time: F64 = 0.0,
@@ -57,6 +60,8 @@ pub fn Forest.new(seed: Int) -> Forest {
     )
   }
 
+  martens =
+    List.filled_by(nests.size / nests_to_a_marten, k => Marten { nest: k * nests_to_a_marten + 10 })
   orchard = Orchard.new(hillside.fig_trees.size, edit dice)
   var forest = Forest {
     ledger: Ledger.new(hillside.fig_trees.size, mothers),
@@ -64,6 +69,7 @@ pub fn Forest.new(seed: Int) -> Forest {
     orchard,
     nests,
     birds,
+    martens,
     dice,
   }
 
@@ -92,6 +98,10 @@ fn Forest.tick(edit self, now: F64) {
   for nest in turn..@nests.size by ticks_a_second { @pass_second_in(nest, now) }
   for parent in 0..@birds.size {
     if @is_outside(parent) { @move_bird(parent, now) }
+  }
+
+  for k in 0..@martens.size {
+    if @martens[k].progress(now) == 1 { @martens[k] = @next_step_of(@martens[k], now) }
   }
 }
 
@@ -132,6 +142,33 @@ fn Forest.move_bird(edit self, parent: Size, now: F64) {
     }
     :listen => @ledger.listen(parent)
   }
+}
+
+fn Forest.next_step_of(edit self, take marten: Marten, now: F64) -> Marten {
+  match marten.step {
+    :running(_) => marten.begin(:climbing, now, 1.6)
+    :climbing => marten.begin(:clawing, now, 1)
+    :clawing => match @raid(marten.nest, now) {
+      :clawed_wall => marten.begin(:clawing, now, 1)
+      :took_chick => marten.begin(:leaving(true), now, 2.5)
+      :repelled | :found_nothing => marten.begin(:leaving(false), now, 0.7)
+    }
+    :leaving(_) => marten.prowl(now, @hillside.nest_trees, @ledger.families, edit @dice)
+  }
+
+  marten
+}
+
+// A parent that's on the perch drives a marten off.
+fn Forest.raid(edit self, nest: Size, now: F64) -> Raid {
+  if @birds[father_of(nest)].is_home(now) or @birds[mother_of(nest)].is_home(now) {
+    return :repelled
+  }
+
+  before = copy @ledger.families[nest]
+  outcome = @ledger.suffer_raid(nest)
+  @chronicle.compare(nest, before, @ledger.families[nest], now)
+  outcome
 }
 
 // ## What the viewer can do

@@ -100,3 +100,20 @@ test "ripening a tree opens a fan of flights from it, and stripping it closes th
   forest.advance(40.0)
   expect forest.fan_from(25) == 0
 }
+
+test "martens take chicks, but only from hollows that the mother has left" {
+  var forest = Forest.new(1)
+  for _ in 0..3000 {
+    before = copy forest.ledger.families
+    forest.advance(0.1)
+    for nest, family in forest.ledger.families {
+      taken_before = before[nest].chicks.count(chick => chick.life == :taken)
+      if family.chicks.count(chick => chick.life == :taken) <= taken_before { continue }
+      expect family.stage == :helping
+      expect forest.martens.any(marten => marten.nest == nest and marten.step == :leaving(true))
+    }
+  }
+
+  tally = forest.chronicle.tally
+  expect 10 < tally.taken < tally.fledged / 5
+}

@@ -8,6 +8,7 @@ import ./hollows { Hollow }
 import ./hornbills { Hornbill }
 import ./inmates { Hatchling, Sitter }
 import ./light { Light }
+import ./martens { Prowler }
 import ./trails { Ribbon }
 
 pub type Cast {
@@ -17,6 +18,7 @@ pub type Cast {
   sitters: Buffer<Sitter>,
   hatchlings: Buffer<Hatchling>,
   figs: Buffer<Fig>,
+  martens: Buffer<Prowler>,
   birds: Buffer<Hornbill>,
   rings: Buffer<Ring>,
 }
@@ -31,6 +33,7 @@ pub fn Cast.new(forest: Forest, marks: [Ring]) -> Cast {
     sitters: Buffer.of(inmates.sitters(forest)),
     hatchlings: Buffer.of(inmates.hatchlings(forest)),
     figs: Buffer.of(figs.on_trees(forest) + inmates.figs_being_eaten(forest) + effects.figs),
+    martens: Buffer.of(martens.all(forest)),
     birds: Buffer.of(hornbills.parents(forest) + effects.fledglings),
     rings: Buffer.of(effects.rings + marks),
   }
@@ -73,6 +76,12 @@ pub fn Cast.draw(self, edit pass: RenderPass, light: Light) {
     :alpha,
     fig => fig.quad(light),
     (pixel, fig) => fig.color_at(pixel.position_2d(), light),
+  )
+  pass.draw_quads(
+    @martens,
+    :premultiplied,
+    marten => marten.quad(),
+    (pixel, marten) => marten.color_at(pixel.position_2d(), light),
   )
   pass.draw_quads(
     @birds,

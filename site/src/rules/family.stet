@@ -214,3 +214,25 @@ fn Family.wait_for_parents(edit self) {
     @wall = 0
   }
 }
+
+// ## Martens
+
+const claw_damage = 3
+
+pub type Raid = repelled | clawed_wall | took_chick | found_nothing
+
+// A marten spends one second at the slit.
+pub fn Family.suffer_raid(edit self) -> Raid {
+  // While the mother is inside, a marten can do no harm at all.
+  claim (result == :repelled) == old @is_mother_inside()
+  claim if old @is_mother_inside() { identical(self, old self) }
+  claim if result != :took_chick { @chicks == old @chicks }
+  claim @delivered == old @delivered and @stage == old @stage
+
+  if @is_mother_inside() { return :repelled }
+  youngest = @chicks.find_last_where(chick => chick.is_in_nest()) else return :found_nothing
+  @wall = max(@wall - claw_damage, 0)
+  if @wall > 0 { return :clawed_wall }
+  @chicks[youngest].life = :taken
+  :took_chick
+}

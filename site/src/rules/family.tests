@@ -86,3 +86,12 @@ test "every brood comes to an end, however it's fed" {
   live(edit family, 400, gap: each(1, 2, 3, 5, 8, 13, 400))
   expect family.stage == :courting
 }
+
+test "a marten claws through the chicks' wall and takes the youngest, unless the mother is in" {
+  var guarded = Family { ..family_with([0, 0]), wall: 6 }
+  var unguarded = Family { ..guarded, stage: :helping }
+  expect guarded.suffer_raid() == :repelled
+  expect unguarded.suffer_raid() == :clawed_wall
+  expect unguarded.suffer_raid() == :took_chick
+  expect unguarded.chicks.map(chick => chick.life) == [:nestling, :taken]
+}

@@ -1,6 +1,6 @@
 // Where every fig in the forest is. Other modules decide when a bird picks or delivers one, but
 // they can't make or lose a fig, or tell a parent anything that it didn't hear at the slit.
-import ./family { Clutch, Eater, Family }
+import ./family { Clutch, Eater, Family, Raid }
 import ./mother { Patience }
 import ./provider { Provider }
 
@@ -114,4 +114,10 @@ pub fn Ledger.pass_second(edit self, nest: Size) {
   claim @parents == old @parents
 
   @families[nest].pass_second()
+}
+
+pub fn Ledger.suffer_raid(edit self, nest: Size) -> Raid {
+  claim @parents == old @parents
+
+  @families[nest].suffer_raid()
 }
