@@ -1,6 +1,7 @@
 // The page: the forest fills the window, and a few controls float over it.
 import extra/gestures
 import extra/zoomable/buttons
+import ./page/card { Card }
 import ./page/lookout { closest_zoom }
 import ./page/session
 import ./page/stage { Stage }
@@ -11,9 +12,15 @@ fn press_key(event: KeyEvent) {
   if gestures.key(event, F64(width), F64(height)) is some(motion) { session.follow(motion) }
 }
 
+task follow_a_first_family {
+  session.fit_window()
+  session.watch_another()
+}
+
 view Page() {
   <main class="dark" on.keydown={press_key(event)}>
     <Stage/>
+    if session.watched is some(nest) { <Card nest={nest}/> }
     <Toolbar/>
     <buttons.Buttons
       can_zoom_in={session.lookout.zoom < closest_zoom}

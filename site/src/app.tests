@@ -1,6 +1,7 @@
 import shading { Vec2, direction, vec2 }
-import test_tabs { BrowserTab, TestColor, css, open_blank_tab, open_tab, role, wait }
+import test_tabs { BrowserTab, TestColor, becomes_true, css, open_blank_tab, open_tab, role, wait }
 import ./life/forest { Forest }
+import ./page/words
 import ./picture/effects
 import ./picture/figs
 import ./picture/martens
@@ -20,6 +21,7 @@ fn open_forest() -> BrowserTab {
   tab.set_gpu_drawing(false)
   tab.visit("/")
   tab.click("Pause")
+  tab.click("Close the card")
   tab
 }
 
@@ -240,6 +242,52 @@ test "a click ripens a bare tree, and a drag strips it again" {
   tab.pointer_up()
   run_for(tab, 2s)
   expect figs_seen_on(look(tab), world, bare) <= 1
+}
+
+test "a click on a hollow opens a card with its close-up, and with what each parent knows" {
+  set_time_limit(8m)
+  (tab, world) = (open_forest(), Forest.new(1))
+  nest = nest_where(world, family => {
+    family.wall == 12 and family.mother.feathers < 90 and family.chicks[0].is_nestling()
+  })
+
+  (family, tree) = (world.ledger.families[nest], world.hillside.nest_trees[nest])
+  click_at(tab, tree.hollow)
+  expect tab.texts(css(".family header > *"))
+    == ["Sealed in", "She can't leave until her feathers have regrown."]
+  expect tab.texts(css(".signs .reading"))[..3] == [
+    "{family.mother.feathers}%",
+    "{family.recent.sum()} of {family.evidence().figs_needed} needed",
+    "hunger {family.chicks[0].hunger}",
+  ]
+  heard = words.sound_of(world.ledger.parents[father_of(nest)].heard)
+  expect tab.texts(css(".father dd"))[1].starts_with(heard)
+
+  // The close-up is 42 of the tree's units high, and its middle is 10 toward the slit.
+  box = look(tab).bounding_box(css("#close-up"))
+  unit = box.height / 42.0
+  x = box.width / 2.0 - F64(tree.facing) * 8.0 * unit
+  glow = tab.color_at(css("#close-up"), x, box.height / 2.0 - 11.0 * unit)
+  expect glow.r > 190 and glow.r > glow.g > glow.b
+  expect is_white(color_of(tab, tree.place(0, -27)))
+}
+
+test "stripping the trees near a family brings its mother out" {
+  set_time_limit(8m)
+  tab = open_blank_tab()
+  tab.add_gpu()
+  tab.set_gpu_drawing(false)
+  tab.set_frame_rate(4)
+  tab.visit("/")
+  expect tab.texts(css(".family h2")) == ["Sealed in"]
+  tab.click("Strip nearby")
+  tab.click("Fast forward")
+  expect becomes_true(
+    20s,
+    () => tab.is_visible("Two beaks bring figs, but nobody guards the chicks."),
+  )
+  tab.click("Next")
+  expect tab.texts(css(".family h2")) == ["Sealed in"]
 }
 
 test "zooming in enlarges the middle, and a drag slides the forest" {

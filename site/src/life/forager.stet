@@ -28,6 +28,7 @@ pub type Forager {
   pub readonly home: Perch,
   pub readonly errand: Errand = :feed_family,
   pub readonly flight: Flight,
+  pub readonly listened_at: F64 = 0.0,
   busy_until: F64 = 0.0,
   favorite_tree: Size? = none,
   bare_trees: List<Size> = [],
@@ -55,9 +56,9 @@ pub fn Forager.act(edit self, time: F64, beak: Provider, canopy: Canopy) -> Deed
     :feed_family if beak.load > 0 => @spend(time, seconds_to_hand_over, :hand_over)
     :feed_family => {
       (@errand, @bare_visits) = (:set_out, 0)
-      @spend(time, 0.3, :listen)
+      @listen(time, 0.3)
     }
-    :set_out if beak.heard == :silence => @spend(time, 1.0, :listen)
+    :set_out if beak.heard == :silence => @listen(time, 1.0)
     :set_out => @search(time, beak, canopy)
     :look_at(tree) | :gather_at(tree) if canopy.crops[tree] == 0 => {
       @remember_bare(tree)
@@ -78,6 +79,11 @@ pub fn Forager.act(edit self, time: F64, beak: Provider, canopy: Canopy) -> Deed
 fn Forager.spend(edit self, time: F64, seconds: F64, deed: Deed) -> Deed {
   @busy_until = time + seconds
   deed
+}
+
+fn Forager.listen(edit self, time: F64, seconds: F64) -> Deed {
+  @listened_at = time
+  @spend(time, seconds, :listen)
 }
 
 fn Forager.remember_bare(edit self, tree: Size) {

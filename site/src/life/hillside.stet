@@ -52,9 +52,17 @@ pub fn Hillside.new(edit dice: Dice) -> Hillside {
   hillside
 }
 
-pub fn Hillside.fig_tree_nearest(self, place: Vec2) -> Size {
-  List.filled_by(@fig_trees.size, k => k).min_by(k => (@fig_trees[k].crown - place).length())
-    else panic("every terrace has a fig tree")
+// These two give the trees' numbers, nearest first.
+pub fn Hillside.fig_trees_around(self, place: Vec2) -> List<Size> {
+  nearest_first(@fig_trees.map(tree => tree.crown), place)
+}
+
+pub fn Hillside.nests_around(self, place: Vec2) -> List<Size> {
+  nearest_first(@nest_trees.map(tree => tree.hollow), place)
+}
+
+fn nearest_first(places: [Vec2], from: Vec2) -> List<Size> {
+  List.filled_by(places.size, k => Size(k)).sorted_by(k => (places[k] - from).length())
 }
 
 fn Hillside.plant_terrace(edit self, number: Size, edit dice: Dice) {

@@ -1,6 +1,6 @@
 // The part of the forest that the window shows. It never shows anything beyond the forest's edges.
 import shading { Camera2d, Vec2, clamp, vec2 }
-import ../life/hillside
+import ../life/hillside { NestTree }
 
 pub const closest_zoom: F32 = 12
 
@@ -46,4 +46,10 @@ pub fn Lookout.zoom_by(edit self, magnify: F32) { @move(@window / 2, magnify) }
 pub fn Lookout.center_on(edit self, place: Vec2) {
   half = @camera().size / 2
   @center = place.max(half).min(forest_size - half)
+}
+
+// A view of one hollow and its perch, whose width is `aspect` times its height.
+pub fn close_up_of(tree: NestTree, aspect: F32) -> Camera2d {
+  size = vec2(aspect, 1) * max(42, 58 / max(aspect, 0.1)) * tree.scale
+  Camera2d { top_left: tree.place(10, 0) - size / 2, size }
 }

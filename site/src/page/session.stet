@@ -1,9 +1,13 @@
-// The forest that's on the page, and what the viewer is doing with it.
-import shading { Vec2, vec2 }
+// The forest that's on the page, and what the viewer has chosen.
+import shading { vec2 }
 import extra/gestures { Motion }
 import ../life/forest { Forest }
-import ../picture/effects { Ring }
+import ../rules/family { Family }
+import ../rules/mother { full_feathers }
 import ./lookout { Lookout }
+
+const trees_nearby = 5
+const nests_remembered = 12
 
 pub type Tool = ripen | strip | explore
 
@@ -15,23 +19,13 @@ pub var tool = Tool.ripen
 pub var speed = 1
 pub var is_paused = false
 
-var pointers = gestures.Pointers.new()
+// The nest that the card follows, and the last few that it has followed.
+pub var watched: Size? = none
+var seen: List<Size> = []
 
-// Where the mouse is in the window.
-var hover: Vec2? = none
-
-// A press of any button but the main one slides the forest, whichever tool is chosen.
-var is_main_button = true
-
-// The last tree of this drag, so that lingering over one doesn't touch it again and again.
-var last_touched: Size? = none
-
-pub fn advance(seconds: F64, window: Vec2) {
-  @lookout.resize(window)
+pub fn advance(seconds: F64) {
   if not @is_paused { @forest.advance(seconds * F64(@speed)) }
 }
-
-pub fn choose(chosen: Tool) { @tool = chosen }
 
 pub fn toggle_pause() { @is_paused = not @is_paused }
 
@@ -39,56 +33,11 @@ pub fn toggle_speed() {
   @speed = if @speed == 1 { 4 } else { 1 }
 }
 
-// A ring shows which tree a click would touch.
-pub fn marks() -> List<Ring> {
-  in_window = @hover else return []
-  if @tool == :explore { return [] }
-  tree = @forest.hillside.fig_trees[tree_nearest(in_window)]
-  color = if @tool == :ripen { effects.ripen_color } else { effects.strip_color }
-  [Ring { at: tree.crown, radius: 60 * tree.scale, color: color * 0.6 }]
-}
+// ## Looking around
 
-// ## The pointer
-
-fn position_of(event: PointerEvent) -> Vec2 { vec2(F32(event.x), F32(event.y)) }
-
-fn tree_nearest(in_window: Vec2) -> Size {
-  @forest.hillside.fig_tree_nearest(@lookout.place_under(in_window))
-}
-
-pub fn press(event: PointerEvent) {
-  @pointers.press(event)
-  (@is_main_button, @last_touched) = (event.button == 0, none)
-}
-
-pub fn move(event: PointerEvent) {
-  @hover = if event.touch { none } else { position_of(event) }
-  motion = @pointers.move(event) else return
-  if @tool == :explore or not @is_main_button or motion.pointer_count > 1 {
-    // A finger that's left over from a pinch goes on sliding the forest.
-    @is_main_button = false
-    follow(motion)
-  } else {
-    use_tool(position_of(event))
-  }
-}
-
-pub fn lift(event: PointerEvent) {
-  if @pointers.lift(event) and @is_main_button { use_tool(position_of(event)) }
-}
-
-pub fn cancel(event: PointerEvent) { @pointers.cancel(event) }
-
-pub fn leave() { @hover = none }
-
-fn use_tool(in_window: Vec2) {
-  tree = tree_nearest(in_window)
-  if replace(edit @last_touched, tree) == tree { return }
-  match @tool {
-    :ripen => @forest.ripen(tree)
-    :strip => @forest.strip(tree)
-    :explore => {}
-  }
+pub fn fit_window() {
+  (width, height) = Window.size()
+  @lookout.resize(vec2(F32(width), F32(height)))
 }
 
 pub fn follow(motion: Motion) {
@@ -97,3 +46,44 @@ pub fn follow(motion: Motion) {
 }
 
 pub fn zoom_by(magnify: F64) { @lookout.zoom_by(F32(magnify)) }
+
+// ## Touching trees
+
+pub fn choose(chosen: Tool) { @tool = chosen }
+
+pub fn touch(tree: Size, with_tool: Tool) {
+  match with_tool {
+    :ripen => @forest.ripen(tree)
+    :strip => @forest.strip(tree)
+    :explore => {}
+  }
+}
+
+pub fn touch_trees_near(nest: Size, with_tool: Tool) {
+  trees = @forest.hillside.fig_trees_around(@forest.hillside.nest_trees[nest].hollow)
+  for tree in trees[..trees_nearby] { touch(tree, with_tool) }
+}
+
+// ## Following a family
+
+pub fn watch(nest: Size) {
+  @watched = nest
+  @seen.push(nest)
+  if @seen.size > nests_remembered { _ = @seen.remove(0) }
+}
+
+pub fn stop_watching() { @watched = none }
+
+// Moves on to a family near the middle of the window, whose mother will soon have to choose.
+pub fn watch_another() {
+  camera = @lookout.camera()
+  nests = @forest.hillside.nests_around(camera.top_left + camera.size * vec2(0.5, 0.6))
+  unseen = nests.filter(nest => not @seen.has(nest))
+  watch(
+    unseen.first_where(nest => is_near_her_choice(@forest.ledger.families[nest])) else unseen[0]
+  )
+}
+
+fn is_near_her_choice(family: Family) -> Bool {
+  50 <= family.mother.feathers < full_feathers and family.chicks.any(chick => chick.is_nestling())
+}

@@ -2,16 +2,19 @@
 import browser
 import gpu
 import graphics
-import shading { vec2 }
 import extra/gestures
 import ../picture/cast { Cast }
+import ../picture/marks
 import ../picture/scene { Scene }
+import ./lookout { close_up_of }
+import ./pointer
 import ./session
 
 // A hidden tab gets no frames, so the gap between two is limited.
 const longest_frame = 0.25
 
 var screen: HTMLCanvasElement? = none
+var close_up: HTMLCanvasElement? = none
 var has_gpu: Bool? = none
 
 // A browser may take its GPU away, as after a long sleep, and then have none for a while.
@@ -34,17 +37,29 @@ task play {
   var last_frame = await Window.next_frame()
   loop {
     now = await Window.next_frame()
-    (width, height) = Window.size()
-    session.advance(min((now - last_frame) / 1000.0, longest_frame), vec2(F32(width), F32(height)))
+    session.advance(min((now - last_frame) / 1000.0, longest_frame))
     last_frame = now
+    draw(scene, canvas)
+  }
+}
 
-    graphics.resize_to_display(canvas)
-    scene.draw(
-      canvas,
-      session.lookout.camera(),
-      Cast.new(session.forest, session.marks()),
-      F32(session.forest.time),
-    )
+fn draw(scene: Scene, canvas: HTMLCanvasElement) {
+  cast = Cast.new(session.forest)
+  var rings = if session.watched is some(nest) {
+    marks.around_family(session.forest, nest)
+  } else {
+    []
+  }
+
+  if pointer.mark() is some(ring) { rings.push(ring) }
+
+  session.fit_window()
+  graphics.resize_to_display(canvas)
+  scene.draw(canvas, session.lookout.camera(), cast, rings)
+  if session.watched is some(nest) and @close_up is some(small) {
+    graphics.resize_to_display(small)
+    aspect = F32(small.width) / F32(max(small.height, 1))
+    scene.draw(small, close_up_of(session.forest.hillside.nest_trees[nest], aspect), cast, [])
   }
 }
 
@@ -55,15 +70,24 @@ pub view Stage() {
     role="img"
     aria-label="A forest at dusk, where hornbills carry figs to families that are sealed in trees."
     on.mount={@screen = element}
-    on.pointerdown={session.press(event)}
-    on.pointermove={session.move(event)}
-    on.pointerup={session.lift(event)}
-    on.pointercancel={session.cancel(event)}
-    on.pointerleave={session.leave()}
+    on.pointerdown={pointer.press(event)}
+    on.pointermove={pointer.move(event)}
+    on.pointerup={pointer.lift(event)}
+    on.pointercancel={pointer.cancel(event)}
+    on.pointerleave={pointer.leave()}
     on.contextmenu.prevent={}
     on.wheel.prevent={session.follow(gestures.wheel(event, always_zooms: true))}
   ></canvas>
   if @has_gpu == false {
     <p role="alert" class="panel">"This page needs a browser that has WebGPU."</p>
   }
+}
+
+pub view CloseUp() {
+  <canvas
+    id="close-up"
+    role="img"
+    aria-label="The nest, close up"
+    on.mount={@close_up = element}
+  ></canvas>
 }

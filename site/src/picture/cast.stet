@@ -1,6 +1,7 @@
 // Everything in the picture that changes, gathered from the forest once for each frame.
 import gpu { Buffer }
 import graphics { RenderPass }
+import math { pi }
 import ../life/forest { Forest }
 import ./effects { Effects, Ring }
 import ./figs { Fig, Glow }
@@ -11,7 +12,12 @@ import ./light { Light }
 import ./martens { Prowler }
 import ./trails { Ribbon }
 
+// A shader's F32 would grow coarse after some hours, so its clock starts again after this many
+// seconds. That's a whole number of turns for everything that sways.
+const light_period = 200.0 * pi
+
 pub type Cast {
+  pub readonly time: F32,
   glows: Buffer<Glow>,
   ribbons: Buffer<Ribbon>,
   hollows: Buffer<Hollow>,
@@ -23,19 +29,19 @@ pub type Cast {
   rings: Buffer<Ring>,
 }
 
-// `marks` are the rings that show what the viewer is pointing at.
-pub fn Cast.new(forest: Forest, marks: [Ring]) -> Cast {
-  effects = Effects.of(forest)
+pub fn Cast.new(forest: Forest) -> Cast {
+  passing = Effects.of(forest)
   Cast {
-    glows: Buffer.of(figs.glows(forest) + effects.glows),
+    time: F32(forest.time.floor_mod(light_period)),
+    glows: Buffer.of(figs.glows(forest) + passing.glows),
     ribbons: Buffer.of(trails.ribbons(forest)),
     hollows: Buffer.of(hollows.all(forest)),
     sitters: Buffer.of(inmates.sitters(forest)),
     hatchlings: Buffer.of(inmates.hatchlings(forest)),
-    figs: Buffer.of(figs.on_trees(forest) + inmates.figs_being_eaten(forest) + effects.figs),
+    figs: Buffer.of(figs.on_trees(forest) + inmates.figs_being_eaten(forest) + passing.figs),
     martens: Buffer.of(martens.all(forest)),
-    birds: Buffer.of(hornbills.parents(forest) + effects.fledglings),
-    rings: Buffer.of(effects.rings + marks),
+    birds: Buffer.of(hornbills.parents(forest) + passing.fledglings),
+    rings: Buffer.of(passing.rings),
   }
 }
 
@@ -89,10 +95,5 @@ pub fn Cast.draw(self, edit pass: RenderPass, light: Light) {
     bird => bird.quad(),
     (pixel, bird) => bird.color_at(pixel.position_2d(), light),
   )
-  pass.draw_quads(
-    @rings,
-    :add,
-    ring => ring.quad(light),
-    (pixel, ring) => ring.color_at(pixel.position_2d(), light),
-  )
+  effects.draw_rings(edit pass, @rings, light)
 }

@@ -1,5 +1,7 @@
 // What marks an event for a few seconds. Effects have no state, since an event's age says where
 // each part of its effect is.
+import gpu { Buffer }
+import graphics { RenderPass }
 import shading { Quad, Rgb, Rgba, Vec2, abs, mix, random, rgb, saturate, sqrt, vec2 }
 import ../life/chronicle { Happening }
 import ../life/flight { Arc, Flight, Perch }
@@ -20,6 +22,15 @@ pub fn Ring.quad(self, light: Light) -> Quad { Quad.square(@at, @radius + light.
 
 pub fn Ring.color_at(self, at: Vec2, light: Light) -> Rgba {
   @color.with_alpha(saturate(1.2 - abs((at - @at).length() - @radius) / light.pixel / 1.6))
+}
+
+pub fn draw_rings(edit pass: RenderPass, rings: Buffer<Ring>, light: Light) {
+  pass.draw_quads(
+    rings,
+    :add,
+    ring => ring.quad(light),
+    (pixel, ring) => ring.color_at(pixel.position_2d(), light),
+  )
 }
 
 pub data Effects {

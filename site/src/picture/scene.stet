@@ -5,6 +5,7 @@ import graphics { Frame, RenderPass }
 import shading { Camera2d, Rgb, Vec2, black, exp, transparent, vec2 }
 import ../life/hillside { Hillside, Terrace }
 import ./cast { Cast }
+import ./effects { Ring }
 import ./ground
 import ./grove { Grove }
 import ./light { Light }
@@ -34,14 +35,15 @@ pub fn Scene.new(hillside: Hillside) -> Scene {
   Scene { layers }
 }
 
-pub fn Scene.draw(self, canvas: HTMLCanvasElement, camera: Camera2d, cast: Cast, time: F32) {
+pub fn Scene.draw(self, canvas: HTMLCanvasElement, camera: Camera2d, cast: Cast, marks: [Ring]) {
   var frame = Frame.new(canvas)
-  light = Light { time, pixel: camera.size.y / F32(frame.height) }
+  light = Light { time: cast.time, pixel: camera.size.y / F32(frame.height) }
   picture = frame.render_to_texture(frame.width, frame.height, transparent, (edit pass) => {
     pass.camera = camera
     pass.fill(pixel => light.sky(pixel.position_2d()))
     for layer in @layers { layer.draw(edit pass, light) }
     cast.draw(edit pass, light)
+    effects.draw_rings(edit pass, gpu.Buffer.of(marks), light)
   })
 
   frame.render_to_screen(black, (edit pass) => pass.fill(pixel => {

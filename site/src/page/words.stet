@@ -1,0 +1,70 @@
+// What the page says about one family.
+import ../life/forest { Forest }
+import ../rules/chick { Chick, full_growth }
+import ../rules/family { Family }
+import ../rules/ledger { father_of }
+import ../rules/mother { Verdict }
+import ../rules/provider { Begging }
+
+pub fn headline(family: Family) -> Str {
+  match family.stage {
+    :courting => "An empty hollow"
+    :sealed => "Sealed in"
+    :breaking_out => "Breaking out"
+    :helping => "The mother is out"
+  }
+}
+
+pub fn mothers_mind(family: Family) -> Str {
+  match family.stage {
+    :courting => "The pair will nest here again soon."
+    :sealed => reason_for(family.verdict())
+    _ if not family.chicks.any(chick => chick.is_in_nest()) => "No chick is left in the hollow."
+    _ if family.is_brood_raised() => "Her chicks are grown, and ready to fly."
+    :breaking_out => "Too little is coming. She's going to help."
+    :helping => "Two beaks bring figs, but nobody guards the chicks."
+  }
+}
+
+table reason_for(verdict: Verdict) -> Str {
+  :cannot_fly         => "She can't leave until her feathers have regrown."
+  :chicks_are_fed     => "She could fly, but her chicks are fed, so she guards them."
+  :deliveries_keep_up => "A chick is hungry, but enough is coming, so she stays."
+  :must_help          => "Too little is coming. She has made up her mind."
+}
+
+pub table sound_of(begging: Begging) -> Str {
+  :silence   => "silence"
+  :murmur    => "a murmur"
+  :calling   => "calling"
+  :clamor    => "a clamor"
+  :screaming => "screaming"
+}
+
+pub fn state_of(chick: Chick) -> Text {
+  match chick.life {
+    :egg(_) => "Egg"
+    :nestling => "Chick, {chick.growth * 100 / full_growth}% grown"
+    :fledged => "Fledged"
+    :starved => "Starved"
+    :taken => "Taken by a marten"
+  }
+}
+
+pub fn fathers_errand(forest: Forest, nest: Size) -> Text {
+  bird = forest.birds[father_of(nest)]
+  load = forest.ledger.parents[father_of(nest)].load
+  match bird.errand {
+    :look_at(_) => "is looking for figs"
+    :gather_at(_) => "is in a fig tree"
+    _ if bird.is_home(forest.time) => "is at the slit"
+    _ if load == 0 => "is flying home with nothing"
+    else => "is flying home with {load.with_noun("fig", "figs")}"
+  }
+}
+
+pub fn fathers_memory(forest: Forest, nest: Size) -> Text {
+  heard = forest.ledger.parents[father_of(nest)].heard
+  seconds = (forest.time - forest.birds[father_of(nest)].listened_at).to_int_clamped()
+  "{sound_of(heard)}, {seconds} s ago"
+}

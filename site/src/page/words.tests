@@ -1,0 +1,37 @@
+// Each thing that's said of a mother in turn, as one brood is raised on a fig every `gap` seconds.
+fn story(gap: Int) -> List<Text> {
+  var family = Family.new(50), lines = List<Text>()
+  family.seal_in(3)
+  for second in 0..300 {
+    line = "{headline(family)}: {mothers_mind(family)}"
+    if not lines.has(line) { lines.push(line) }
+    if second % gap == 0 { _ = family.feed() }
+    family.pass_second()
+  }
+
+  lines
+}
+
+test "a well fed mother guards her chicks until they're grown" {
+  expect story(gap: 1) == [
+    "Sealed in: She can't leave until her feathers have regrown.",
+    "Sealed in: She could fly, but her chicks are fed, so she guards them.",
+    "Breaking out: Her chicks are grown, and ready to fly.",
+    "The mother is out: Her chicks are grown, and ready to fly.",
+    "The mother is out: No chick is left in the hollow.",
+    "An empty hollow: The pair will nest here again soon.",
+  ]
+}
+
+test "a poorly fed mother says why she leaves" {
+  expect story(gap: 4)[1..5] == [
+    "Sealed in: She could fly, but her chicks are fed, so she guards them.",
+    "Sealed in: Too little is coming. She has made up her mind.",
+    "Breaking out: Too little is coming. She's going to help.",
+    "The mother is out: Two beaks bring figs, but nobody guards the chicks.",
+  ]
+}
+
+test "a chick's growth is given as a share of the whole" {
+  expect state_of(Chick { life: :nestling, growth: 50 }) == "Chick, 25% grown"
+}

@@ -1,0 +1,28 @@
+// Rings that pick out what the viewer is pointing at or following.
+import shading { gray }
+import ../life/forest { Forest }
+import ../life/hillside { FigTree, NestTree }
+import ../rules/ledger { father_of, mother_of }
+import ./effects { Ring, ripen_color, strip_color }
+
+pub fn around_fig_tree(tree: FigTree, will_ripen: Bool) -> Ring {
+  color = if will_ripen { ripen_color } else { strip_color }
+  Ring { at: tree.crown, radius: 60 * tree.scale, color: color * 0.6 }
+}
+
+pub fn around_nest(tree: NestTree) -> Ring {
+  Ring { at: tree.hollow, radius: 27 * tree.scale, color: gray(1.4) }
+}
+
+// The nest, and each parent that's away from it.
+pub fn around_family(forest: Forest, nest: Size) -> List<Ring> {
+  var rings: List<Ring> = [around_nest(forest.hillside.nest_trees[nest])]
+  for parent in [father_of(nest), mother_of(nest)] {
+    bird = forest.birds[parent]
+    if bird.is_home(forest.time) { continue }
+    (arc, progress) = (bird.flight.arc, bird.flight.progress(forest.time))
+    rings.push(Ring { at: arc.point(progress), radius: 16 * arc.scale(progress), color: gray(1) })
+  }
+
+  rings
+}
