@@ -2,6 +2,8 @@
 
 @palette { color: #f2a93b; gray: cool }
 
+:root { --font-heading: "Iowan Old Style", Palatino, Georgia, serif; }
+
 html, body { margin: 0; height: 100%; overflow: hidden; background: #07141c; }
 main { position: fixed; inset: 0; }
 #forest { position: absolute; inset: 0; width: 100%; height: 100%; touch-action: none; }

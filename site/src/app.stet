@@ -1,6 +1,7 @@
 // The page: the forest fills the window, and a few controls float over it.
 import extra/gestures
 import extra/zoomable/buttons
+import ./page/banner { Banner }
 import ./page/card { Card }
 import ./page/lookout { closest_zoom }
 import ./page/session
@@ -20,6 +21,7 @@ task follow_a_first_family {
 view Page() {
   <main class="dark" on.keydown={press_key(event)}>
     <Stage/>
+    <Banner/>
     if session.watched is some(nest) { <Card nest={nest}/> }
     <Toolbar/>
     <buttons.Buttons

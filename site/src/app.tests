@@ -290,6 +290,36 @@ test "stripping the trees near a family brings its mother out" {
   expect tab.texts(css(".family h2")) == ["Sealed in"]
 }
 
+test "the census counts the mothers, and what has become of their chicks" {
+  set_time_limit(8m)
+  tab = open_forest()
+  var world = Forest.new(1)
+  expect tab.texts(css(".census p")) == ["Chicks: 0 fledged, 0 starved, 0 taken by martens"]
+
+  tab.set_frame_rate(4)
+  run_for(tab, 20s)
+  shown = tab.texts(css(".census li")) + tab.texts(css(".census p"))
+
+  // The page's forest has moved on by about 20 seconds, so it has to match one of these ticks.
+  world.advance(19.0)
+  expected = List.filled_by(20, _ => {
+    world.advance(0.1)
+    census_of(world)
+  })
+
+  expect expected.has(shown)
+}
+
+fn census_of(world: Forest) -> List<Text> {
+  (families, tally) = (world.ledger.families, world.chronicle.tally)
+  [
+    "{families.count(family => family.stage is :sealed | :breaking_out)} mothers sealed in",
+    "{families.count(family => family.stage == :helping)} out helping",
+    "{families.count(family => family.worst_hunger() >= 85)} nests starving",
+    "Chicks: {tally.fledged} fledged, {tally.starved} starved, {tally.taken} taken by martens",
+  ]
+}
+
 test "zooming in enlarges the middle, and a drag slides the forest" {
   set_time_limit(8m)
   tab = open_forest()

@@ -3,6 +3,7 @@
 import ../rules/family { Eater, Raid }
 import ../rules/ledger { Ledger, father_of, mother_of, nest_of }
 import ../rules/mother { Patience }
+import ./census { Census }
 import ./chronicle { Chronicle, Tally }
 import ./dice { Dice }
 import ./flight { Flight, Perch }
@@ -17,6 +18,10 @@ const nests_to_a_marten = 20
 // The pairs begin nesting over this many seconds. That time passes before anyone is watching, so
 // that the first picture has families at every stage.
 const settling_seconds = 170
+
+// A census is taken every two seconds, and this many are kept.
+pub const history_length = 90
+const ticks_to_a_census = 2 * ticks_a_second
 
 // A flight is remembered for this long after it ends.
 pub const trail_seconds = 22
@@ -40,6 +45,7 @@ pub type Forest {
   pub readonly martens: List<Marten>,
   pub readonly trails: List<Trail> = [],
   pub readonly chronicle: Chronicle = Chronicle.new(),
+  pub readonly history: List<Census> = [],
   pub readonly time: F64 = 0.0,
   ticks: Int = 0,
   dice: Dice,
@@ -95,6 +101,7 @@ fn Forest.tick(edit self, now: F64) {
     @chronicle.forget_old(now)
   }
 
+  if @ticks % ticks_to_a_census == 0 { @take_census() }
   for nest in turn..@nests.size by ticks_a_second { @pass_second_in(nest, now) }
   for parent in 0..@birds.size {
     if @is_outside(parent) { @move_bird(parent, now) }
@@ -103,6 +110,11 @@ fn Forest.tick(edit self, now: F64) {
   for k in 0..@martens.size {
     if @martens[k].progress(now) == 1 { @martens[k] = @next_step_of(@martens[k], now) }
   }
+}
+
+fn Forest.take_census(edit self) {
+  @history.push(Census.of(@ledger.families))
+  if @history.size > history_length { _ = @history.remove(0) }
 }
 
 pub fn Forest.is_outside(self, parent: Size) -> Bool {

@@ -1,0 +1,35 @@
+.title { position: absolute; top: 0.9rem; left: 1.2rem; pointer-events: none; color: #fff3e0; text-shadow: 0 1px 8px #1a1040; }
+h1 { margin: 0; font: 500 2rem/1.1 var(--font-heading); letter-spacing: 0.01em; }
+.title p { margin: 0.25rem 0 0; font-size: 0.9rem; }
+
+.census {
+  top: 0.75rem;
+  right: 0.75rem;
+  display: grid;
+  grid-template-columns: auto 9.5rem;
+  gap: 0.3rem 0.8rem;
+  padding: 0.55rem 0.8rem;
+  font-size: 0.8rem;
+  font-variant-numeric: tabular-nums;
+  pointer-events: none;
+}
+
+ul { margin: 0; padding: 0; list-style: none; }
+li { margin: 0; line-height: 1.45; }
+b { display: inline-block; min-width: 3ch; text-align: right; color: var(--tone); }
+svg { width: 100%; height: 3.4rem; overflow: visible; }
+polyline { fill: none; stroke: var(--tone); stroke-width: 1.5; vector-effect: non-scaling-stroke; }
+.census p { grid-column: 1 / -1; margin: 0; font-size: 0.74rem; color: #b9c8ce; }
+
+.sealed { --tone: #ffbb55; }
+.helping { --tone: #5ccbf2; }
+.hungry { --tone: #ff6b78; }
+
+@media (max-width: 820px), (max-height: 500px) {
+  .title { top: 0.6rem; left: 0.8rem; right: 0.8rem; }
+  h1 { font-size: 1.4rem; }
+  .title p { font-size: 0.75rem; }
+  .census { top: 4rem; right: auto; left: 0.5rem; display: block; padding: 0.2rem 0.6rem; font-size: 0.7rem; }
+  ul { display: flex; gap: 0.6rem; }
+  svg, .census p { display: none; }
+}

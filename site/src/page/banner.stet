@@ -1,0 +1,39 @@
+// The title, and the counts that also say what the colors mean.
+import ../life/census { Census }
+import ../life/forest { history_length }
+import ./session
+
+pub view Banner() {
+  live now = Census.of(session.forest.ledger.families)
+  live tally = session.forest.chronicle.tally
+
+  <header class="title">
+    <h1>"The Sealed Nursery"</h1>
+    <p>"Touch a fig tree to ripen it, or a glowing hollow to follow its family."</p>
+  </header>
+  <section class="panel census" aria-label="Census">
+    <ul>
+      <li class="sealed"><b>"{@now.sealed}"</b>" mothers sealed in"</li>
+      <li class="helping"><b>"{@now.helping}"</b>" out helping"</li>
+      <li class="hungry"><b>"{@now.hungry}"</b>" nests starving"</li>
+    </ul>
+    <History/>
+    <p>"Chicks: {@tally.fledged.with_commas()} fledged, {@tally.starved.with_commas()} starved, {@tally.taken.with_commas()} taken by martens"</p>
+  </section>
+}
+
+view History() {
+  live history = session.forest.history
+  live top = session.forest.nests.size
+
+  <svg viewBox="0 0 {history_length - 1} {@top}" preserveAspectRatio="none" role="img" aria-label="The same counts over the last few minutes">
+    <polyline class="sealed" points={line(@history.map(census => @top - census.sealed))}/>
+    <polyline class="helping" points={line(@history.map(census => @top - census.helping))}/>
+    <polyline class="hungry" points={line(@history.map(census => @top - census.hungry))}/>
+  </svg>
+}
+
+// The newest height is at the right edge.
+fn line(heights: [Int]) -> Text {
+  List.filled_by(heights.size, k => "{history_length - heights.size + k},{heights[k]}").join(" ")
+}
