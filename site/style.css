@@ -23,3 +23,8 @@ main { position: fixed; inset: 0; }
 
 .toolbar { bottom: 0.75rem; left: 50%; translate: -50%; display: flex; gap: 0.25rem; padding: 0.35rem; }
 .toolbar [aria-pressed="true"] { color: #1c1204; background: #f6b854; }
+
+/* A narrow window has no room beside the toolbar, so the zoom buttons' corner moves up. */
+.zoom { position: absolute; right: 0.25rem; bottom: 0.5rem; }
+@media (max-width: 820px) { .zoom { bottom: auto; top: 8.6rem; } }
+@media (max-width: 440px) { .toolbar .segmented svg { display: none; } }

@@ -336,6 +336,31 @@ test "zooming in enlarges the middle, and a drag slides the forest" {
   expect brightness(tab.color_at(forest_canvas, 685.0, 65.0)) < 680
 }
 
+test "keys choose a tool, pause, and open the help" {
+  tab = open_tab("/")
+  tab.press("s")
+  tab.press("p")
+  expect tab.attribute("Strip", "aria-pressed") == "true"
+  expect tab.attribute("Ripen", "aria-pressed") == "false"
+  expect tab.attribute("Pause", "aria-pressed") == "true"
+  tab.press("?")
+  expect tab.has_text(role(:dialog), "Blue is a hollow that she has left")
+  tab.click("Back to the forest")
+  expect tab.count(role(:dialog)) == 0
+}
+
+test "on a phone the panels fit the screen, and don't cover each other" {
+  set_time_limit(8m)
+  tab = open_tab("/")
+  tab.resize(360, 700)
+  boxes = [".family", ".toolbar", ".census", ".title"].map(name => tab.bounding_box(css(name)))
+    + [tab.bounding_box("Zoom in")]
+  for k, box in boxes {
+    expect box.x >= 0.0 and box.x + box.width <= 360.0 and box.y + box.height <= 700.0
+    for other in boxes[..k] { expect not box.overlaps(other) }
+  }
+}
+
 test "a browser that has no GPU is told so" {
   tab = open_tab("/")
   expect tab.texts(role(:alert)) == ["This page needs a browser that has WebGPU."]

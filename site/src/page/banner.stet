@@ -1,7 +1,7 @@
 // The title, and the counts that also say what the colors mean.
 import ../life/census { Census }
 import ../life/forest { history_length }
-import ./session
+import ./session { Tool }
 
 pub view Banner() {
   live now = Census.of(session.forest.ledger.families)
@@ -9,7 +9,7 @@ pub view Banner() {
 
   <header class="title">
     <h1>"The Sealed Nursery"</h1>
-    <p>"Touch a fig tree to ripen it, or a glowing hollow to follow its family."</p>
+    <p>{hint_for(session.tool)}</p>
   </header>
   <section class="panel census" aria-label="Census">
     <ul>
@@ -20,6 +20,12 @@ pub view Banner() {
     <History/>
     <p>"Chicks: {@tally.fledged.with_commas()} fledged, {@tally.starved.with_commas()} starved, {@tally.taken.with_commas()} taken by martens"</p>
   </section>
+}
+
+table hint_for(tool: Tool) -> Str {
+  :ripen => "Touch a fig tree to ripen it, or a hollow to look inside."
+  :strip => "Sweep across the forest to strip its fig trees bare."
+  :explore => "Drag to wander, and touch a hollow to look inside."
 }
 
 view History() {

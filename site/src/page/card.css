@@ -31,3 +31,21 @@ header p { margin: 0.15rem 0 0; min-height: 2.6em; color: #cfdbe0; }
 
 footer { display: flex; gap: 0.3rem; }
 footer button { flex: auto; padding-inline: 0.4rem; font-size: 0.78rem; }
+
+/* On a small screen the card is a strip above the toolbar, with the close-up beside the words. */
+@media (max-width: 820px), (max-height: 560px) {
+  .family {
+    bottom: 4.3rem;
+    left: 0.5rem;
+    grid-template-columns: 7.5rem 1fr;
+    gap: 0.3rem 0.6rem;
+    width: min(26rem, 100% - 1rem);
+    padding: 0.5rem;
+    font-size: 0.72rem;
+  }
+
+  .family :global(canvas) { grid-row: 1 / 3; width: 100%; height: 7rem; margin: 0; border-radius: 8px; }
+  h2 { font-size: 0.95rem; }
+  .signs { display: none; }
+  footer { grid-column: 1 / -1; }
+}

@@ -7,9 +7,10 @@ pub const closest_zoom: F32 = 12
 const forest_size = vec2(hillside.width, hillside.height)
 
 // At a `zoom` of 1.0 the forest just covers the window. Places in the window are in CSS pixels.
+// The first `center` is a little high, so that a wide window keeps some sky.
 pub type Lookout {
   pub readonly zoom: F32 = 1,
-  center: Vec2 = forest_size / 2,
+  center: Vec2 = forest_size * vec2(0.5, 0.44),
   window: Vec2 = forest_size,
 }
 

@@ -1,6 +1,7 @@
 // The buttons along the bottom of the window.
 import icons { Icon }
 import widgets/tooltips
+import ./help
 import ./session { Tool }
 
 pub view Toolbar() {
@@ -22,6 +23,9 @@ pub view Toolbar() {
     <Toggle label="Fast forward" is_on={session.speed > 1} on.toggle={session.toggle_speed()}>
       <Icon name={icons.fast_forward}/>
     </Toggle>
+    <button class="ghost icon" aria-label="Help" data-tip="Help" on.click={help.open()}>
+      <Icon name={icons.info}/>
+    </button>
   </div>
   <tooltips.Tooltips/>
 }

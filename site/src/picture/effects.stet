@@ -2,7 +2,7 @@
 // each part of its effect is.
 import gpu { Buffer }
 import graphics { RenderPass }
-import shading { Quad, Rgb, Rgba, Vec2, abs, mix, random, rgb, saturate, sqrt, vec2 }
+import shading { Quad, Rgb, Rgba, Vec2, abs, mix, random, rgb, saturate, smoothstep, sqrt, vec2 }
 import ../life/chronicle { Happening }
 import ../life/flight { Arc, Flight, Perch }
 import ../life/forest { Forest }
@@ -72,7 +72,7 @@ fn Effects.add(edit self, happening: Happening, trees: Hillside, now: F64) {
     }
     :fledged(nest) => {
       flight = first_flight(trees.nest_trees[nest], happening.time)
-      if now < flight.end() { @fledglings.push(hornbills.in_flight(flight, now)) }
+      if now < flight.end() { @fledglings.push(fledgling_on(flight, now)) }
     }
   }
 }
@@ -116,14 +116,21 @@ fn Effects.add_rubble(edit self, tree: NestTree, age: F32) {
   }
 }
 
-// A young bird climbs away toward the sun, until it's too small to see.
-pub fn first_flight(tree: NestTree, start: F64) -> Flight {
+// A young bird climbs away toward the sun.
+fn first_flight(tree: NestTree, start: F64) -> Flight {
   scatter = random(start.to_int_clamped() + tree.hollow.x.to_int_clamped())
   from = Perch { at: tree.place(hollows.slit.x + 5, hollows.slit.y), scale: tree.scale * 0.7 }
   to = Perch {
     at: vec2(mix(tree.hollow.x, sun.x, 0.35 + scatter * 0.3), 30 + scatter * 100),
-    scale: 0.06,
+    scale: 0.32,
   }
 
   Flight { arc: Arc.new(from, to, 0.12), start, seconds: chronicle.remembered_seconds }
+}
+
+// At the end of its flight it dwindles until it's too small to see.
+fn fledgling_on(flight: Flight, now: F64) -> Hornbill {
+  var bird = hornbills.in_flight(flight, now)
+  bird.pose.scale *= mix(1, 0.05, smoothstep(0.85, 1, flight.progress(now)))
+  bird
 }

@@ -11,7 +11,7 @@ const segments = 20
 
 const laden_color = rgb(0.95, 0.42, 0.07)
 const mother_color = rgb(0.08, 0.55, 0.95)
-const searching_color = rgb(0.2, 0.12, 0.26)
+const searching_color = rgb(0.13, 0.075, 0.2)
 
 // The flight took `seconds`, and began `age` seconds ago.
 pub data Ribbon { arc: Arc, seconds: F32, age: F32, color: Rgb }

@@ -1,0 +1,8 @@
+h2 { font-family: var(--font-heading); outline: none; }
+p { color: inherit; }
+.legend { margin: 0 0 1rem; padding: 0; list-style: none; }
+.legend li::before { content: "●"; margin-right: 0.5em; color: var(--tone); }
+.amber { --tone: #ffbb55; }
+.blue { --tone: #5ccbf2; }
+.red { --tone: #ff6b78; }
+.violet { --tone: #a98ad1; }
