@@ -11,6 +11,7 @@ import ./rules/ledger { father_of }
 with test_tabs
 
 const forest_canvas = css("#forest")
+const first_sun = vec2(1135, 96)
 
 // At this size the whole forest shows, at half a pixel to each of its units. It's paused
 // before its first tick, so it's the same as a new Forest.
@@ -35,11 +36,19 @@ fn look(tab: BrowserTab) -> ignorable BrowserTab {
 
 fn brightness(color: TestColor) -> Int { color.r + color.g + color.b }
 
-test "the sun is low over a hillside that's darker toward the viewer" {
+test "the sun is low over a dark hillside, and three minutes later it has set" {
   set_time_limit(8m)
   tab = look(open_forest())
-  expect brightness(tab.color_at(forest_canvas, 685.0, 65.0)) > 680
+  expect brightness(color_of(tab, first_sun)) > 680
   expect brightness(tab.color_at(forest_canvas, 100.0, 620.0)) < 150
+
+  tab.set_frame_rate(4)
+  tab.click("Fast forward")
+  run_for(tab, 40s)
+  tab.set_frame_rate(60)
+  wait(250ms)
+  night = color_of(look(tab), first_sun)
+  expect brightness(night) < 300 and night.b > night.r
 }
 
 fn color_of(tab: BrowserTab, at: Vec2) -> TestColor {
@@ -332,8 +341,8 @@ test "zooming in enlarges the middle, and a drag slides the forest" {
   look(tab)
 
   // The drag stops at the top edge, so the window's corner is at (700, 0) in the forest.
-  expect brightness(tab.color_at(forest_canvas, 670.0, 130.0)) > 680
-  expect brightness(tab.color_at(forest_canvas, 685.0, 65.0)) < 680
+  expect brightness(color_of(tab, (first_sun - vec2(700, 0)) * 2)) > 680
+  expect brightness(color_of(tab, first_sun)) < 680
 }
 
 test "keys choose a tool, pause, and open the help" {

@@ -18,13 +18,15 @@ pub view Banner() {
       <li class="hungry"><b>"{@now.hungry}"</b>" nests starving"</li>
     </ul>
     <History/>
-    <p>"Chicks: {@tally.fledged.with_commas()} fledged, {@tally.starved.with_commas()} starved, {@tally.taken.with_commas()} taken by martens"</p>
+    <p>
+      "Chicks: {@tally.fledged.with_commas()} fledged, {@tally.starved.with_commas()} starved, {@tally.taken.with_commas()} taken by martens"
+    </p>
   </section>
 }
 
 table hint_for(tool: Tool) -> Str {
-  :ripen => "Touch a fig tree to ripen it, or a hollow to look inside."
-  :strip => "Sweep across the forest to strip its fig trees bare."
+  :ripen   => "Touch a fig tree to ripen it, or a hollow to look inside."
+  :strip   => "Sweep across the forest to strip its fig trees bare."
   :explore => "Drag to wander, and touch a hollow to look inside."
 }
 
@@ -32,7 +34,12 @@ view History() {
   live history = session.forest.history
   live top = session.forest.nests.size
 
-  <svg viewBox="0 0 {history_length - 1} {@top}" preserveAspectRatio="none" role="img" aria-label="The same counts over the last few minutes">
+  <svg
+    viewBox="0 0 {history_length - 1} {@top}"
+    preserveAspectRatio="none"
+    role="img"
+    aria-label="The same counts over the last few minutes"
+  >
     <polyline class="sealed" points={line(@history.map(census => @top - census.sealed))}/>
     <polyline class="helping" points={line(@history.map(census => @top - census.helping))}/>
     <polyline class="hungry" points={line(@history.map(census => @top - census.hungry))}/>

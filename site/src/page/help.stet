@@ -60,7 +60,9 @@ pub view Help() {
       <li class="red">"Red is a hollow where a chick is starving."</li>
       <li class="violet">"Violet is the path of an empty beak."</li>
     </ul>
-    <p>"Scroll or pinch to zoom. The arrow keys, or a drag with the right button, move the view."</p>
+    <p>
+      "Scroll or pinch to zoom. The arrow keys, or a drag with the right button, move the view."
+    </p>
     <shortcuts.Sheet commands={@commands}/>
     <button class="primary" on.click={@is_open = false}>"Back to the forest"</button>
   </dialog.Dialog>

@@ -1,7 +1,6 @@
 // Everything in the picture that changes, gathered from the forest once for each frame.
 import gpu { Buffer }
 import graphics { RenderPass }
-import math { pi }
 import ../life/forest { Forest }
 import ./effects { Effects, Ring }
 import ./figs { Fig, Glow }
@@ -12,12 +11,8 @@ import ./light { Light }
 import ./martens { Prowler }
 import ./trails { Ribbon }
 
-// A shader's F32 would grow coarse after some hours, so its clock starts again after this many
-// seconds. That's a whole number of turns for everything that sways.
-const light_period = 200.0 * pi
-
 pub type Cast {
-  pub readonly time: F32,
+  pub readonly time: F64,
   glows: Buffer<Glow>,
   ribbons: Buffer<Ribbon>,
   hollows: Buffer<Hollow>,
@@ -32,7 +27,7 @@ pub type Cast {
 pub fn Cast.new(forest: Forest) -> Cast {
   passing = Effects.of(forest)
   Cast {
-    time: F32(forest.time.floor_mod(light_period)),
+    time: forest.time,
     glows: Buffer.of(figs.glows(forest) + passing.glows),
     ribbons: Buffer.of(trails.ribbons(forest)),
     hollows: Buffer.of(hollows.all(forest)),

@@ -10,7 +10,7 @@ import ../life/hillside { FigTree, Hillside, NestTree }
 import ./figs { Fig, Glow }
 import ./hollows
 import ./hornbills { Hornbill }
-import ./light { Light, sun }
+import ./light { Light }
 
 pub const ripen_color = rgb(1.4, 0.7, 0.12)
 pub const strip_color = rgb(0.75, 0.45, 1.3)
@@ -116,12 +116,12 @@ fn Effects.add_rubble(edit self, tree: NestTree, age: F32) {
   }
 }
 
-// A young bird climbs away toward the sun.
+// A young bird climbs away toward the mountains.
 fn first_flight(tree: NestTree, start: F64) -> Flight {
   scatter = random(start.to_int_clamped() + tree.hollow.x.to_int_clamped())
   from = Perch { at: tree.place(hollows.slit.x + 5, hollows.slit.y), scale: tree.scale * 0.7 }
   to = Perch {
-    at: vec2(mix(tree.hollow.x, sun.x, 0.35 + scatter * 0.3), 30 + scatter * 100),
+    at: vec2(mix(tree.hollow.x, hillside.width * 0.6, 0.35 + scatter * 0.3), 30 + scatter * 100),
     scale: 0.32,
   }
 

@@ -1,52 +1,39 @@
-// The dusk that everything is seen by: the sky, and the mist that lies between the terraces.
-import shading { Rgb, Vec2, exp, mix, noise, rgb, saturate, sin, smoothstep, vec2 }
+// The light that everything is seen by. The sun never climbs high: it skims the mountains, sinks
+// behind them for a short blue night, and comes round again in about five minutes.
+import math { pi }
+import shading { Rgb, Vec2, direction, exp, rgb, saturate, smoothstep, vec2 }
 
-const horizon: F32 = 265
-pub const sun = vec2(1370, 150)
+// A shader's F32 would grow coarse after some hours, so its clock starts again after this many
+// seconds. That's a whole number of turns for the sun, and for everything that sways.
+const period = 200.0 * pi
 
 // `time` is in seconds, and `pixel` is the size of one of the picture's pixels in the forest.
-pub data Light { time: F32, pixel: F32 }
+// `night` runs from 0.0 to 1.0.
+pub data Light { time: F32, pixel: F32, sun: Vec2, night: F32 }
 
-pub fn Light.sunlight(self) -> Rgb { rgb(1.0, 0.5, 0.24) }
+pub fn Light.new(forest_time: F64, pixel: F32) -> Light {
+  time = F32(forest_time.floor_mod(period))
+  orbit = direction(time * 0.02 - 1.7)
+  sun = vec2(1080, 190) - orbit * vec2(430, 95)
+  night = smoothstep(0.15, -0.75, orbit.y)
+  Light { time, pixel, sun: sun + vec2(0, night * 90), night }
+}
 
-// The color of the air in front of something at this depth. It's warmer toward the sun.
+pub fn Light.sunlight(self) -> Rgb { rgb(1.0, 0.5, 0.24).mix(rgb(0.07, 0.14, 0.3), @night) }
+
+// The color of the air in front of something at this depth. It's brighter toward the sun.
 pub fn Light.haze(self, at: Vec2, depth: F32) -> Rgb {
   near = rgb(0.004, 0.024, 0.04)
-  far = rgb(0.04, 0.05, 0.135)
-  glare = exp(((at - sun) / vec2(620, 140)).length() * -1.4)
+  far = rgb(0.04, 0.05, 0.135).mix(rgb(0.01, 0.028, 0.08), @night)
+  glare = exp(((at - @sun) / vec2(620, 140)).length() * -1.4)
   near.mix(far, depth * depth) + @sunlight() * (glare * 0.5 * depth)
 }
 
 // How a surface of this color looks through the air.
 pub fn Light.through_air(self, color: Rgb, at: Vec2, depth: F32) -> Rgb {
-  color.mix(@haze(at, depth), 0.05 + depth * depth * 0.6)
+  lit = color * rgb(1, 1, 1).mix(rgb(0.4, 0.55, 0.85), @night)
+  lit.mix(@haze(at, depth), 0.05 + depth * depth * 0.6)
 }
 
 // How much of a pixel is covered by a shape whose outline is this far away.
 pub fn Light.coverage(self, distance: F32) -> F32 { saturate(0.5 - distance / @pixel) }
-
-pub fn Light.sky(self, at: Vec2) -> Rgb {
-  height = saturate(1 - at.y / horizon)
-  from_sun = (at - sun).length()
-  var color = rgb(0.62, 0.24, 0.2).mix(rgb(0.045, 0.05, 0.17), smoothstep(0.1, 1.05, height))
-    + @sunlight() * (exp(from_sun / -230) * 0.8)
-  color = color.mix(rgb(2.6, 1.7, 0.8), @coverage(from_sun - 38))
-
-  drift = sin(@time * 0.01) * 4
-  streaks = noise(vec2(at.x / 330 + drift, at.y / 19)) * noise(vec2(at.x / 90, at.y / 9 + drift))
-  cloud = rgb(0.2, 0.1, 0.2) + @sunlight() * exp(from_sun / -380)
-  color = color.mix(cloud, smoothstep(0.25, 0.7, streaks) * 0.55)
-
-  for range in 0..3 {
-    nearness = F32(range)
-    peak = 128 + nearness * 42 + mountains(at.x / (310 - nearness * 60) + nearness * 7.3) * 78
-    slope = @haze(at, 1.5 - nearness * 0.2) * mix(0.85, 1.2, saturate((at.y - peak) / 70))
-    color = color.mix(slope, @coverage(peak - at.y))
-  }
-
-  color
-}
-
-fn mountains(x: F32) -> F32 {
-  noise(vec2(x, 0)) * 0.72 + noise(vec2(x * 3.1, 5)) * 0.22 + noise(vec2(x * 11, 9)) * 0.06
-}

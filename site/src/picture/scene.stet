@@ -10,6 +10,7 @@ import ./ground
 import ./grove { Grove }
 import ./light { Light }
 import ./plants { Leaf, Limb }
+import ./sky
 
 data Layer {
   terrace: Terrace,
@@ -37,10 +38,10 @@ pub fn Scene.new(hillside: Hillside) -> Scene {
 
 pub fn Scene.draw(self, canvas: HTMLCanvasElement, camera: Camera2d, cast: Cast, marks: [Ring]) {
   var frame = Frame.new(canvas)
-  light = Light { time: cast.time, pixel: camera.size.y / F32(frame.height) }
+  light = Light.new(cast.time, camera.size.y / F32(frame.height))
   picture = frame.render_to_texture(frame.width, frame.height, transparent, (edit pass) => {
     pass.camera = camera
-    pass.fill(pixel => light.sky(pixel.position_2d()))
+    pass.fill(pixel => sky.color(pixel.position_2d(), light))
     for layer in @layers { layer.draw(edit pass, light) }
     cast.draw(edit pass, light)
     effects.draw_rings(edit pass, gpu.Buffer.of(marks), light)
