@@ -10,8 +10,9 @@ const year_seconds = 300.0
 const figs_ripened_a_second = 16
 const figs_rotted_a_second = 12
 
-// A tree that the viewer has touched stays as it was left for longer than it would by itself.
-const gift_seconds = 60
+// A tree that the viewer has ripened goes on bearing for a while, or a flock would empty it at
+// once. One that's been stripped stays bare for longer than it would by itself.
+const gift_seconds = 35
 const stripped_seconds = 110
 
 pub type Phase = bare | ripening | ripe
@@ -60,7 +61,7 @@ fn next_cycle(ended: Phase, edit dice: Dice) -> Cycle {
 
 pub fn Orchard.ripen(edit self, tree: Size, edit ledger: Ledger) {
   ledger.ripen(tree, full_crop)
-  @cycles[tree] = Cycle { phase: :ripe, seconds_left: gift_seconds }
+  @cycles[tree] = Cycle { phase: :ripening, seconds_left: gift_seconds }
 }
 
 pub fn Orchard.strip(edit self, tree: Size, edit ledger: Ledger) {

@@ -28,3 +28,11 @@ test "a ripened tree stays full for a minute, and a stripped one stays bare" {
   orchard.strip(0, edit ledger)
   expect crops_over(60, edit orchard, edit ledger).all(crop => crop == 0)
 }
+
+test "a ripened tree makes up for what's picked" {
+  var dice = Dice.new(1), ledger = Ledger.new(1, [])
+  var orchard = Orchard.new(1, edit dice)
+  orchard.ripen(0, edit ledger)
+  ledger.shed(0, 40)
+  expect crops_over(3, edit orchard, edit ledger) == [276, 292, full_crop]
+}

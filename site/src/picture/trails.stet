@@ -13,16 +13,22 @@ const laden_color = rgb(0.95, 0.42, 0.07)
 const mother_color = rgb(0.08, 0.55, 0.95)
 const searching_color = rgb(0.13, 0.075, 0.2)
 
-// The flight took `seconds`, and began `age` seconds ago.
-pub data Ribbon { arc: Arc, seconds: F32, age: F32, color: Rgb }
+// An empty beak's path fades sooner, or a famine would bury the fans in a tangle.
+const searching_seconds = 8
+
+// The flight took `seconds`, and began `age` seconds ago. Each part of it shows for `lifetime`.
+pub data Ribbon { arc: Arc, seconds: F32, age: F32, lifetime: F32, color: Rgb }
 
 pub fn ribbons(forest: Forest) -> List<Ribbon> {
-  forest.trails.map(trail => Ribbon {
+  all = forest.trails.map(trail => Ribbon {
     arc: trail.flight.arc,
     seconds: trail.flight.seconds,
     age: F32(forest.time - trail.flight.start),
+    lifetime: if trail.is_laden { trail_seconds } else { searching_seconds },
     color: color_of(trail),
   })
+
+  all.filter(ribbon => ribbon.age < ribbon.seconds + ribbon.lifetime)
 }
 
 fn color_of(trail: Trail) -> Rgb {
@@ -42,8 +48,8 @@ fn Ribbon.corner(self, number: Size, light: Light) -> (Vec2, Point) {
   (at, Point { side, age: @age - progress * @seconds, progress })
 }
 
-fn Point.strength(self) -> F32 {
-  fading = smoothstep(trail_seconds, 0, @age) * 0.7 + exp(@age * -1.2) * 0.9
+fn Point.strength(self, lifetime: F32) -> F32 {
+  fading = smoothstep(lifetime, 0, @age) * 0.7 + exp(@age * -1.2) * 0.9
   ends = smoothstep(0, 0.06, @progress) * smoothstep(1, 0.97, @progress)
   fading * ends * saturate(1 - abs(@side))
 }
@@ -58,8 +64,8 @@ pub fn draw(edit pass: RenderPass, ribbons: Buffer<Ribbon>, light: Light) {
     (number, k) => {
       ribbon = try ribbons.items().get(k)
       (at, point) = ribbon.corner(number, light)
-      (camera.project(at), (point, ribbon.color))
+      (camera.project(at), (point, ribbon.color, ribbon.lifetime))
     },
-    (_, (point, color), _) => color.with_alpha(point.strength()),
+    (_, (point, color, lifetime), _) => color.with_alpha(point.strength(lifetime)),
   )
 }
