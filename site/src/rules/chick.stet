@@ -26,6 +26,8 @@ pub fn Chick.appetite(self) -> u8 {
 }
 
 pub fn Chick.after_fig(self) -> Chick {
+  claim result.figs_eaten == @figs_eaten + 1 and (result.hunger < @hunger or result.hunger == 0)
+
   Chick { ..self, hunger: hunger.after_fig(@hunger), figs_eaten: @figs_eaten + 1 }
 }
 

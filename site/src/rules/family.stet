@@ -112,6 +112,7 @@ pub fn Family.feed(edit self) -> Eater? {
   claim (result is none)
     == (not old @is_mother_inside() and every chick in old @chicks { not chick.is_nestling() })
   claim @delivered == old @delivered + (if result is none { 0 } else { 1 })
+  claim @recent.sum() == old @recent.sum() + (if result is none { 0 } else { 1 })
   claim @stage == old @stage and @chicks.size == old @chicks.size
 
   // A starving chick is never passed over for its mother, or for a chick that's less hungry.
@@ -135,6 +136,14 @@ pub fn Family.feed(edit self) -> Eater? {
 // ## The passing of time
 
 pub fn Family.evidence(self) -> Evidence {
+  claim result.figs_delivered == @recent.sum()
+  claim every chick in @chicks {
+    not chick.is_nestling() or chick.hunger <= result.worst_hunger
+  }
+
+  claim result.worst_hunger == 0
+    or any chick in @chicks { chick.is_nestling() and chick.hunger == result.worst_hunger }
+
   appetite = @chicks.sum(chick => Int(chick.appetite())) + 1
   Evidence {
     figs_delivered: @recent.sum(),
@@ -168,6 +177,11 @@ pub fn Family.pass_second(edit self) {
     every chick in old @chicks {
       if chick.is_nestling() and chick.hunger >= hunger.starving { @stage == :breaking_out }
     }
+  }
+
+  // Nor does she leave a growing brood to the martens while none of it is hungry.
+  claim if old @stage == :sealed and not old @is_brood_raised() and old @worst_hunger() < 30 {
+    @stage == :sealed
   }
 
   match @stage {

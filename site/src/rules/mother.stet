@@ -18,6 +18,8 @@ pub data Mother {
 pub fn Mother.can_fly(self) -> Bool { @feathers == full_feathers }
 
 pub fn Mother.after_fig(self) -> Mother {
+  claim result.figs_eaten == @figs_eaten + 1 and (result.hunger < @hunger or result.hunger == 0)
+
   Mother { ..self, hunger: hunger.after_fig(@hunger), figs_eaten: @figs_eaten + 1 }
 }
 
