@@ -1,40 +1,17 @@
-import shading { Vec2, direction, vec2 }
-import test_tabs { BrowserTab, TestColor, becomes_true, css, open_blank_tab, open_tab, role, wait }
+import shading { direction, vec2 }
+import test_tabs { becomes_true, css, open_blank_tab, open_tab, role, wait }
+import ./helpers {
+  brightness, click_at, close_in_on, color_near, color_of, figs_seen_on, first_sun, forest_canvas,
+  glow_in, is_black, is_inland, is_white, look, nest_where, nests_of, open_forest, run_for,
+}
 import ./life/forest { Forest }
 import ./page/words
 import ./picture/effects
 import ./picture/figs
 import ./picture/martens
-import ./rules/family { Family }
 import ./rules/ledger { father_of }
 
 with test_tabs
-
-const forest_canvas = css("#forest")
-const first_sun = vec2(1135, 96)
-
-// At this size the whole forest shows, at half a pixel to each of its units. It's paused
-// before its first tick, so it's the same as a new Forest.
-fn open_forest() -> BrowserTab {
-  tab = open_blank_tab()
-  tab.add_gpu()
-  tab.resize(1000, 625)
-  tab.set_gpu_drawing(false)
-  tab.visit("/")
-  tab.click("Pause")
-  tab.click("Close the card")
-  tab
-}
-
-// The GPU is drawn in software, so it's only turned on for the frames that a test looks at.
-fn look(tab: BrowserTab) -> ignorable BrowserTab {
-  tab.set_gpu_drawing(true)
-  wait(34ms)
-  tab.set_gpu_drawing(false)
-  tab
-}
-
-fn brightness(color: TestColor) -> Int { color.r + color.g + color.b }
 
 test "the sun is low over a dark hillside, and three minutes later it has set" {
   set_time_limit(8m)
@@ -49,10 +26,6 @@ test "the sun is low over a dark hillside, and three minutes later it has set" {
   wait(250ms)
   night = color_of(look(tab), first_sun)
   expect brightness(night) < 300 and night.b > night.r
-}
-
-fn color_of(tab: BrowserTab, at: Vec2) -> TestColor {
-  tab.color_at(forest_canvas, F64(at.x) / 2.0, F64(at.y) / 2.0)
 }
 
 test "a fig tree has a green crown, and a nest tree has a brown trunk" {
@@ -80,25 +53,6 @@ test "a ripe tree has orange figs on it" {
   expect figs_seen_on(tab, world, ripe) >= 6
 }
 
-fn nests_of(world: Forest) -> List<Size> { List.filled_by(world.nests.size, nest => nest) }
-
-// Whether the nest is far enough from the edges to be brought to the middle of the window.
-fn is_inland(world: Forest, nest: Size) -> Bool {
-  at = world.hillside.nest_trees[nest].hollow
-  150 < at.x < 1850 and at.y < 1000
-}
-
-// The nearest nest that's wanted.
-fn nest_where(world: Forest, is_wanted: fn(Family) -> Bool) -> Size {
-  nests_of(world)
-      .last_where(nest => is_inland(world, nest) and is_wanted(world.ledger.families[nest]))
-    else panic("there's no such nest")
-}
-
-fn glow_in(tab: BrowserTab, world: Forest, is_wanted: fn(Family) -> Bool) -> TestColor {
-  color_of(tab, world.hillside.nest_trees[nest_where(world, is_wanted)].place(2, -11))
-}
-
 test "a hollow is amber with its mother in, blue with her out, and dark when it's empty" {
   set_time_limit(8m)
   (tab, world) = (look(open_forest()), Forest.new(1))
@@ -108,31 +62,6 @@ test "a hollow is amber with its mother in, blue with her out, and dark when it'
   expect blue.b > 170 and blue.b > blue.r + 60
   expect brightness(glow_in(tab, world, family => family.stage == :courting)) < 270
 }
-
-// Zooms in eight times, and brings `place` to the middle of the window in eight drags.
-fn close_in_on(tab: BrowserTab, place: Vec2) {
-  tab.click("Explore")
-  for _ in 0..3 { tab.click("Zoom in") }
-  end = vec2(500, 312) + (vec2(1000, 625) - place) / 2
-  for _ in 0..8 {
-    tab.point_at(forest_canvas, 500.0, 312.0)
-    tab.pointer_down()
-    tab.point_at(forest_canvas, F64(end.x), F64(end.y))
-    tab.pointer_up()
-  }
-
-  look(tab)
-}
-
-// The color at a place, once the window has closed in on `middle`.
-fn color_near(tab: BrowserTab, middle: Vec2, at: Vec2) -> TestColor {
-  in_window = vec2(500, 312.5) + (at - middle) * 4
-  tab.color_at(forest_canvas, F64(in_window.x), F64(in_window.y))
-}
-
-fn is_black(color: TestColor) -> Bool { brightness(color) < 150 }
-
-fn is_white(color: TestColor) -> Bool { min(color.r, color.b) > 190 }
 
 test "a sealed mother and her eggs show in the cutaway, behind a wall with a slit" {
   set_time_limit(8m)
@@ -212,26 +141,6 @@ test "a fledgling shows on its way to the sky" {
   close_in_on(tab, young.pose.at)
   forward = direction(young.pose.tilt) * vec2(young.pose.facing, 1) * young.pose.scale
   expect is_white(color_near(tab, young.pose.at, young.pose.at - forward * 7.8))
-}
-
-fn click_at(tab: BrowserTab, place: Vec2) {
-  tab.point_at(forest_canvas, F64(place.x) / 2.0, F64(place.y) / 2.0)
-  tab.pointer_down()
-  tab.pointer_up()
-}
-
-// How many of a tree's first twelve figs show where they would hang.
-fn figs_seen_on(tab: BrowserTab, world: Forest, number: Size) -> Int {
-  places = List.filled_by(12, dot => figs.place_on(world.hillside.fig_trees[number], number, dot))
-  places
-    .map(at => color_of(tab, at))
-    .count(color => color.r > 200 and color.r > color.b + 70 and color.g < 205)
-}
-
-fn run_for(tab: BrowserTab, time: Duration) {
-  tab.click("Pause")
-  wait(time)
-  tab.click("Pause")
 }
 
 test "a click ripens a bare tree, and a drag strips it again" {

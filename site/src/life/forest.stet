@@ -1,5 +1,6 @@
 // The whole living forest. It moves in ticks of a tenth of a second, and the picture works out
 // where everything is between them.
+import shading { vec2 }
 import ../rules/family { Eater, Raid }
 import ../rules/ledger { Ledger, father_of, mother_of, nest_of }
 import ../rules/mother { Patience }
@@ -15,6 +16,10 @@ import ./orchard { Orchard }
 const ticks_a_second = 10
 const nests_to_a_marten = 20
 
+// Where each parent stands at the nest, measured from the hollow toward the slit.
+const fathers_spot = vec2(25, 2.6)
+const mothers_spot = vec2(32, 1.4)
+
 // The pairs begin nesting over this many seconds. That time passes before anyone is watching, so
 // that the first picture has families at every stage.
 const settling_seconds = 170
@@ -28,8 +33,8 @@ pub const trail_seconds = 22
 
 pub data Trail { flight: Flight, parent: Size, is_laden: Bool }
 
-// The last fig that went through a slit, and who brought it.
-pub data Meal { time: F64, parent: Size, eater: Eater }
+// The last fig that went through a slit, and who ate it.
+pub data Meal { time: F64, eater: Eater }
 
 // The pair lays again when they've sat at the empty hollow for `courtship_left` more seconds.
 pub data Nest { courtship_left: Int, last_meal: Meal? = none }
@@ -58,12 +63,10 @@ pub fn Forest.new(seed: Int) -> Forest {
   for tree in hillside.nest_trees {
     mothers.push(dice.roll(30, 70))
     nests.push(Nest { courtship_left: dice.roll(0, settling_seconds) })
-    birds.push(
-      Forager.new(Perch { at: tree.place(25, 2.6), scale: tree.scale }, dice.roll(0, 999_999))
-    )
-    birds.push(
-      Forager.new(Perch { at: tree.place(32, 1.4), scale: tree.scale }, dice.roll(0, 999_999))
-    )
+    for spot in [fathers_spot, mothers_spot] {
+      home = Perch { at: tree.place(spot.x, spot.y), scale: tree.scale }
+      birds.push(Forager.new(home, seed: dice.roll(0, 999_999)))
+    }
   }
 
   martens =
@@ -121,6 +124,8 @@ pub fn Forest.is_outside(self, parent: Size) -> Bool {
   parent == father_of(nest_of(parent)) or not @ledger.families[nest_of(parent)].is_mother_inside()
 }
 
+// ## Families and their parents
+
 fn Forest.pass_second_in(edit self, nest: Size, now: F64) {
   before = copy @ledger.families[nest]
   @ledger.pass_second(nest)
@@ -150,11 +155,13 @@ fn Forest.move_bird(edit self, parent: Size, now: F64) {
     :pick(tree) => _ = @ledger.pick(parent, tree)
     :hand_over => {
       eater = @ledger.hand_over(parent) else return
-      @nests[nest_of(parent)].last_meal = Meal { time: now, parent, eater }
+      @nests[nest_of(parent)].last_meal = Meal { time: now, eater }
     }
     :listen => @ledger.listen(parent)
   }
 }
+
+// ## Martens
 
 fn Forest.next_step_of(edit self, take marten: Marten, now: F64) -> Marten {
   match marten.step {

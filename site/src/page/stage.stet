@@ -56,7 +56,7 @@ fn draw(scene: Scene, canvas: HTMLCanvasElement) {
   session.fit_window()
   graphics.resize_to_display(canvas)
   scene.draw(canvas, session.lookout.camera(), cast, rings)
-  if session.watched is some(nest) and @close_up is some(small) {
+  if session.watched is some(nest) and @close_up is some(small) and small.is_connected {
     graphics.resize_to_display(small)
     aspect = F32(small.width) / F32(max(small.height, 1))
     scene.draw(small, close_up_of(session.forest.hillside.nest_trees[nest], aspect), cast, [])

@@ -48,6 +48,12 @@ pub fn Cast.draw(self, edit pass: RenderPass, light: Light) {
     (pixel, glow) => glow.color_at(pixel.position_2d()),
   )
   trails.draw(edit pass, @ribbons, light)
+  @draw_nests(edit pass, light)
+  @draw_open_air(edit pass, light)
+  effects.draw_rings(edit pass, @rings, light)
+}
+
+fn Cast.draw_nests(self, edit pass: RenderPass, light: Light) {
   pass.draw_quads(
     @hollows,
     :add,
@@ -72,6 +78,9 @@ pub fn Cast.draw(self, edit pass: RenderPass, light: Light) {
     chick => chick.quad(),
     (pixel, chick) => chick.color_at(pixel.position_2d(), light),
   )
+}
+
+fn Cast.draw_open_air(self, edit pass: RenderPass, light: Light) {
   pass.draw_quads(
     @figs,
     :alpha,
@@ -90,5 +99,4 @@ pub fn Cast.draw(self, edit pass: RenderPass, light: Light) {
     bird => bird.quad(),
     (pixel, bird) => bird.color_at(pixel.position_2d(), light),
   )
-  effects.draw_rings(edit pass, @rings, light)
 }

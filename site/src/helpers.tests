@@ -1,0 +1,100 @@
+// Steps and questions that the page's tests share.
+import shading { Vec2, vec2 }
+import test_tabs { BrowserTab, TestColor, css, open_blank_tab, wait }
+import ./life/forest { Forest }
+import ./picture/figs
+import ./rules/family { Family }
+
+pub const forest_canvas = css("#forest")
+pub const first_sun = vec2(1135, 96)
+
+// At this size the whole forest shows, at half a pixel to each of its units. It's paused
+// before its first tick, so it's the same as a new Forest.
+pub fn open_forest() -> BrowserTab {
+  tab = open_blank_tab()
+  tab.add_gpu()
+  tab.resize(1000, 625)
+  tab.set_gpu_drawing(false)
+  tab.visit("/")
+  tab.click("Pause")
+  tab.click("Close the card")
+  tab
+}
+
+// The GPU is drawn in software, so it's only turned on for the frames that a test looks at.
+pub fn look(tab: BrowserTab) -> ignorable BrowserTab {
+  tab.set_gpu_drawing(true)
+  wait(34ms)
+  tab.set_gpu_drawing(false)
+  tab
+}
+
+pub fn brightness(color: TestColor) -> Int { color.r + color.g + color.b }
+
+pub fn color_of(tab: BrowserTab, at: Vec2) -> TestColor {
+  tab.color_at(forest_canvas, F64(at.x) / 2.0, F64(at.y) / 2.0)
+}
+
+pub fn nests_of(world: Forest) -> List<Size> { List.filled_by(world.nests.size, nest => nest) }
+
+// Whether the nest is far enough from the edges to be brought to the middle of the window.
+pub fn is_inland(world: Forest, nest: Size) -> Bool {
+  at = world.hillside.nest_trees[nest].hollow
+  150 < at.x < 1850 and at.y < 1000
+}
+
+// The nearest nest that's wanted.
+pub fn nest_where(world: Forest, is_wanted: fn(Family) -> Bool) -> Size {
+  nests_of(world)
+      .last_where(nest => is_inland(world, nest) and is_wanted(world.ledger.families[nest]))
+    else panic("there's no such nest")
+}
+
+pub fn glow_in(tab: BrowserTab, world: Forest, is_wanted: fn(Family) -> Bool) -> TestColor {
+  color_of(tab, world.hillside.nest_trees[nest_where(world, is_wanted)].place(2, -11))
+}
+
+// Zooms in eight times, and brings `place` to the middle of the window in eight drags.
+pub fn close_in_on(tab: BrowserTab, place: Vec2) {
+  tab.click("Explore")
+  for _ in 0..3 { tab.click("Zoom in") }
+  end = vec2(500, 312) + (vec2(1000, 625) - place) / 2
+  for _ in 0..8 {
+    tab.point_at(forest_canvas, 500.0, 312.0)
+    tab.pointer_down()
+    tab.point_at(forest_canvas, F64(end.x), F64(end.y))
+    tab.pointer_up()
+  }
+
+  look(tab)
+}
+
+// The color at a place, once the window has closed in on `middle`.
+pub fn color_near(tab: BrowserTab, middle: Vec2, at: Vec2) -> TestColor {
+  in_window = vec2(500, 312.5) + (at - middle) * 4
+  tab.color_at(forest_canvas, F64(in_window.x), F64(in_window.y))
+}
+
+pub fn is_black(color: TestColor) -> Bool { brightness(color) < 150 }
+
+pub fn is_white(color: TestColor) -> Bool { min(color.r, color.b) > 190 }
+
+pub fn click_at(tab: BrowserTab, place: Vec2) {
+  tab.point_at(forest_canvas, F64(place.x) / 2.0, F64(place.y) / 2.0)
+  tab.pointer_down()
+  tab.pointer_up()
+}
+
+// How many of a tree's first twelve figs show where they would hang.
+pub fn figs_seen_on(tab: BrowserTab, world: Forest, number: Size) -> Int {
+  places = List.filled_by(12, dot => figs.place_on(world.hillside.fig_trees[number], number, dot))
+  places
+    .map(at => color_of(tab, at))
+    .count(color => color.r > 200 and color.r > color.b + 70 and color.g < 205)
+}
+
+pub fn run_for(tab: BrowserTab, time: Duration) {
+  tab.click("Pause")
+  wait(time)
+  tab.click("Pause")
+}
