@@ -1,29 +1,27 @@
 import shading { direction, vec2 }
 import test_tabs { becomes_true, css, open_blank_tab, open_tab, role, wait }
 import ./helpers {
-  brightness, click_at, close_in_on, color_near, color_of, figs_seen_on, first_sun, forest_canvas,
-  glow_in, is_black, is_inland, is_white, look, nest_where, nests_of, open_forest, run_for,
+  brightness, click_at, close_in_on, color_near, color_of, count_red, hurry, figs_seen_on,
+  first_sun, forest_canvas, glow_in, is_black, is_inland, is_white, look, nest_where, nests_of,
+  open_forest, run_for,
 }
 import ./life/forest { Forest }
 import ./page/words
 import ./picture/effects
 import ./picture/figs
+import ./picture/inmates
 import ./picture/martens
 import ./rules/ledger { father_of }
 
 with test_tabs
 
-test "the sun is low over a dark hillside, and three minutes later it has set" {
+test "the sun is low over a dark hillside, and then it sets" {
   set_time_limit(8m)
   tab = look(open_forest())
   expect brightness(color_of(tab, first_sun)) > 680
   expect brightness(tab.color_at(forest_canvas, 100.0, 620.0)) < 150
 
-  tab.set_frame_rate(4)
-  tab.click("Fast forward")
-  run_for(tab, 40s)
-  tab.set_frame_rate(60)
-  wait(250ms)
+  hurry(tab, 160s)
   night = color_of(look(tab), first_sun)
   expect brightness(night) < 300 and night.b > night.r
 }
@@ -74,6 +72,54 @@ test "a sealed mother and her eggs show in the cutaway, behind a wall with a sli
   mud = color_near(tab, tree.hollow, tree.place(12, -5.6))
   slit = color_near(tab, tree.hollow, tree.place(11.5, -3.2))
   expect mud.r > mud.b + 40 and slit.b < mud.b
+}
+
+test "a mother's tail reaches up the back wall only once her feathers have regrown" {
+  set_time_limit(8m)
+  (tab, world) = (open_forest(), Forest.new(1))
+  for has_regrown in [false, true] {
+    nest = nest_where(world, family => {
+      feathers = family.mother.feathers
+      family.wall == 12 and (if has_regrown { feathers == 100 } else { feathers < 40 })
+    })
+
+    tree = world.hillside.nest_trees[nest]
+    close_in_on(tab, tree.hollow)
+    expect is_white(color_near(tab, tree.hollow, tree.place(-5.7, -8.5))) == has_regrown
+    tab.click("Show all")
+  }
+}
+
+test "a fig shows on its way from the slit to whoever eats it" {
+  set_time_limit(8m)
+  (tab, world) = (open_forest(), Forest.new(1))
+  fig = inmates.figs_being_eaten(world).last_where(fig => {
+    nest = world.hillside.nests_around(fig.at)[0]
+    tree = world.hillside.nest_trees[nest]
+    is_inland(world, nest) and (fig.at - tree.hollow).length() < 9 * tree.scale
+  }) else panic("no fig is inside a hollow")
+
+  close_in_on(tab, fig.at)
+  color = color_near(tab, fig.at, fig.at + vec2(-0.3, 0.3) * fig.radius)
+  expect color.r > 170 and color.g < 110 and color.b >= color.g
+}
+
+test "hollows turn red when the whole forest has been stripped" {
+  set_time_limit(8m)
+  (tab, world) = (open_forest(), Forest.new(1))
+  places = world.hillside.nest_trees[200..260].map(tree => tree.place(2, -11))
+  expect count_red(look(tab), places) == 0
+
+  tab.click("Strip")
+  tab.point_at(forest_canvas, 500.0, 300.0)
+  tab.pointer_down()
+  for tree in world.hillside.fig_trees {
+    tab.point_at(forest_canvas, F64(tree.crown.x) / 2.0, F64(tree.crown.y) / 2.0)
+  }
+
+  tab.pointer_up()
+  hurry(tab, 56s)
+  expect count_red(look(tab), places) > 20
 }
 
 test "chicks are pink at first, and a father stands at their slit" {
@@ -252,6 +298,35 @@ test "zooming in enlarges the middle, and a drag slides the forest" {
   // The drag stops at the top edge, so the window's corner is at (700, 0) in the forest.
   expect brightness(color_of(tab, (first_sun - vec2(700, 0)) * 2)) > 680
   expect brightness(color_of(tab, first_sun)) < 680
+}
+
+test "two fingers zoom the forest, and don't strip it" {
+  set_time_limit(8m)
+  (tab, world) = (open_forest(), Forest.new(1))
+  ripe = world.ledger.crops.find_last_where(crop => crop > 100) else panic("no tree is ripe")
+  crown = world.hillside.fig_trees[ripe].crown / 2
+  (x, y) = (F64(crown.x), F64(crown.y))
+  tab.click("Strip")
+  tab.finger_down(forest_canvas, x, y, finger: 1)
+  tab.finger_down(forest_canvas, x, y - 40.0, finger: 2)
+  tab.finger_move(forest_canvas, x, y - 160.0, finger: 2)
+  tab.finger_up(finger: 2)
+  tab.finger_up(finger: 1)
+  expect tab.is_enabled("Zoom out")
+  tab.click("Show all")
+  run_for(tab, 1500ms)
+  expect figs_seen_on(look(tab), world, ripe) >= 6
+}
+
+test "the same forest comes back after the GPU has been lost" {
+  set_time_limit(8m)
+  tab = open_forest()
+  hurry(tab, 8s)
+  census = tab.texts(css(".census p"))
+  tab.lose_gpu()
+  wait(9s)
+  expect tab.texts(css(".census p")) == census and tab.count(role(:alert)) == 0
+  expect brightness(color_of(look(tab), first_sun + vec2(65, 0))) > 680
 }
 
 test "keys choose a tool, pause, and open the help" {

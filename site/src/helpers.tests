@@ -98,3 +98,17 @@ pub fn run_for(tab: BrowserTab, time: Duration) {
   wait(time)
   tab.click("Pause")
 }
+
+// Lets this much of the forest's time pass, in as few frames as it can.
+pub fn hurry(tab: BrowserTab, time: Duration) {
+  tab.set_frame_rate(4)
+  tab.click("Fast forward")
+  run_for(tab, time / 4)
+  tab.click("Fast forward")
+  tab.set_frame_rate(60)
+  wait(250ms)
+}
+
+pub fn count_red(tab: BrowserTab, places: [Vec2]) -> Int {
+  places.map(at => color_of(tab, at)).count(color => color.r > 170 and max(color.g, color.b) < 90)
+}
