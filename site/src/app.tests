@@ -342,6 +342,14 @@ test "keys choose a tool, pause, and open the help" {
   expect tab.count(role(:dialog)) == 0
 }
 
+test "the zoom keys work while a button has the focus" {
+  tab = open_tab("/")
+  tab.press_in("Next", "+")
+  expect tab.is_enabled("Zoom out")
+  tab.press_in("Next", "0")
+  expect tab.is_disabled("Zoom out")
+}
+
 test "on a phone the panels fit the screen, and don't cover each other" {
   set_time_limit(8m)
   tab = open_tab("/")

@@ -24,7 +24,10 @@ pub fn open() { @is_open = true }
 pub fn press_key(event: KeyEvent) {
   if @listener.press(event, @commands) is some(chosen) { return perform(chosen) }
   (width, height) = Window.size()
-  if gestures.key(event, F64(width), F64(height)) is some(motion) { session.follow(motion) }
+
+  // None of the page's buttons uses these keys, so they move the view whichever has the focus.
+  for_forest = KeyEvent { ..event, target_is_self: true }
+  if gestures.key(for_forest, F64(width), F64(height)) is some(motion) { session.follow(motion) }
 }
 
 fn perform(chosen: Action) {

@@ -10,7 +10,7 @@ const forest_size = vec2(hillside.width, hillside.height)
 // The first `center` is a little high, so that a wide window keeps some sky.
 pub type Lookout {
   pub readonly zoom: F32 = 1,
-  center: Vec2 = forest_size * vec2(0.5, 0.44),
+  center: Vec2 = forest_size * vec2(0.5, 0.4),
   window: Vec2 = forest_size,
 }
 
