@@ -34,7 +34,8 @@ These hold for the state in site/src/rules, whatever the rest of the program ask
   than the family needs, or when she has no chick left to raise. So she never sits by, able to fly,
   while a chick starves and nothing comes. Working out how many figs are needed is only tested.
 - **What a parent has heard changes only when it listens,** and is then its own family's begging at
-  that moment. It never picks a fig beyond the load that this begging asks for.
+  that moment. It never picks a fig beyond the load that this begging asks for. How loudly a
+  given hunger begs is only tested.
 - **A marten does no harm while the mother is inside.**
 
 ### Only tested

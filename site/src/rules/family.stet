@@ -1,6 +1,6 @@
 // A family in its hollow. Other modules can change one only through these methods, so the claims on
 // the type hold whatever they do.
-import ./chick { Chick }
+import ./chick { Chick, full_growth }
 import ./hunger { Hunger }
 import ./mother { Evidence, Mother, Patience, Verdict }
 
@@ -54,7 +54,7 @@ pub fn Family.is_mother_inside(self) -> Bool { @stage is :sealed | :breaking_out
 
 // The mother enters an empty hollow, drops her flight feathers and lays.
 pub fn Family.seal_in(edit self, eggs: Clutch) {
-  claim @delivered == old @delivered
+  claim @delivered == old @delivered and @recent == old @recent
   claim if old @stage == :courting {
     @stage == :sealed and @mother.feathers == 0 and @chicks.size == eggs
   } else {
@@ -113,6 +113,7 @@ pub fn Family.feed(edit self) -> Eater? {
     == (not old @is_mother_inside() and every chick in old @chicks { not chick.is_nestling() })
   claim @delivered == old @delivered + (if result is none { 0 } else { 1 })
   claim @recent.sum() == old @recent.sum() + (if result is none { 0 } else { 1 })
+  claim every second in 0..memory_seconds - 1 { @recent[second] == (old @recent)[second] }
   claim @stage == old @stage and @chicks.size == old @chicks.size
 
   // A starving chick is never passed over for its mother, or for a chick that's less hungry.
@@ -152,7 +153,16 @@ pub fn Family.evidence(self) -> Evidence {
   }
 }
 
-pub fn Family.verdict(self) -> Verdict { @mother.judge(@evidence()) }
+pub fn Family.verdict(self) -> Verdict {
+  spec has_hungry_chick = any chick in @chicks {
+    chick.is_nestling() and chick.hunger >= @mother.patience
+  }
+
+  spec falls_short = @recent.sum() < @evidence().figs_needed
+  claim (result == :must_help) == (@mother.can_fly() and has_hungry_chick and falls_short)
+
+  @mother.judge(@evidence())
+}
 
 // Whether every chick that's left is ready to fly, which is also true if none is left.
 pub fn Family.is_brood_raised(self) -> Bool {
@@ -180,9 +190,8 @@ pub fn Family.pass_second(edit self) {
   }
 
   // Nor does she leave a growing brood to the martens while none of it is hungry.
-  claim if old @stage == :sealed and not old @is_brood_raised() and old @worst_hunger() < 30 {
-    @stage == :sealed
-  }
+  spec is_growing = any chick in old @chicks { chick.is_in_nest() and chick.growth < full_growth }
+  claim if old @stage == :sealed and is_growing and old @worst_hunger() < 30 { @stage == :sealed }
 
   match @stage {
     :courting => {}
@@ -241,7 +250,7 @@ pub fn Family.suffer_raid(edit self) -> Raid {
   claim (result == :repelled) == old @is_mother_inside()
   claim if old @is_mother_inside() { identical(self, old self) }
   claim if result != :took_chick { @chicks == old @chicks }
-  claim @delivered == old @delivered and @stage == old @stage
+  claim @delivered == old @delivered and @recent == old @recent and @stage == old @stage
 
   if @is_mother_inside() { return :repelled }
   youngest = @chicks.find_last_where(chick => chick.is_in_nest()) else return :found_nothing
