@@ -14,11 +14,24 @@ pub data Chick {
   figs_eaten: Int = 0,
 }
 
-pub fn Chick.is_nestling(self) -> Bool { @life is :nestling }
+// The family's claims ask these three questions, as its code does, so each has a claim of its own.
+pub fn Chick.is_nestling(self) -> Bool {
+  claim result == (@life is not :egg(_) | :fledged | :starved | :taken)
 
-pub fn Chick.is_in_nest(self) -> Bool { @life is :egg(_) | :nestling }
+  @life is :nestling
+}
 
-pub fn Chick.is_grown(self) -> Bool { @growth == full_growth }
+pub fn Chick.is_in_nest(self) -> Bool {
+  claim result == (@life is not :fledged | :starved | :taken)
+
+  @life is :egg(_) | :nestling
+}
+
+pub fn Chick.is_grown(self) -> Bool {
+  claim result == (@growth >= full_growth)
+
+  @growth == full_growth
+}
 
 // How much hungrier it gets each second.
 pub fn Chick.appetite(self) -> u8 {
@@ -27,6 +40,8 @@ pub fn Chick.appetite(self) -> u8 {
 
 pub fn Chick.after_fig(self) -> Chick {
   claim result.figs_eaten == @figs_eaten + 1 and (result.hunger < @hunger or result.hunger == 0)
+  claim result.hunger == max(@hunger - hunger.fig_worth, 0)
+  claim result == Chick { ..self, hunger: result.hunger, figs_eaten: result.figs_eaten }
 
   Chick { ..self, hunger: hunger.after_fig(@hunger), figs_eaten: @figs_eaten + 1 }
 }

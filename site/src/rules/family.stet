@@ -43,6 +43,10 @@ pub type Family {
   claim if @stage == :courting {
     every chick in @chicks { not chick.is_in_nest() }
   }
+  // Until the mother is through the wall, no chick of her brood has been taken or has flown.
+  claim if @stage is :sealed | :breaking_out {
+    every chick in @chicks { chick.life is not :taken | :fledged }
+  }
 
 spec fn figs_eaten_by(chicks: [Chick]) -> Int { chicks.sum(chick => chick.figs_eaten) }
 
@@ -50,7 +54,12 @@ pub fn Family.new(patience: Patience) -> Family {
   Family { mother: Mother { patience }, recent: List.filled(memory_seconds, 0) }
 }
 
-pub fn Family.is_mother_inside(self) -> Bool { @stage is :sealed | :breaking_out }
+pub fn Family.is_mother_inside(self) -> Bool {
+  // She's inside from when she lays until she's through the wall.
+  claim result == (@stage is not :courting | :helping)
+
+  @stage is :sealed | :breaking_out
+}
 
 // The mother enters an empty hollow, drops her flight feathers and lays.
 pub fn Family.seal_in(edit self, eggs: Clutch) {
@@ -88,7 +97,12 @@ fn hungriest(chicks: [Chick]) -> Size? {
   found
 }
 
-pub fn Family.worst_hunger(self) -> Hunger { @chicks[hungriest(@chicks) else return 0].hunger }
+pub fn Family.worst_hunger(self) -> Hunger {
+  claim every chick in @chicks { chick.life != :nestling or chick.hunger <= result }
+  claim result == 0 or any chick in @chicks { chick.life == :nestling and chick.hunger == result }
+
+  @chicks[hungriest(@chicks) else return 0].hunger
+}
 
 fn Family.next_eater(self) -> Eater? {
   k = hungriest(@chicks) else return if @is_mother_inside() { :mother } else { none }
@@ -166,6 +180,10 @@ pub fn Family.verdict(self) -> Verdict {
 
 // Whether every chick that's left is ready to fly, which is also true if none is left.
 pub fn Family.is_brood_raised(self) -> Bool {
+  claim result == not any chick in @chicks {
+    chick.life is :egg(_) | :nestling and chick.growth < full_growth
+  }
+
   @chicks.all(chick => not chick.is_in_nest() or chick.is_grown())
 }
 
@@ -206,6 +224,8 @@ pub fn Family.pass_second(edit self) {
 }
 
 fn Family.keep_watch(edit self) {
+  proved require @stage == :sealed
+
   if @verdict() == :must_help or (@mother.can_fly() and @is_brood_raised()) {
     @stage = :breaking_out
   } else {

@@ -95,3 +95,17 @@ test "a marten claws through the chicks' wall and takes the youngest, unless the
   expect unguarded.suffer_raid() == :took_chick
   expect unguarded.chicks.map(chick => chick.life) == [:nestling, :taken]
 }
+
+test "a mother who's still breaking the wall keeps a marten off, and is fed" {
+  var family = Family { ..family_with([0], mother_hunger: 40), stage: :breaking_out, wall: 3 }
+  expect family.suffer_raid() == :repelled and family.wall == 3
+  expect family.feed() == some(:mother)
+}
+
+test "a brood is raised only when no egg or growing chick is left" {
+  grown = Chick { life: :nestling, growth: full_growth }
+  family = Family { ..family_with([]), chicks: [grown, Chick { life: :starved }] }
+  expect family.is_brood_raised()
+  youngest = each(Chick { life: :egg(3) }, Chick { ..grown, growth: full_growth - 1 })
+  expect not Family { ..family, chicks: [grown, youngest] }.is_brood_raised()
+}

@@ -13,6 +13,13 @@ pub fn father_of(nest: Size) -> Int { nest * 2 }
 pub fn mother_of(nest: Size) -> Int { nest * 2 + 1 }
 pub fn nest_of(parent: Size) -> Size { parent / 2 }
 
+// No bird belongs to two nests, or is both of a pair, and every bird is one of a pair.
+pub proof fn parents_are_paired(number: u32) {
+  claim nest_of(father_of(number)) == number and nest_of(mother_of(number)) == number
+  claim father_of(number) != mother_of(number)
+  claim number == father_of(nest_of(number)) or number == mother_of(nest_of(number))
+}
+
 // `crops` has the ripe figs on each fig tree.
 pub type Ledger {
   pub readonly crops: List<Crop>,

@@ -15,10 +15,16 @@ pub data Mother {
   figs_eaten: Int = 0,
 }
 
-pub fn Mother.can_fly(self) -> Bool { @feathers == full_feathers }
+pub fn Mother.can_fly(self) -> Bool {
+  claim result == (@feathers >= full_feathers)
+
+  @feathers == full_feathers
+}
 
 pub fn Mother.after_fig(self) -> Mother {
   claim result.figs_eaten == @figs_eaten + 1 and (result.hunger < @hunger or result.hunger == 0)
+  claim result.hunger == max(@hunger - hunger.fig_worth, 0)
+  claim result.feathers == @feathers and result.patience == @patience
 
   Mother { ..self, hunger: hunger.after_fig(@hunger), figs_eaten: @figs_eaten + 1 }
 }
