@@ -35,6 +35,8 @@ pub fn Chick.is_grown(self) -> Bool {
 
 // How much hungrier it gets each second.
 pub fn Chick.appetite(self) -> u8 {
+  claim (result > 0) == (@life == :nestling)
+
   if not @is_nestling() { 0 } else if @growth < full_growth / 3 { 1 } else { 2 }
 }
 
@@ -55,6 +57,19 @@ pub fn Chick.after_second(self) -> Chick {
   }
 
   claim if not @is_in_nest() { result == self }
+
+  // Every second counts: an egg comes nearer to hatching, and a nestling gets hungrier, and grows
+  // unless it's starving.
+  claim if @life is :egg(left) {
+    result == Chick { ..self, life: if left == 0 { :nestling } else { :egg(left - 1) } }
+  }
+
+  claim if @life == :nestling {
+    result.life is :nestling | :starved
+      and result.hunger == min(@hunger + @appetite(), hunger.most)
+      and result.growth >= @growth
+      and (result.growth > @growth or @is_grown() or result.hunger >= hunger.starving)
+  }
 
   match @life {
     :egg(0) => Chick { ..self, life: :nestling }

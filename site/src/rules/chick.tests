@@ -32,3 +32,8 @@ test "a small chick starves before a large one" {
   expect after(large, 45, false).life == :nestling
   expect after(large, 46, false).life == :starved
 }
+
+test "a chick's appetite doubles when it's a third grown" {
+  expect after(Chick { life: :nestling, growth: 65 }, 1, false).hunger == 1
+  expect after(Chick { life: :nestling, growth: 66 }, 1, false).hunger == 2
+}

@@ -47,6 +47,11 @@ pub type Family {
   claim if @stage is :sealed | :breaking_out {
     every chick in @chicks { chick.life is not :taken | :fledged }
   }
+  // Only time regrows her feathers or lets her out, and nothing changes her limit.
+  claim every pub method except [pass_second, seal_in] {
+    @mother.feathers == old @mother.feathers and @stage == old @stage
+  }
+  claim every pub method { @mother.patience == old @mother.patience }
 
 spec fn figs_eaten_by(chicks: [Chick]) -> Int { chicks.sum(chick => chick.figs_eaten) }
 
@@ -65,7 +70,12 @@ pub fn Family.is_mother_inside(self) -> Bool {
 pub fn Family.seal_in(edit self, eggs: Clutch) {
   claim @delivered == old @delivered and @recent == old @recent
   claim if old @stage == :courting {
-    @stage == :sealed and @mother.feathers == 0 and @chicks.size == eggs
+    @stage == :sealed
+      and @mother.feathers == 0
+      and @chicks.size == eggs
+      and every chick in @chicks {
+        chick.life is :egg(_) and chick.hunger == 0 and chick.growth == 0
+      }
   } else {
     identical(self, old self)
   }
@@ -159,6 +169,13 @@ pub fn Family.evidence(self) -> Evidence {
   claim result.worst_hunger == 0
     or any chick in @chicks { chick.is_nestling() and chick.hunger == result.worst_hunger }
 
+  // The family needs the fewest figs that make up for the hunger that she and her chicks would gain
+  // in that time.
+  spec gained = memory_seconds * (1 + @chicks.sum(chick => Int(chick.appetite())))
+  claim (result.figs_needed - 1) * hunger.fig_worth
+    < gained
+    <= result.figs_needed * hunger.fig_worth
+
   appetite = @chicks.sum(chick => Int(chick.appetite())) + 1
   Evidence {
     figs_delivered: @recent.sum(),
@@ -199,6 +216,24 @@ pub fn Family.pass_second(edit self) {
   }
 
   claim if old @stage == :sealed { @mother.can_fly() or @mother.feathers > old @mother.feathers }
+  claim old @mother.feathers <= @mother.feathers <= old @mother.feathers + 2
+
+  // Once she has started on the wall she gets through it, and stays out until the hollow is empty.
+  claim if old @stage == :breaking_out {
+    @stage == :helping or (@stage == :breaking_out and @wall < old @wall)
+  }
+
+  claim if old @stage is :helping | :courting {
+    has_young = any chick in old @chicks { chick.is_in_nest() }
+    @stage == (if has_young { :helping } else { :courting })
+  }
+
+  // Each chick lives this second, unless it's grown and follows its mother out.
+  claim @chicks.size == old @chicks.size
+  claim every k, chick in old @chicks {
+    may_fledge = old @stage == :helping and chick.is_nestling() and chick.is_grown()
+    @chicks[k] == chick.after_second() or (may_fledge and @chicks[k].life == :fledged)
+  }
 
   // She never sits by, able to fly, while a chick starves and nothing comes.
   claim if old @stage == :sealed and old @mother.can_fly() and old @recent.sum() == 0 {
@@ -270,6 +305,17 @@ pub fn Family.suffer_raid(edit self) -> Raid {
   claim (result == :repelled) == old @is_mother_inside()
   claim if old @is_mother_inside() { identical(self, old self) }
   claim if result != :took_chick { @chicks == old @chicks }
+
+  // Otherwise it takes one chick at most, and only when the wall is down.
+  claim @mother == old @mother and @chicks.size == old @chicks.size
+  claim if result == :took_chick {
+    @wall == 0 and any lost, victim in old @chicks {
+      victim.is_in_nest() and every k, chick in old @chicks {
+        @chicks[k] == (if k == lost { Chick { ..chick, life: :taken } } else { chick })
+      }
+    }
+  }
+
   claim @delivered == old @delivered and @recent == old @recent and @stage == old @stage
 
   if @is_mother_inside() { return :repelled }

@@ -33,6 +33,10 @@ pub fn Mother.after_second_inside(self) -> Mother {
   // Hunger slows her feathers but never stops them, so a famine can't trap her for good.
   claim result.can_fly() or result.feathers > @feathers
 
+  // Nor can anything hurry them.
+  claim @feathers <= result.feathers <= @feathers + 2
+  claim result.patience == @patience and result.figs_eaten == @figs_eaten
+
   gain = if @hunger < hunger.underfed { 2 } else { 1 }
   Mother {
     ..self,
