@@ -31,13 +31,54 @@ pub type Ledger {
   claim @parents.size == @families.size * 2
   // Every fig that has ripened is on a tree or in a beak, or has been delivered or has fallen.
   claim @ripened == @crops.sum() + carried_by(@parents) + delivered_to(@families) + @fallen
+  // Only listening changes what a parent has heard.
+  claim every pub method except [listen] {
+    every k, parent in old @parents { @parents[k].heard == parent.heard }
+  }
+  claim every pub method {
+    @families.size == old @families.size and @crops.size == old @crops.size
+  }
 
 spec fn carried_by(parents: [Provider]) -> Int { parents.sum(parent => parent.load) }
 
 spec fn delivered_to(families: [Family]) -> Int { families.sum(family => family.delivered) }
 
+// Whether the two lists are the same, apart from the item at `changed`.
+pub spec fn agree_but_for<T>(changed: Int, before: [T], after: [T]) -> Bool {
+  before.size == after.size
+    and every k, item in before { k == changed or identical(after[k], item) }
+}
+
+// What a family becomes by each of its own methods, whose claims then hold of it in the ledger too.
+pub spec fn after_fig(family: Family) -> Family {
+  var fed = family
+  _ = fed.feed()
+  fed
+}
+
+pub spec fn after_sealing(family: Family, eggs: Clutch) -> Family {
+  var sealed = family
+  sealed.seal_in(eggs)
+  sealed
+}
+
+pub spec fn after_second(family: Family) -> Family {
+  var older = family
+  older.pass_second()
+  older
+}
+
+pub spec fn after_raid(family: Family) -> (Family, Raid) {
+  var raided = family
+  outcome = raided.suffer_raid()
+  (raided, outcome)
+}
+
 // There's one family for each mother's patience.
 pub fn Ledger.new(tree_count: Size, mothers: [Patience]) -> Ledger {
+  claim result.crops.size == tree_count and result.families.size == mothers.size
+  claim every family in result.families { family.stage == :courting }
+
   Ledger {
     crops: List.filled(tree_count, 0),
     families: mothers.map(patience => Family.new(patience)),
@@ -49,6 +90,7 @@ pub fn Ledger.new(tree_count: Size, mothers: [Patience]) -> Ledger {
 
 pub fn Ledger.ripen(edit self, tree: Size, figs: Size) {
   claim @crops[tree] == min((old @crops)[tree] + figs, full_crop)
+  claim agree_but_for(tree, old @crops, @crops) and @fallen == old @fallen
   claim @parents == old @parents and @families == old @families
 
   added = min(figs, full_crop - @crops[tree])
@@ -58,6 +100,7 @@ pub fn Ledger.ripen(edit self, tree: Size, figs: Size) {
 
 pub fn Ledger.shed(edit self, tree: Size, figs: Size) {
   claim @crops[tree] == max((old @crops)[tree] - figs, 0)
+  claim agree_but_for(tree, old @crops, @crops) and @ripened == old @ripened
   claim @parents == old @parents and @families == old @families
 
   dropped = min(figs, @crops[tree])
@@ -71,7 +114,9 @@ pub fn Ledger.pick(edit self, parent: Size, tree: Size) -> Bool {
   spec before = (old @parents)[parent]
   claim result == ((old @crops)[tree] > 0 and before.load < before.heard.figs_to_fetch)
   claim @parents[parent].load == before.load + (if result { 1 } else { 0 })
-  claim every k, other in old @parents { @parents[k].heard == other.heard }
+  claim @crops[tree] == (old @crops)[tree] - (if result { 1 } else { 0 })
+  claim agree_but_for(tree, old @crops, @crops) and agree_but_for(parent, old @parents, @parents)
+  claim @families == old @families and @fallen == old @fallen
 
   if @parents[parent].load >= @parents[parent].heard.figs_to_fetch or @crops[tree] == 0 {
     return false
@@ -88,11 +133,28 @@ pub fn Ledger.pick(edit self, parent: Size, tree: Size) -> Bool {
 // take falls to the ground.
 pub fn Ledger.hand_over(edit self, parent: Size) -> Eater? {
   spec nest = nest_of(parent)
+  spec family = (old @families)[nest]
+  spec has_fig = (old @parents)[parent].load > 0
   claim @parents[parent].load == max((old @parents)[parent].load - 1, 0)
+  claim @families[nest] == (if has_fig { after_fig(family) } else { family })
+
+  // No fig falls while there's a mother or a chick in the hollow to eat it.
+  spec has_mouth = family.stage is :sealed | :breaking_out
+    or any chick in family.chicks { chick.life == :nestling }
+  claim (result is not none) == (has_fig and has_mouth)
+  claim @fallen == old @fallen + (if has_fig and not has_mouth { 1 } else { 0 })
+
+  // The one that's named is the one that ate.
+  claim match result {
+    none => true
+    some(:mother) => @families[nest].mother == family.mother.after_fig()
+    some(:chick(k)) => @families[nest].chicks[k] == family.chicks[k].after_fig()
+  }
+
   claim @families[nest].delivered
     == (old @families)[nest].delivered + (if result is none { 0 } else { 1 })
-  claim every k, other in old @families { k == nest or @families[k] == other }
-  claim every k, other in old @parents { @parents[k].heard == other.heard }
+  claim agree_but_for(nest, old @families, @families) and @crops == old @crops
+  claim agree_but_for(parent, old @parents, @parents)
 
   if @parents[parent].load == 0 { return none }
   @parents[parent].load -= 1
@@ -104,27 +166,38 @@ pub fn Ledger.hand_over(edit self, parent: Size) -> Eater? {
 // This is the only way in which a parent learns of its family.
 pub fn Ledger.listen(edit self, parent: Size) {
   claim @parents[parent].heard == provider.begging_of(@families[nest_of(parent)])
-  claim every k, other in old @parents { k == parent or @parents[k] == other }
+  claim @parents[parent].load == (old @parents)[parent].load
+  claim agree_but_for(parent, old @parents, @parents)
+  claim @families == old @families and @crops == old @crops
 
   @parents[parent].heard = provider.begging_of(@families[nest_of(parent)])
 }
 
 // ## In the hollows
 
+pub spec fn Ledger.changes_only_family(self, nest: Size, before: Ledger) -> Bool {
+  agree_but_for(nest, before.families, @families)
+    and (@parents, @crops) == (before.parents, before.crops)
+    and (@ripened, @fallen) == (before.ripened, before.fallen)
+}
+
 pub fn Ledger.seal_in(edit self, nest: Size, eggs: Clutch) {
-  claim @parents == old @parents
+  claim @families[nest] == after_sealing((old @families)[nest], eggs)
+  claim @changes_only_family(nest, old self)
 
   @families[nest].seal_in(eggs)
 }
 
 pub fn Ledger.pass_second(edit self, nest: Size) {
-  claim @parents == old @parents
+  claim @families[nest] == after_second((old @families)[nest])
+  claim @changes_only_family(nest, old self)
 
   @families[nest].pass_second()
 }
 
 pub fn Ledger.suffer_raid(edit self, nest: Size) -> Raid {
-  claim @parents == old @parents
+  claim (@families[nest], result) == after_raid((old @families)[nest])
+  claim @changes_only_family(nest, old self)
 
   @families[nest].suffer_raid()
 }

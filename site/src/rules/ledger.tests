@@ -55,3 +55,14 @@ test "a fig that's brought to an empty hollow falls" {
   expect ledger.hand_over(father_of(1)) is none
   expect ledger.fallen == 1
 }
+
+test "a family that's had thousands of figs still gets every one" {
+  var ledger = small_forest()
+  for _ in 0..1000 {
+    ledger.ripen(0, 3)
+    fill_beak(edit ledger, father_of(1))
+    while ledger.hand_over(father_of(1)) is not none {}
+  }
+
+  expect (ledger.families[1].delivered, ledger.fallen) == (3000, 0)
+}
