@@ -35,6 +35,9 @@ pub type Forager {
   bare_visits: Int = 0,
   dice: Dice,
 }
+  // A bird whose errand is at the nest has flown to its own perch, or is flying there.
+  claim if @errand is :feed_family | :set_out { identical(@flight.arc.to, @home) }
+  claim every method { identical(@home, old @home) }
 
 pub fn Forager.new(home: Perch, seed: Int) -> Forager {
   Forager {
@@ -47,11 +50,26 @@ pub fn Forager.new(home: Perch, seed: Int) -> Forager {
 pub fn Forager.is_flying(self, time: F64) -> Bool { time < @flight.end() }
 
 pub fn Forager.is_home(self, time: F64) -> Bool {
+  spec has_landed = not (time < @flight.start + @flight.seconds)
+  claim result == (has_landed and @errand is not :look_at(_) | :gather_at(_))
+  claim if result { identical(@flight.arc.to, @home) }
+
   @errand is :feed_family | :set_out and not @is_flying(time)
 }
 
 pub fn Forager.act(edit self, time: F64, beak: Provider, canopy: Canopy) -> Deed? {
-  if time < @busy_until { return none }
+  // It listens and hands over only on its own perch, and picks only in the tree that it flew to.
+  claim if result is some(:listen | :hand_over) { old @is_home(time) and @is_home(time) }
+  claim if result is some(:pick(tree)) { @errand == :gather_at(tree) and not @is_flying(time) }
+
+  // It never sets out again without handing over all its figs, and then listening.
+  claim if old @errand == :feed_family and @errand != :feed_family {
+    @errand == :set_out and result == some(:listen) and beak.load == 0
+  }
+
+  claim if @errand == :set_out { old @errand is :feed_family | :set_out }
+
+  if @is_flying(time) or time < @busy_until { return none }
   match @errand {
     :feed_family if beak.load > 0 => @spend(time, seconds_to_hand_over, :hand_over)
     :feed_family => {
@@ -97,20 +115,21 @@ fn Forager.search(edit self, time: F64, beak: Provider, canopy: Canopy) -> Deed 
   number = @best_tree_in_sight(canopy) else @favorite_tree else @tree_to_try(canopy)
   tree = canopy.trees[number]
   branch = tree.crown + (@dice.in_disc() * vec2(0.92, 0.8) * hillside.fig_crown_size) * tree.scale
-  @errand = :look_at(number)
-  @fly_to(Perch { at: branch, scale: tree.scale }, time, beak)
+  @fly_to(Perch { at: branch, scale: tree.scale }, :look_at(number), time, beak)
 }
 
 fn Forager.fly_home(edit self, time: F64, beak: Provider) -> Deed {
-  @errand = :feed_family
-  @fly_to(@home, time, beak)
+  @fly_to(@home, :feed_family, time, beak)
 }
 
-fn Forager.fly_to(edit self, to: Perch, time: F64, beak: Provider) -> Deed {
+fn Forager.fly_to(edit self, to: Perch, errand: Errand, time: F64, beak: Provider) -> Deed {
+  proved require errand is :look_at(_) or identical(to, @home)
+
   from = @flight.arc.to
   seconds = 0.5 + from.distance_to(to) / beak.heard.speed
   @flight = Flight { arc: Arc.new(from, to, @dice.between(0.14, 0.3)), start: time, seconds }
-  @spend(time, seconds, :take_off)
+  @errand = errand
+  :take_off
 }
 
 // ## Choosing a tree

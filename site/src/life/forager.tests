@@ -13,10 +13,11 @@ data Trip { trees: List<Size> = [], figs: Int = 0, seconds: F64 = 0.0 }
 // Follows a bird from the slit until it has listened there again.
 fn trip_of(edit bird: Forager, heard: Begging, crops: [Crop]) -> Trip {
   var trip = Trip {}, beak = Provider { heard }
-  (bird.errand, bird.busy_until) = (:set_out, 0.0)
+  start = max(bird.busy_until, bird.flight.end())
+  bird.errand = :set_out
   loop {
     trip.seconds += 0.1
-    match bird.act(trip.seconds, beak, Canopy { trees: row, crops }) else continue {
+    match bird.act(start + trip.seconds, beak, Canopy { trees: row, crops }) else continue {
       :take_off => if bird.errand is :look_at(tree) { trip.trees.push(tree) }
       :pick(_) => beak.load += 1
       :hand_over => (beak.load, trip.figs) = (beak.load - 1, trip.figs + 1)
