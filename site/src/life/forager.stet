@@ -47,11 +47,14 @@ pub fn Forager.new(home: Perch, seed: Int) -> Forager {
   }
 }
 
-pub fn Forager.is_flying(self, time: F64) -> Bool { time < @flight.end() }
+pub fn Forager.is_flying(self, time: F64) -> Bool {
+  claim result == (time < @flight.start + @flight.seconds)
+
+  time < @flight.end()
+}
 
 pub fn Forager.is_home(self, time: F64) -> Bool {
-  spec has_landed = not (time < @flight.start + @flight.seconds)
-  claim result == (has_landed and @errand is not :look_at(_) | :gather_at(_))
+  claim result == (not @is_flying(time) and @errand is not :look_at(_) | :gather_at(_))
   claim if result { identical(@flight.arc.to, @home) }
 
   @errand is :feed_family | :set_out and not @is_flying(time)

@@ -1,8 +1,8 @@
 // The whole living forest. It moves in ticks of a tenth of a second, and the picture works out
 // where everything is between them.
 import shading { vec2 }
-import ../rules/family { Eater, Raid }
-import ../rules/ledger { Ledger, father_of, mother_of, nest_of }
+import ../rules/family { Eater, Family, Raid }
+import ../rules/ledger { Ledger, after_second, father_of, mother_of, nest_of }
 import ../rules/mother { Patience }
 import ./census { Census }
 import ./chronicle { Chronicle, Tally }
@@ -55,6 +55,9 @@ pub type Forest {
   ticks: Int = 0,
   dice: Dice,
 }
+  claim @nests.size == @ledger.families.size and @birds.size == @ledger.parents.size
+  claim @ticks >= 0
+  claim every method { @nests.size == old @nests.size }
 
 pub fn Forest.new(seed: Int) -> Forest {
   var dice = Dice.new(seed)
@@ -88,6 +91,15 @@ pub fn Forest.new(seed: Int) -> Forest {
 }
 
 pub fn Forest.advance(edit self, seconds: F64) {
+  // Every tick that's due is run, once.
+  claim identical(@time, old @time + seconds) and not (F64(@ticks + 1) / ticks_a_second <= @time)
+  claim Forest.tick.calls.size == @ticks - old @ticks
+  claim before Forest.tick(forest, now) {
+    forest.ticks == old @ticks + Forest.tick.calls.size + 1
+      and identical(now, F64(forest.ticks) / ticks_a_second)
+      and now <= forest.time
+  }
+
   @time += seconds
   while F64(@ticks + 1) / ticks_a_second <= @time {
     @ticks += 1
@@ -95,23 +107,35 @@ pub fn Forest.advance(edit self, seconds: F64) {
   }
 }
 
-// A tenth of the families live their second at each tick, so the forest doesn't pulse in step.
 fn Forest.tick(edit self, now: F64) {
-  turn = @ticks % ticks_a_second
-  if turn == 0 {
+  claim @ticks == old @ticks
+  claim Forest.pass_second_in_turn.calls.size == 1
+
+  // No mother is forgotten, or hurried. In her turn her feathers grow as they do in one second, and
+  // she acts on her verdict. Between her turns, neither happens.
+  claim every nest, before in old @ledger.families {
+    after = @ledger.families[nest]
+    expected = if @is_turn_of(nest) { after_second(before) } else { before }
+    expected.stage == :courting
+      or (after.stage == expected.stage and after.mother.feathers == expected.mother.feathers)
+  }
+
+  if @ticks % ticks_a_second == 0 {
     @orchard.pass_second(@hillside.fig_trees, now, edit @ledger, edit @dice)
     @trails.retain(trail => now < trail.flight.end() + trail_seconds)
     @chronicle.forget_old(now)
   }
 
   if @ticks % ticks_to_a_census == 0 { @take_census() }
-  for nest in turn..@nests.size by ticks_a_second { @pass_second_in(nest, now) }
-  for parent in 0..@birds.size {
-    if @is_outside(parent) { @move_bird(parent, now) }
-  }
+  @pass_second_in_turn(now)
+  @move_birds(now)
+  @move_martens(now)
+}
 
-  for k in 0..@martens.size {
-    if @martens[k].progress(now) == 1 { @martens[k] = @next_step_of(@martens[k], now) }
+spec fn keeps_mothers(before: Ledger, after: Ledger) -> Bool {
+  before.families.size == after.families.size and every nest, family in before.families {
+    after.families[nest].stage == family.stage
+      and after.families[nest].mother.feathers == family.mother.feathers
   }
 }
 
@@ -126,7 +150,48 @@ pub fn Forest.is_outside(self, parent: Size) -> Bool {
 
 // ## Families and their parents
 
+// Each nest's turn comes once in every ten ticks.
+spec fn Forest.is_turn_of(self, nest: Int) -> Bool {
+  nest % ticks_a_second == @ticks % ticks_a_second
+}
+
+// Whether one second has passed for a family, at the end of which an empty hollow may be sealed.
+spec fn has_lived_second(before: Family, after: Family) -> Bool {
+  opaque
+  older = after_second(before)
+  after == older
+    or (older.stage == :courting and after.stage == :sealed and after.mother.feathers == 0)
+}
+
+// A tenth of the families live their second at each tick, so the forest doesn't pulse in step.
+fn Forest.pass_second_in_turn(edit self, now: F64) {
+  claim every nest, before in old @ledger.families {
+    after = @ledger.families[nest]
+    if @is_turn_of(nest) { has_lived_second(before, after) } else { after == before }
+  }
+
+  turn = @ticks % ticks_a_second
+  for nest in turn..@nests.size by ticks_a_second {
+    invariant @ticks == old @ticks and @is_turn_of(nest)
+    invariant every k, before in old @ledger.families {
+      after = @ledger.families[k]
+      if k < nest and @is_turn_of(k) { has_lived_second(before, after) } else { after == before }
+    }
+
+    prove every k in nest + 1..nest + ticks_a_second { not @is_turn_of(k) }
+    @pass_second_in(nest, now)
+  }
+}
+
 fn Forest.pass_second_in(edit self, nest: Size, now: F64) {
+  claim has_lived_second((old @ledger.families)[nest], @ledger.families[nest])
+  claim @ledger.changes_only_family(nest, old @ledger)
+
+  // A mother is walled in only when she and her mate are both on the perch.
+  claim before Ledger.seal_in(_, _, _) {
+    (old @birds)[mother_of(nest)].is_home(now) and (old @birds)[father_of(nest)].is_home(now)
+  }
+
   before = copy @ledger.families[nest]
   @ledger.pass_second(nest)
   @chronicle.compare(nest, before, @ledger.families[nest], now)
@@ -145,7 +210,17 @@ fn Forest.is_idle_at_home(self, parent: Size, now: F64) -> Bool {
   @birds[parent].is_home(now) and @ledger.parents[parent].heard == :silence
 }
 
+fn Forest.move_birds(edit self, now: F64) {
+  claim keeps_mothers(old @ledger, @ledger)
+
+  for parent in 0..@birds.size {
+    if @is_outside(parent) { @move_bird(parent, now) }
+  }
+}
+
 fn Forest.move_bird(edit self, parent: Size, now: F64) {
+  claim keeps_mothers(old @ledger, @ledger)
+
   canopy = Canopy { trees: @hillside.fig_trees, crops: @ledger.crops }
   match @birds[parent].act(now, @ledger.parents[parent], canopy) else return {
     :take_off => {
@@ -163,7 +238,17 @@ fn Forest.move_bird(edit self, parent: Size, now: F64) {
 
 // ## Martens
 
+fn Forest.move_martens(edit self, now: F64) {
+  claim keeps_mothers(old @ledger, @ledger)
+
+  for k in 0..@martens.size {
+    if @martens[k].progress(now) == 1 { @martens[k] = @next_step_of(@martens[k], now) }
+  }
+}
+
 fn Forest.next_step_of(edit self, take marten: Marten, now: F64) -> Marten {
+  claim keeps_mothers(old @ledger, @ledger)
+
   match marten.step {
     :running(_) => marten.begin(:climbing, now, 1.6)
     :climbing => marten.begin(:clawing, now, 1)

@@ -117,3 +117,35 @@ test "martens take chicks, but only from hollows that the mother has left" {
   tally = forest.chronicle.tally
   expect 10 < tally.taken < tally.fledged / 5
 }
+
+// ## Time
+
+// The seconds until the nest's last egg hatches.
+fn Forest.hatching_in(self, nest: Size) -> Int? {
+  :egg(seconds) = (try @ledger.families[nest].chicks.last()).life else return none
+  seconds
+}
+
+test "every pair nests, and its eggs keep time with the forest's clock" {
+  var forest = Forest.new(1), timed = Set<Int>()
+  for _ in 0..300 {
+    before = List.filled_by(forest.nests.size, nest => forest.hatching_in(nest))
+    forest.advance(1.0)
+    for nest, seconds in before {
+      if seconds is not some(1..) { continue }
+      expect forest.hatching_in(nest) == seconds.map(left => left - 1)
+      timed.add(nest)
+    }
+  }
+
+  expect timed.size == forest.nests.size
+}
+
+test "the forest is the same however its time is cut into frames" {
+  var whole = Forest.new(1)
+  var cut = copy whole
+  frames_a_second = each(1, 4, 64)
+  whole.advance(20.0)
+  for _ in 0..20 * frames_a_second { cut.advance(1.0 / F64(frames_a_second)) }
+  expect cut.ledger == whole.ledger and cut.trails == whole.trails and cut.martens == whole.martens
+}

@@ -42,6 +42,8 @@ pub fn Orchard.pass_second(
   edit ledger: Ledger,
   edit dice: Dice,
 ) {
+  claim ledger.families == old ledger.families and ledger.parents == old ledger.parents
+
   for k, tree in trees {
     edit cycle = @cycles[k]
     cycle.seconds_left -= if cycle.phase == :bare { pace_of_season(tree.foot.x, time) } else { 1 }

@@ -50,25 +50,25 @@ pub spec fn agree_but_for<T>(changed: Int, before: [T], after: [T]) -> Bool {
 }
 
 // What a family becomes by each of its own methods, whose claims then hold of it in the ledger too.
-pub spec fn after_fig(family: Family) -> Family {
+pub fn after_fig(family: Family) -> Family {
   var fed = family
   _ = fed.feed()
   fed
 }
 
-pub spec fn after_sealing(family: Family, eggs: Clutch) -> Family {
+pub fn after_sealing(family: Family, eggs: Clutch) -> Family {
   var sealed = family
   sealed.seal_in(eggs)
   sealed
 }
 
-pub spec fn after_second(family: Family) -> Family {
+pub fn after_second(family: Family) -> Family {
   var older = family
   older.pass_second()
   older
 }
 
-pub spec fn after_raid(family: Family) -> (Family, Raid) {
+pub fn after_raid(family: Family) -> (Family, Raid) {
   var raided = family
   outcome = raided.suffer_raid()
   (raided, outcome)
