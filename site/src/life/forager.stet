@@ -165,3 +165,46 @@ fn Forager.nearest_tree(self, canopy: Canopy, is_wanted: fn(Size) -> Bool) -> Si
 
   nearest
 }
+
+// ## For the forest's claims
+
+// What the bird becomes by acting once, and what it does.
+pub fn Forager.after_turn(
+  self,
+  time: F64,
+  beak: Provider,
+  trees: [FigTree],
+  crops: [Crop],
+) -> (Forager, Deed?) {
+  var bird = self
+  deed = bird.act(time, beak, Canopy { trees, crops })
+  (bird, deed)
+}
+
+// Whether it would become `next` by acting once, on seeing some figs or others in the trees.
+pub spec fn Forager.can_become(
+  self,
+  next: Forager,
+  time: F64,
+  beak: Provider,
+  trees: [FigTree],
+) -> Bool {
+  opaque
+  any crops: List<Crop> {
+    crops.size == trees.size and identical(next, @after_turn(time, beak, trees, crops).0)
+  }
+}
+
+pub proof fn acts_on(
+  bird: Forager,
+  time: F64,
+  beak: Provider,
+  trees: [FigTree],
+  crops: List<Crop>,
+) {
+  require crops.size == trees.size
+
+  claim if bird.after_turn(time, beak, trees, crops) returns turn {
+    bird.can_become(turn.0, time, beak, trees)
+  }
+}

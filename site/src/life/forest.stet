@@ -2,8 +2,11 @@
 // where everything is between them.
 import shading { vec2 }
 import ../rules/family { Eater, Family, Raid }
-import ../rules/ledger { Ledger, after_second, father_of, mother_of, nest_of }
+import ../rules/ledger {
+  Ledger, after_fig, after_second, agree_but_for, father_of, mother_of, nest_of,
+}
 import ../rules/mother { Patience }
+import ../rules/provider { begging_of }
 import ./census { Census }
 import ./chronicle { Chronicle, Tally }
 import ./dice { Dice }
@@ -56,8 +59,15 @@ pub type Forest {
   dice: Dice,
 }
   claim @nests.size == @ledger.families.size and @birds.size == @ledger.parents.size
+  claim @ledger.crops.size == @hillside.fig_trees.size
   claim @ticks >= 0
-  claim every method { @nests.size == old @nests.size }
+  claim every method {
+    @nests.size == old @nests.size and identical(@hillside, old @hillside)
+  }
+  // A parent moves, picks, hands over and listens only in its own turn, in `move_bird`.
+  claim every method except [advance, tick, move_birds, move_bird] {
+    identical(@birds, old @birds) and @ledger.parents == old @ledger.parents
+  }
 
 pub fn Forest.new(seed: Int) -> Forest {
   var dice = Dice.new(seed)
@@ -120,6 +130,8 @@ fn Forest.tick(edit self, now: F64) {
       or (after.stage == expected.stage and after.mother.feathers == expected.mother.feathers)
   }
 
+  claim every parent in 0..@birds.size { @has_had_turn(parent, old self, now) }
+
   if @ticks % ticks_a_second == 0 {
     @orchard.pass_second(@hillside.fig_trees, now, edit @ledger, edit @dice)
     @trails.retain(trail => now < trail.flight.end() + trail_seconds)
@@ -145,6 +157,10 @@ fn Forest.take_census(edit self) {
 }
 
 pub fn Forest.is_outside(self, parent: Size) -> Bool {
+  claim result
+    == (parent != mother_of(nest_of(parent))
+      or @ledger.families[nest_of(parent)].stage is :courting | :helping)
+
   parent == father_of(nest_of(parent)) or not @ledger.families[nest_of(parent)].is_mother_inside()
 }
 
@@ -210,16 +226,74 @@ fn Forest.is_idle_at_home(self, parent: Size, now: F64) -> Bool {
   @birds[parent].is_home(now) and @ledger.parents[parent].heard == :silence
 }
 
+// A mother who's inside stays put. Any other parent has acted once, on what it had heard before,
+// and unless it's on its perch it has heard nothing new and has given up no fig.
+spec fn Forest.has_had_turn(self, parent: Size, before: Forest, now: F64) -> Bool {
+  require parent < @birds.size, before.birds.size == @birds.size
+
+  (bird, beak, old_beak) = (@birds[parent], @ledger.parents[parent], before.ledger.parents[parent])
+  if not @is_outside(parent) {
+    return identical(bird, before.birds[parent]) and beak == old_beak
+  }
+
+  before.birds[parent].can_become(bird, now, old_beak, @hillside.fig_trees)
+    and (bird.is_home(now) or (beak.heard == old_beak.heard and beak.load >= old_beak.load))
+}
+
 fn Forest.move_birds(edit self, now: F64) {
   claim keeps_mothers(old @ledger, @ledger)
+  claim every parent in 0..@birds.size { @has_had_turn(parent, old self, now) }
 
   for parent in 0..@birds.size {
+    invariant keeps_mothers(old @ledger, @ledger)
+    invariant every k in 0..parent { @has_had_turn(k, old self, now) }
+    invariant every k in parent..@birds.size {
+      identical(@birds[k], (old @birds)[k]) and @ledger.parents[k] == (old @ledger.parents)[k]
+    }
+
+    spec before = self
+    proof forager.acts_on(
+      @birds[parent],
+      now,
+      @ledger.parents[parent],
+      @hillside.fig_trees,
+      @ledger.crops,
+    )
     if @is_outside(parent) { @move_bird(parent, now) }
+    prove @has_had_turn(parent, old self, now)
+    prove every k in 0..parent { @is_outside(k) == before.is_outside(k) }
   }
 }
 
 fn Forest.move_bird(edit self, parent: Size, now: F64) {
+  // What a bird does depends on itself, its beak and the figs in sight, and not on any family.
+  spec beak = (old @ledger.parents)[parent]
+  spec turn = (old @birds)[parent].after_turn(now, beak, old @hillside.fig_trees, old @ledger.crops)
+  spec family = (old @ledger.families)[nest_of(parent)]
+  claim identical(@birds[parent], turn.0) and agree_but_for(parent, old @birds, @birds)
+  claim agree_but_for(parent, old @ledger.parents, @ledger.parents)
+  claim agree_but_for(nest_of(parent), old @ledger.families, @ledger.families)
   claim keeps_mothers(old @ledger, @ledger)
+
+  // Each deed reaches the ledger, for this bird and its own family.
+  claim match turn.1 {
+    some(:pick(tree)) => {
+      picked = if (old @ledger.crops)[tree] > 0 and beak.load < beak.heard.figs_to_fetch {
+        1
+      } else {
+        0
+      }
+
+      @ledger.parents[parent].load == beak.load + picked
+    }
+    some(:hand_over) => @ledger.parents[parent].load == beak.load - 1
+    else => @ledger.parents[parent].load == beak.load
+  }
+
+  claim @ledger.parents[parent].heard
+    == (if turn.1 == some(:listen) { begging_of(family) } else { beak.heard })
+  claim @ledger.families[nest_of(parent)]
+    == (if turn.1 == some(:hand_over) { after_fig(family) } else { family })
 
   canopy = Canopy { trees: @hillside.fig_trees, crops: @ledger.crops }
   match @birds[parent].act(now, @ledger.parents[parent], canopy) else return {

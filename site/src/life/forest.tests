@@ -149,3 +149,41 @@ test "the forest is the same however its time is cut into frames" {
   for _ in 0..20 * frames_a_second { cut.advance(1.0 / F64(frames_a_second)) }
   expect cut.ledger == whole.ledger and cut.trails == whole.trails and cut.martens == whole.martens
 }
+
+// ## What a father knows
+
+// The same forest, but that every family has gone without figs for `seconds`, and been raided.
+fn Forest.with_troubled_homes(self, seconds: Int) -> Forest {
+  var troubled = self
+  for nest in 0..@nests.size {
+    for _ in 0..seconds { troubled.ledger.pass_second(nest) }
+    for _ in 0..2 { _ = troubled.ledger.suffer_raid(nest) }
+  }
+
+  troubled
+}
+
+// The two forests are compared for one tick at a time. After that their mothers would pick
+// different figs, which a father can see.
+test "no father who's away acts on what has happened at home, whatever he's doing" {
+  set_time_limit(120s)
+  var forest = Forest.new(each(1, 2)), fathers = Set<Int>()
+  for round in 0..200 {
+    // A gap of three ticks comes to each nest's turn in the end.
+    forest.advance(0.2)
+    var troubled = forest.with_troubled_homes(seconds: [1, 10, 40, 90][round / 50])
+    forest.advance(0.1)
+    troubled.advance(0.1)
+    for nest in 0..forest.nests.size {
+      father = father_of(nest)
+      bird = forest.birds[father]
+      if bird.is_home(forest.time + 0.001) { continue }
+      expect troubled.birds[father].flight == bird.flight
+      expect troubled.birds[father].errand == bird.errand
+      expect troubled.ledger.parents[father] == forest.ledger.parents[father]
+      fathers.add(father)
+    }
+  }
+
+  expect fathers.size > 250
+}

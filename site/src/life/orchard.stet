@@ -43,6 +43,7 @@ pub fn Orchard.pass_second(
   edit dice: Dice,
 ) {
   claim ledger.families == old ledger.families and ledger.parents == old ledger.parents
+  claim ledger.crops.size == old ledger.crops.size
 
   for k, tree in trees {
     edit cycle = @cycles[k]
