@@ -3,7 +3,7 @@
 import shading { vec2 }
 import ../rules/family { Eater, Family, Raid }
 import ../rules/ledger {
-  Ledger, after_fig, after_second, agree_but_for, father_of, mother_of, nest_of,
+  Ledger, after_fig, after_raid, after_second, agree_but_for, father_of, mother_of, nest_of,
 }
 import ../rules/mother { Patience }
 import ../rules/provider { begging_of }
@@ -132,6 +132,11 @@ fn Forest.tick(edit self, now: F64) {
 
   claim every parent in 0..@birds.size { @has_had_turn(parent, old self, now) }
 
+  // No chick is taken from a nest that either parent is guarding.
+  claim every nest, before in old @ledger.families {
+    if @is_guarded(nest, now) { loses_none_to_martens(before, @ledger.families[nest]) }
+  }
+
   if @ticks % ticks_a_second == 0 {
     @orchard.pass_second(@hillside.fig_trees, now, edit @ledger, edit @dice)
     @trails.retain(trail => now < trail.flight.end() + trail_seconds)
@@ -186,9 +191,12 @@ fn Forest.pass_second_in_turn(edit self, now: F64) {
     if @is_turn_of(nest) { has_lived_second(before, after) } else { after == before }
   }
 
+  claim keeps_from_martens(old @ledger, @ledger)
+
   turn = @ticks % ticks_a_second
   for nest in turn..@nests.size by ticks_a_second {
     invariant @ticks == old @ticks and @is_turn_of(nest)
+    invariant keeps_from_martens(old @ledger, @ledger)
     invariant every k, before in old @ledger.families {
       after = @ledger.families[k]
       if k < nest and @is_turn_of(k) { has_lived_second(before, after) } else { after == before }
@@ -201,7 +209,7 @@ fn Forest.pass_second_in_turn(edit self, now: F64) {
 
 fn Forest.pass_second_in(edit self, nest: Size, now: F64) {
   claim has_lived_second((old @ledger.families)[nest], @ledger.families[nest])
-  claim @ledger.changes_only_family(nest, old @ledger)
+  claim @ledger.changes_only_family(nest, old @ledger) and keeps_from_martens(old @ledger, @ledger)
 
   // A mother is walled in only when she and her mate are both on the perch.
   claim before Ledger.seal_in(_, _, _) {
@@ -243,9 +251,11 @@ spec fn Forest.has_had_turn(self, parent: Size, before: Forest, now: F64) -> Boo
 fn Forest.move_birds(edit self, now: F64) {
   claim keeps_mothers(old @ledger, @ledger)
   claim every parent in 0..@birds.size { @has_had_turn(parent, old self, now) }
+  claim keeps_from_martens(old @ledger, @ledger)
 
   for parent in 0..@birds.size {
     invariant keeps_mothers(old @ledger, @ledger)
+    invariant keeps_from_martens(old @ledger, @ledger)
     invariant every k in 0..parent { @has_had_turn(k, old self, now) }
     invariant every k in parent..@birds.size {
       identical(@birds[k], (old @birds)[k]) and @ledger.parents[k] == (old @ledger.parents)[k]
@@ -312,8 +322,31 @@ fn Forest.move_bird(edit self, parent: Size, now: F64) {
 
 // ## Martens
 
+// Whether the mother is inside, or either parent is on the perch.
+spec fn Forest.is_guarded(self, nest: Size, now: F64) -> Bool {
+  require nest < @nests.size
+
+  @ledger.families[nest].stage is :sealed | :breaking_out
+    or any parent in [father_of(nest), mother_of(nest)] { @birds[parent].is_home(now) }
+}
+
+spec fn loses_none_to_martens(before: Family, after: Family) -> Bool {
+  every k, chick in after.chicks {
+    chick.life != :taken or (k < before.chicks.size and before.chicks[k].life == :taken)
+  }
+}
+
+spec fn keeps_from_martens(before: Ledger, after: Ledger) -> Bool {
+  before.families.size == after.families.size and every nest, family in before.families {
+    loses_none_to_martens(family, after.families[nest])
+  }
+}
+
 fn Forest.move_martens(edit self, now: F64) {
   claim keeps_mothers(old @ledger, @ledger)
+  claim every nest, before in old @ledger.families {
+    if (old self).is_guarded(nest, now) { @ledger.families[nest] == before }
+  }
 
   for k in 0..@martens.size {
     if @martens[k].progress(now) == 1 { @martens[k] = @next_step_of(@martens[k], now) }
@@ -322,6 +355,14 @@ fn Forest.move_martens(edit self, now: F64) {
 
 fn Forest.next_step_of(edit self, take marten: Marten, now: F64) -> Marten {
   claim keeps_mothers(old @ledger, @ledger)
+
+  // A marten touches only the nest that it's clawing at, and only if that's unguarded.
+  claim every nest, before in old @ledger.families {
+    is_open_to_it = nest == old marten.nest
+      and old marten.step == :clawing
+      and not (old self).is_guarded(nest, now)
+    @ledger.families[nest] == (if is_open_to_it { after_raid(before).0 } else { before })
+  }
 
   match marten.step {
     :running(_) => marten.begin(:climbing, now, 1.6)
@@ -339,6 +380,13 @@ fn Forest.next_step_of(edit self, take marten: Marten, now: F64) -> Marten {
 
 // A parent that's on the perch drives a marten off.
 fn Forest.raid(edit self, nest: Size, now: F64) -> Raid {
+  claim (result == :repelled) == (old self).is_guarded(nest, now)
+  claim if result == :repelled {
+    @ledger == old @ledger
+  } else {
+    (@ledger.families[nest], result) == after_raid((old @ledger.families)[nest])
+  }
+
   if @birds[father_of(nest)].is_home(now) or @birds[mother_of(nest)].is_home(now) {
     return :repelled
   }

@@ -187,3 +187,43 @@ test "no father who's away acts on what has happened at home, whatever he's doin
 
   expect fathers.size > 250
 }
+
+// ## Guarding the nest
+
+test "a marten is driven off by either parent on the perch, and claws at the wall if both are away" {
+  var forest = Forest.new(1)
+  (is_father_home, is_mother_home) = (each(false, true), each(false, true))
+  nest = List.filled_by(forest.nests.size, n => n).first_where(n => {
+    family = forest.ledger.families[n]
+    family.stage == :helping
+      and family.wall == 6
+      and family.chicks.any(chick => chick.is_in_nest())
+      and forest.birds[father_of(n)].is_home(forest.time) == is_father_home
+      and forest.birds[mother_of(n)].is_home(forest.time) == is_mother_home
+  }) else panic("there's no such nest")
+
+  raider = forest.next_step_of(Marten { nest, step: :clawing }, forest.time)
+  expected: (marten.Step, Int) = if is_father_home or is_mother_home {
+    (:leaving(false), 6)
+  } else {
+    (:clawing, 3)
+  }
+
+  expect (raider.step, forest.ledger.families[nest].wall) == expected
+}
+
+test "every marten goes from nest to nest along its own terrace" {
+  var forest = Forest.new(1)
+  first = copy forest.martens
+  var visited = first.map(_ => Set<Size>())
+  for _ in 0..120 {
+    forest.advance(1.0)
+    for k, prowler in forest.martens {
+      trees = forest.hillside.nest_trees
+      expect trees[prowler.nest].terrace == trees[first[k].nest].terrace
+      visited[k].add(prowler.nest)
+    }
+  }
+
+  expect visited.size == 14 and visited.all(nests => nests.size >= 3)
+}
