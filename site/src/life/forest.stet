@@ -3,7 +3,8 @@
 import shading { vec2 }
 import ../rules/family { Eater, Family, Raid }
 import ../rules/ledger {
-  Ledger, after_fig, after_raid, after_second, agree_but_for, father_of, mother_of, nest_of,
+  Ledger, after_fig, after_raid, after_second, agree_but_for, father_of, full_crop, mother_of,
+  nest_of,
 }
 import ../rules/mother { Patience }
 import ../rules/provider { begging_of }
@@ -61,6 +62,7 @@ pub type Forest {
   claim @nests.size == @ledger.families.size and @birds.size == @ledger.parents.size
   claim @ledger.crops.size == @hillside.fig_trees.size
   claim @ticks >= 0
+  claim every pub method except [advance] { @ledger.families == old @ledger.families }
   claim every method {
     @nests.size == old @nests.size and identical(@hillside, old @hillside)
   }
@@ -109,6 +111,14 @@ pub fn Forest.advance(edit self, seconds: F64) {
       and identical(now, F64(forest.ticks) / ticks_a_second)
       and now <= forest.time
   }
+
+  // Nothing happens to a family or a parent between ticks.
+  claim never uses Ledger.pick except [Forest.tick]
+  claim never uses Ledger.hand_over except [Forest.tick]
+  claim never uses Ledger.listen except [Forest.tick]
+  claim never uses Ledger.seal_in except [Forest.tick]
+  claim never uses Ledger.pass_second except [Forest.tick]
+  claim never uses Ledger.suffer_raid except [Forest.tick]
 
   @time += seconds
   while F64(@ticks + 1) / ticks_a_second <= @time {
@@ -400,11 +410,15 @@ fn Forest.raid(edit self, nest: Size, now: F64) -> Raid {
 // ## What the viewer can do
 
 pub fn Forest.ripen(edit self, tree: Size) {
+  claim @ledger.crops[tree] == full_crop and agree_but_for(tree, old @ledger.crops, @ledger.crops)
+
   @chronicle.note(:ripened(tree), @time)
   @orchard.ripen(tree, edit @ledger)
 }
 
 pub fn Forest.strip(edit self, tree: Size) {
+  claim @ledger.crops[tree] == 0 and agree_but_for(tree, old @ledger.crops, @ledger.crops)
+
   @chronicle.note(:stripped(tree, @ledger.crops[tree]), @time)
   @orchard.strip(tree, edit @ledger)
 }
