@@ -43,8 +43,11 @@ These hold for the state in site/src/rules, whatever the rest of the program ask
 - A parent listens and hands over figs only at its own slit. While a father is away, he flies the
   same way whatever happens at home. (The code that steers him is never given his family.)
 - Louder begging brings more figs, and sooner. Birds find trees by sight, memory and search.
-- Ripening a tree opens a fan of flights, and stripping it closes the fan. Plenty keeps mothers in,
-  famine drives them out, and the forest recovers afterward.
+- Ripening a tree opens a fan of flights, and stripping it closes the fan. The forest recovers
+  after a famine.
+- Plenty keeps more mothers in, but not all. Over 900 seconds with every tree kept ripe, about half
+  stay until their brood is raised, the rest leave to help, and no chick starves. Left alone, about
+  one in six stays, and with every tree kept bare, fewer than one in a hundred.
 - The picture shows each kind of thing where it should be, and the card and the census say what's
   so. site/src/app.tests reads the pixels, on a GPU that's drawn in software. The page hasn't been
   run on a real one.

@@ -30,7 +30,37 @@ test "left alone, the forest always has mothers inside and out, and few chicks s
   }
 }
 
-test "plenty keeps mothers in, and famine drives them out" {
+type Trees = ripened | left_alone | stripped
+
+// Of the mothers who start on the wall in 900 seconds, the percentage who stayed to raise a brood.
+fn Forest.percent_staying(edit self, trees: Trees) -> Int {
+  var stayed = 0, all = 0
+  for _ in 0..900 {
+    before = copy @ledger.families
+    if trees == :left_alone { @advance(1.0) } else { @hold_trees(1, are_ripe: trees == :ripened) }
+    for nest, family in before {
+      if family.stage != :sealed or @ledger.families[nest].stage == :sealed { continue }
+      all += 1
+      young = family.chicks.filter(chick => chick.is_in_nest())
+      if not young.is_empty() and young.all(chick => chick.is_grown()) { stayed += 1 }
+    }
+  }
+
+  expect all > 1500
+  stayed * 100 / all
+}
+
+test "about half the mothers stay in plenty, under a fifth if left alone, and almost none in famine" {
+  set_time_limit(120s)
+  var plenty = Forest.new(each(1..=3))
+  var usual = copy plenty, famine = copy plenty
+  expect 45 <= plenty.percent_staying(:ripened) <= 55
+  expect 15 <= usual.percent_staying(:left_alone) < 20
+  expect famine.percent_staying(:stripped) == 0
+  expect plenty.chronicle.tally.starved == 0
+}
+
+test "70 seconds of famine have far more mothers out, and chicks starved, than 70 of plenty" {
   var plenty = Forest.new(1), famine = Forest.new(1)
   plenty.hold_trees(70, are_ripe: true)
   famine.hold_trees(70, are_ripe: false)
