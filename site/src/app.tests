@@ -12,6 +12,7 @@ import ./picture/figs
 import ./picture/inmates
 import ./picture/martens
 import ./rules/ledger { father_of }
+import ./rules/provider { begging_of }
 
 with test_tabs
 
@@ -234,6 +235,23 @@ test "a click on a hollow opens a card with its close-up, and with what each par
   glow = tab.color_at(css("#close-up"), x, box.height / 2.0 - 11.0 * unit)
   expect glow.r > 190 and glow.r > glow.g > glow.b
   expect is_white(color_of(tab, tree.place(0, -27)))
+}
+
+test "the card sets what an absent father last heard beside what there is to hear now" {
+  set_time_limit(8m)
+  (tab, world) = (open_forest(), Forest.new(1))
+  nest = nests_of(world).last_where(nest => {
+    (family, beak) = (world.ledger.families[nest], world.ledger.parents[father_of(nest)])
+    is_gathering = world.birds[father_of(nest)].errand is :gather_at(_)
+    is_clamoring = begging_of(family) == :clamor
+    is_gathering and is_clamoring and beak.heard == :calling and is_inland(world, nest)
+  }) else panic("no father is behind the news")
+
+  click_at(tab, world.hillside.nest_trees[nest].hollow)
+  seconds = (world.time - world.birds[father_of(nest)].listened_at).to_int_clamped()
+  expect seconds > 0
+  expect tab.texts(css(".father dd"))
+    == ["is in a fig tree", "calling, {seconds} s ago", "a clamor"]
 }
 
 test "stripping the trees near a family brings its mother out" {

@@ -35,3 +35,29 @@ test "a poorly fed mother says why she leaves" {
 test "a chick's growth is given as a share of the whole" {
   expect state_of(Chick { life: :nestling, growth: 50 }) == "Chick, 25% grown"
 }
+
+test "a father's round is told in order, and his news gets older until he's back" {
+  var forest = Forest.new(1), errands = List<Text>()
+  for tree in 0..forest.hillside.fig_trees.size { forest.ripen(tree) }
+  nest = forest.ledger.families.find_where(family => family.mother.feathers < 10)
+    else panic("no mother has just laid")
+  while not fathers_memory(forest, nest).ends_with("murmur, 0 s ago") { forest.advance(0.125) }
+
+  (start, listened_at) = (forest.time, forest.birds[father_of(nest)].listened_at)
+  while forest.ledger.parents[father_of(nest)].load > 0 or errands.size < 4 {
+    errand = fathers_errand(forest, nest)
+    if errands.last() != errand { errands.push(errand) }
+    expect fathers_memory(forest, nest)
+      == "a murmur, {(forest.time - listened_at).to_int_clamped()} s ago"
+    expect forest.time < start + 60.0
+    forest.advance(0.125)
+  }
+
+  expect errands == [
+    "is at the slit",
+    "is looking for figs",
+    "is in a fig tree",
+    "is flying home with 3 figs",
+    "is at the slit",
+  ]
+}
