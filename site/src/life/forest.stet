@@ -140,6 +140,7 @@ fn Forest.tick(edit self, now: F64) {
       or (after.stage == expected.stage and after.mother.feathers == expected.mother.feathers)
   }
 
+  // Nor is any parent, and none learns anything while it's away.
   claim every parent in 0..@birds.size { @has_had_turn(parent, old self, now) }
 
   // No chick is taken from a nest that either parent is guarding.
@@ -159,6 +160,7 @@ fn Forest.tick(edit self, now: F64) {
   @move_martens(now)
 }
 
+// Whether every mother is where she was, with the same feathers.
 spec fn keeps_mothers(before: Ledger, after: Ledger) -> Bool {
   before.families.size == after.families.size and every nest, family in before.families {
     after.families[nest].stage == family.stage
@@ -206,13 +208,11 @@ fn Forest.pass_second_in_turn(edit self, now: F64) {
   turn = @ticks % ticks_a_second
   for nest in turn..@nests.size by ticks_a_second {
     invariant @ticks == old @ticks and @is_turn_of(nest)
-    invariant keeps_from_martens(old @ledger, @ledger)
     invariant every k, before in old @ledger.families {
       after = @ledger.families[k]
       if k < nest and @is_turn_of(k) { has_lived_second(before, after) } else { after == before }
     }
 
-    prove every k in nest + 1..nest + ticks_a_second { not @is_turn_of(k) }
     @pass_second_in(nest, now)
   }
 }
@@ -264,13 +264,13 @@ fn Forest.move_birds(edit self, now: F64) {
   claim keeps_from_martens(old @ledger, @ledger)
 
   for parent in 0..@birds.size {
-    invariant keeps_mothers(old @ledger, @ledger)
-    invariant keeps_from_martens(old @ledger, @ledger)
+    // The birds before this one have had their turns, and the rest are as they were.
     invariant every k in 0..parent { @has_had_turn(k, old self, now) }
     invariant every k in parent..@birds.size {
       identical(@birds[k], (old @birds)[k]) and @ledger.parents[k] == (old @ledger.parents)[k]
     }
 
+    // The figs that it sees are those that the earlier birds have left.
     spec before = self
     proof forager.acts_on(
       @birds[parent],
@@ -280,7 +280,6 @@ fn Forest.move_birds(edit self, now: F64) {
       @ledger.crops,
     )
     if @is_outside(parent) { @move_bird(parent, now) }
-    prove @has_had_turn(parent, old self, now)
     prove every k in 0..parent { @is_outside(k) == before.is_outside(k) }
   }
 }
@@ -298,13 +297,8 @@ fn Forest.move_bird(edit self, parent: Size, now: F64) {
   // Each deed reaches the ledger, for this bird and its own family.
   claim match turn.1 {
     some(:pick(tree)) => {
-      picked = if (old @ledger.crops)[tree] > 0 and beak.load < beak.heard.figs_to_fetch {
-        1
-      } else {
-        0
-      }
-
-      @ledger.parents[parent].load == beak.load + picked
+      can_pick = (old @ledger.crops)[tree] > 0 and beak.load < beak.heard.figs_to_fetch
+      @ledger.parents[parent].load == beak.load + (if can_pick { 1 } else { 0 })
     }
     some(:hand_over) => @ledger.parents[parent].load == beak.load - 1
     else => @ledger.parents[parent].load == beak.load

@@ -49,7 +49,8 @@ pub spec fn agree_but_for<T>(changed: Int, before: [T], after: [T]) -> Bool {
     and every k, item in before { k == changed or identical(after[k], item) }
 }
 
-// What a family becomes by each of its own methods, whose claims then hold of it in the ledger too.
+// What a family becomes by each of its own methods. Only claims call these four, to say that the
+// family's own claims hold of it in the ledger and the forest too.
 pub fn after_fig(family: Family) -> Family {
   var fed = family
   _ = fed.feed()
