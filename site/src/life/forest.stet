@@ -62,6 +62,8 @@ pub type Forest {
   claim @nests.size == @ledger.families.size and @birds.size == @ledger.parents.size
   claim @ledger.crops.size == @hillside.fig_trees.size
   claim @ticks >= 0
+  // No parent carries more figs than the begging that it last heard asked for.
+  claim every beak in @ledger.parents { beak.load <= beak.heard.figs_to_fetch }
   claim every pub method except [advance] { @ledger.families == old @ledger.families }
   claim every method {
     @nests.size == old @nests.size and identical(@hillside, old @hillside)
@@ -221,9 +223,11 @@ fn Forest.pass_second_in(edit self, nest: Size, now: F64) {
   claim has_lived_second((old @ledger.families)[nest], @ledger.families[nest])
   claim @ledger.changes_only_family(nest, old @ledger) and keeps_from_martens(old @ledger, @ledger)
 
-  // A mother is walled in only when she and her mate are both on the perch.
+  // A mother is walled in only when she and her mate are both on the perch, and her beak is empty.
   claim before Ledger.seal_in(_, _, _) {
-    (old @birds)[mother_of(nest)].is_home(now) and (old @birds)[father_of(nest)].is_home(now)
+    (old @birds)[mother_of(nest)].is_home(now)
+      and (old @birds)[father_of(nest)].is_home(now)
+      and (old @ledger.parents)[mother_of(nest)].load == 0
   }
 
   before = copy @ledger.families[nest]

@@ -79,6 +79,7 @@ pub fn after_raid(family: Family) -> (Family, Raid) {
 pub fn Ledger.new(tree_count: Size, mothers: [Patience]) -> Ledger {
   claim result.crops.size == tree_count and result.families.size == mothers.size
   claim every family in result.families { family.stage == :courting }
+  claim every parent in result.parents { parent == Provider { load: 0, heard: :silence } }
 
   Ledger {
     crops: List.filled(tree_count, 0),
