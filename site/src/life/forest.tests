@@ -220,26 +220,32 @@ test "no father who's away acts on what has happened at home, whatever he's doin
 
 // ## Guarding the nest
 
+// Lets time pass until some chicks are behind a wall of their own, with just these parents there.
+fn Forest.wait_for_nest(edit self, is_father_home: Bool, is_mother_home: Bool) -> Size {
+  for _ in 0..600 {
+    for nest, family in @ledger.families {
+      is_wanted = family.stage == :helping
+        and family.wall == 6
+        and family.chicks.any(chick => chick.is_in_nest())
+        and @birds[father_of(nest)].is_home(@time) == is_father_home
+        and @birds[mother_of(nest)].is_home(@time) == is_mother_home
+      if is_wanted { return nest }
+    }
+
+    @advance(0.5)
+  }
+
+  panic("there's no such nest")
+}
+
 test "a marten is driven off by either parent on the perch, and claws at the wall if both are away" {
   var forest = Forest.new(1)
   (is_father_home, is_mother_home) = (each(false, true), each(false, true))
-  nest = List.filled_by(forest.nests.size, n => n).first_where(n => {
-    family = forest.ledger.families[n]
-    family.stage == :helping
-      and family.wall == 6
-      and family.chicks.any(chick => chick.is_in_nest())
-      and forest.birds[father_of(n)].is_home(forest.time) == is_father_home
-      and forest.birds[mother_of(n)].is_home(forest.time) == is_mother_home
-  }) else panic("there's no such nest")
-
+  nest = forest.wait_for_nest(is_father_home, is_mother_home)
   raider = forest.next_step_of(Marten { nest, step: :clawing }, forest.time)
-  expected: (marten.Step, Int) = if is_father_home or is_mother_home {
-    (:leaving(false), 6)
-  } else {
-    (:clawing, 3)
-  }
-
-  expect (raider.step, forest.ledger.families[nest].wall) == expected
+  is_guarded = is_father_home or is_mother_home
+  expect raider.step == (if is_guarded { :leaving(false) } else { :clawing })
+  expect forest.ledger.families[nest].wall == (if is_guarded { 6 } else { 3 })
 }
 
 test "every marten goes from nest to nest along its own terrace" {
@@ -256,4 +262,60 @@ test "every marten goes from nest to nest along its own terrace" {
   }
 
   expect visited.size == 14 and visited.all(nests => nests.size >= 3)
+}
+
+// ## What the page is given to show
+
+test "both parents perch at their own hollow, on the side of the slit" {
+  forest = Forest.new(each(1..=3))
+  for parent, bird in forest.birds {
+    tree = forest.hillside.nest_trees[parent / 2]
+    offset = (bird.home.at - tree.hollow) / tree.scale
+    expect 20 < offset.x * tree.facing < 35 and 0 < offset.y < 5
+  }
+}
+
+test "every fig tree fruits, and is bare again" {
+  var forest = Forest.new(1), fruited = Set<Int>(), emptied = Set<Int>()
+  for _ in 0..400 {
+    forest.advance(1.0)
+    for tree, crop in forest.ledger.crops {
+      if crop > 0 { fruited.add(tree) } else if fruited.has(tree) { emptied.add(tree) }
+    }
+  }
+
+  expect emptied.size == forest.hillside.fig_trees.size
+}
+
+test "a meal is shown for each delivery, and goes to one who ate" {
+  var forest = Forest.new(1), meals = 0
+  for _ in 0..200 {
+    before = copy forest
+    forest.advance(0.1)
+    for nest, family in forest.ledger.families {
+      (earlier, meal) = (before.ledger.families[nest], forest.nests[nest].last_meal)
+      is_new = meal != before.nests[nest].last_meal
+      expect is_new == (family.delivered > earlier.delivered)
+      if not is_new { continue }
+      meals += 1
+      expect match meal?.eater else panic("the meal has gone") {
+        :mother => family.mother.figs_eaten > earlier.mother.figs_eaten
+        :chick(k) => family.chicks[k].figs_eaten > earlier.chicks[k].figs_eaten
+      }
+    }
+  }
+
+  expect meals > 1000
+}
+
+test "the history gains a census every two seconds, and then drops its oldest" {
+  var forest = Forest.new(1)
+  expect forest.history.size == 85
+  forest.advance(11.875)
+  before = copy forest.history
+  forest.advance(0.0625)
+  newest = Census.of(forest.ledger.families)
+  expect before.size == history_length and forest.history == before
+  forest.advance(0.0625)
+  expect forest.history == before[1..] + [newest]
 }
