@@ -20,31 +20,55 @@ alone, trees fruit in turn, lean seasons cross the hillside, and each pair nests
 
 ### Proved
 
-These hold for the state in site/src/rules, whatever the rest of the program asks of it.
+These hold for any forest, from one family in site/src/rules up to `Forest.advance`, which the page
+calls to let time pass.
 
 - **Every fig delivered goes to exactly one family member** who's in the hollow, and nobody else
-  there changes. A fig is refused only if there's no mother inside and no hatched chick. A starving
-  chick is never passed over for its mother, or for a chick that's less hungry.
+  changes, in that nest or any other. A fig that's handed over falls only if there's no mother
+  inside and no hatched chick. A starving chick is never passed over for its mother, or for a chick
+  that's less hungry.
 - **No fig is made or lost.** Each one that has ripened is on a tree or in a beak, or has been
-  delivered or has fallen.
-- **A mother can't leave until her flight feathers have regrown.** They grow in every second that
-  she waits, however hungry she is.
+  delivered or has fallen. The viewer's touch fills or empties one tree, and changes no family.
+- **Time passes for everyone.** Each family lives one second in every ten ticks, each parent who's
+  outside has one turn in every tick, and no tick is skipped.
+- **A mother can't leave until her flight feathers have regrown.** They grow by 1% or 2% in every
+  second that she waits, however hungry she is, and nothing else regrows them. She's walled in only
+  when she and her mate are on the perch, and she stays put until she's through the wall again.
 - **She then decides from recent deliveries and her chicks' hunger.** She starts on the wall just
-  when her hungriest chick has reached her own limit and the last 20 seconds brought fewer figs
-  than the family needs, or when she has no chick left to raise. So she never sits by, able to fly,
-  while a chick starves and nothing comes. Working out how many figs are needed is only tested.
-- **What a parent has heard changes only when it listens,** and is then its own family's begging at
-  that moment. It never picks a fig beyond the load that this begging asks for. How loudly a
-  given hunger begs is only tested.
-- **A marten does no harm while the mother is inside.**
+  when her hungriest chick has reached her own limit and the last 20 seconds brought fewer figs than
+  the family needs, or when she has no chick left to raise. It needs enough to make up for 20
+  seconds of her appetite and her chicks'. So she never sits by, able to fly, while a chick starves
+  and nothing comes.
+- **Fathers know only the begging from their last visit.** What a parent does in its turn depends on
+  its own memory and luck, its load, what it last heard, and the figs in the trees, and on no
+  family. It listens and hands over figs only on its own perch, and listens before it sets out
+  again. It then hears its own family's begging at that moment, and never carries more figs than
+  that asks for.
+- **Hunger is heard.** A hungrier hollow never asks for fewer figs, a starving one asks for a full
+  load, and only an empty one is silent.
+- **A marten does no harm while the mother is inside,** even as she breaks the wall, **or while
+  either parent is on the perch.**
+
+### Where the proofs stop
+
+- They're about calls that return. An index or a range that isn't proved, such as a tree's number or
+  the size of a clutch, is checked at run time, and a bad one panics.
+- Two forests that differ at one nest do drift apart, fathers and all. A mother who's out picks figs
+  that her mate can see, and the trees draw on the same random numbers as the martens and the
+  clutches. What's proved is that he does the same when he sees the same figs.
+- They say what a bird may know and where it may act, but not which tree it chooses, or that it ever
+  brings a fig. Nor do they say that a pair ever nests, or that a marten ever comes.
+- They don't cover the page's clock, its controls or its picture.
 
 ### Only tested
 
-- A parent listens and hands over figs only at its own slit. While a father is away, he flies the
-  same way whatever happens at home. (The code that steers him is never given his family.)
+- The numbers: how large an appetite is, how loudly a given hunger begs, how fast a chick grows, and
+  how long it lasts without food.
+- Each pair's perch is at its own slit. Every pair nests, every tree fruits, and every marten
+  prowls.
 - Louder begging brings more figs, and sooner. Birds find trees by sight, memory and search.
-- Ripening a tree opens a fan of flights, and stripping it closes the fan. The forest recovers
-  after a famine.
+- Ripening a tree opens a fan of flights, and stripping it closes the fan. The forest recovers after
+  a famine.
 - Plenty keeps more mothers in, but not all. Over 900 seconds with every tree kept ripe, about half
   stay until their brood is raised, the rest leave to help, and no chick starves. Left alone, about
   one in six stays, and with every tree kept bare, fewer than one in a hundred.
@@ -63,7 +87,7 @@ the perch drives a marten off. Each visit to the page starts from the same fores
 | In site/src | What it has |
 |-|-|
 | rules/ | Families, begging and the ledger of figs, in whole numbers, with the claims |
-| life/ | The hillside, the fruiting trees, and the birds' and martens' movements. Start at forest.stet |
+| life/ | The hillside, the fruiting trees, and the birds' and martens' movements. Start at forest.stet, whose claims tie them to the rules |
 | picture/ | The shaders. There are no images, and every shape is cut out of a quad. Start at scene.stet |
 | page/ | The pointer, the camera and the panels |
 
