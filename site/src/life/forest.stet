@@ -268,6 +268,9 @@ fn Forest.move_birds(edit self, now: F64) {
   claim keeps_from_martens(old @ledger, @ledger)
 
   for parent in 0..@birds.size {
+    // Feeding loses no chick. Without this line the proof is far slower.
+    invariant keeps_from_martens(old @ledger, @ledger)
+
     // The birds before this one have had their turns, and the rest are as they were.
     invariant every k in 0..parent { @has_had_turn(k, old self, now) }
     invariant every k in parent..@birds.size {
