@@ -218,6 +218,15 @@ test "no father who's away acts on what has happened at home, whatever he's doin
   expect fathers.size > 250
 }
 
+test "the trees fruit at the same times, whatever happens in the hollows" {
+  var calm = Forest.new(1)
+  var troubled = calm.with_troubled_homes(seconds: 10)
+  calm.advance(120.0)
+  troubled.advance(120.0)
+  expect troubled.ledger.families != calm.ledger.families
+  expect troubled.orchard.cycles == calm.orchard.cycles
+}
+
 // ## Guarding the nest
 
 // Lets time pass until some chicks are behind a wall of their own, with just these parents there.
