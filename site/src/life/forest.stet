@@ -162,6 +162,22 @@ fn Forest.tick(edit self, now: F64) {
   @move_martens(now)
 }
 
+// What the forest becomes in one tick. Only claims call this.
+fn Forest.after_tick(self, now: F64) -> Forest {
+  var next = self
+  next.tick(now)
+  next
+}
+
+// A father sees the trees, so they mustn't carry news from home: when they fruit depends on no
+// family, bird or marten.
+pub proof fn trees_keep_their_own_time(one: Forest, other: Forest, now: F64) {
+  require identical(one.orchard, other.orchard), identical(one.hillside, other.hillside)
+  require one.ticks == other.ticks
+
+  claim identical(one.after_tick(now).orchard, other.after_tick(now).orchard)
+}
+
 // Whether every mother is where she was, with the same feathers.
 spec fn keeps_mothers(before: Ledger, after: Ledger) -> Bool {
   before.families.size == after.families.size and every nest, family in before.families {
