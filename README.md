@@ -43,7 +43,7 @@ calls to let time pass.
   its own memory and luck, its load, what it last heard, and the figs in the trees, and on no
   family. It listens and hands over figs only on its own perch, and listens before it sets out
   again. It then hears its own family's begging at that moment, and never carries more figs than
-  that asks for.
+  that asks for. When the trees fruit depends on no family either.
 - **Hunger is heard.** A hungrier hollow never asks for fewer figs, a starving one asks for a full
   load, and only an empty one is silent.
 - **A marten does no harm while the mother is inside,** even as she breaks the wall, **or while
@@ -54,8 +54,7 @@ calls to let time pass.
 - They're about calls that return. An index or a range that isn't proved, such as a tree's number or
   the size of a clutch, is checked at run time, and a bad one panics.
 - Two forests that differ at one nest do drift apart, fathers and all. A mother who's out picks figs
-  that her mate can see, and the trees draw on the same random numbers as the martens and the
-  clutches. What's proved is that he does the same when he sees the same figs.
+  that her mate can see. What's proved is that he does the same when he sees the same figs.
 - They say what a bird may know and where it may act, but not which tree it chooses, or that it ever
   brings a fig. Nor do they say that a pair ever nests, or that a marten ever comes.
 - They don't cover the page's clock, its controls or its picture.

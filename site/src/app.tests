@@ -32,9 +32,14 @@ test "a fig tree has a green crown, and a nest tree has a brown trunk" {
   tab = look(open_forest())
   world = Forest.new(1)
   trees = world.hillside
-  bare = world.ledger.crops.find_last_where(crop => crop == 0) else panic("no tree is bare")
+  bare = List.filled_by(trees.fig_trees.size, number => number).last_where(number => {
+    tree = trees.fig_trees[number]
+    is_under_fan =
+      world.trails.any(trail => (trail.flight.arc.from.at - tree.crown).length() < 50 * tree.scale)
+    world.ledger.crops[number] == 0 and not is_under_fan
+  }) else panic("no tree is bare and forsaken")
 
-  // Birds and their trails cover some of any crown.
+  // Passing birds and their trails may cover some of any crown.
   leaves = List.filled_by(12, dot => color_of(tab, figs.place_on(trees.fig_trees[bare], bare, dot)))
   expect leaves.count(leaf => leaf.g > leaf.r and leaf.g > leaf.b + 10) >= 6
   trunk = color_of(

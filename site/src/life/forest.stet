@@ -151,7 +151,8 @@ fn Forest.tick(edit self, now: F64) {
   }
 
   if @ticks % ticks_a_second == 0 {
-    @orchard.pass_second(@hillside.fig_trees, now, edit @ledger, edit @dice)
+    @orchard.bear_fruit(edit @ledger)
+    @orchard.pass_second(@hillside.fig_trees, now)
     @trails.retain(trail => now < trail.flight.end() + trail_seconds)
     @chronicle.forget_old(now)
   }
@@ -175,7 +176,9 @@ pub proof fn trees_keep_their_own_time(one: Forest, other: Forest, now: F64) {
   require identical(one.orchard, other.orchard), identical(one.hillside, other.hillside)
   require one.ticks == other.ticks
 
-  claim identical(one.after_tick(now).orchard, other.after_tick(now).orchard)
+  claim if one.after_tick(now) returns one_next and other.after_tick(now) returns other_next {
+    identical(one_next.orchard, other_next.orchard)
+  }
 }
 
 // Whether every mother is where she was, with the same feathers.

@@ -20,7 +20,8 @@ pub type Phase = bare | ripening | ripe
 // A bare tree's `seconds_left` runs down faster in a season of plenty, and slower in a lean one.
 pub data Cycle { phase: Phase, seconds_left: F32 }
 
-pub type Orchard { pub readonly cycles: List<Cycle> }
+// The trees have their own dice, so that their luck doesn't depend on what happens in a hollow.
+pub type Orchard { pub readonly cycles: List<Cycle>, dice: Dice }
 
 pub fn Orchard.new(tree_count: Size, edit dice: Dice) -> Orchard {
   var cycles = List<Cycle>()
@@ -28,29 +29,29 @@ pub fn Orchard.new(tree_count: Size, edit dice: Dice) -> Orchard {
     cycles.push(Cycle { phase: :bare, seconds_left: dice.between(0, 90) })
   }
 
-  Orchard { cycles }
+  Orchard { cycles, dice: Dice.new(dice.roll(0, 999_999)) }
 }
 
 fn pace_of_season(x: F32, time: F64) -> F32 {
   1 + sin((F32((time / year_seconds).floor_mod(1.0)) - x / hillside.width * 0.6) * tau) * 0.6
 }
 
-pub fn Orchard.pass_second(
-  edit self,
-  trees: [FigTree],
-  time: F64,
-  edit ledger: Ledger,
-  edit dice: Dice,
-) {
+// Ripens or rots one second's figs.
+pub fn Orchard.bear_fruit(self, edit ledger: Ledger) {
   claim ledger.families == old ledger.families and ledger.parents == old ledger.parents
   claim ledger.crops.size == old ledger.crops.size
 
+  for k, cycle in @cycles {
+    if cycle.phase == :ripening { ledger.ripen(k, figs_ripened_a_second) }
+    if cycle.phase == :bare { ledger.shed(k, figs_rotted_a_second) }
+  }
+}
+
+pub fn Orchard.pass_second(edit self, trees: [FigTree], time: F64) {
   for k, tree in trees {
     edit cycle = @cycles[k]
     cycle.seconds_left -= if cycle.phase == :bare { pace_of_season(tree.foot.x, time) } else { 1 }
-    if cycle.phase == :ripening { ledger.ripen(k, figs_ripened_a_second) }
-    if cycle.phase == :bare { ledger.shed(k, figs_rotted_a_second) }
-    if cycle.seconds_left <= 0 { cycle = next_cycle(cycle.phase, edit dice) }
+    if cycle.seconds_left <= 0 { cycle = next_cycle(cycle.phase, edit @dice) }
   }
 }
 

@@ -4,9 +4,10 @@ const one_tree = [FigTree { terrace: 0, foot: vec2(500, 300), crown: vec2(500, 2
 
 // The tree's crop after each second.
 fn crops_over(seconds: Int, edit orchard: Orchard, edit ledger: Ledger) -> List<Int> {
-  var dice = Dice.new(1), crops = List<Int>()
+  var crops = List<Int>()
   for second in 0..seconds {
-    orchard.pass_second(one_tree, F64(second), edit ledger, edit dice)
+    orchard.bear_fruit(edit ledger)
+    orchard.pass_second(one_tree, F64(second))
     crops.push(ledger.crops[0])
   }
 
