@@ -114,13 +114,21 @@ pub fn Forest.advance(edit self, seconds: F64) {
       and now <= forest.time
   }
 
-  // Nothing happens to a family or a parent between ticks.
-  claim never uses Ledger.pick except [Forest.tick]
-  claim never uses Ledger.hand_over except [Forest.tick]
-  claim never uses Ledger.listen except [Forest.tick]
-  claim never uses Ledger.seal_in except [Forest.tick]
-  claim never uses Ledger.pass_second except [Forest.tick]
-  claim never uses Ledger.suffer_raid except [Forest.tick]
+  // Nothing happens between ticks.
+  claim never uses Forest.move_bird except [Forest.tick]
+  claim never uses Forest.pass_second_in except [Forest.tick]
+  claim never uses Forest.raid except [Forest.tick]
+  claim never uses Orchard.bear_fruit except [Forest.tick]
+
+  // Each change to the ledger is made only by the function whose claims say when it may be.
+  claim never uses Ledger.pick except [Forest.move_bird]
+  claim never uses Ledger.hand_over except [Forest.move_bird]
+  claim never uses Ledger.listen except [Forest.move_bird]
+  claim never uses Ledger.seal_in except [Forest.pass_second_in]
+  claim never uses Ledger.pass_second except [Forest.pass_second_in]
+  claim never uses Ledger.suffer_raid except [Forest.raid]
+  claim never uses Ledger.ripen except [Orchard.bear_fruit]
+  claim never uses Ledger.shed except [Orchard.bear_fruit]
 
   @time += seconds
   while F64(@ticks + 1) / ticks_a_second <= @time {
@@ -132,6 +140,7 @@ pub fn Forest.advance(edit self, seconds: F64) {
 fn Forest.tick(edit self, now: F64) {
   claim @ticks == old @ticks
   claim Forest.pass_second_in_turn.calls.size == 1
+  claim Orchard.bear_fruit.calls.size == (if @ticks % ticks_a_second == 0 { 1 } else { 0 })
 
   // No mother is forgotten, or hurried. In her turn her feathers grow as they do in one second, and
   // she acts on her verdict. Between her turns, neither happens.

@@ -41,9 +41,22 @@ pub fn Orchard.bear_fruit(self, edit ledger: Ledger) {
   claim ledger.families == old ledger.families and ledger.parents == old ledger.parents
   claim ledger.crops.size == old ledger.crops.size
 
+  // A crop follows its own tree's phase, and no family's need.
+  claim every k, crop in old ledger.crops {
+    ledger.crops[k] == (if k < @cycles.size { crop_after(@cycles[k].phase, crop) } else { crop })
+  }
+
   for k, cycle in @cycles {
     if cycle.phase == :ripening { ledger.ripen(k, figs_ripened_a_second) }
     if cycle.phase == :bare { ledger.shed(k, figs_rotted_a_second) }
+  }
+}
+
+spec fn crop_after(phase: Phase, crop: Int) -> Int {
+  match phase {
+    :ripening => min(crop + figs_ripened_a_second, full_crop)
+    :ripe => crop
+    :bare => max(crop - figs_rotted_a_second, 0)
   }
 }
 
