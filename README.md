@@ -25,12 +25,13 @@ calls to let time pass.
 
 - **Every fig delivered goes to exactly one family member** who's in the hollow, and nobody else
   changes, in that nest or any other. A fig that's handed over falls only if there's no mother
-  inside and no hatched chick. A starving chick is never passed over for its mother, or for a chick
-  that's less hungry.
+  inside and no hatched chick. A chick is never passed over for anyone who's less hungry, a starving
+  chick for its mother, or a starving mother for a chick that's well fed.
 - **No fig is made or lost.** Each one that has ripened is on a tree or in a beak, or has been
   delivered or has fallen. The viewer's touch fills or empties one tree, and changes no family.
 - **Time passes for everyone.** Each family lives one second in every ten ticks, each parent who's
-  outside has one turn in every tick, and no tick is skipped.
+  outside has one turn in every tick, and no tick is skipped. Once the mother is out, a grown chick
+  flies in each second until none is left.
 - **A mother can't leave until her flight feathers have regrown.** They grow by 1% or 2% in every
   second that she waits, however hungry she is, and nothing else regrows them. She's walled in only
   when she and her mate are on the perch, and she stays put until she's through the wall again.
@@ -51,8 +52,8 @@ calls to let time pass.
 
 ### Where the proofs stop
 
-- They're about calls that return. An index or a range that isn't proved, such as a tree's number or
-  the size of a clutch, is checked at run time, and a bad one panics.
+- They're about calls that return. An index or a range that isn't proved, such as a tree's number,
+  is checked at run time, and a bad one panics.
 - Two forests that differ at one nest do drift apart, fathers and all. A mother who's out picks figs
   that her mate can see. What's proved is that he does the same when he sees the same figs.
 - They say what a bird may know and where it may act, but not which tree it chooses, or that it ever

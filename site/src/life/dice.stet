@@ -10,7 +10,11 @@ pub fn Dice.new(seed: Int) -> Dice { Dice { rng: random.new(seed) } }
 pub fn Dice.between(edit self, low: F32, high: F32) -> F32 { mix(low, high, F32(@rng.float())) }
 
 // Both ends are included.
-pub fn Dice.roll(edit self, low: Int, high: Int) -> Int { low + @rng.below(high - low + 1) }
+pub fn Dice.roll(edit self, low: Int, high: Int) -> Int {
+  claim low <= result <= high
+
+  low + @rng.below(high - low + 1)
+}
 
 pub fn Dice.chance(edit self, probability: F64) -> Bool { @rng.chance(probability) }
 

@@ -147,6 +147,21 @@ pub fn Family.feed(edit self) -> Eater? {
     }
   }
 
+  // Nor is any chick passed over for one who's less hungry, or a starving mother for a chick that's
+  // well fed.
+  claim every chick in old @chicks {
+    if chick.is_nestling() {
+      match result {
+        some(:chick(fed)) => (old @chicks)[fed].hunger >= chick.hunger
+        else => old @mother.hunger >= chick.hunger
+      }
+    }
+  }
+
+  claim if old @is_mother_inside() and old @mother.hunger >= hunger.starving {
+    result == some(:mother) or old @worst_hunger() >= hunger.underfed
+  }
+
   eater = try @next_eater()
   match eater {
     :mother => @mother = @mother.after_fig()
@@ -233,6 +248,12 @@ pub fn Family.pass_second(edit self) {
   claim every k, chick in old @chicks {
     may_fledge = old @stage == :helping and chick.is_nestling() and chick.is_grown()
     @chicks[k] == chick.after_second() or (may_fledge and @chicks[k].life == :fledged)
+  }
+
+  // No grown chick is kept in once she's out: one of them flies in each second.
+  claim if old @stage == :helping {
+    (any chick in old @chicks { chick.is_nestling() and chick.is_grown() })
+      == any k, chick in old @chicks { chick.is_nestling() and @chicks[k].life == :fledged }
   }
 
   // She never sits by, able to fly, while a chick starves and nothing comes.
