@@ -81,6 +81,11 @@ test "she remembers twenty seconds of deliveries, and counts every mouth" {
   expect family.evidence().figs_delivered == 0
 }
 
+test "a mother who's out feeds herself, so only her chicks need figs brought" {
+  family = Family { ..family_with([30, 10]), stage: :helping }
+  expect family.evidence().figs_needed == 4
+}
+
 test "every brood comes to an end, however it's fed" {
   var family = newly_sealed(each(1..=4))
   live(edit family, 400, gap: each(1, 2, 3, 5, 8, 13, 400))
