@@ -175,6 +175,11 @@ pub fn Family.feed(edit self) -> Eater? {
 
 // ## The passing of time
 
+// How much hungrier the mother gets in a second. Outside, she feeds herself.
+spec fn mothers_appetite(family: Family) -> Int {
+  if family.stage is :sealed | :breaking_out { mother.appetite_inside } else { 0 }
+}
+
 pub fn Family.evidence(self) -> Evidence {
   claim result.figs_delivered == @recent.sum()
   claim every chick in @chicks {
@@ -184,9 +189,9 @@ pub fn Family.evidence(self) -> Evidence {
   claim result.worst_hunger == 0
     or any chick in @chicks { chick.is_nestling() and chick.hunger == result.worst_hunger }
 
-  // The family needs the fewest figs that make up for the hunger that she and her chicks would gain
-  // in that time.
-  spec gained = memory_seconds * (1 + @chicks.sum(chick => Int(chick.appetite())))
+  // The family needs the fewest figs that make up for the hunger that it would gain in that time.
+  spec gained =
+    memory_seconds * (mothers_appetite(self) + @chicks.sum(chick => Int(chick.appetite())))
   claim (result.figs_needed - 1) * hunger.fig_worth
     < gained
     <= result.figs_needed * hunger.fig_worth
@@ -232,6 +237,11 @@ pub fn Family.pass_second(edit self) {
 
   claim if old @stage == :sealed { @mother.can_fly() or @mother.feathers > old @mother.feathers }
   claim old @mother.feathers <= @mother.feathers <= old @mother.feathers + 2
+
+  // She gets hungrier by just what the family's need allows for her, until she's through the wall.
+  claim if old @stage != :breaking_out or @stage == :breaking_out {
+    @mother.hunger == min(old @mother.hunger + mothers_appetite(self), hunger.most)
+  }
 
   // Once she has started on the wall she gets through it, and stays out until the hollow is empty.
   claim if old @stage == :breaking_out {

@@ -3,6 +3,9 @@ import ./hunger { Hunger }
 
 pub const full_feathers = 100
 
+// How much hungrier she gets in each second that she's inside.
+pub const appetite_inside = 1
+
 pub type Feathers = Int where 0 <= it <= full_feathers
 
 // How hungry she lets a chick get before she thinks of leaving. Each mother has her own.
@@ -40,7 +43,7 @@ pub fn Mother.after_second_inside(self) -> Mother {
   gain = if @hunger < hunger.underfed { 2 } else { 1 }
   Mother {
     ..self,
-    hunger: hunger.after_second(@hunger, 1),
+    hunger: hunger.after_second(@hunger, appetite_inside),
     feathers: min(@feathers + gain, full_feathers),
   }
 }
