@@ -38,7 +38,7 @@ calls to let time pass.
 - **She then decides from recent deliveries and her chicks' hunger.** She starts on the wall just
   when her hungriest chick has reached her own limit and the last 20 seconds brought fewer figs than
   the family needs, or when she has no chick left to raise. It needs enough to make up for 20
-  seconds of her appetite and her chicks'. So she never sits by, able to fly, while a chick starves
+  seconds of her chicks' appetite, and of hers while she's inside. So she never sits by, able to fly, while a chick starves
   and nothing comes.
 - **Fathers know only the begging from their last visit.** What a parent does in its turn depends on
   its own memory and luck, its load, what it last heard, and the figs in the trees, and on no

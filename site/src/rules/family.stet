@@ -196,7 +196,8 @@ pub fn Family.evidence(self) -> Evidence {
     < gained
     <= result.figs_needed * hunger.fig_worth
 
-  appetite = @chicks.sum(chick => Int(chick.appetite())) + 1
+  hers = if @is_mother_inside() { mother.appetite_inside } else { 0 }
+  appetite = @chicks.sum(chick => Int(chick.appetite())) + hers
   Evidence {
     figs_delivered: @recent.sum(),
     figs_needed: (appetite * memory_seconds).ceil_div(hunger.fig_worth),
