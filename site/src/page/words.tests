@@ -32,6 +32,18 @@ test "a poorly fed mother says why she leaves" {
   ]
 }
 
+test "a mother whom a fig can still keep in isn't said to have decided" {
+  var family = Family.new(50)
+  family.seal_in(3)
+  while family.verdict() != :must_help { family.pass_second() }
+  said = mothers_mind(family)
+
+  for _ in 0..3 { _ = family.feed() }
+  family.pass_second()
+  expect family.stage == :sealed
+  expect said == "Too little is coming. Unless more comes now, she'll leave."
+}
+
 test "a chick's growth is given as a share of the whole" {
   expect state_of(Chick { life: :nestling, growth: 50 }) == "Chick, 25% grown"
 }
