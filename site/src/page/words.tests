@@ -1,3 +1,7 @@
+import ../rules/family { Clutch }
+import ../rules/mother { Patience }
+import ../rules/provider { Load }
+
 // Each thing that's said of a mother in turn, as one brood is raised on a fig every `gap` seconds.
 fn story(gap: Int) -> List<Text> {
   var family = Family.new(50), lines = List<Text>()
@@ -42,6 +46,53 @@ test "a mother whom a fig can still keep in isn't said to have decided" {
   family.pass_second()
   expect family.stage == :sealed
   expect said == "Too little is coming. Unless more comes now, she'll leave."
+}
+
+type Forecast = stays | leaves | leaves_unless_fed
+
+// What a reader would take each line to mean.
+fn forecast_in(line: Str) -> Forecast {
+  match line {
+    "She can't leave until her feathers have regrown." => :stays
+    "She could fly, but her chicks are fed, so she guards them." => :stays
+    "A chick is hungry, but enough is coming, so she stays." => :stays
+    "Too little is coming. She has made up her mind." => :leaves
+    "Too little is coming. Unless more comes now, she'll leave." => :leaves_unless_fed
+    "Her chicks are grown, and ready to fly." => :leaves
+    else => panic("what does this say that she'll do? {line}")
+  }
+}
+
+fn leaves_after(figs: Int, family: Family) -> Bool {
+  var later = family
+  for _ in 0..figs { _ = later.feed() }
+  later.pass_second()
+  later.stage != :sealed
+}
+
+test "a sealed mother does as the card says she will, however the figs come" (
+  patience: Patience,
+  eggs: Clutch,
+  load: Load,
+  gap: u8,
+) {
+  var family = Family.new(patience), second = 0
+  family.seal_in(eggs)
+  while family.stage == :sealed {
+    outcomes = (leaves_after(0, family), leaves_after(20, family))
+    expect outcomes == match forecast_in(mothers_mind(family)) {
+      :stays => (false, false)
+      :leaves => (true, true)
+      :leaves_unless_fed => (true, false)
+    }
+
+    if second % (gap % 16 + 1) == 0 {
+      for _ in 0..load { _ = family.feed() }
+    }
+
+    family.pass_second()
+    second += 1
+  }
 }
 
 test "a chick's growth is given as a share of the whole" {
