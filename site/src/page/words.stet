@@ -18,9 +18,10 @@ pub fn headline(family: Family) -> Str {
 pub fn mothers_mind(family: Family) -> Str {
   match family.stage {
     :courting => "The pair will nest here again soon."
-    :sealed => reason_for(family.verdict())
+    _ if not family.mother.can_fly() => reason_for(:cannot_fly)
     _ if not family.chicks.any(chick => chick.is_in_nest()) => "No chick is left in the hollow."
     _ if family.is_brood_raised() => "Her chicks are grown, and ready to fly."
+    :sealed => reason_for(family.verdict())
     :breaking_out => "Too little is coming. She's going to help."
     :helping => "Two beaks bring figs, but nobody guards the chicks."
   }
@@ -30,7 +31,7 @@ table reason_for(verdict: Verdict) -> Str {
   :cannot_fly         => "She can't leave until her feathers have regrown."
   :chicks_are_fed     => "She could fly, but her chicks are fed, so she guards them."
   :deliveries_keep_up => "A chick is hungry, but enough is coming, so she stays."
-  :must_help          => "Too little is coming. She has made up her mind."
+  :must_help          => "Too little is coming. Unless more comes now, she'll leave."
 }
 
 pub table sound_of(begging: Begging) -> Str {

@@ -20,6 +20,7 @@ test "a well fed mother guards her chicks until they're grown" {
   expect story(gap: 1) == [
     "Sealed in: She can't leave until her feathers have regrown.",
     "Sealed in: She could fly, but her chicks are fed, so she guards them.",
+    "Sealed in: Her chicks are grown, and ready to fly.",
     "Breaking out: Her chicks are grown, and ready to fly.",
     "The mother is out: Her chicks are grown, and ready to fly.",
     "The mother is out: No chick is left in the hollow.",
@@ -30,7 +31,7 @@ test "a well fed mother guards her chicks until they're grown" {
 test "a poorly fed mother says why she leaves" {
   expect story(gap: 4)[1..5] == [
     "Sealed in: She could fly, but her chicks are fed, so she guards them.",
-    "Sealed in: Too little is coming. She has made up her mind.",
+    "Sealed in: Too little is coming. Unless more comes now, she'll leave.",
     "Breaking out: Too little is coming. She's going to help.",
     "The mother is out: Two beaks bring figs, but nobody guards the chicks.",
   ]
@@ -56,7 +57,6 @@ fn forecast_in(line: Str) -> Forecast {
     "She can't leave until her feathers have regrown." => :stays
     "She could fly, but her chicks are fed, so she guards them." => :stays
     "A chick is hungry, but enough is coming, so she stays." => :stays
-    "Too little is coming. She has made up her mind." => :leaves
     "Too little is coming. Unless more comes now, she'll leave." => :leaves_unless_fed
     "Her chicks are grown, and ready to fly." => :leaves
     else => panic("what does this say that she'll do? {line}")
