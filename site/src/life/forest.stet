@@ -37,11 +37,12 @@ pub const trail_seconds = 22
 
 pub data Trail { flight: Flight, parent: Size, is_laden: Bool }
 
-// The last fig that went through a slit, and who ate it.
+// A fig that went through a slit, and who ate it.
 pub data Meal { time: F64, eater: Eater }
 
 // The pair lays again when they've sat at the empty hollow for `courtship_left` more seconds.
-pub data Nest { courtship_left: Int, last_meal: Meal? = none }
+// `meals` has the latest, and any that were still being eaten when it came.
+pub data Nest { courtship_left: Int, meals: List<Meal> = [] }
 
 // A nest has the same number in `nests`, in the hillside and in the ledger. So does a parent in
 // `birds` and in the ledger.
@@ -353,7 +354,9 @@ fn Forest.move_bird(edit self, parent: Size, now: F64) {
     :pick(tree) => _ = @ledger.pick(parent, tree)
     :hand_over => {
       eater = @ledger.hand_over(parent) else return
-      @nests[nest_of(parent)].last_meal = Meal { time: now, eater }
+      edit meals = @nests[nest_of(parent)].meals
+      meals.retain(meal => now < meal.time + forager.seconds_to_hand_over)
+      meals.push(Meal { time: now, eater })
     }
     :listen => @ledger.listen(parent)
   }

@@ -302,8 +302,8 @@ test "a meal is shown for each delivery, and goes to one who ate" {
     before = copy forest
     forest.advance(0.1)
     for nest, family in forest.ledger.families {
-      (earlier, meal) = (before.ledger.families[nest], forest.nests[nest].last_meal)
-      is_new = meal != before.nests[nest].last_meal
+      (earlier, meal) = (before.ledger.families[nest], forest.nests[nest].meals.last())
+      is_new = meal != before.nests[nest].meals.last()
       expect is_new == (family.delivered > earlier.delivered)
       if not is_new { continue }
       meals += 1

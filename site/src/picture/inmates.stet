@@ -16,7 +16,7 @@ const mothers_head = vec2(1.2, -5.2)
 // Where each chick sits in the chamber, eldest first.
 const seats: [Vec2; 4] = [vec2(6.2, 9.8), vec2(2, 11.6), vec2(-2.4, 11.9), vec2(-6.2, 10.4)]
 
-// How far the fig that last came through the slit has got, or none if it's been swallowed.
+// How far a fig has got from the slit, or none if it's been swallowed.
 fn progress_of(meal: Meal, time: F64) -> F32? {
   progress = F32((time - meal.time) / seconds_to_hand_over)
   if progress < 1 { progress } else { none }
@@ -25,21 +25,29 @@ fn progress_of(meal: Meal, time: F64) -> F32? {
 pub fn figs_being_eaten(forest: Forest) -> List<Fig> {
   var figs = List<Fig>()
   for nest, tree in forest.hillside.nest_trees {
-    meal = forest.nests[nest].last_meal else continue
-    progress = progress_of(meal, forest.time) else continue
-    mouth = match meal.eater {
-      :mother => mothers_head + vec2(2.5, 0.8)
-      :chick(k) => seats[k] + vec2(0.8, -4.5)
+    for meal in forest.nests[nest].meals {
+      at = place_of(meal, progress_of(meal, forest.time) else continue)
+      figs.push(Fig {
+        at: tree.place(at.x, at.y),
+        radius: 1.15 * tree.scale,
+        color: dark_fig_color,
+      })
     }
-
-    inside = hollows.slit - vec2(6, 0)
-    at = (hollows.slit + vec2(2, 0))
-      .mix(inside, saturate(progress * 2.5))
-      .mix(mouth, smoothstep(0.35, 0.9, progress))
-    figs.push(Fig { at: tree.place(at.x, at.y), radius: 1.15 * tree.scale, color: dark_fig_color })
   }
 
   figs
+}
+
+// A fig goes in through the slit, and then to a mouth.
+fn place_of(meal: Meal, progress: F32) -> Vec2 {
+  mouth = match meal.eater {
+    :mother => mothers_head + vec2(2.5, 0.8)
+    :chick(k) => seats[k] + vec2(0.8, -4.5)
+  }
+
+  (hollows.slit + vec2(2, 0))
+    .mix(hollows.slit - vec2(6, 0), saturate(progress * 2.5))
+    .mix(mouth, smoothstep(0.35, 0.9, progress))
 }
 
 // ## Mothers
@@ -65,7 +73,7 @@ pub fn sitters(forest: Forest) -> List<Sitter> {
 fn nod_in(forest: Forest, nest: Size) -> F32 {
   time = F32(forest.time.floor_mod(1000.0))
   if forest.ledger.families[nest].stage == :breaking_out { return sin(time * 19) * 0.3 }
-  if forest.nests[nest].last_meal is some(meal) and meal.eater is :chick(_) {
+  if forest.nests[nest].meals.last() is some(meal) and meal.eater is :chick(_) {
     if progress_of(meal, forest.time) is some(progress) { return sin(progress.powi(2) * pi) }
   }
 
