@@ -2,8 +2,8 @@ import shading { direction, vec2 }
 import test_tabs { becomes_true, css, open_blank_tab, open_tab, role, wait }
 import ./helpers {
   brightness, click_at, close_in_on, color_near, color_of, count_red, hurry, figs_seen_on,
-  first_sun, forest_canvas, glow_in, is_black, is_inland, is_white, look, nest_where, nests_of,
-  open_forest, run_for,
+  first_sun, forest_canvas, forsaken_tree, glow_in, is_black, is_inland, is_white, look, nest_where,
+  nests_of, open_forest, run_for, settle,
 }
 import ./life/forest { Forest }
 import ./page/words
@@ -32,12 +32,7 @@ test "a fig tree has a green crown, and a nest tree has a brown trunk" {
   tab = look(open_forest())
   world = Forest.new(1)
   trees = world.hillside
-  bare = List.filled_by(trees.fig_trees.size, number => number).last_where(number => {
-    tree = trees.fig_trees[number]
-    is_under_fan =
-      world.trails.any(trail => (trail.flight.arc.from.at - tree.crown).length() < 50 * tree.scale)
-    world.ledger.crops[number] == 0 and not is_under_fan
-  }) else panic("no tree is bare and forsaken")
+  bare = forsaken_tree(world)
 
   // Passing birds and their trails may cover some of any crown.
   leaves = List.filled_by(12, dot => color_of(tab, figs.place_on(trees.fig_trees[bare], bare, dot)))
@@ -212,6 +207,19 @@ test "a click ripens a bare tree, and a drag strips it again" {
   tab.pointer_up()
   run_for(tab, 2s)
   expect figs_seen_on(look(tab), world, bare) <= 1
+}
+
+test "a tree that's stripped while the forest is paused loses its figs" {
+  set_time_limit(8m)
+  (tab, world) = (open_forest(), Forest.new(1))
+  tree = forsaken_tree(world)
+  click_at(tab, world.hillside.fig_trees[tree].crown)
+  settle(tab)
+  expect figs_seen_on(look(tab), world, tree) >= 6
+  tab.click("Strip")
+  click_at(tab, world.hillside.fig_trees[tree].crown)
+  settle(tab)
+  expect figs_seen_on(look(tab), world, tree) == 0
 }
 
 test "a click on a hollow opens a card with its close-up, and with what each parent knows" {

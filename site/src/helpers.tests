@@ -50,6 +50,17 @@ pub fn nest_where(world: Forest, is_wanted: fn(Family) -> Bool) -> Size {
     else panic("there's no such nest")
 }
 
+// The nearest bare fig tree that no fan of trails hides.
+pub fn forsaken_tree(world: Forest) -> Size {
+  trees = world.hillside.fig_trees
+  List.filled_by(trees.size, number => number).last_where(number => {
+    tree = trees[number]
+    is_under_fan =
+      world.trails.any(trail => (trail.flight.arc.from.at - tree.crown).length() < 50 * tree.scale)
+    world.ledger.crops[number] == 0 and not is_under_fan
+  }) else panic("no tree is bare and forsaken")
+}
+
 pub fn glow_in(tab: BrowserTab, world: Forest, is_wanted: fn(Family) -> Bool) -> TestColor {
   color_of(tab, world.hillside.nest_trees[nest_where(world, is_wanted)].place(2, -11))
 }
@@ -105,6 +116,14 @@ pub fn hurry(tab: BrowserTab, time: Duration) {
   tab.click("Fast forward")
   run_for(tab, time / 4)
   tab.click("Fast forward")
+  tab.set_frame_rate(60)
+  wait(250ms)
+}
+
+// Waits for ripples to fade and figs to fall.
+pub fn settle(tab: BrowserTab) {
+  tab.set_frame_rate(4)
+  wait(4s)
   tab.set_frame_rate(60)
   wait(250ms)
 }
