@@ -222,6 +222,30 @@ test "a tree that's stripped while the forest is paused loses its figs" {
   expect figs_seen_on(look(tab), world, tree) == 0
 }
 
+test "while it's paused, touches that leave a tree as it was leave the picture as it was" {
+  set_time_limit(8m)
+  (tab, world) = (open_forest(), Forest.new(1))
+  tree = world.hillside.fig_trees[forsaken_tree(world)]
+  places =
+    List.filled_by(30, k => tree.crown + direction(F32(k) * 2.4) * (F32(k) * 2.2 * tree.scale))
+  look(tab)
+  before = places.map(at => color_of(tab, at))
+
+  rounds: List<List<Text>> = [["Strip"], ["Ripen", "Strip"], ["Ripen", "Ripen", "Strip", "Strip"]]
+  for tools in rounds {
+    for tool in tools {
+      tab.click(tool)
+      click_at(tab, tree.crown)
+    }
+
+    // This takes the pointer's ring off the tree.
+    tab.hover("Help")
+    settle(tab)
+    look(tab)
+    expect places.map(at => color_of(tab, at)) == before
+  }
+}
+
 test "a click on a hollow opens a card with its close-up, and with what each parent knows" {
   set_time_limit(8m)
   (tab, world) = (open_forest(), Forest.new(1))
