@@ -26,6 +26,15 @@ pub fn Chronicle.forget_old(edit self, now: F64) {
   @happenings.retain(happening => now < happening.time + remembered_seconds)
 }
 
+// Makes the viewer's touches this much older, and leaves the forest's own events as they are.
+pub fn Chronicle.age_touches(edit self, seconds: F64, now: F64) {
+  for edit happening in @happenings {
+    if happening.event is :ripened(_) | :stripped(_, _) { happening.time -= seconds }
+  }
+
+  @forget_old(now)
+}
+
 // Notes how a family has changed. It has to have the same brood before and after.
 pub fn Chronicle.compare(edit self, nest: Size, before: Family, after: Family, time: F64) {
   if before.is_mother_inside() and not after.is_mother_inside() { @note(:broke_out(nest), time) }

@@ -454,3 +454,10 @@ pub fn Forest.strip(edit self, tree: Size) {
   @chronicle.note(:stripped(tree, @ledger.crops[tree]), @time)
   @orchard.strip(tree, edit @ledger)
 }
+
+// While the forest stands still, what the viewer has touched still ripples and drops its figs.
+pub fn Forest.stand_still(edit self, seconds: F64) {
+  claim @ledger == old @ledger and identical(@time, old @time)
+
+  @chronicle.age_touches(seconds, @time)
+}

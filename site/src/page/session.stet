@@ -24,7 +24,7 @@ pub var watched: Size? = none
 var seen: List<Size> = []
 
 pub fn advance(seconds: F64) {
-  if not @is_paused { @forest.advance(seconds * F64(@speed)) }
+  if @is_paused { @forest.stand_still(seconds) } else { @forest.advance(seconds * F64(@speed)) }
 }
 
 pub fn toggle_pause() { @is_paused = not @is_paused }
