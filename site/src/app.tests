@@ -417,6 +417,13 @@ test "on a phone the panels fit the screen, and don't cover each other" {
   }
 }
 
+test "on a tablet the toolbar doesn't cover the card's last button" {
+  set_time_limit(8m)
+  tab = open_tab("/")
+  tab.resize(834, 1112)
+  expect not tab.bounding_box("Next").overlaps(tab.bounding_box(css(".toolbar")))
+}
+
 test "a browser that has no GPU is told so" {
   tab = open_tab("/")
   expect tab.texts(role(:alert)) == ["This page needs a browser that has WebGPU."]
