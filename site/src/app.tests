@@ -1,5 +1,5 @@
 import shading { direction, vec2 }
-import test_tabs { becomes_true, css, open_blank_tab, open_tab, role, wait }
+import test_tabs { BrowserTab, becomes_true, css, open_blank_tab, open_tab, role, wait }
 import ./helpers {
   brightness, click_at, close_in_on, color_near, color_of, count_red, hurry, figs_seen_on,
   first_sun, forest_canvas, forsaken_tree, glow_in, is_black, is_inland, is_white, look, nest_where,
@@ -405,15 +405,34 @@ test "the zoom keys work while a button has the focus" {
   expect tab.is_disabled("Zoom out")
 }
 
-test "on a phone the panels fit the screen, and don't cover each other" {
+fn expect_panels_to_fit(tab: BrowserTab, width: Int, height: Int) {
+  tab.resize(width, height)
+  names = [css(".family"), css(".toolbar"), css(".census"), css(".title"), "Zoom in", "Show all"]
+  boxes = names.map(name => tab.bounding_box(name))
+  var faults = List<Text>()
+  for k, box in boxes {
+    fits_across = box.x >= 0.0 and box.x + box.width <= F64(width)
+    fits_down = box.y >= 0.0 and box.y + box.height <= F64(height)
+    if not fits_across or not fits_down { faults.push("{names[k]} is off the screen") }
+    for j, other in boxes[..k] {
+      if box.overlaps(other) { faults.push("{names[k]} meets {names[j]}") }
+    }
+  }
+
+  expect (width, height, faults) == (width, height, [])
+}
+
+// The sizes include those on either side of each change in the styles.
+test "in any window the panels fit, and don't cover each other" {
   set_time_limit(8m)
   tab = open_tab("/")
-  tab.resize(360, 700)
-  boxes = [".family", ".toolbar", ".census", ".title"].map(name => tab.bounding_box(css(name)))
-    + [tab.bounding_box("Zoom in")]
-  for k, box in boxes {
-    expect box.x >= 0.0 and box.x + box.width <= 360.0 and box.y + box.height <= 700.0
-    for other in boxes[..k] { expect not box.overlaps(other) }
+
+  // The card is tallest for a family of four chicks.
+  while tab.count(css(".signs li")) < 6 { tab.click("Next") }
+  for width in [320, 360, 440, 441, 667, 820, 821, 900, 960, 1280, 1920] {
+    for height in [360, 500, 501, 560, 561, 700, 1112] {
+      if width >= 560 or height >= 500 { expect_panels_to_fit(tab, width, height) }
+    }
   }
 }
 
