@@ -22,9 +22,13 @@ main { position: fixed; inset: 0; }
 #forest.tool-explore { cursor: grab; }
 
 .toolbar { bottom: 0.75rem; left: 50%; translate: -50%; display: flex; gap: 0.25rem; padding: 0.35rem; }
+/* The tall card reaches the bottom of the window, so the toolbar keeps to the right of it. */
+@media (width > 820px) and (height > 560px) { .toolbar { left: max(50%, 30.5rem); } }
 .toolbar [aria-pressed="true"] { color: #1c1204; background: #f6b854; }
 
 /* A narrow window has no room beside the toolbar, so the zoom buttons' corner moves up. */
 .zoom { position: absolute; right: 0.25rem; bottom: 0.5rem; }
 @media (max-width: 820px) { .zoom { bottom: auto; top: 8.6rem; } }
+/* The census takes two lines in the narrowest. */
+@media (width < 360px) { .zoom { top: 9.6rem; } }
 @media (max-width: 440px) { .toolbar .segmented svg { display: none; } }

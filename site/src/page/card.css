@@ -11,7 +11,8 @@
   line-height: 1.3;
 }
 
-.family :global(canvas) { width: calc(100% + 1.6rem); max-width: none; height: 10.5rem; margin: 0 -0.8rem; }
+/* In a short window the close-up gives way, so that the card stays below the title. */
+.family :global(canvas) { width: calc(100% + 1.6rem); max-width: none; height: min(10.5rem, 100vh - 28rem); margin: 0 -0.8rem; }
 .close { position: absolute; top: 0.3rem; right: 0.3rem; background: #08131c99; }
 
 h2 { margin: 0; font: 600 1.1rem/1.2 var(--font-heading); }
