@@ -4,8 +4,7 @@ import extra/gestures
 import ../picture/effects { Ring }
 import ../picture/marks
 import ./session
-
-type Target = nest(Size) | fig_tree(Size)
+import ./targets { Target }
 
 var pointers = gestures.Pointers.new()
 
@@ -55,14 +54,11 @@ pub fn mark() -> Ring? {
 
 fn position_of(event: PointerEvent) -> Vec2 { vec2(F32(event.x), F32(event.y)) }
 
-// A click on a hollow follows that family. Anywhere else, the tool goes to the nearest fig tree.
+// There's nothing to do to a tree while exploring, so a click then follows the nearest family.
 fn target_at(in_window: Vec2) -> Target {
-  place = session.lookout.place_under(in_window)
-  nest = session.forest.hillside.nests_around(place)[0]
-  tree = session.forest.hillside.nest_trees[nest]
-  reach = max(17 * tree.scale, 10 * session.lookout.pixel())
-  if session.tool == :explore or (tree.hollow - place).length() < reach { return :nest(nest) }
-  :fig_tree(tree_nearest(in_window))
+  (place, trees) = (session.lookout.place_under(in_window), session.forest.hillside)
+  if session.tool == :explore { return :nest(trees.nests_around(place)[0]) }
+  targets.at(place, trees, session.lookout.pixel())
 }
 
 fn tree_nearest(in_window: Vec2) -> Size {
