@@ -1,6 +1,5 @@
 import shading { direction, vec2 }
 import ../life/dice { Dice }
-import ../life/hillside { hollow_size }
 import ../picture/figs
 
 fn first_hillside() -> Hillside {
