@@ -1,5 +1,5 @@
 import test_tabs { BrowserTab, css, open_blank_tab }
-import ../helpers { forest_canvas }
+import ../helpers { figs_seen_on, forest_canvas, forsaken_tree, look, open_forest, settle }
 import ../life/forest { Forest }
 import ./lookout { Lookout }
 
@@ -23,4 +23,26 @@ test "on a phone that's held sideways, a tap in the middle of a fig tree opens n
   tab.pointer_down()
   tab.pointer_up()
   expect tab.count(css(".family")) == 0
+}
+
+// Drags in a straight line between two places in the forest, in this many moves of the pointer.
+fn sweep(tab: BrowserTab, from: Vec2, to: Vec2, moves: Int) {
+  for k in 0..=moves {
+    at = from.mix(to, F32(k) / F32(moves)) / 2
+    tab.point_at(forest_canvas, F64(at.x), F64(at.y))
+    if k == 0 { tab.pointer_down() }
+  }
+
+  tab.pointer_up()
+  settle(tab)
+  look(tab)
+}
+
+test "a quick sweep ripens the tree that it starts on" {
+  set_time_limit(8m)
+  (tab, world) = (open_forest(), Forest.new(1))
+  tree = forsaken_tree(world)
+  crown = world.hillside.fig_trees[tree].crown
+  sweep(tab, crown, crown - vec2(500, 200), 1)
+  expect figs_seen_on(tab, world, tree) >= 6
 }
