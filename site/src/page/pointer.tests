@@ -1,5 +1,7 @@
 import test_tabs { BrowserTab, css, open_blank_tab }
-import ../helpers { figs_seen_on, forest_canvas, forsaken_tree, look, open_forest, settle }
+import ../helpers {
+  color_of, figs_seen_on, forest_canvas, forsaken_tree, look, open_forest, settle,
+}
 import ../life/forest { Forest }
 import ./lookout { Lookout }
 
@@ -45,4 +47,21 @@ test "a quick sweep ripens the tree that it starts on" {
   crown = world.hillside.fig_trees[tree].crown
   sweep(tab, crown, crown - vec2(500, 200), 1)
   expect figs_seen_on(tab, world, tree) >= 6
+}
+
+// The color of each crown, once a new forest has been swept from corner to corner.
+fn crowns_after_sweep(tool: Str, moves: Int) -> List<(Int, Int, Int)> {
+  tab = open_forest()
+  tab.click(tool)
+  sweep(tab, vec2(150, 1000), vec2(1850, 400), moves)
+  colors = Forest.new(1).hillside.fig_trees.map(tree => color_of(tab, tree.crown))
+  tab.close()
+  colors.map(color => (color.r, color.g, color.b))
+}
+
+test "a sweep touches the same trees however seldom the pointer is reported" {
+  set_time_limit(8m)
+  tool = each("Ripen", "Strip")
+  slow = crowns_after_sweep(tool, 150)
+  for moves in [1, 4] { expect crowns_after_sweep(tool, moves) == slow }
 }
