@@ -27,8 +27,11 @@ pub fn move(event: PointerEvent) {
   motion = @pointers.move(event) else return
   if @is_sliding or session.tool == :explore { return session.follow(motion) }
 
-  tree = tree_nearest(position_of(event))
-  if replace(edit @last_touched, tree) != tree { session.touch(tree, session.tool) }
+  to = session.lookout.place_under(position_of(event))
+  from = to - vec2(F32(motion.dx), F32(motion.dy)) * session.lookout.pixel()
+  for tree in targets.fig_trees_along(from, to, session.forest.hillside) {
+    if replace(edit @last_touched, tree) != tree { session.touch(tree, session.tool) }
+  }
 }
 
 pub fn lift(event: PointerEvent) {
@@ -59,8 +62,4 @@ fn target_at(in_window: Vec2) -> Target {
   (place, trees) = (session.lookout.place_under(in_window), session.forest.hillside)
   if session.tool == :explore { return :nest(trees.nests_around(place)[0]) }
   targets.at(place, trees, session.lookout.pixel())
-}
-
-fn tree_nearest(in_window: Vec2) -> Size {
-  session.forest.hillside.fig_trees_around(session.lookout.place_under(in_window))[0]
 }
