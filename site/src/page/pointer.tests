@@ -1,6 +1,6 @@
 import test_tabs { BrowserTab, css, open_blank_tab }
 import ../helpers {
-  color_of, figs_seen_on, forest_canvas, forsaken_tree, look, open_forest, settle,
+  color_of, figs_seen_on, forest_canvas, forsaken_tree, look, nest_where, open_forest, settle,
 }
 import ../life/forest { Forest }
 import ./lookout { Lookout }
@@ -64,4 +64,40 @@ test "a sweep touches the same trees however seldom the pointer is reported" {
   tool = each("Ripen", "Strip")
   slow = crowns_after_sweep(tool, 150)
   for moves in [1, 4] { expect crowns_after_sweep(tool, moves) == slow }
+}
+
+// ## The keyboard
+
+// Steers the pointer by this many presses of Shift and an arrow, and touches what's there.
+fn touch_by_keys(tab: BrowserTab, across: Int, down: Int) {
+  for _ in 0..across.abs() {
+    tab.press(if across < 0 { "shift+left" } else { "shift+right" })
+  }
+
+  for _ in 0..down.abs() {
+    tab.press(if down < 0 { "shift+up" } else { "shift+down" })
+  }
+
+  tab.press("t")
+}
+
+// The pointer starts in the middle, and a press moves it eight pixels, or 16 of the forest's units.
+fn presses_to(place: Vec2) -> (Int, Int) {
+  presses = (place - vec2(1000, 625)) / 16
+  (presses.x.round().to_int_clamped(), presses.y.round().to_int_clamped())
+}
+
+test "the keyboard alone can ripen one tree, and follow a mother who's out" {
+  set_time_limit(8m)
+  (tab, world) = (open_forest(), Forest.new(1))
+  tree = forsaken_tree(world)
+  (across, down) = presses_to(world.hillside.fig_trees[tree].crown)
+  touch_by_keys(tab, across, down)
+  settle(tab)
+  expect figs_seen_on(look(tab), world, tree) >= 6
+
+  nest = nest_where(world, family => family.stage == :helping)
+  (farther, lower) = presses_to(world.hillside.nest_trees[nest].hollow)
+  touch_by_keys(tab, farther - across, lower - down)
+  expect tab.texts(css(".family h2")) == ["The mother is out"]
 }
