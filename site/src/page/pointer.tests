@@ -101,3 +101,37 @@ test "the keyboard alone can ripen one tree, and follow a mother who's out" {
   touch_by_keys(tab, farther - across, lower - down)
   expect tab.texts(css(".family h2")) == ["The mother is out"]
 }
+
+fn open_small_page(tool: Str) -> BrowserTab {
+  tab = open_blank_tab()
+  tab.resize(1000, 624)
+  tab.visit("/")
+  tab.click("Close the card")
+  tab.click(tool)
+  tab
+}
+
+test "with any tool, the keys open the card that a click in the same place does" {
+  set_time_limit(8m)
+  tool = each("Ripen", "Strip", "Explore")
+  (clicked, keyed) = (open_small_page(tool), open_small_page(tool))
+  var at = (0, 0), cards = Set<List<Text>>()
+  for k in 0..16 {
+    // The places are scattered from edge to edge, between the panels.
+    next = (k * 47 % 123 - 61, k * 23 % 54 - 23)
+    clicked.point_at(forest_canvas, F64(500 + next.0 * 8), F64(312 + next.1 * 8))
+    clicked.pointer_down()
+    clicked.pointer_up()
+    touch_by_keys(keyed, next.0 - at.0, next.1 - at.1)
+    at = next
+
+    card = clicked.texts(css(".family"))
+    expect keyed.texts(css(".family")) == card
+    cards.add(card)
+    if not card.is_empty() {
+      for tab in [clicked, keyed] { tab.press_in("Close the card", "enter") }
+    }
+  }
+
+  expect cards.size >= 3
+}
