@@ -8,6 +8,7 @@ she has a choice: stay in and keep the martens off, or break out and be a second
 - **Click a hollow** to follow its family close up. The card shows what the mother is judging by,
   and what the father last heard beside what there is to hear now.
 - **Scroll or pinch** to zoom, and pause or hurry time. `?` lists the keys.
+- **With no mouse,** Shift and the arrows move a pointer, and `t` touches what it's on.
 
 A hollow is amber with its mother in, blue with her out, and red when a chick is starving. Left
 alone, trees fruit in turn, lean seasons cross the hillside, and each pair nests again.

@@ -1,15 +1,22 @@
 // The keyboard's commands, and the dialog that explains them and the forest.
+import shading { vec2 }
 import extra/gestures
 import widgets/dialog
 import widgets/shortcuts { Command }
+import ./pointer
 import ./session
 
-type Action = ripen | strip | explore | pause | hurry | next_family | explain
+type Action = ripen | strip | explore | left | right | up | down | touch | pause | hurry | next_family | explain
 
 live commands = [
   Command { id: Action.ripen, label: "Ripen trees", keys: "r" },
   Command { id: Action.strip, label: "Strip trees", keys: "s" },
   Command { id: Action.explore, label: "Explore", keys: "e" },
+  Command { id: Action.left, label: "Point left", keys: "shift+left" },
+  Command { id: Action.right, label: "Point right", keys: "shift+right" },
+  Command { id: Action.up, label: "Point up", keys: "shift+up" },
+  Command { id: Action.down, label: "Point down", keys: "shift+down" },
+  Command { id: Action.touch, label: "Touch what you're pointing at", keys: "t" },
   Command { id: Action.pause, label: "Pause", keys: "p" },
   Command { id: Action.hurry, label: "Fast forward", keys: "f" },
   Command { id: Action.next_family, label: "Follow another family", keys: "n" },
@@ -35,6 +42,11 @@ fn perform(chosen: Action) {
     :ripen => session.choose(:ripen)
     :strip => session.choose(:strip)
     :explore => session.choose(:explore)
+    :left => pointer.steer(vec2(-1, 0))
+    :right => pointer.steer(vec2(1, 0))
+    :up => pointer.steer(vec2(0, -1))
+    :down => pointer.steer(vec2(0, 1))
+    :touch => pointer.click_by_key()
     :pause => session.toggle_pause()
     :hurry => session.toggle_speed()
     :next_family => session.watch_another()

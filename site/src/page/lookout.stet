@@ -11,7 +11,7 @@ const forest_size = vec2(hillside.width, hillside.height)
 pub type Lookout {
   pub readonly zoom: F32 = 1,
   center: Vec2 = forest_size * vec2(0.5, 0.4),
-  window: Vec2 = forest_size,
+  pub readonly window: Vec2 = forest_size,
 }
 
 pub fn Lookout.new() -> Lookout { Lookout {} }

@@ -1,4 +1,4 @@
-// What the mouse and fingers do on the forest.
+// What the mouse, fingers and the keyboard's pointer do on the forest.
 import shading { Vec2, vec2 }
 import extra/gestures
 import ../picture/effects { Ring }
@@ -6,10 +6,17 @@ import ../picture/marks
 import ./session
 import ./targets { Target }
 
+// How many pixels one press of a key moves the keyboard's pointer.
+const key_stride: F32 = 8
+
 var pointers = gestures.Pointers.new()
 
 // Where the mouse is in the window.
 var hover: Vec2? = none
+
+// Where the keyboard's pointer is in the window. It shows from its first use until the next press
+// of the mouse or a finger.
+var aim: Vec2? = none
 
 // A pinch, or a drag with any button but the main one, slides the forest whichever tool is chosen.
 var is_sliding = false
@@ -19,6 +26,7 @@ var last_touched: Size? = none
 
 pub fn press(event: PointerEvent) {
   @pointers.press(event)
+  @aim = none
   (@is_sliding, @last_touched) = (event.button != 0 or @pointers.count() > 1, none)
 }
 
@@ -35,23 +43,49 @@ pub fn move(event: PointerEvent) {
 }
 
 pub fn lift(event: PointerEvent) {
-  if not @pointers.lift(event) or @is_sliding { return }
-  match target_at(position_of(event)) {
-    :nest(nest) => session.watch(nest)
-    :fig_tree(tree) => session.touch(tree, session.tool)
-  }
+  if @pointers.lift(event) and not @is_sliding { click_at(position_of(event)) }
 }
 
 pub fn cancel(event: PointerEvent) { @pointers.cancel(event) }
 
 pub fn leave() { @hover = none }
 
-// A ring around whatever a click would touch.
-pub fn mark() -> Ring? {
+pub fn steer(direction: Vec2) { @aim = aim_after(direction * key_stride) }
+
+pub fn click_by_key() {
+  at = aim_after(Vec2.zero())
+  @aim = at
+  click_at(at)
+}
+
+// The keyboard's pointer starts in the middle of the window, and stays inside it.
+fn aim_after(shift: Vec2) -> Vec2 {
+  window = session.lookout.window
+  ((@aim else window / 2) + shift).max(Vec2.zero()).min(window)
+}
+
+// A ring around whatever each pointer would touch, and the keyboard's pointer itself.
+pub fn rings() -> List<Ring> {
+  var all = [@hover, @aim].filter_map(at => at.map(ring_around_target))
+  if @aim is some(at) {
+    all.push(marks.pointer_at(session.lookout.place_under(at), session.lookout.pixel()))
+  }
+
+  all
+}
+
+fn ring_around_target(in_window: Vec2) -> Ring {
   trees = session.forest.hillside
-  match target_at(try @hover) {
+  match target_at(in_window) {
     :nest(nest) => marks.around_nest(trees.nest_trees[nest])
     :fig_tree(tree) => marks.around_fig_tree(trees.fig_trees[tree], session.tool == :ripen)
+  }
+}
+
+fn click_at(in_window: Vec2) {
+  match target_at(in_window) {
+    :nest(nest) => session.watch(nest)
+    :fig_tree(tree) => session.touch(tree, session.tool)
   }
 }
 

@@ -1,6 +1,7 @@
 import test_tabs { BrowserTab, css, open_blank_tab }
 import ../helpers {
-  color_of, figs_seen_on, forest_canvas, forsaken_tree, look, nest_where, open_forest, settle,
+  color_of, figs_seen_on, forest_canvas, forsaken_tree, is_white, look, nest_where, open_forest,
+  settle,
 }
 import ../life/forest { Forest }
 import ./lookout { Lookout }
@@ -102,36 +103,50 @@ test "the keyboard alone can ripen one tree, and follow a mother who's out" {
   expect tab.texts(css(".family h2")) == ["The mother is out"]
 }
 
-fn open_small_page(tool: Str) -> BrowserTab {
+fn open_small_page() -> BrowserTab {
   tab = open_blank_tab()
   tab.resize(1000, 624)
   tab.visit("/")
   tab.click("Close the card")
-  tab.click(tool)
   tab
 }
 
 test "with any tool, the keys open the card that a click in the same place does" {
   set_time_limit(8m)
-  tool = each("Ripen", "Strip", "Explore")
-  (clicked, keyed) = (open_small_page(tool), open_small_page(tool))
-  var at = (0, 0), cards = Set<List<Text>>()
+  (clicked, keyed) = (open_small_page(), open_small_page())
+  var at = (0, 0), cards = List<List<Text>>()
   for k in 0..16 {
-    // The places are scattered from edge to edge, between the panels.
-    next = (k * 47 % 123 - 61, k * 23 % 54 - 23)
-    clicked.point_at(forest_canvas, F64(500 + next.0 * 8), F64(312 + next.1 * 8))
-    clicked.pointer_down()
-    clicked.pointer_up()
-    touch_by_keys(keyed, next.0 - at.0, next.1 - at.1)
-    at = next
+    // The places zigzag from edge to edge, between the panels.
+    next = (k * 8 - 61, (k * 7 % 108 - 54).abs() - 24)
+    for tool in ["r", "s", "e"] {
+      for tab in [clicked, keyed] { tab.press(tool) }
+      clicked.point_at(forest_canvas, F64(500 + next.0 * 8), F64(312 + next.1 * 8))
+      clicked.pointer_down()
+      clicked.pointer_up()
+      touch_by_keys(keyed, next.0 - at.0, next.1 - at.1)
+      at = next
 
-    card = clicked.texts(css(".family"))
-    expect keyed.texts(css(".family")) == card
-    cards.add(card)
-    if not card.is_empty() {
+      card = clicked.texts(css(".family"))
+      expect keyed.texts(css(".family")) == card
+      cards.push(card)
+      if card.is_empty() { continue }
       for tab in [clicked, keyed] { tab.press_in("Close the card", "enter") }
     }
   }
 
-  expect cards.size >= 3
+  // Exploring always opens a card, and the other tools do so only on a hollow.
+  expect 16 < cards.count(card => not card.is_empty()) < 48
+}
+
+test "a held key keeps the pointer moving, as far as the window's edge" {
+  set_time_limit(8m)
+  tab = open_forest()
+  tab.key_down("shift")
+  tab.key_down("left")
+  for _ in 0..80 { tab.key_repeat("left") }
+  tab.key_up("left")
+  tab.key_up("shift")
+  for _ in 0..2 { tab.press("shift+right") }
+  expect is_white(look(tab).color_at(forest_canvas, 20.5, 312.5))
+  expect tab.is_disabled("Zoom out")
 }

@@ -51,7 +51,7 @@ fn draw(scene: Scene, canvas: HTMLCanvasElement) {
     []
   }
 
-  if pointer.mark() is some(ring) { rings.push(ring) }
+  rings.append(pointer.rings())
 
   session.fit_window()
   graphics.resize_to_display(canvas)

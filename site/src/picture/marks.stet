@@ -1,5 +1,5 @@
 // Rings that pick out what the viewer is pointing at or following.
-import shading { gray }
+import shading { Vec2, gray }
 import ../life/forest { Forest }
 import ../life/hillside { FigTree, NestTree }
 import ../rules/ledger { father_of, mother_of }
@@ -12,6 +12,11 @@ pub fn around_fig_tree(tree: FigTree, will_ripen: Bool) -> Ring {
 
 pub fn around_nest(tree: NestTree) -> Ring {
   Ring { at: tree.hollow, radius: 27 * tree.scale, color: gray(1.4) }
+}
+
+// `pixel` is how much of the forest one of the window's pixels covers.
+pub fn pointer_at(place: Vec2, pixel: F32) -> Ring {
+  Ring { at: place, radius: 5 * pixel, color: gray(3) }
 }
 
 // The nest, and each parent that's away from it.
