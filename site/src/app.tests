@@ -384,6 +384,39 @@ test "the same forest comes back after the GPU has been lost" {
   expect brightness(color_of(look(tab), first_sun + vec2(65, 0))) > 680
 }
 
+// A mother's feathers grow by 2% in each of the forest's seconds.
+fn feathers_on_card(tab: BrowserTab) -> Int {
+  tab.texts(css(".signs .reading"))[0].strip_suffix("%")?.to_int() else panic("no feathers show")
+}
+
+test "the forest's clock runs at four times the pace when hurried, and stops when paused or hidden" {
+  set_time_limit(8m)
+  (tab, world) = (open_forest(), Forest.new(1))
+  nest = nest_where(world, family => family.mother.feathers < 30)
+  click_at(tab, world.hillside.nest_trees[nest].hollow)
+  start = feathers_on_card(tab)
+  wait(3s)
+  expect feathers_on_card(tab) == start
+  run_for(tab, 5s)
+  expect feathers_on_card(tab) == start + 10
+  tab.click("Fast forward")
+  run_for(tab, 5s)
+  expect feathers_on_card(tab) == start + 50
+
+  // Coming back takes one long frame, which is worth a second at this pace.
+  tab.click("Pause")
+  tab.hide()
+  wait(1m)
+  tab.show()
+  wait(20ms)
+  expect start + 50 <= feathers_on_card(tab) <= start + 54
+}
+
+test "no clicks or keys make the page panic" {
+  set_time_limit(8m)
+  open_tab("/").run_random_steps(150)
+}
+
 test "keys choose a tool, pause, and open the help" {
   tab = open_tab("/")
   tab.press("s")

@@ -171,6 +171,31 @@ test "every pair nests, and its eggs keep time with the forest's clock" {
   expect timed.size == forest.nests.size
 }
 
+// In a lean season a father may find nothing in all the time that his mate is inside.
+test "every pair goes on nesting, and every father feeds most of his broods" {
+  set_time_limit(120s)
+  var forest = Forest.new(each(1..=3))
+  var broods = forest.nests.map(_ => 0), unfed = forest.nests.map(_ => 0)
+  var delivered_before = forest.nests.map(_ => 0)
+  for _ in 0..900 {
+    before = copy forest.ledger.families
+    forest.advance(1.0)
+    for nest, family in forest.ledger.families {
+      match (before[nest].stage, family.stage) {
+        (:courting, :sealed) => {
+          broods[nest] += 1
+          delivered_before[nest] = family.delivered
+        }
+        (:sealed, :breaking_out) if family.delivered == delivered_before[nest] => unfed[nest] += 1
+        else => {}
+      }
+    }
+  }
+
+  for nest, count in broods { expect count >= 4 and unfed[nest] * 2 < count }
+  expect unfed.sum() * 40 < broods.sum()
+}
+
 test "the forest is the same however its time is cut into frames" {
   var whole = Forest.new(1)
   var cut = copy whole
@@ -271,6 +296,8 @@ test "every marten goes from nest to nest along its own terrace" {
   }
 
   expect visited.size == 14 and visited.all(nests => nests.size >= 3)
+  terraces = Set.of(first.map(prowler => forest.hillside.nest_trees[prowler.nest].terrace))
+  expect terraces.size == forest.hillside.terraces.size
 }
 
 // ## What the page is given to show

@@ -92,6 +92,36 @@ test "every brood comes to an end, however it's fed" {
   expect family.stage == :courting
 }
 
+// The claims let her stay by a starving chick so long as enough figs come. This father brings what
+// the test draws, and on top of that just enough to keep her in.
+test "no chick starves while its mother is inside, however meanly she's supplied" (
+  patience: Patience,
+  eggs: Clutch,
+  loads: List<u8>,
+) {
+  var family = Family.new(patience), second = 0
+  family.seal_in(eggs)
+  while family.is_mother_inside() {
+    for _ in 0..(loads.get(second) else 0) % 7 { _ = family.feed() }
+    while family.stage == :sealed and family.verdict() == :must_help { _ = family.feed() }
+    family.pass_second()
+    expect family.chicks.all(chick => chick.life != :starved)
+    second += 1
+  }
+}
+
+test "she lays on a full stomach, so her feathers take 50 seconds even with no figs" {
+  var family = newly_sealed(each(1..=4))
+  for _ in 0..2 {
+    live(edit family, 49)
+    expect not family.mother.can_fly()
+    live(edit family, 1)
+    expect family.mother.can_fly()
+    live(edit family, 200)
+    family.seal_in(3)
+  }
+}
+
 test "a marten claws through the chicks' wall and takes the youngest, unless the mother is in" {
   var guarded = Family { ..family_with([0, 0]), wall: 6 }
   var unguarded = Family { ..guarded, stage: :helping }
