@@ -17,6 +17,21 @@ alone, trees fruit in turn, lean seasons cross the hillside, and each pair nests
     stet prove          # proves the claims
     stet test           # runs the tests, some of them in Chromium
 
+## Open questions for the owner
+
+The figures were measured over 900 seconds, in three forests that were left alone.
+
+- **Should a fig that's brought to an empty hollow go to someone?** A parent can't know that the
+  chicks have flown, and about one fig in eight that reaches a slit falls there. It isn't counted as
+  delivered, and its fall isn't drawn. The parent could eat it, or keep it for the next clutch.
+- **Should her feathers hold a mother back more often?** Hunger is meant to slow them, but she lays
+  on a full stomach, so they always take 50 seconds. No chick can starve that soon, and only one
+  mother in 50 to 90 is waiting to leave by then. A longer molt would let a famine trap her.
+- **Should plenty keep every mother in?** With every tree ripe, about half still leave to help.
+- **Should a mother be able to die, and should what parents eat outside count?** Now neither is so.
+- **Should a small screen show the card's bars?** It leaves them out, with the census's history and
+  tally, to keep room for the forest. So there the card gives her verdict, but not her figures.
+
 ## Its rules
 
 ### Proved
@@ -39,8 +54,8 @@ calls to let time pass.
 - **She then decides from recent deliveries and her chicks' hunger.** She starts on the wall just
   when her hungriest chick has reached her own limit and the last 20 seconds brought fewer figs than
   the family needs, or when she has no chick left to raise. It needs enough to make up for 20
-  seconds of her chicks' appetite, and of hers while she's inside. So she never sits by, able to fly, while a chick starves
-  and nothing comes.
+  seconds of her chicks' appetite, and of hers while she's inside. So she never sits by, able to
+  fly, while a chick starves and nothing comes.
 - **Fathers know only the begging from their last visit.** What a parent does in its turn depends on
   its own memory and luck, its load, what it last heard, and the figs in the trees, and on no
   family. It listens and hands over figs only on its own perch, and listens before it sets out
@@ -63,10 +78,13 @@ calls to let time pass.
 
 ### Only tested
 
+- No chick starves while its mother is inside. The claims alone would let her stay by a starving
+  chick for as long as enough figs come.
 - The numbers: how large an appetite is, how loudly a given hunger begs, how fast a chick grows, and
   how long it lasts without food.
-- Each pair's perch is at its own slit. Every pair nests, every tree fruits, and every marten
-  prowls.
+- Each pair's perch is at its own slit. Every pair goes on nesting, every tree fruits, and every
+  terrace has a marten that prowls it. Every father feeds most of his broods, but in a lean season
+  he may find nothing before his mate breaks out.
 - Louder begging brings more figs, and sooner. Birds find trees by sight, memory and search.
 - Ripening a tree opens a fan of flights, and stripping it closes the fan. The forest recovers after
   a famine.
@@ -76,12 +94,14 @@ calls to let time pass.
 - The picture shows each kind of thing where it should be, and the card and the census say what's
   so. site/src/app.tests reads the pixels, on a GPU that's drawn in software. The page hasn't been
   run on a real one.
+- The clock keeps its pace, a touch goes to what's drawn under it, a sweep misses no tree, the
+  keyboard's pointer does what a click does, and the panels fit windows from 320 pixels wide.
 
 ### Where the brief was silent
 
-A mother who's outside forages as a father does, and knows no more than he does. What the parents
-eat outside isn't counted. A mother never dies, but a chick can starve or be taken, and a parent on
-the perch drives a marten off. Each visit to the page starts from the same forest.
+A mother who's outside forages as a father does, and knows no more than he does. A chick can starve
+or be taken, and a parent on the perch drives a marten off. Each visit to the page starts from the
+same forest, and trees can be touched while it's paused.
 
 ## The code
 
