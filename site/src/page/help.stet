@@ -6,7 +6,19 @@ import widgets/shortcuts { Command }
 import ./pointer
 import ./session
 
-type Action = ripen | strip | explore | left | right | up | down | touch | pause | hurry | next_family | explain
+type Action =
+  | ripen
+  | strip
+  | explore
+  | left
+  | right
+  | up
+  | down
+  | touch
+  | pause
+  | hurry
+  | next_family
+  | explain
 
 live commands = [
   Command { id: Action.ripen, label: "Ripen trees", keys: "r" },
