@@ -17,21 +17,6 @@ alone, trees fruit in turn, lean seasons cross the hillside, and each pair nests
     stet prove          # proves the claims
     stet test           # runs the tests, some of them in Chromium
 
-## Open questions for the owner
-
-The figures were measured over 900 seconds, in three forests that were left alone.
-
-- **Should a fig that's brought to an empty hollow go to someone?** A parent can't know that the
-  chicks have flown, and about one fig in eight that reaches a slit falls there. It isn't counted as
-  delivered, and its fall isn't drawn. The parent could eat it, or keep it for the next clutch.
-- **Should her feathers hold a mother back more often?** Hunger is meant to slow them, but she lays
-  on a full stomach, so they always take 50 seconds. No chick can starve that soon, and only one
-  mother in 50 to 90 is waiting to leave by then. A longer molt would let a famine trap her.
-- **Should plenty keep every mother in?** With every tree ripe, about half still leave to help.
-- **Should a mother be able to die, and should what parents eat outside count?** Now neither is so.
-- **Should a small screen show the card's bars?** It leaves them out, with the census's history and
-  tally, to keep room for the forest. So there the card gives her verdict, but not her figures.
-
 ## Its rules
 
 ### Proved
@@ -96,6 +81,22 @@ calls to let time pass.
   run on a real one.
 - The clock keeps its pace, a touch goes to what's drawn under it, a sweep misses no tree, the
   keyboard's pointer does what a click does, and the panels fit windows from 320 pixels wide.
+
+### What the owner has settled
+
+- **A parent eats a fig that nobody is inside to take,** on the perch, one at a time and at the pace
+  of handing over. The close-up shows it, and the card says so of a father. That fig isn't counted
+  as delivered, for this brood or the next, and changes nobody's hunger. Figs fall only from trees.
+- **Hunger slows her feathers.** They gain 2% in a second that she begins with her hunger below 25,
+  and otherwise 1%, and then the card says so. They take 50 seconds if she's well fed, and 75 if she
+  gets nothing.
+- **A mother can't die.**
+- **Plenty needn't keep every mother in,** since a large brood should need a second beak.
+- **A small screen's card has three bars:** her feathers, the figs against those needed, and her
+  hungriest chick with the tick for her limit. The third needs a hatched chick in the hollow, and an
+  empty hollow has none.
+- **The bar of figs is red** only when too few came and her hungriest chick has reached her limit.
+- **The title and the hint** have a contrast of at least 4.5 to 1, whatever is behind them.
 
 ### Where the brief was silent
 
