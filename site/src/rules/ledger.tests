@@ -48,12 +48,12 @@ test "a tree holds only so many figs, and sheds only those that it has" {
   expect (ledger.crops[0], ledger.ripened, ledger.fallen) == (0, full_crop, full_crop)
 }
 
-test "a fig that's brought to an empty hollow falls" {
+test "a fig that's brought to an empty hollow doesn't fall" {
   var ledger = small_forest()
   fill_beak(edit ledger, father_of(1))
   for _ in 0..200 { ledger.pass_second(1) }
-  expect ledger.hand_over(father_of(1)) is none
-  expect ledger.fallen == 1
+  _ = ledger.hand_over(father_of(1))
+  expect (ledger.parents[father_of(1)].load, ledger.fallen) == (2, 0)
 }
 
 test "a family that's had thousands of figs still gets every one" {
