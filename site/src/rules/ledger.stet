@@ -31,6 +31,8 @@ pub type Ledger {
   claim @parents.size == @families.size * 2
   // Every fig that has ripened is on a tree or in a beak, or has been delivered or has fallen.
   claim @ripened == @crops.sum() + carried_by(@parents) + delivered_to(@families) + @fallen
+  // Figs fall only from trees.
+  claim every pub method except [shed] { @fallen == old @fallen }
   // Only listening changes what a parent has heard.
   claim every pub method except [listen] {
     every k, parent in old @parents { @parents[k].heard == parent.heard }
