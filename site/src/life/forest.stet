@@ -1,10 +1,10 @@
 // The whole living forest. It moves in ticks of a tenth of a second, and the picture works out
 // where everything is between them.
 import shading { vec2 }
-import ../rules/family { Eater, Family, Raid }
+import ../rules/family { Family, Raid }
 import ../rules/ledger {
-  Ledger, after_fig, after_raid, after_second, agree_but_for, father_of, full_crop, mother_of,
-  nest_of,
+  Ledger, Mouth, after_fig, after_raid, after_second, agree_but_for, father_of, full_crop,
+  mother_of, nest_of,
 }
 import ../rules/mother { Patience }
 import ../rules/provider { begging_of }
@@ -37,8 +37,8 @@ pub const trail_seconds = 22
 
 pub data Trail { flight: Flight, parent: Size, is_laden: Bool }
 
-// A fig that went through a slit, and who ate it.
-pub data Meal { time: F64, eater: Eater }
+// A fig that was brought to a slit, and who ate it.
+pub data Meal { time: F64, eater: Mouth }
 
 // The pair lays again when they've sat at the empty hollow for `courtship_left` more seconds.
 // `meals` has the latest, and any that were still being eaten when it came.
@@ -344,6 +344,11 @@ fn Forest.move_bird(edit self, parent: Size, now: F64) {
     == (if turn.1 == some(:listen) { begging_of(family) } else { beak.heard })
   claim @ledger.families[nest_of(parent)]
     == (if turn.1 == some(:hand_over) { after_fig(family) } else { family })
+
+  // A fig that leaves its beak is eaten once, in its own hollow or by the bird itself.
+  claim (@ledger.families[nest_of(parent)].delivered - family.delivered)
+      + (@ledger.eaten_on_perch[parent] - (old @ledger.eaten_on_perch)[parent])
+    == max(beak.load - @ledger.parents[parent].load, 0)
 
   canopy = Canopy { trees: @hillside.fig_trees, crops: @ledger.crops }
   match @birds[parent].act(now, @ledger.parents[parent], canopy) else return {

@@ -1,4 +1,5 @@
 import ../rules/chick { Life }
+import ../rules/provider { Begging }
 
 fn Forest.chicks_that_are(self, life: Life) -> Int {
   @ledger.families.sum(family => family.chicks.count(chick => chick.life == life))
@@ -146,6 +147,71 @@ test "martens take chicks, but only from hollows that the mother has left" {
 
   tally = forest.chronicle.tally
   expect 10 < tally.taken < tally.fledged / 5
+}
+
+// ## Empty hollows
+
+// What became of one load of figs, and how many ticks after the first each left the beak.
+data Visit { load: Int, delivered: Int, eaten: Int, ticks: List<Int>, heard: Begging }
+
+// Follows a parent who's flying home alone, until it has listened.
+fn Forest.visit_of(edit self, parent: Size) -> Visit {
+  (nest, before) = (nest_of(parent), copy @ledger)
+  var ticks = List<Int>()
+  while @birds[parent].errand == :feed_family {
+    load = @ledger.parents[parent].load
+    @advance(0.0625)
+    if @ledger.parents[parent].load < load { ticks.push(@ticks) }
+  }
+
+  Visit {
+    load: before.parents[parent].load,
+    delivered: @ledger.families[nest].delivered - before.families[nest].delivered,
+    eaten: @ledger.eaten_on_perch[parent] - before.eaten_on_perch[parent],
+    ticks: ticks.map(tick => tick - ticks[0]),
+    heard: @ledger.parents[parent].heard,
+  }
+}
+
+fn Forest.is_about_to_land(self, parent: Size, load: Int) -> Bool {
+  bird = @birds[parent]
+  bird.is_flying(@time) and bird.is_home(@time + 0.1) and @ledger.parents[parent].load == load
+}
+
+test "a father who lands with 4 figs after the last chick has flown eats them, and hears silence" {
+  var forest = Forest.new(1)
+  for _ in 0..3000 {
+    forest.advance(0.1)
+    for nest in 0..forest.nests.size {
+      if not forest.is_about_to_land(father_of(nest), load: 4) { continue }
+      if forest.ledger.families[nest].chicks.any(chick => chick.life != :fledged) { continue }
+      expect forest.visit_of(father_of(nest))
+        == Visit { load: 4, delivered: 0, eaten: 4, ticks: [0, 5, 10, 15], heard: :silence }
+      return
+    }
+  }
+
+  panic("no father came too late")
+}
+
+test "a mother whose last chick flies after the first of her 3 figs eats the other 2" {
+  var forest = Forest.new(1)
+  for _ in 0..9000 {
+    forest.advance(0.1)
+    for nest in 0..forest.nests.size {
+      if not forest.is_about_to_land(mother_of(nest), load: 3) { continue }
+      if forest.ledger.parents[father_of(nest)].load > 0 { continue }
+      [chick] =
+        forest.ledger.families[nest].chicks.filter(young => young.is_in_nest()) else continue
+      ticks_to_turn = (nest - forest.ticks).floor_mod(ticks_a_second)
+      if not chick.is_grown() or ticks_to_turn is not 3..=5 { continue }
+      expect forest.visit_of(mother_of(nest))
+        == Visit { load: 3, delivered: 1, eaten: 2, ticks: [0, 5, 10], heard: :silence }
+      return
+    }
+  }
+
+  panic("no chick flew in the middle of a meal")
 }
 
 // ## Time
@@ -323,7 +389,7 @@ test "every fig tree fruits, and is bare again" {
   expect emptied.size == forest.hillside.fig_trees.size
 }
 
-test "a meal is shown for each delivery, and goes to one who ate" {
+test "a meal is shown for each fig that leaves a beak, and goes to one who ate" {
   var forest = Forest.new(1), meals = 0
   for _ in 0..200 {
     before = copy forest
@@ -331,12 +397,16 @@ test "a meal is shown for each delivery, and goes to one who ate" {
     for nest, family in forest.ledger.families {
       (earlier, meal) = (before.ledger.families[nest], forest.nests[nest].meals.last())
       is_new = meal != before.nests[nest].meals.last()
-      expect is_new == (family.delivered > earlier.delivered)
+      expect is_new == [father_of(nest), mother_of(nest)].any(
+        parent => forest.ledger.parents[parent].load < before.ledger.parents[parent].load
+      )
       if not is_new { continue }
       meals += 1
       expect match meal?.eater else panic("the meal has gone") {
-        :mother => family.mother.figs_eaten > earlier.mother.figs_eaten
-        :chick(k) => family.chicks[k].figs_eaten > earlier.chicks[k].figs_eaten
+        :inside(:mother) => family.mother.figs_eaten > earlier.mother.figs_eaten
+        :inside(:chick(k)) => family.chicks[k].figs_eaten > earlier.chicks[k].figs_eaten
+        :on_perch(parent) =>
+          forest.ledger.eaten_on_perch[parent] > before.ledger.eaten_on_perch[parent]
       }
     }
   }

@@ -4,6 +4,7 @@ import shading { Quad, Rgba, Vec2, abs, direction, mix, rgb, saturate, sin, smoo
 import ../life/forager { seconds_to_hand_over }
 import ../life/forest { Forest, Meal }
 import ../rules/chick { full_growth }
+import ../rules/family { Eater }
 import ../rules/mother { full_feathers }
 import ./figs { Fig, dark_fig_color }
 import ./hollows
@@ -26,7 +27,8 @@ pub fn figs_being_eaten(forest: Forest) -> List<Fig> {
   var figs = List<Fig>()
   for nest, tree in forest.hillside.nest_trees {
     for meal in forest.nests[nest].meals {
-      at = place_of(meal, progress_of(meal, forest.time) else continue)
+      :inside(eater) = meal.eater else continue
+      at = place_of(eater, progress_of(meal, forest.time) else continue)
       figs.push(Fig {
         at: tree.place(at.x, at.y),
         radius: 1.15 * tree.scale,
@@ -39,8 +41,8 @@ pub fn figs_being_eaten(forest: Forest) -> List<Fig> {
 }
 
 // A fig goes in through the slit, and then to a mouth.
-fn place_of(meal: Meal, progress: F32) -> Vec2 {
-  mouth = match meal.eater {
+fn place_of(eater: Eater, progress: F32) -> Vec2 {
+  mouth = match eater {
     :mother => mothers_head + vec2(2.5, 0.8)
     :chick(k) => seats[k] + vec2(0.8, -4.5)
   }
@@ -73,7 +75,7 @@ pub fn sitters(forest: Forest) -> List<Sitter> {
 fn nod_in(forest: Forest, nest: Size) -> F32 {
   time = F32(forest.time.floor_mod(1000.0))
   if forest.ledger.families[nest].stage == :breaking_out { return sin(time * 19) * 0.3 }
-  if forest.nests[nest].meals.last() is some(meal) and meal.eater is :chick(_) {
+  if forest.nests[nest].meals.last() is some(meal) and meal.eater is :inside(:chick(_)) {
     if progress_of(meal, forest.time) is some(progress) { return sin(progress.powi(2) * pi) }
   }
 

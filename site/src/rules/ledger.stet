@@ -20,19 +20,30 @@ pub proof fn parents_are_paired(number: u32) {
   claim number == father_of(nest_of(number)) or number == mother_of(nest_of(number))
 }
 
-// `crops` has the ripe figs on each fig tree.
+// Who ate a fig that was brought to a slit: one of those inside, or the parent who brought it.
+pub type Mouth = inside(Eater) | on_perch(parent: Size)
+
+// `crops` has the ripe figs on each fig tree, and `eaten_on_perch` those that each parent has
+// brought home and eaten itself.
 pub type Ledger {
   pub readonly crops: List<Crop>,
   pub readonly families: List<Family>,
   pub readonly parents: List<Provider>,
+  pub readonly eaten_on_perch: List<Int>,
   pub readonly ripened: Int = 0,
   pub readonly fallen: Int = 0,
 }
-  claim @parents.size == @families.size * 2
-  // Every fig that has ripened is on a tree or in a beak, or has been delivered or has fallen.
-  claim @ripened == @crops.sum() + carried_by(@parents) + delivered_to(@families) + @fallen
+  claim @parents.size == @families.size * 2 and @eaten_on_perch.size == @parents.size
+  // Every fig that has ripened is on a tree or in a beak, or has been eaten or has fallen.
+  claim @ripened
+    == @crops.sum()
+      + carried_by(@parents)
+      + delivered_to(@families)
+      + @eaten_on_perch.sum()
+      + @fallen
   // Figs fall only from trees.
   claim every pub method except [shed] { @fallen == old @fallen }
+  claim every pub method except [hand_over] { @eaten_on_perch == old @eaten_on_perch }
   // Only listening changes what a parent has heard.
   claim every pub method except [listen] {
     every k, parent in old @parents { @parents[k].heard == parent.heard }
@@ -87,6 +98,7 @@ pub fn Ledger.new(tree_count: Size, mothers: [Patience]) -> Ledger {
     crops: List.filled(tree_count, 0),
     families: mothers.map(patience => Family.new(patience)),
     parents: List.filled(mothers.size * 2, Provider {}),
+    eaten_on_perch: List.filled(mothers.size * 2, 0),
   }
 }
 
@@ -133,38 +145,41 @@ pub fn Ledger.pick(edit self, parent: Size, tree: Size) -> Bool {
 
 // ## At the slit
 
-// Passes one fig to the parent's own family, and returns who ate it. A fig that nobody is there to
-// take falls to the ground.
-pub fn Ledger.hand_over(edit self, parent: Size) -> Eater? {
+// Passes one fig to the parent's own family, and returns who ate it. If nobody is inside to take
+// it, the parent eats it.
+pub fn Ledger.hand_over(edit self, parent: Size) -> Mouth? {
   spec nest = nest_of(parent)
   spec family = (old @families)[nest]
   spec has_fig = (old @parents)[parent].load > 0
   claim @parents[parent].load == max((old @parents)[parent].load - 1, 0)
   claim @families[nest] == (if has_fig { after_fig(family) } else { family })
 
-  // No fig falls while there's a mother or a chick in the hollow to eat it.
+  // Each fig is eaten once: inside if a mother or a chick is there, and otherwise by this parent,
+  // which leaves the family's hunger and its counts of figs as they were.
   spec has_mouth = family.stage is :sealed | :breaking_out
     or any chick in family.chicks { chick.life == :nestling }
-  claim (result is not none) == (has_fig and has_mouth)
-  claim @fallen == old @fallen + (if has_fig and not has_mouth { 1 } else { 0 })
+  claim @families[nest].delivered == family.delivered + (if has_fig and has_mouth { 1 } else { 0 })
+  claim @eaten_on_perch[parent]
+    == (old @eaten_on_perch)[parent] + (if has_fig and not has_mouth { 1 } else { 0 })
+  claim if not has_mouth { @families[nest] == family }
 
   // The one that's named is the one that ate.
   claim match result {
-    none => true
-    some(:mother) => @families[nest].mother == family.mother.after_fig()
-    some(:chick(k)) => @families[nest].chicks[k] == family.chicks[k].after_fig()
+    none => not has_fig
+    some(:inside(:mother)) => @families[nest].mother == family.mother.after_fig()
+    some(:inside(:chick(k))) => @families[nest].chicks[k] == family.chicks[k].after_fig()
+    some(:on_perch(eater)) => eater == parent and has_fig and not has_mouth
   }
 
-  claim @families[nest].delivered
-    == (old @families)[nest].delivered + (if result is none { 0 } else { 1 })
+  claim agree_but_for(parent, old @eaten_on_perch, @eaten_on_perch)
   claim agree_but_for(nest, old @families, @families) and @crops == old @crops
   claim agree_but_for(parent, old @parents, @parents)
 
   if @parents[parent].load == 0 { return none }
   @parents[parent].load -= 1
-  eater = @families[nest_of(parent)].feed()
-  if eater is none { @fallen += 1 }
-  eater
+  if @families[nest_of(parent)].feed() is some(eater) { return :inside(eater) }
+  @eaten_on_perch[parent] += 1
+  :on_perch(parent)
 }
 
 // This is the only way in which a parent learns of its family.

@@ -16,7 +16,7 @@ test "a fig goes from the tree to the beak, and then to that bird's own family" 
   var ledger = small_forest()
   fill_beak(edit ledger, father_of(1))
   expect ledger.crops == [7] and ledger.parents[father_of(1)].load == 3
-  expect ledger.hand_over(father_of(1)) == some(:mother)
+  expect ledger.hand_over(father_of(1)) == some(:inside(:mother))
   expect ledger.families.map(family => family.delivered) == [0, 1]
 }
 
@@ -48,11 +48,12 @@ test "a tree holds only so many figs, and sheds only those that it has" {
   expect (ledger.crops[0], ledger.ripened, ledger.fallen) == (0, full_crop, full_crop)
 }
 
-test "a fig that's brought to an empty hollow doesn't fall" {
+test "a fig that's brought to an empty hollow doesn't fall, but is eaten by whoever brought it" {
   var ledger = small_forest()
   fill_beak(edit ledger, father_of(1))
   for _ in 0..200 { ledger.pass_second(1) }
-  _ = ledger.hand_over(father_of(1))
+  expect ledger.hand_over(father_of(1)) == some(:on_perch(father_of(1)))
+  expect ledger.eaten_on_perch == [0, 0, 1, 0]
   expect (ledger.parents[father_of(1)].load, ledger.fallen) == (2, 0)
 }
 
