@@ -291,6 +291,34 @@ test "the card sets what an absent father last heard beside what there is to hea
     == ["is in a fig tree", "calling, {seconds} s ago", "a clamor"]
 }
 
+// How much of the air in front of a perched father's head has a fig's color in the close-up.
+fn fig_by_fathers_bill(tab: BrowserTab, facing: F32) -> Int {
+  box = look(tab).bounding_box(css("#close-up"))
+  unit = box.height / 42.0
+  colors = List.filled_by(25, k => {
+    x = box.width / 2.0 + F64(facing) * F64(6 + k % 5) * unit
+    tab.color_at(css("#close-up"), x, box.height / 2.0 - F64(4 + k / 5) * unit)
+  })
+
+  colors.count(color => color.r > 170 and color.g < 110 and color.b >= color.g)
+}
+
+test "a father swallows a fig in the close-up of an empty hollow, and the card says so" {
+  set_time_limit(8m)
+  (tab, world) = (open_forest(), Forest.new(1))
+  nest = nests_of(world).last_where(nest => {
+    is_inland(world, nest) and world.swallowing(father_of(nest)) is some(gulp) and 0.3 < gulp < 0.7
+  }) else panic("no father is eating")
+
+  tree = world.hillside.nest_trees[nest]
+  click_at(tab, tree.hollow)
+  expect tab.texts(css(".father dd"))[0] == "is eating what he brought"
+  expect fig_by_fathers_bill(tab, tree.facing) >= 2
+  run_for(tab, 3500ms)
+  expect tab.texts(css(".father dd"))[..2] == ["is at the slit", "silence, 0 s ago"]
+  expect fig_by_fathers_bill(tab, tree.facing) == 0
+}
+
 test "stripping the trees near a family brings its mother out" {
   set_time_limit(8m)
   tab = open_blank_tab()

@@ -40,6 +40,12 @@ pub data Trail { flight: Flight, parent: Size, is_laden: Bool }
 // A fig that was brought to a slit, and who ate it.
 pub data Meal { time: F64, eater: Mouth }
 
+// How far the fig has got, or none if it's been swallowed.
+pub fn Meal.progress(self, now: F64) -> F32? {
+  progress = F32((now - @time) / forager.seconds_to_hand_over)
+  if progress < 1 { progress } else { none }
+}
+
 // The pair lays again when they've sat at the empty hollow for `courtship_left` more seconds.
 // `meals` has the latest, and any that were still being eaten when it came.
 pub data Nest { courtship_left: Int, meals: List<Meal> = [] }
@@ -210,6 +216,12 @@ pub fn Forest.is_outside(self, parent: Size) -> Bool {
       or @ledger.families[nest_of(parent)].stage is :courting | :helping)
 
   parent == father_of(nest_of(parent)) or not @ledger.families[nest_of(parent)].is_mother_inside()
+}
+
+// How far a parent has got with a fig that it's eating on the perch, or none if it isn't eating.
+pub fn Forest.swallowing(self, parent: Size) -> F32? {
+  latest = try @nests[nest_of(parent)].meals.last_where(meal => meal.eater == :on_perch(parent))
+  latest.progress(@time)
 }
 
 // ## Families and their parents

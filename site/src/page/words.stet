@@ -58,6 +58,7 @@ pub fn fathers_errand(forest: Forest, nest: Size) -> Text {
   match bird.errand {
     :look_at(_) => "is looking for figs"
     :gather_at(_) => "is in a fig tree"
+    _ if forest.swallowing(father_of(nest)) is not none => "is eating what he brought"
     _ if bird.is_home(forest.time) => "is at the slit"
     _ if load == 0 => "is flying home with nothing"
     else => "is flying home with {load.with_noun("fig", "figs")}"

@@ -124,3 +124,22 @@ test "a father's round is told in order, and his news gets older until he's back
     "is at the slit",
   ]
 }
+
+// The forest is looked at between ticks, when a fig of the last five is still going down.
+test "a father is said to be eating for half a second after each fig that he eats, and never else" {
+  var forest = Forest.new(1), totals = List<List<Int>>()
+  forest.advance(0.05)
+  for tick in 0..200 {
+    totals.push(forest.ledger.eaten_on_perch)
+    if tick >= 5 {
+      for nest in 0..forest.nests.size {
+        has_eaten = totals[tick][father_of(nest)] > totals[tick - 5][father_of(nest)]
+        expect (fathers_errand(forest, nest) == "is eating what he brought") == has_eaten
+      }
+    }
+
+    forest.advance(0.1)
+  }
+
+  expect totals[199].sum() > totals[0].sum() + 100
+}

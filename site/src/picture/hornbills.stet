@@ -1,4 +1,5 @@
 // Hornbills in the open, on the wing or perched.
+import math { pi }
 import shading { Quad, Rgba, Vec2, abs, clamp, mix, rgb, sin, smoothstep, vec2 }
 import ../life/flight { Flight }
 import ../life/forest { Forest }
@@ -6,12 +7,13 @@ import ../rules/ledger { mother_of, nest_of }
 import ./figs { dark_fig_color }
 import ./light { Light }
 import ./paint { Brush, Pose, circle, oval, stroke, turned }
-import ./plumage { cream, ivory, sable }
+import ./plumage { cream, ivory, sable, umber }
 
 // The last of the sun along a black bird's edge keeps it from vanishing among the leaves.
 const sunlit_edge = rgb(0.75, 0.42, 0.22)
 
 // `wings` runs from -1.0 at the bottom of a beat to 1.0 at the top, and `nod` bows the head.
+// `gulp` runs from 0.0 to 1.0 as it swallows a fig.
 pub data Hornbill {
   pose: Pose,
   is_flying: Bool = false,
@@ -19,6 +21,7 @@ pub data Hornbill {
   nod: F32 = 0,
   is_mother: Bool = false,
   has_fig: Bool = false,
+  gulp: F32? = none,
 }
 
 pub fn parents(forest: Forest) -> List<Hornbill> {
@@ -71,8 +74,15 @@ fn perched(forest: Forest, parent: Size) -> Hornbill {
   }
 
   facing = -forest.hillside.nest_trees[nest_of(parent)].facing
+  pose = Pose { at: perch.at, scale: perch.scale, facing }
+
+  // It tosses its head back to swallow.
+  if forest.swallowing(parent) is some(gulp) {
+    return Hornbill { pose, nod: -0.5 - sin(gulp * pi) * 0.6, gulp }
+  }
+
   nod = if forest.ledger.parents[parent].load > 0 { sway * 0.12 - 0.2 } else { -0.1 }
-  Hornbill { pose: Pose { at: perch.at, scale: perch.scale, facing }, nod }
+  Hornbill { pose, nod }
 }
 
 pub fn Hornbill.quad(self) -> Quad { @pose.quad(17) }
@@ -83,7 +93,7 @@ pub fn Hornbill.color_at(self, place: Vec2, light: Light) -> Rgba {
   if @is_flying { @paint_flying(edit brush, at) } else { paint_perched(edit brush, at) }
 
   face = turned(at - head_of(@is_flying), @nod)
-  if @has_fig {
+  if @has_fig and @gulp is none {
     brush.fill(circle(face, vec2(7, 2.2), 1.25), dark_fig_color * 1.5)
   }
 
@@ -92,7 +102,16 @@ pub fn Hornbill.color_at(self, place: Vec2, light: Light) -> Rgba {
     face,
     if @is_mother { plumage.mother_eye } else { plumage.father_eye },
   )
+  if @gulp is some(gulp) {
+    brush.outline(swallowed_fig(face, gulp), dark_fig_color, umber)
+  }
+
   brush.color
+}
+
+// It rolls from the tip of the bill to the gape, and dwindles down the throat.
+fn swallowed_fig(face: Vec2, gulp: F32) -> F32 {
+  circle(face, vec2(7, 2.2).mix(vec2(1.2, 0.5), gulp), mix(1.25, 0, smoothstep(0.7, 1, gulp)))
 }
 
 fn head_of(is_flying: Bool) -> Vec2 {

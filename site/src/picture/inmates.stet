@@ -1,8 +1,7 @@
 // Those who are inside the hollows: mothers, eggs and chicks, and the figs on their way to them.
 import math { pi }
 import shading { Quad, Rgba, Vec2, abs, direction, mix, rgb, saturate, sin, smoothstep, vec2 }
-import ../life/forager { seconds_to_hand_over }
-import ../life/forest { Forest, Meal }
+import ../life/forest { Forest }
 import ../rules/chick { full_growth }
 import ../rules/family { Eater }
 import ../rules/mother { full_feathers }
@@ -17,18 +16,12 @@ const mothers_head = vec2(1.2, -5.2)
 // Where each chick sits in the chamber, eldest first.
 const seats: [Vec2; 4] = [vec2(6.2, 9.8), vec2(2, 11.6), vec2(-2.4, 11.9), vec2(-6.2, 10.4)]
 
-// How far a fig has got from the slit, or none if it's been swallowed.
-fn progress_of(meal: Meal, time: F64) -> F32? {
-  progress = F32((time - meal.time) / seconds_to_hand_over)
-  if progress < 1 { progress } else { none }
-}
-
 pub fn figs_being_eaten(forest: Forest) -> List<Fig> {
   var figs = List<Fig>()
   for nest, tree in forest.hillside.nest_trees {
     for meal in forest.nests[nest].meals {
       :inside(eater) = meal.eater else continue
-      at = place_of(eater, progress_of(meal, forest.time) else continue)
+      at = place_of(eater, meal.progress(forest.time) else continue)
       figs.push(Fig {
         at: tree.place(at.x, at.y),
         radius: 1.15 * tree.scale,
@@ -76,7 +69,7 @@ fn nod_in(forest: Forest, nest: Size) -> F32 {
   time = F32(forest.time.floor_mod(1000.0))
   if forest.ledger.families[nest].stage == :breaking_out { return sin(time * 19) * 0.3 }
   if forest.nests[nest].meals.last() is some(meal) and meal.eater is :inside(:chick(_)) {
-    if progress_of(meal, forest.time) is some(progress) { return sin(progress.powi(2) * pi) }
+    if meal.progress(forest.time) is some(progress) { return sin(progress.powi(2) * pi) }
   }
 
   sin(time * 0.8 + F32(nest)) * 0.08
