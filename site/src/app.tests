@@ -412,7 +412,7 @@ test "the same forest comes back after the GPU has been lost" {
   expect brightness(color_of(look(tab), first_sun + vec2(65, 0))) > 680
 }
 
-// A mother's feathers grow by 2% in each of the forest's seconds.
+// A well fed mother's feathers grow by 2% in each of the forest's seconds.
 fn feathers_on_card(tab: BrowserTab) -> Int {
   tab.texts(css(".signs .reading"))[0].strip_suffix("%")?.to_int() else panic("no feathers show")
 }
@@ -420,7 +420,13 @@ fn feathers_on_card(tab: BrowserTab) -> Int {
 test "the forest's clock runs at four times the pace when hurried, and stops when paused or hidden" {
   set_time_limit(8m)
   (tab, world) = (open_forest(), Forest.new(1))
-  nest = nest_where(world, family => family.mother.feathers < 30)
+  var later = copy world
+  later.advance(28.0)
+  nest = nests_of(world).last_where(nest => {
+    gain = later.ledger.families[nest].mother.feathers - world.ledger.families[nest].mother.feathers
+    gain == 56 and is_inland(world, nest)
+  }) else panic("no mother stays well fed")
+
   click_at(tab, world.hillside.nest_trees[nest].hollow)
   start = feathers_on_card(tab)
   wait(3s)

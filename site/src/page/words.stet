@@ -18,6 +18,7 @@ pub fn headline(family: Family) -> Str {
 pub fn mothers_mind(family: Family) -> Str {
   match family.stage {
     :courting => "The pair will nest here again soon."
+    _ if family.mother.is_molt_slowed() => "Hunger is slowing her feathers. She can't leave yet."
     _ if not family.mother.can_fly() => reason_for(:cannot_fly)
     _ if not family.chicks.any(chick => chick.is_in_nest()) => "No chick is left in the hollow."
     _ if family.is_brood_raised() => "Her chicks are grown, and ready to fly."

@@ -29,7 +29,8 @@ test "a well fed mother guards her chicks until they're grown" {
 }
 
 test "a poorly fed mother says why she leaves" {
-  expect story(gap: 4)[1..5] == [
+  expect story(gap: 4)[1..6] == [
+    "Sealed in: Hunger is slowing her feathers. She can't leave yet.",
     "Sealed in: She could fly, but her chicks are fed, so she guards them.",
     "Sealed in: Too little is coming. Unless more comes now, she'll leave.",
     "Breaking out: Too little is coming. She's going to help.",
@@ -43,10 +44,34 @@ test "a mother whom a fig can still keep in isn't said to have decided" {
   while family.verdict() != :must_help { family.pass_second() }
   said = mothers_mind(family)
 
-  for _ in 0..3 { _ = family.feed() }
+  for _ in 0..12 { _ = family.feed() }
   family.pass_second()
   expect family.stage == :sealed
   expect said == "Too little is coming. Unless more comes now, she'll leave."
+}
+
+test "with no figs, hunger is said to slow her feathers from 25 seconds until they're full" {
+  var family = Family.new(50)
+  family.seal_in(2)
+  for seconds in 0..=75 {
+    expect mothers_mind(family) == match seconds {
+      ..=24 => "She can't leave until her feathers have regrown."
+      25..=74 => "Hunger is slowing her feathers. She can't leave yet."
+      else => "Too little is coming. Unless more comes now, she'll leave."
+    }
+
+    family.pass_second()
+  }
+}
+
+test "with a fig before every second, hunger is never said to slow her feathers" {
+  var family = Family.new(50)
+  family.seal_in(2)
+  while family.stage != :courting {
+    _ = family.feed()
+    family.pass_second()
+    expect not mothers_mind(family).starts_with("Hunger is slowing")
+  }
 }
 
 type Forecast = stays | leaves | leaves_unless_fed
@@ -55,6 +80,7 @@ type Forecast = stays | leaves | leaves_unless_fed
 fn forecast_in(line: Str) -> Forecast {
   match line {
     "She can't leave until her feathers have regrown." => :stays
+    "Hunger is slowing her feathers. She can't leave yet." => :stays
     "She could fly, but her chicks are fed, so she guards them." => :stays
     "A chick is hungry, but enough is coming, so she stays." => :stays
     "Too little is coming. Unless more comes now, she'll leave." => :leaves_unless_fed

@@ -236,6 +236,7 @@ pub fn Family.pass_second(edit self) {
     @stage == (if wants_out { :breaking_out } else { :sealed })
   }
 
+  claim @mother.feathers == (old @mother).next_feathers()
   claim if old @stage == :sealed { @mother.can_fly() or @mother.feathers > old @mother.feathers }
   claim old @mother.feathers <= @mother.feathers <= old @mother.feathers + 2
 

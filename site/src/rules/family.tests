@@ -39,6 +39,10 @@ fn live(edit family: Family, seconds: Int, gap: Int? = none) {
   }
 }
 
+fn deliver(edit family: Family, figs: Int) {
+  for _ in 0..figs { _ = family.feed() }
+}
+
 fn newly_sealed(eggs: Clutch) -> Family {
   var family = Family.new(50)
   family.seal_in(eggs)
@@ -110,16 +114,81 @@ test "no chick starves while its mother is inside, however meanly she's supplied
   }
 }
 
-test "she lays on a full stomach, so her feathers take 50 seconds even with no figs" {
+// A famine holds her in for longer, so this father brings nothing until his `arrival`. He brings
+// one load then, and after it just enough to keep her in.
+test "no chick starves while its mother is inside, however late the figs begin" {
+  for patience in [30, 50, 70] {
+    for eggs in 1..=4 {
+      for arrival in 0..90 {
+        for load in [0, 1, 3, 6, 20] {
+          var family = Family.new(patience), second = 0
+          family.seal_in(eggs)
+          while family.is_mother_inside() {
+            if second == arrival { deliver(edit family, load) }
+            while second >= arrival and family.stage == :sealed and family.verdict() == :must_help {
+              deliver(edit family, 1)
+            }
+
+            family.pass_second()
+            expect family.chicks.all(chick => chick.life != :starved)
+            second += 1
+          }
+        }
+      }
+    }
+  }
+}
+
+test "she lays on a full stomach, so with no figs her feathers take 75 seconds for every brood" {
   var family = newly_sealed(each(1..=4))
   for _ in 0..2 {
-    live(edit family, 49)
+    live(edit family, 74)
     expect not family.mother.can_fly()
     live(edit family, 1)
     expect family.mother.can_fly()
     live(edit family, 200)
     family.seal_in(3)
   }
+}
+
+test "a mother who gets nothing is out after 80 seconds with her chicks alive, whatever her limit" {
+  var family = Family.new(each(30..=70))
+  family.seal_in(2)
+  for feathers in [50, 75, 100] {
+    live(edit family, 25)
+    expect family.mother.feathers == feathers and family.stage == :sealed
+  }
+
+  expect family.chicks.map(chick => chick.hunger) == [91, 79]
+  for _ in 76..=79 {
+    live(edit family, 1)
+    expect family.stage == :breaking_out
+  }
+
+  live(edit family, 1)
+  expect family.stage == :helping and family.chicks.all(chick => chick.is_nestling())
+}
+
+test "a well fed mother's feathers take 50 seconds" {
+  var family = newly_sealed(2)
+  live(edit family, 49, gap: 1)
+  expect family.mother.feathers == 98
+  live(edit family, 1, gap: 1)
+  expect family.mother.can_fly()
+}
+
+test "her feathers pick up again once she's fed" {
+  var family = newly_sealed(2)
+  live(edit family, 40)
+  expect family.mother.feathers == 65
+  deliver(edit family, 12)
+  live(edit family, 1)
+  live(edit family, 9, gap: 1)
+  expect family.mother.feathers == 85
+  live(edit family, 7, gap: 1)
+  expect not family.mother.can_fly()
+  live(edit family, 1, gap: 1)
+  expect family.mother.can_fly()
 }
 
 test "a marten claws through the chicks' wall and takes the youngest, unless the mother is in" {

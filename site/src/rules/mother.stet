@@ -6,6 +6,9 @@ pub const full_feathers = 100
 // How much hungrier she gets in each second that she's inside.
 pub const appetite_inside = 1
 
+// From this hunger of her own, her feathers grow at half the pace.
+const slowing_hunger = 25
+
 pub type Feathers = Int where 0 <= it <= full_feathers
 
 // How hungry she lets a chick get before she thinks of leaving. Each mother has her own.
@@ -24,6 +27,17 @@ pub fn Mother.can_fly(self) -> Bool {
   @feathers == full_feathers
 }
 
+pub fn Mother.is_molt_slowed(self) -> Bool {
+  claim result == (@feathers < full_feathers and @hunger >= 25)
+
+  not @can_fly() and @hunger >= slowing_hunger
+}
+
+// The feathers that she has after one more second inside.
+pub spec fn Mother.next_feathers(self) -> Int {
+  min(@feathers + (if @hunger < 25 { 2 } else { 1 }), full_feathers)
+}
+
 pub fn Mother.after_fig(self) -> Mother {
   claim result.figs_eaten == @figs_eaten + 1 and (result.hunger < @hunger or result.hunger == 0)
   claim result.hunger == max(@hunger - hunger.fig_worth, 0)
@@ -33,6 +47,8 @@ pub fn Mother.after_fig(self) -> Mother {
 }
 
 pub fn Mother.after_second_inside(self) -> Mother {
+  claim result.feathers == @next_feathers()
+
   // Hunger slows her feathers but never stops them, so a famine can't trap her for good.
   claim result.can_fly() or result.feathers > @feathers
 
@@ -40,7 +56,7 @@ pub fn Mother.after_second_inside(self) -> Mother {
   claim @feathers <= result.feathers <= @feathers + 2
   claim result.patience == @patience and result.figs_eaten == @figs_eaten
 
-  gain = if @hunger < hunger.underfed { 2 } else { 1 }
+  gain = if @is_molt_slowed() { 1 } else { 2 }
   Mother {
     ..self,
     hunger: hunger.after_second(@hunger, appetite_inside),

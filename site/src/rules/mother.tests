@@ -13,7 +13,7 @@ test "a patient mother stays where an anxious one leaves" {
   expect Mother { patience: 30 }.judge(hard_times) == :must_help
 }
 
-test "feathers regrow at half the pace when she's underfed" {
-  expect Mother { patience: 50, feathers: 10, hunger: 49 }.after_second_inside().feathers == 12
-  expect Mother { patience: 50, feathers: 10, hunger: 50 }.after_second_inside().feathers == 11
+test "feathers regrow at half the pace once her hunger is 25" {
+  expect Mother { patience: 50, feathers: 10, hunger: 24 }.after_second_inside().feathers == 12
+  expect Mother { patience: 50, feathers: 10, hunger: 25 }.after_second_inside().feathers == 11
 }
