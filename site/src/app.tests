@@ -291,6 +291,19 @@ test "the card sets what an absent father last heard beside what there is to hea
     == ["is in a fig tree", "calling, {seconds} s ago", "a clamor"]
 }
 
+test "no bar is red while too few figs have come but no chick is hungry" {
+  set_time_limit(8m)
+  (tab, world) = (open_forest(), Forest.new(1))
+  nest = nest_where(world, family => {
+    is_short = family.recent.sum() < family.evidence().figs_needed
+    family.stage == :sealed and is_short and 0 < family.worst_hunger() < 30
+  })
+
+  click_at(tab, world.hillside.nest_trees[nest].hollow)
+  expect tab.has_text(css(".signs"), "Figs in the last 20 s")
+  expect tab.texts(css(".signs .bad")) == []
+}
+
 // How much of the air in front of a perched father's head has a fig's color in the close-up.
 fn fig_by_fathers_bill(tab: BrowserTab, facing: F32) -> Int {
   box = look(tab).bounding_box(css("#close-up"))
