@@ -38,7 +38,8 @@ fn of_figs(family: Family) -> Sign {
     label: "Figs in the last {memory_seconds} s",
     reading: "{evidence.figs_delivered} of {evidence.figs_needed} needed",
     percent: min(evidence.figs_delivered * 100 / max(evidence.figs_needed, 1), 100),
-    is_bad: evidence.figs_delivered < evidence.figs_needed,
+    is_bad: evidence.figs_delivered < evidence.figs_needed
+      and evidence.worst_hunger >= family.mother.patience,
   }
 }
 

@@ -1,7 +1,7 @@
 // A sealed family whose chicks have hatched, and are this hungry.
-fn family_with(hungers: [Hunger], mother_hunger: Hunger = 0) -> Family {
+pub fn family_with(hungers: [Hunger], mother_hunger: Hunger = 0, recent_figs: Int = 0) -> Family {
   Family {
-    ..Family.new(50),
+    recent: List.filled(memory_seconds - 1, 0) + [recent_figs],
     stage: :sealed,
     mother: Mother { patience: 50, hunger: mother_hunger },
     chicks: hungers.map(level => Chick { life: :nestling, hunger: level }),
