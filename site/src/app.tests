@@ -499,6 +499,17 @@ fn expect_panels_to_fit(tab: BrowserTab, width: Int, height: Int) {
     }
   }
 
+  // The card holds all of its parts without scrolling, and none covers another.
+  card = boxes[0]
+  parts = tab.bounding_boxes(css(".family :is(canvas, header, li, dt, dd, footer button)"))
+  for k, part in parts {
+    fits =
+      part.x + part.width <= card.x + card.width and part.y + part.height <= card.y + card.height
+    if not fits { faults.push("part {k} is outside the card") }
+    if parts[..k].any(other => part.overlaps(other)) { faults.push("part {k} meets another") }
+  }
+
+  if tab.texts(css(".family li")).size < 3 { faults.push("the card has too few bars") }
   expect (width, height, faults) == (width, height, [])
 }
 
@@ -509,11 +520,35 @@ test "in any window the panels fit, and don't cover each other" {
 
   // The card is tallest for a family of four chicks.
   while tab.count(css(".signs li")) < 6 { tab.click("Next") }
-  for width in [320, 360, 440, 441, 667, 820, 821, 900, 960, 1280, 1920] {
-    for height in [360, 500, 501, 560, 561, 700, 1112] {
+  for width in [320, 360, 440, 441, 559, 560, 667, 820, 821, 900, 960, 1280, 1920] {
+    for height in [320, 360, 500, 501, 560, 561, 700, 1112] {
       if width >= 560 or height >= 500 { expect_panels_to_fit(tab, width, height) }
     }
   }
+}
+
+test "on a phone the card shows her feathers, the figs and her hungriest chick" {
+  set_time_limit(8m)
+  (tab, world) = (open_forest(), Forest.new(1))
+  nest = nest_where(world, family => {
+    family.stage == :sealed and family.worst_hunger() == 34 and family.chicks[0].hunger < 34
+  })
+
+  family = world.ledger.families[nest]
+  click_at(tab, world.hillside.nest_trees[nest].hollow)
+  (width, height) = each((390, 800), (320, 568), (800, 390))
+  expect_panels_to_fit(tab, width, height)
+  expect tab.texts(css(".family li")) == [
+    "Flight feathers {family.mother.feathers}%",
+    "Figs in the last 20 s {family.recent.sum()} of {family.evidence().figs_needed} needed",
+    "Hungriest chick hunger 34",
+  ]
+  (bar, tick) = (tab.bounding_boxes(css(".bar"))[2], tab.bounding_box(css(".tick")))
+  expect tick.overlaps(bar)
+  expect ((tick.x - bar.x) / bar.width * 100.0).round() == F64(family.mother.patience)
+  expect tab.texts(css(".father dd")).size == 3 and tab.is_visible(css("#close-up"))
+  for button in ["Ripen nearby", "Strip nearby", "Next", "Close the card"] { tab.click(button) }
+  expect tab.count(css(".family")) == 0
 }
 
 test "on a tablet the toolbar doesn't cover the card's last button" {

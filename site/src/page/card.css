@@ -20,6 +20,9 @@ header p { margin: 0.15rem 0 0; min-height: 2.6em; color: #cfdbe0; }
 
 .signs { display: grid; gap: 0.3rem; margin: 0; padding: 0; list-style: none; }
 .signs li { display: grid; grid-template-columns: 1fr auto; gap: 0.15rem 0.5rem; margin: 0; }
+.brief { display: none; gap: 0.3rem 0.6rem; margin: 0; padding: 0 0 2px; list-style: none; }
+.brief li { display: grid; flex: auto; margin: 0; }
+.brief .bar { margin-top: 0.15rem; }
 .reading { color: #a9bcc4; font-variant-numeric: tabular-nums; }
 .bar { position: relative; grid-column: 1 / -1; height: 4px; border-radius: 2px; background: #ffffff1c; }
 .level { height: 100%; border-radius: 2px; background: #f6b854; transition: width 0.3s; }
@@ -41,6 +44,7 @@ footer button { flex: auto; padding-inline: 0.4rem; font-size: 0.78rem; }
     grid-template-columns: 7.5rem 1fr;
     gap: 0.3rem 0.6rem;
     width: min(26rem, 100% - 1rem);
+    max-height: calc(100% - 12.5rem);
     padding: 0.5rem;
     font-size: 0.72rem;
   }
@@ -48,5 +52,18 @@ footer button { flex: auto; padding-inline: 0.4rem; font-size: 0.78rem; }
   .family :global(canvas) { grid-row: 1 / 3; width: 100%; height: 7rem; margin: 0; border-radius: 8px; }
   h2 { font-size: 0.95rem; }
   .signs { display: none; }
+  .brief:has(li) { display: flex; grid-area: 3 / 1 / 4 / 3; }
   footer { grid-column: 1 / -1; }
+}
+
+/* A sideways phone has no height to spare, so the bars go beside the words. The card stops short of
+   the zoom buttons. */
+@media (min-width: 560px) and (max-height: 560px) {
+  .family {
+    grid-template-columns: minmax(0, 7.5rem) minmax(14rem, 1fr);
+    width: min(36rem, 100% - 8rem);
+    max-height: none;
+  }
+
+  .brief:has(li) { grid-area: 1 / 3 / 4; flex-direction: column; align-self: end; width: 6.4rem; }
 }

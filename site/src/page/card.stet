@@ -22,8 +22,12 @@ pub view Card(nest: Size) {
       <h2>{words.headline(@family)}</h2>
       <p>{words.mothers_mind(@family)}</p>
     </header>
+    // The styles show one of these two lists, by the size of the window.
     <ul class="signs">
       for k, sign in signs.in_full(@family) key k { <Bar sign={sign}/> }
+    </ul>
+    <ul class="brief">
+      for k, sign in signs.in_brief(@family) key k { <Bar sign={sign}/> }
     </ul>
     <dl class="father">
       <dt>"Father"</dt>

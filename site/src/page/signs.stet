@@ -13,14 +13,43 @@ pub data Sign {
   limit: Int? = none,
 }
 
-pub fn in_full(family: Family) -> List<Sign> {
-  // Nothing is red until a chick has reached its mother's limit.
-  claim every sign in result {
+// Nothing is red until a chick has reached its mother's limit.
+spec fn raises_no_false_alarm(signs: [Sign], family: Family) -> Bool {
+  every sign in signs {
     not sign.is_bad or family.worst_hunger() >= family.mother.patience
   }
+}
+
+pub fn in_full(family: Family) -> List<Sign> {
+  claim raises_no_false_alarm(result, family)
 
   chicks = family.chicks.map(chick => of_chick(chick, family.mother.patience))
   if family.stage == :courting { chicks } else { [of_feathers(family), of_figs(family)] + chicks }
+}
+
+// What a small screen has room for.
+pub fn in_brief(family: Family) -> List<Sign> {
+  spec has_hatched = any chick in family.chicks { chick.life == :nestling }
+  spec is_empty = family.stage is :courting | :helping
+    and every chick in family.chicks { chick.life is :fledged | :starved | :taken }
+  claim result.size == (if is_empty { 0 } else if has_hatched { 3 } else { 2 })
+  claim if has_hatched {
+    result[2].percent == family.evidence().worst_hunger
+      and result[2].limit == some(family.mother.patience)
+  }
+
+  claim raises_no_false_alarm(result, family)
+
+  if not family.is_mother_inside() and not family.chicks.any(chick => chick.is_in_nest()) {
+    return []
+  }
+
+  var signs: List<Sign> = [of_feathers(family), of_figs(family)]
+  if family.chicks.any(chick => chick.is_nestling()) {
+    signs.push(of_hunger("Hungriest chick", family.worst_hunger(), family.mother.patience))
+  }
+
+  signs
 }
 
 fn of_feathers(family: Family) -> Sign {
