@@ -1,0 +1,34 @@
+#!/usr/bin/env python3
+"""The title and every hint can be read over pure white, in each of their layouts.
+
+The letters are pale, so nothing that the forest draws, at any zoom or time of day, can be worse.
+"""
+import shutil
+import sys
+import tempfile
+
+sys.dont_write_bytecode = True
+sys.path.insert(0, "test/lib")
+import lettering
+
+# With no GPU the canvas is clear. In a copy of the page it's black, until Pause turns it white.
+BACKDROP = """
+#forest { background: black; }
+main:has([aria-label="Pause"][aria-pressed="true"]) #forest { background: white; }
+"""
+
+scenes = {
+    f"{tool}-{width}": f'tab = open_tab("/"); tab.resize({width}, {height}); tab.click("{tool}")'
+    for width, height in [(320, 568), (1440, 900)]
+    for tool in ["Ripen", "Strip", "Explore"]
+}
+
+with tempfile.TemporaryDirectory() as project:
+    shutil.copy("package.stet", project)
+    shutil.copytree("site/src", f"{project}/site/src")
+    for name in ["index.html", "style.css"]:
+        shutil.copy(f"site/{name}", f"{project}/site")
+    with open(f"{project}/site/style.css", "a") as styles:
+        styles.write(BACKDROP)
+
+    lettering.check(project, scenes, 'tab.click("Pause")')
