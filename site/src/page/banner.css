@@ -1,4 +1,4 @@
-.title { position: absolute; top: 0.9rem; left: 1.2rem; pointer-events: none; color: #fff3e0; text-shadow: 0 1px 8px #1a1040; }
+.title { top: 0.75rem; left: 0.75rem; padding: 0.3rem 0.8rem; pointer-events: none; color: #fff3e0; }
 h1 { margin: 0; font: 500 2rem/1.1 var(--font-heading); letter-spacing: 0.01em; }
 .title p { margin: 0.25rem 0 0; font-size: 0.9rem; }
 
@@ -26,7 +26,7 @@ polyline { fill: none; stroke: var(--tone); stroke-width: 1.5; vector-effect: no
 .hungry { --tone: #ff6b78; }
 
 @media (max-width: 820px), (max-height: 500px) {
-  .title { top: 0.6rem; left: 0.8rem; right: 0.8rem; }
+  .title { top: 0.35rem; left: 0.5rem; padding: 0.2rem 0.5rem; }
   h1 { font-size: 1.4rem; }
   .title p { font-size: 0.75rem; }
   .census { top: 4rem; right: auto; left: 0.5rem; display: block; padding: 0.2rem 0.6rem; font-size: 0.7rem; }

@@ -7,7 +7,7 @@ pub view Banner() {
   live now = Census.of(session.forest.ledger.families)
   live tally = session.forest.chronicle.tally
 
-  <header class="title">
+  <header class="panel title">
     <h1>"The Sealed Nursery"</h1>
     <p>{hint_for(session.tool)}</p>
   </header>
