@@ -73,9 +73,16 @@ calls to let time pass.
 - Louder begging brings more figs, and sooner. Birds find trees by sight, memory and search.
 - Ripening a tree opens a fan of flights, and stripping it closes the fan. The forest recovers after
   a famine.
-- Plenty keeps more mothers in, but not all. Over 900 seconds with every tree kept ripe, about half
-  stay until their brood is raised, the rest leave to help, and no chick starves. Left alone, about
-  one in six stays, and with every tree kept bare, fewer than one in a hundred.
+- Plenty keeps more mothers in, but not all. With every tree kept ripe, about half stay until their
+  brood is raised, the rest leave to help, and no chick starves. These are the shares who stay, over
+  900 seconds in three forests, and rounded down:
+
+  | Trees | 2 eggs | 3 eggs | 4 eggs |
+  |-|-:|-:|-:|
+  | All kept ripe | 81% | 54% | 14% |
+  | Left alone | 37% | 15% | 1% |
+  | All kept bare | 0% | 0% | 0% |
+
 - The picture shows each kind of thing where it should be, and the card and the census say what's
   so. site/src/app.tests reads the pixels, on a GPU that's drawn in software. The page hasn't been
   run on a real one.
@@ -91,7 +98,8 @@ calls to let time pass.
   and otherwise 1%, and then the card says so. They take 50 seconds if she's well fed, and 75 if she
   gets nothing.
 - **A mother can't die.**
-- **Plenty needn't keep every mother in,** since a large brood should need a second beak.
+- **Plenty needn't keep every mother in,** since a large brood should need a second beak. The
+  table above has the share who stay for each size of clutch.
 - **A small screen's card has three bars:** her feathers, the figs against those needed, and her
   hungriest chick with the tick for her limit. The third needs a hatched chick in the hollow, and an
   empty hollow has none.

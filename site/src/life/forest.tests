@@ -33,32 +33,61 @@ test "left alone, the forest always has mothers inside and out, and few chicks s
 
 type Trees = ripened | left_alone | stripped
 
-// Of the mothers who start on the wall in 900 seconds, the percentage who stayed to raise a brood.
-fn Forest.percent_staying(edit self, trees: Trees) -> Int {
-  var stayed = 0, all = 0
+data Choice { eggs: Int, has_stayed: Bool }
+
+// For each mother who starts on the wall in 900 seconds, whether she stayed to raise her brood.
+fn Forest.choices(edit self, trees: Trees) -> List<Choice> {
+  var choices = List<Choice>()
   for _ in 0..900 {
     before = copy @ledger.families
     if trees == :left_alone { @advance(1.0) } else { @hold_trees(1, are_ripe: trees == :ripened) }
     for nest, family in before {
+      if family.is_mother_inside() {
+        expect @ledger.families[nest].chicks.all(chick => chick.life != :starved)
+      }
+
       if family.stage != :sealed or @ledger.families[nest].stage == :sealed { continue }
-      all += 1
       young = family.chicks.filter(chick => chick.is_in_nest())
-      if not young.is_empty() and young.all(chick => chick.is_grown()) { stayed += 1 }
+      has_stayed = not young.is_empty() and young.all(chick => chick.is_grown())
+      choices.push(Choice { eggs: family.chicks.size, has_stayed })
     }
   }
 
-  expect all > 1500
-  stayed * 100 / all
+  expect choices.size > 1500
+  choices
+}
+
+fn percent_staying(choices: [Choice]) -> Int {
+  choices.count(choice => choice.has_stayed) * 100 / choices.size
+}
+
+// For clutches of 2, 3 and 4 eggs, in three forests together.
+fn percent_staying_by_clutch(trees: Trees) -> List<Int> {
+  var choices = List<Choice>()
+  for seed in 1..=3 {
+    var forest = Forest.new(seed)
+    choices.append(forest.choices(trees))
+  }
+
+  [2, 3, 4].map(eggs => percent_staying(choices.filter(choice => choice.eggs == eggs)))
 }
 
 test "about half the mothers stay in plenty, under a fifth if left alone, and almost none in famine" {
   set_time_limit(120s)
   var plenty = Forest.new(each(1..=3))
   var usual = copy plenty, famine = copy plenty
-  expect 45 <= plenty.percent_staying(:ripened) <= 55
-  expect 15 <= usual.percent_staying(:left_alone) < 20
-  expect famine.percent_staying(:stripped) == 0
+  expect 45 <= percent_staying(plenty.choices(:ripened)) <= 55
+  expect 15 <= percent_staying(usual.choices(:left_alone)) < 20
+  expect percent_staying(famine.choices(:stripped)) == 0
   expect plenty.chronicle.tally.starved == 0
+}
+
+// README.md gives these figures.
+test "the larger her clutch, the less often a mother stays" {
+  set_time_limit(120s)
+  expect percent_staying_by_clutch(:ripened) == [81, 54, 14]
+  expect percent_staying_by_clutch(:left_alone) == [37, 15, 1]
+  expect percent_staying_by_clutch(:stripped) == [0, 0, 0]
 }
 
 test "70 seconds of famine have far more mothers out, and chicks starved, than 70 of plenty" {
