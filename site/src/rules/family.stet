@@ -47,6 +47,12 @@ pub type Family {
   claim if @stage is :sealed | :breaking_out {
     every chick in @chicks { chick.life is not :taken | :fledged }
   }
+  // She lays on a full stomach, and her feathers are back before any chick could starve.
+  claim if @stage is :courting | :helping { @mother.hunger == 0 }
+  claim if @mother.feathers < mother.full_feathers {
+    @mother.hunger <= longest_wait(@mother)
+      and every chick in @chicks { is_no_worse_than_unfed(chick, longest_wait(@mother)) }
+  }
   // Only time regrows her feathers or lets her out, and nothing changes her limit.
   claim every pub method except [pass_second, seal_in] {
     @mother.feathers == old @mother.feathers and @stage == old @stage
@@ -54,6 +60,21 @@ pub type Family {
   claim every pub method { @mother.patience == old @mother.patience }
 
 spec fn figs_eaten_by(chicks: [Chick]) -> Int { chicks.sum(chick => chick.figs_eaten) }
+
+// The most seconds that she can have been inside, to judge by her feathers.
+spec fn longest_wait(molting: Mother) -> Int { max(molting.feathers / 2, molting.feathers - 25) }
+
+// A chick gains at most 2 of hunger in a second, so it grows for 42 before it can be starving.
+spec fn is_no_worse_than_unfed(chick: Chick, seconds_since_laying: Int) -> Bool {
+  age = seconds_since_laying - first_hatching - 1
+  match chick.life {
+    :egg(left) => age + left >= -1 and chick.hunger == 0 and chick.seconds_starving == 0
+    :nestling => chick.hunger <= 2 * age
+      and (chick.hunger <= 2 * chick.growth or chick.growth >= 42)
+      and chick.seconds_starving <= max(age - 42, 0)
+    else => false
+  }
+}
 
 pub fn Family.new(patience: Patience) -> Family {
   Family { mother: Mother { patience }, recent: List.filled(memory_seconds, 0) }
@@ -266,6 +287,11 @@ pub fn Family.pass_second(edit self) {
   claim if old @stage == :helping {
     (any chick in old @chicks { chick.is_nestling() and chick.is_grown() })
       == any k, chick in old @chicks { chick.is_nestling() and @chicks[k].life == :fledged }
+  }
+
+  // However little comes, no chick starves to death while her feathers hold her in.
+  claim if not old @mother.can_fly() {
+    every chick in @chicks { chick.life != :starved }
   }
 
   // She never sits by, able to fly, while a chick starves and nothing comes.
