@@ -13,9 +13,9 @@ she has a choice: stay in and keep the martens off, or break out and be a second
 A hollow is amber with its mother in, blue with her out, and red when a chick is starving. Left
 alone, trees fruit in turn, lean seasons cross the hillside, and each pair nests again.
 
-    stet run --watch    # serves it at http://127.0.0.1:8080
-    stet prove          # proves the claims
-    stet test           # runs the tests, some of them in Chromium
+    stet run --watch     # serves it at http://127.0.0.1:8080
+    stet prove           # proves the claims
+    stet test --scripts  # runs the tests, some of them in Chromium
 
 ## Its rules
 
@@ -24,18 +24,21 @@ alone, trees fruit in turn, lean seasons cross the hillside, and each pair nests
 These hold for any forest, from one family in site/src/rules up to `Forest.advance`, which the page
 calls to let time pass.
 
-- **Every fig delivered goes to exactly one family member** who's in the hollow, and nobody else
-  changes, in that nest or any other. A fig that's handed over falls only if there's no mother
-  inside and no hatched chick. A chick is never passed over for anyone who's less hungry, a starving
-  chick for its mother, or a starving mother for a chick that's well fed.
+- **Every fig that's handed over at a slit is eaten by exactly one of that family,** and nobody else
+  changes, in that nest or any other. The parent who brought it eats it just when there's no mother
+  inside and no hatched chick, and then no hunger or count of deliveries changes. A chick is never
+  passed over for anyone who's less hungry, a starving chick for its mother, or a starving mother
+  for a chick that's well fed.
 - **No fig is made or lost.** Each one that has ripened is on a tree or in a beak, or has been
-  delivered or has fallen. The viewer's touch fills or empties one tree, and changes no family.
+  eaten, or has fallen from a tree. The viewer's touch fills or empties one tree, and changes no
+  family.
 - **Time passes for everyone.** Each family lives one second in every ten ticks, each parent who's
   outside has one turn in every tick, and no tick is skipped. Once the mother is out, a grown chick
   flies in each second until none is left.
-- **A mother can't leave until her flight feathers have regrown.** They grow by 1% or 2% in every
-  second that she waits, however hungry she is, and nothing else regrows them. She's walled in only
-  when she and her mate are on the perch, and she stays put until she's through the wall again.
+- **A mother can't leave until her flight feathers have regrown.** They grow by 2% in each second
+  that she begins with her hunger below 25, and by 1% in any other, and nothing else regrows them.
+  No chick starves to death before they're full. She's walled in only when she and her mate are on
+  the perch, and she stays put until she's through the wall again.
 - **She then decides from recent deliveries and her chicks' hunger.** She starts on the wall just
   when her hungriest chick has reached her own limit and the last 20 seconds brought fewer figs than
   the family needs, or when she has no chick left to raise. It needs enough to make up for 20
@@ -50,6 +53,8 @@ calls to let time pass.
   load, and only an empty one is silent.
 - **A marten does no harm while the mother is inside,** even as she breaks the wall, **or while
   either parent is on the perch.**
+- **The card raises no false alarm.** No bar is marked red until a chick has reached its mother's
+  limit, and the bar of figs is then marked just when too few came. Drawing the bars is only tested.
 
 ### Where the proofs stop
 
@@ -63,8 +68,8 @@ calls to let time pass.
 
 ### Only tested
 
-- No chick starves while its mother is inside. The claims alone would let her stay by a starving
-  chick for as long as enough figs come.
+- No chick starves to death between its mother's feathers being full and her getting out. The claims
+  alone would let her stay by a starving chick for as long as enough figs come.
 - The numbers: how large an appetite is, how loudly a given hunger begs, how fast a chick grows, and
   how long it lasts without food.
 - Each pair's perch is at its own slit. Every pair goes on nesting, every tree fruits, and every
@@ -88,6 +93,8 @@ calls to let time pass.
   run on a real one.
 - The clock keeps its pace, a touch goes to what's drawn under it, a sweep misses no tree, the
   keyboard's pointer does what a click does, and the panels fit windows from 320 pixels wide.
+- The title and the hint can be read over the sun, a glowing hollow and pure white. The scripts in
+  test/ measure that from screenshots, and need Python.
 
 ### What the owner has settled
 
