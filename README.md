@@ -5,13 +5,16 @@ walled herself into a hollow, and her mate brings figs to the slit. Once her fea
 she has a choice: stay in and keep the martens off, or break out and be a second beak.
 
 - **Ripen or strip** fig trees by clicking or dragging, and watch the fans of flight paths move.
+- **Sow strangler figs** in the crowns of nest trees that are far from any figs. They last for good,
+  and you earn more seeds as mothers stay to raise their broods.
 - **Click a hollow** to follow its family close up. The card shows what the mother is judging by,
   and what the father last heard beside what there is to hear now.
 - **Scroll or pinch** to zoom, and pause or hurry time. `?` lists the keys.
 - **With no mouse,** Shift and the arrows move a pointer, and `t` touches what it's on.
 
-A hollow is amber with its mother in, blue with her out, and red when a chick is starving. Left
-alone, trees fruit in turn, lean seasons cross the hillside, and each pair nests again.
+A hollow is amber with its mother in, blue with her out, and red when a chick is starving. On its
+way to red it glows pink or lilac. Left alone, trees fruit in turn, lean seasons cross the hillside,
+and each pair nests again.
 
     stet run --watch     # serves it at http://127.0.0.1:8080
     stet prove           # proves the claims
@@ -112,6 +115,27 @@ calls to let time pass.
   empty hollow has none.
 - **The bar of figs is red** only when too few came and her hungriest chick has reached her limit.
 - **The title and the hint** have a contrast of at least 4.5 to 1, whatever is behind them.
+- **The family that's followed at the start, or after Next,** has its hollow in view and clear of
+  the panels, if any has.
+
+### Seeds and stranglers
+
+- **Earning.** You start with 3 seeds. A mother has *stayed* if, when she starts on the wall, she
+  has a chick left and all that are left are full grown. Every 20th who stays earns you a seed,
+  until you've had 20 in all. All counts begin when the page opens.
+- **Sowing.** With Sow, a touch on a hollow opens its card, and a drag moves the view. Any other
+  touch goes to the nest tree whose crown is nearest. It sows a sapling there, or pulls one up and
+  gives the seed back. If the strangler is grown, or you have no seed, the page says so.
+- **Where to sow.** Sow marks the crowns of the 10 nest trees whose hollows are farthest from any
+  fig tree or sapling, as the birds reckon distance.
+- **Growing.** A sapling takes 60 seconds of the forest's time, and until then the birds, Ripen and
+  Strip act as if it weren't there. Then it starts ripening, from no figs, and is a fig tree like
+  any other for good. No bird is told of it. It never hides a hollow, a slit or a perch.
+- **Whether it paid.** On a large screen, the census says how many of the last 100 mothers to start
+  on the wall had stayed, and the card gives its nest's record. A brood counts when she starts on
+  the wall, and a chick when it flies or dies. Neither line shows until it has something to count.
+- **No seed is made or lost,** and no tree has two stranglers. Sowing and pulling up change no
+  family, bird or fig, and a forest that's never sown lives as it did before there were seeds.
 
 ### Where the brief was silent
 
