@@ -1,7 +1,9 @@
-// What has happened in the forest: a tally of its chicks, and the events of the last few seconds.
-import ../rules/family { Family }
+// What has happened in the forest: a tally of its chicks, each nest's record, and the events of the
+// last few seconds.
+import ../rules/family { Family, Outcome, outcome_between }
 
 pub const remembered_seconds = 16
+const outcomes_remembered = 100
 
 pub type Event =
   | ripened(tree: Size)
@@ -14,9 +16,29 @@ pub data Happening { event: Event, time: F64 }
 
 pub data Tally { fledged: Int = 0, starved: Int = 0, taken: Int = 0 }
 
-pub type Chronicle { pub readonly happenings: List<Happening> = [], pub tally: Tally = Tally {} }
+// A brood counts when its mother starts on the wall, and a chick when it flies or dies.
+pub data Record { broods: Int = 0, stayed: Int = 0, fledged: Int = 0, lost: Int = 0 }
 
-pub fn Chronicle.new() -> Chronicle { Chronicle {} }
+// There's a record for each nest. `outcomes` has those of the last few mothers to start on the
+// wall, with the newest last.
+pub type Chronicle {
+  pub readonly happenings: List<Happening> = [],
+  pub readonly tally: Tally = Tally {},
+  pub readonly records: List<Record>,
+  pub readonly outcomes: List<Outcome> = [],
+}
+  // All the nests' chicks add up to the forest's.
+  claim @records.sum(record => record.fledged) == @tally.fledged
+  claim @records.sum(record => record.lost) == @tally.starved + @tally.taken
+  claim @outcomes.size == min(@records.sum(record => record.broods), 100)
+
+pub fn Chronicle.new(nest_count: Size) -> Chronicle {
+  Chronicle { records: List.filled(nest_count, Record {}) }
+}
+
+pub fn Chronicle.restart_counts(edit self) {
+  self = Chronicle { ..Chronicle.new(@records.size), happenings: @happenings }
+}
 
 pub fn Chronicle.note(edit self, event: Event, time: F64) {
   @happenings.push(Happening { event, time })
@@ -38,6 +60,7 @@ pub fn Chronicle.age_touches(edit self, seconds: F64, now: F64) {
 // Notes how a family has changed. It has to have the same brood before and after.
 pub fn Chronicle.compare(edit self, nest: Size, before: Family, after: Family, time: F64) {
   if before.is_mother_inside() and not after.is_mother_inside() { @note(:broke_out(nest), time) }
+  if outcome_between(before, after) is some(outcome) { @count_brood(nest, outcome) }
   for k, chick in after.chicks {
     if chick.is_in_nest() or not before.chicks[k].is_in_nest() { continue }
     match chick.life {
@@ -46,6 +69,14 @@ pub fn Chronicle.compare(edit self, nest: Size, before: Family, after: Family, t
       else => @tally.taken += 1
     }
 
+    if chick.life == :fledged { @records[nest].fledged += 1 } else { @records[nest].lost += 1 }
     @note(if chick.life == :fledged { :fledged(nest) } else { :lost_chick(nest) }, time)
   }
+}
+
+fn Chronicle.count_brood(edit self, nest: Size, outcome: Outcome) {
+  @records[nest].broods += 1
+  if outcome == :stayed { @records[nest].stayed += 1 }
+  @outcomes.push(outcome)
+  if @outcomes.size > outcomes_remembered { _ = @outcomes.remove(0) }
 }

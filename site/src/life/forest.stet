@@ -9,7 +9,7 @@ import ../rules/ledger {
 import ../rules/mother { Patience }
 import ../rules/provider { begging_of }
 import ./census { Census }
-import ./chronicle { Chronicle, Tally }
+import ./chronicle { Chronicle }
 import ./dice { Dice }
 import ./flight { Flight, Perch }
 import ./forager { Canopy, Forager }
@@ -60,7 +60,7 @@ pub type Forest {
   pub readonly birds: List<Forager>,
   pub readonly martens: List<Marten>,
   pub readonly trails: List<Trail> = [],
-  pub readonly chronicle: Chronicle = Chronicle.new(),
+  pub readonly chronicle: Chronicle,
   pub readonly history: List<Census> = [],
   pub readonly time: F64 = 0.0,
   ticks: Int = 0,
@@ -98,6 +98,7 @@ pub fn Forest.new(seed: Int) -> Forest {
   orchard = Orchard.new(hillside.fig_trees.size, edit dice)
   var forest = Forest {
     ledger: Ledger.new(hillside.fig_trees.size, mothers),
+    chronicle: Chronicle.new(nests.size),
     hillside,
     orchard,
     nests,
@@ -107,7 +108,7 @@ pub fn Forest.new(seed: Int) -> Forest {
   }
 
   forest.advance(settling_seconds)
-  forest.chronicle.tally = Tally {}
+  forest.chronicle.restart_counts()
   forest
 }
 

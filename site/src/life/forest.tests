@@ -406,6 +406,21 @@ test "both parents perch at their own hollow, on the side of the slit" {
   }
 }
 
+test "the counts begin when the page opens, and then miss no mother or chick" {
+  set_time_limit(120s)
+  var forest = Forest.new(1)
+  expect forest.chronicle.outcomes.is_empty()
+  expect forest.chronicle.records.all(record => record == chronicle.Record {})
+
+  choices = forest.choices(:left_alone)
+  (records, tally) = (forest.chronicle.records, forest.chronicle.tally)
+  expect records.sum(record => record.broods) == choices.size
+  expect records.sum(record => record.stayed) == choices.count(choice => choice.has_stayed)
+  expect records.sum(record => record.fledged) == tally.fledged
+  expect records.sum(record => record.lost) == tally.starved + tally.taken
+  expect forest.chronicle.outcomes.size == 100
+}
+
 test "every fig tree fruits, and is bare again" {
   var forest = Forest.new(1), fruited = Set<Int>(), emptied = Set<Int>()
   for _ in 0..400 {

@@ -352,6 +352,24 @@ fn Family.wait_for_parents(edit self) {
   }
 }
 
+// How a mother's time in the hollow ends.
+pub type Outcome = stayed | left
+
+// This is none unless she started on the wall between the two. She's judged by the chicks as they
+// were when she decided, and not as they are a second later.
+pub fn outcome_between(before: Family, after: Family) -> Outcome? {
+  spec young = before.chicks.filter(chick => chick.life is :egg(_) | :nestling)
+  claim (result is none) == (before.stage != :sealed or after.stage == :sealed)
+  claim if result is some(outcome) {
+    (outcome == :stayed)
+      == (young.size > 0 and every chick in young { chick.growth == full_growth })
+  }
+
+  if before.stage != :sealed or after.stage == :sealed { return none }
+  has_young = before.chicks.any(chick => chick.is_in_nest())
+  if has_young and before.is_brood_raised() { :stayed } else { :left }
+}
+
 // ## Martens
 
 const claw_damage = 3

@@ -213,3 +213,24 @@ test "a brood is raised only when no egg or growing chick is left" {
   youngest = each(Chick { life: :egg(3) }, Chick { ..grown, growth: full_growth - 1 })
   expect not Family { ..family, chicks: [grown, youngest] }.is_brood_raised()
 }
+
+// What comes of a mother's next second, if no figs have come and her chicks are like this.
+fn outcome_with(chicks: [Chick]) -> Outcome? {
+  before = Family { ..family_with([]), chicks }
+  var after = copy before
+  after.pass_second()
+  outcome_between(before, after)
+}
+
+test "a mother has stayed only if she has a chick left, and all that are left are full grown" {
+  grown = Chick { life: :nestling, growth: full_growth }
+  (nearly, dead) = (Chick { life: :nestling, growth: full_growth - 1 }, Chick { life: :starved })
+  expect outcome_with([grown, grown]) == some(:stayed)
+  expect outcome_with([grown, dead]) == some(:stayed)
+  expect outcome_with([Chick { ..grown, hunger: 60 }]) == some(:stayed)
+  expect outcome_with([dead, dead]) == some(:left)
+  expect outcome_with([grown, nearly]) is none
+
+  // This chick is grown by the end of the second in which its hunger brings her out.
+  expect outcome_with([grown, Chick { ..nearly, hunger: 60 }]) == some(:left)
+}
