@@ -5,6 +5,7 @@ import ./helpers {
   first_sun, forest_canvas, forsaken_tree, glow_in, is_black, is_inland, is_white, look, nest_where,
   nests_of, open_forest, run_for, settle,
 }
+import ./life/chronicle { Record }
 import ./life/forest { Forest }
 import ./page/words
 import ./picture/effects
@@ -372,12 +373,32 @@ test "the census counts the mothers, and what has become of their chicks" {
 
 fn census_of(world: Forest) -> List<Text> {
   (families, tally) = (world.ledger.families, world.chronicle.tally)
+  outcomes = world.chronicle.outcomes
   [
     "{families.count(family => family.stage is :sealed | :breaking_out)} mothers sealed in",
     "{families.count(family => family.stage == :helping)} out helping",
     "{families.count(family => family.worst_hunger() >= 85)} nests starving",
     "Chicks: {tally.fledged} fledged, {tally.starved} starved, {tally.taken} taken by martens",
+    "{outcomes.count(outcome => outcome == :stayed)} of the last {outcomes.size} mothers stayed",
   ]
+}
+
+test "a large card gives its nest's record, once there's something to count" {
+  set_time_limit(8m)
+  tab = open_forest()
+  var world = Forest.new(1)
+  world.advance(295.0)
+  record = Record { broods: 2, stayed: 1, fledged: 5, lost: 1 }
+  nest = world.chronicle.records.find(record) else panic("no nest has that record")
+
+  click_at(tab, world.hillside.nest_trees[nest].hollow)
+  tab.resize(1440, 900)
+  expect tab.count(css(".family")) == 1 and tab.count(css(".record")) == 0
+  hurry(tab, 295s)
+  expect tab.texts(css(".record")) == ["She stayed for 1 of 2 broods. 5 chicks fledged, 1 lost."]
+  expect tab.texts(css(".stayed"))[0].ends_with(" of the last 100 mothers stayed")
+  tab.resize(390, 800)
+  expect tab.texts(css(".record, .stayed")) == []
 }
 
 test "zooming in enlarges the middle, and a drag slides the forest" {
@@ -501,7 +522,7 @@ fn expect_panels_to_fit(tab: BrowserTab, width: Int, height: Int) {
 
   // The card holds all of its parts without scrolling, and none covers another.
   card = boxes[0]
-  parts = tab.bounding_boxes(css(".family :is(canvas, header, li, dt, dd, footer button)"))
+  parts = tab.bounding_boxes(css(".family :is(canvas, header, li, dt, dd, .record, footer button)"))
   for k, part in parts {
     fits =
       part.x + part.width <= card.x + card.width and part.y + part.height <= card.y + card.height
@@ -516,10 +537,13 @@ fn expect_panels_to_fit(tab: BrowserTab, width: Int, height: Int) {
 // The sizes include those on either side of each change in the styles.
 test "in any window the panels fit, and don't cover each other" {
   set_time_limit(8m)
-  tab = open_tab("/")
+  tab = open_forest()
+  hurry(tab, each(0s, 200s))
+  tab.press("n")
 
-  // The card is tallest for a family of four chicks.
+  // The card is tallest for a family of four chicks. After a while it has a record too.
   while tab.count(css(".signs li")) < 6 { tab.click("Next") }
+  expect tab.count(css(".record")) == tab.count(css(".stayed"))
   for width in [320, 360, 440, 441, 559, 560, 667, 820, 821, 900, 960, 1280, 1920] {
     for height in [320, 360, 500, 501, 560, 561, 700, 1112] {
       if width >= 560 or height >= 500 { expect_panels_to_fit(tab, width, height) }

@@ -2,6 +2,7 @@
 import ../life/census { Census }
 import ../life/forest { history_length }
 import ./session { Tool }
+import ./words
 
 pub view Banner() {
   live now = Census.of(session.forest.ledger.families)
@@ -21,6 +22,9 @@ pub view Banner() {
     <p>
       "Chicks: {@tally.fledged.with_commas()} fledged, {@tally.starved.with_commas()} starved, {@tally.taken.with_commas()} taken by martens"
     </p>
+    if words.share_who_stayed(session.forest.chronicle.outcomes) is some(share) {
+      <p class="stayed">{share}</p>
+    }
   </section>
 }
 

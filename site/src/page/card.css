@@ -12,7 +12,8 @@
 }
 
 /* In a short window the close-up gives way, so that the card stays below the title. */
-.family :global(canvas) { width: calc(100% + 1.6rem); max-width: none; height: min(10.5rem, 100vh - 28rem); margin: 0 -0.8rem; }
+.family :global(canvas) { width: calc(100% + 1.6rem); max-width: none; height: min(10.5rem, 100vh - var(--rest, 28rem)); margin: 0 -0.8rem; }
+.family:has(.record) { --rest: 30.7rem; }
 .close { position: absolute; top: 0.3rem; right: 0.3rem; background: #08131c99; }
 
 h2 { margin: 0; font: 600 1.1rem/1.2 var(--font-heading); }
@@ -32,6 +33,7 @@ header p { margin: 0.15rem 0 0; min-height: 2.6em; color: #cfdbe0; }
 .father { display: grid; grid-template-columns: auto 1fr; gap: 0.1rem 0.6rem; margin: 0; }
 .father dt { color: #a9bcc4; font-weight: 400; }
 .father dd { margin: 0; }
+.record { margin: 0; color: #cfdbe0; }
 
 footer { display: flex; gap: 0.3rem; }
 footer button { flex: auto; padding-inline: 0.4rem; font-size: 0.78rem; }
@@ -51,7 +53,7 @@ footer button { flex: auto; padding-inline: 0.4rem; font-size: 0.78rem; }
 
   .family :global(canvas) { grid-row: 1 / 3; width: 100%; height: 7rem; margin: 0; border-radius: 8px; }
   h2 { font-size: 0.95rem; }
-  .signs { display: none; }
+  .signs, .record { display: none; }
   .brief:has(li) { display: flex; grid-area: 3 / 1 / 4 / 3; }
   footer { grid-column: 1 / -1; }
 }

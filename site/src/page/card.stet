@@ -37,6 +37,9 @@ pub view Card(nest: Size) {
       <dt>"Now there's"</dt>
       <dd>{words.sound_of(begging_of(@family))}</dd>
     </dl>
+    if words.record_of(session.forest.chronicle.records[nest]) is some(record) {
+      <p class="record">{record}</p>
+    }
     <footer>
       <button class="small" on.click={session.touch_trees_near(nest, :ripen)}>
         "Ripen nearby"

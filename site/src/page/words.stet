@@ -1,7 +1,8 @@
-// What the page says about one family.
+// What the page says about the families.
+import ../life/chronicle { Record }
 import ../life/forest { Forest }
 import ../rules/chick { Chick, full_growth }
-import ../rules/family { Family }
+import ../rules/family { Family, Outcome }
 import ../rules/ledger { father_of }
 import ../rules/mother { Verdict }
 import ../rules/provider { Begging }
@@ -70,4 +71,28 @@ pub fn fathers_memory(forest: Forest, nest: Size) -> Text {
   heard = forest.ledger.parents[father_of(nest)].heard
   seconds = (forest.time - forest.birds[father_of(nest)].listened_at).to_int_clamped()
   "{sound_of(heard)}, {seconds} s ago"
+}
+
+// ## Whether it paid
+
+// Each sentence is left out until it has something to count.
+pub fn record_of(record: Record) -> Text? {
+  var sentences = List<Text>()
+  if record.broods > 0 {
+    sentences.push(
+      "She stayed for {record.stayed} of {record.broods.with_noun("brood", "broods")}."
+    )
+  }
+
+  if record.fledged + record.lost > 0 {
+    sentences.push("{record.fledged.with_noun("chick", "chicks")} fledged, {record.lost} lost.")
+  }
+
+  if sentences.is_empty() { none } else { sentences.join(" ") }
+}
+
+pub fn share_who_stayed(outcomes: [Outcome]) -> Text? {
+  if outcomes.is_empty() { return none }
+  stayed = outcomes.count(outcome => outcome == :stayed)
+  "{stayed} of the last {outcomes.size.with_noun("mother", "mothers")} stayed"
 }

@@ -1,3 +1,4 @@
+import ../life/chronicle { after_two_broods }
 import ../rules/family { Clutch }
 import ../rules/mother { Patience }
 import ../rules/provider { Load }
@@ -168,4 +169,23 @@ test "a father is said to be eating for half a second after each fig that he eat
   }
 
   expect totals[199].sum() > totals[0].sum() + 100
+}
+
+test "a nest's record is told in full once she has stayed for one brood and left another" {
+  expect record_of(after_two_broods().records[7])
+    == "She stayed for 1 of 2 broods. 5 chicks fledged, 1 lost."
+}
+
+test "a record says nothing of broods or of chicks until it has one to count" {
+  expect record_of(Record {}) is none
+  expect record_of(Record { broods: 1 }) == "She stayed for 0 of 1 brood."
+  expect record_of(Record { fledged: 1 }) == "1 chick fledged, 0 lost."
+  expect record_of(Record { lost: 2 }) == "0 chicks fledged, 2 lost."
+}
+
+test "the census says how many stayed, of as many as there have been" {
+  expect share_who_stayed([]) is none
+  expect share_who_stayed([:left]) == "0 of the last 1 mother stayed"
+  expect share_who_stayed(List.filled(19, Outcome.stayed) + List.filled(50, Outcome.left))
+    == "19 of the last 69 mothers stayed"
 }
