@@ -1,7 +1,7 @@
 // The whole living forest. It moves in ticks of a tenth of a second, and the picture works out
 // where everything is between them.
 import shading { vec2 }
-import ../rules/family { Family, Raid }
+import ../rules/family { Family, Raid, outcome_between }
 import ../rules/ledger {
   Ledger, Mouth, after_fig, after_raid, after_second, agree_but_for, father_of, full_crop,
   mother_of, nest_of,
@@ -16,6 +16,7 @@ import ./forager { Canopy, Forager }
 import ./hillside { Hillside }
 import ./marten { Marten }
 import ./orchard { Orchard }
+import ./stranglers { Sowing, Stranglers }
 
 const ticks_a_second = 10
 const nests_to_a_marten = 20
@@ -50,12 +51,13 @@ pub fn Meal.progress(self, now: F64) -> F32? {
 // `meals` has the latest, and any that were still being eaten when it came.
 pub data Nest { courtship_left: Int, meals: List<Meal> = [] }
 
-// A nest has the same number in `nests`, in the hillside and in the ledger. So does a parent in
-// `birds` and in the ledger.
+// A nest has the same number in `nests`, the hillside, the ledger and the stranglers' plots. So
+// does a parent in `birds` and in the ledger.
 pub type Forest {
   pub readonly hillside: Hillside,
   pub readonly ledger: Ledger,
   pub readonly orchard: Orchard,
+  pub readonly stranglers: Stranglers,
   pub readonly nests: List<Nest>,
   pub readonly birds: List<Forager>,
   pub readonly martens: List<Marten>,
@@ -99,6 +101,7 @@ pub fn Forest.new(seed: Int) -> Forest {
   var forest = Forest {
     ledger: Ledger.new(hillside.fig_trees.size, mothers),
     chronicle: Chronicle.new(nests.size),
+    stranglers: Stranglers.new(nests.size),
     hillside,
     orchard,
     nests,
@@ -109,6 +112,7 @@ pub fn Forest.new(seed: Int) -> Forest {
 
   forest.advance(settling_seconds)
   forest.chronicle.restart_counts()
+  forest.stranglers = Stranglers.new(forest.nests.size)
   forest
 }
 
@@ -275,6 +279,7 @@ fn Forest.pass_second_in(edit self, nest: Size, now: F64) {
   before = copy @ledger.families[nest]
   @ledger.pass_second(nest)
   @chronicle.compare(nest, before, @ledger.families[nest], now)
+  if outcome_between(before, @ledger.families[nest]) == :stayed { @stranglers.count_stay() }
   if @ledger.families[nest].stage != :courting { return }
   if not @is_idle_at_home(father_of(nest), now) or not @is_idle_at_home(mother_of(nest), now) {
     return
@@ -471,6 +476,14 @@ pub fn Forest.strip(edit self, tree: Size) {
 
   @chronicle.note(:stripped(tree, @ledger.crops[tree]), @time)
   @orchard.strip(tree, edit @ledger)
+}
+
+// Sows a strangler in a nest tree, or pulls up its sapling.
+pub fn Forest.sow(edit self, nest: Size) -> Sowing {
+  // No family, bird, marten, tree or fig changes, and nor does anyone's luck.
+  claim identical(self, Forest { ..old self, stranglers: @stranglers })
+
+  @stranglers.sow(nest, @time)
 }
 
 // While the forest stands still, what the viewer has touched still ripples and drops its figs.

@@ -469,3 +469,27 @@ test "the history gains a census every two seconds, and then drops its oldest" {
   forest.advance(0.0625)
   expect forest.history == before[1..] + [newest]
 }
+
+// ## Seeds and stranglers
+
+// These figures are from the program as it was before there were seeds.
+test "a forest that's never sown lives as it always did" {
+  var forest = Forest.new(1)
+  forest.advance(600.0)
+  (figs, tally) = (forest.ledger, forest.chronicle.tally)
+  expect (figs.ripened, figs.fallen, figs.eaten_on_perch.sum()) == (95476, 28362, 6905)
+  expect figs.families.sum(family => family.delivered) == 56142
+  expect (tally.fledged, tally.starved, tally.taken) == (2826, 27, 227)
+}
+
+test "the seeds follow the mothers who have stayed since the page opened" {
+  set_time_limit(120s)
+  var forest = Forest.new(1), stayed = 0
+  while stayed < 400 {
+    expect forest.stranglers.seeds == min(3 + stayed / 20, 20)
+    forest.advance(1.0)
+    stayed = forest.chronicle.records.sum(record => record.stayed)
+  }
+
+  expect forest.stranglers.seeds == 20
+}
