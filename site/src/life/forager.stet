@@ -117,7 +117,7 @@ fn Forager.remember_bare(edit self, tree: Size) {
 fn Forager.search(edit self, time: F64, beak: Provider, canopy: Canopy) -> Deed {
   number = @best_tree_in_sight(canopy) else @favorite_tree else @tree_to_try(canopy)
   tree = canopy.trees[number]
-  branch = tree.crown + (@dice.in_disc() * vec2(0.92, 0.8) * hillside.fig_crown_size) * tree.scale
+  branch = tree.crown + (@dice.in_disc() * vec2(0.92, 0.8) * tree.crown_size()) * tree.scale
   @fly_to(Perch { at: branch, scale: tree.scale }, :look_at(number), time, beak)
 }
 

@@ -75,8 +75,11 @@ pub type Forest {
   claim every beak in @ledger.parents { beak.load <= beak.heard.figs_to_fetch }
   claim every pub method except [advance] { @ledger.families == old @ledger.families }
   claim every method {
-    @nests.size == old @nests.size and identical(@hillside, old @hillside)
+    @nests.size == old @nests.size
+      and identical(@hillside.nest_trees, old @hillside.nest_trees)
+      and identical(@hillside.terraces, old @hillside.terraces)
   }
+  claim every method except [advance, tick, grow_saplings] { identical(@hillside, old @hillside) }
   // A parent moves, picks, hands over and listens only in its own turn, in `move_bird`.
   claim every method except [advance, tick, move_birds, move_bird] {
     identical(@birds, old @birds) and @ledger.parents == old @ledger.parents
@@ -171,6 +174,7 @@ fn Forest.tick(edit self, now: F64) {
     if @is_guarded(nest, now) { loses_none_to_martens(before, @ledger.families[nest]) }
   }
 
+  @grow_saplings(now)
   if @ticks % ticks_a_second == 0 {
     @orchard.bear_fruit(edit @ledger)
     @orchard.pass_second(@hillside.fig_trees, now)
@@ -195,7 +199,7 @@ fn Forest.after_tick(self, now: F64) -> Forest {
 // family, bird or marten.
 pub proof fn trees_keep_their_own_time(one: Forest, other: Forest, now: F64) {
   require identical(one.orchard, other.orchard), identical(one.hillside, other.hillside)
-  require one.ticks == other.ticks
+  require one.ticks == other.ticks, identical(one.stranglers.plots, other.stranglers.plots)
 
   claim if one.after_tick(now) returns one_next and other.after_tick(now) returns other_next {
     identical(one_next.orchard, other_next.orchard)
@@ -208,6 +212,14 @@ spec fn keeps_mothers(before: Ledger, after: Ledger) -> Bool {
     after.families[nest].stage == family.stage
       and after.families[nest].mother.feathers == family.mother.feathers
   }
+}
+
+// A sapling that's grown becomes a fig tree like any other. No bird is told of it.
+fn Forest.grow_saplings(edit self, now: F64) {
+  nests = @stranglers.grow(now)
+  @hillside.add_stranglers(nests)
+  @orchard.add_trees(nests.size)
+  @ledger.add_trees(nests.size)
 }
 
 fn Forest.take_census(edit self) {

@@ -313,11 +313,17 @@ fn Forest.with_troubled_homes(self, seconds: Int) -> Forest {
   troubled
 }
 
+fn Forest.sow_three(edit self, seconds_ago: F64) {
+  for nest in [40, 150, 260] { expect @sow(nest) == :sown }
+  @advance(seconds_ago)
+}
+
 // The two forests are compared for one tick at a time. After that their mothers would pick
 // different figs, which a father can see.
 test "no father who's away acts on what has happened at home, whatever he's doing" {
   set_time_limit(120s)
   var forest = Forest.new(each(1, 2)), fathers = Set<Int>()
+  if each(false, true) { forest.sow_three(seconds_ago: 45.0) }
   for round in 0..200 {
     // A gap of three ticks comes to each nest's turn in the end.
     forest.advance(0.2)
@@ -340,6 +346,7 @@ test "no father who's away acts on what has happened at home, whatever he's doin
 
 test "the trees fruit at the same times, whatever happens in the hollows" {
   var calm = Forest.new(1)
+  if each(false, true) { calm.sow_three(seconds_ago: 0.0) }
   var troubled = calm.with_troubled_homes(seconds: 10)
   calm.advance(120.0)
   troubled.advance(120.0)
@@ -492,4 +499,101 @@ test "the seeds follow the mothers who have stayed since the page opened" {
   }
 
   expect forest.stranglers.seeds == 20
+}
+
+// The number of the fig tree that stands over a nest.
+pub fn strangler_at(forest: Forest, nest: Size) -> Size {
+  forest.hillside.fig_trees.find_where(tree => tree.host == nest) else panic("none has grown there")
+}
+
+// The same forest, with this many seeds in all.
+pub fn with_seeds(forest: Forest, seeds: Int) -> Forest {
+  var rich = forest
+  while rich.stranglers.seeds < seeds { rich.stranglers.count_stay() }
+  rich
+}
+
+// Whether the two have the same families, birds, martens, trees and figs.
+fn Forest.is_like(self, other: Forest) -> Bool {
+  @ledger == other.ledger
+    and @birds.map(bird => (bird.errand, bird.flight))
+      == other.birds.map(bird => (bird.errand, bird.flight))
+    and @martens == other.martens
+    and @hillside == other.hillside
+    and @orchard.cycles == other.orchard.cycles
+}
+
+test "a sapling changes nothing for 59 seconds, and after 61 is a fig tree that's ripening" {
+  var plain = Forest.new(1)
+  plain.advance(each(0.0, 0.05, 0.95))
+  var sown = copy plain
+  expect sown.sow(150) == :sown
+  plain.advance(59.0)
+  sown.advance(59.0)
+  expect sown.is_like(plain)
+
+  sown.advance(0.99)
+  expect sown.stranglers.plots[150] is :sapling(_) and sown.hillside == plain.hillside
+  sown.advance(1.01)
+  expect sown.stranglers.plots[150] == :grown
+  tree = strangler_at(sown, 150)
+  expect tree == plain.hillside.fig_trees.size and sown.ledger.crops[tree] <= 32
+  sown.advance(10.0)
+  expect sown.ledger.crops[tree] > 100
+}
+
+test "a sapling doesn't grow while the forest stands still" {
+  var forest = Forest.new(1)
+  expect forest.sow(150) == :sown
+  forest.stand_still(120.0)
+  forest.advance(59.0)
+  expect forest.stranglers.plots[150] is :sapling(_)
+}
+
+test "a sapling that's pulled up and sown again starts afresh" {
+  var forest = Forest.new(1)
+  expect forest.sow(150) == :sown
+  forest.advance(50.0)
+  expect forest.sow(150) == :pulled_up and forest.sow(150) == :sown
+  forest.advance(59.0)
+  expect forest.stranglers.plots[150] is :sapling(_)
+  forest.advance(2.0)
+  expect forest.stranglers.plots[150] == :grown
+}
+
+test "a grown strangler can be ripened and stripped, but not pulled up" {
+  var forest = Forest.new(1)
+  expect forest.sow(150) == :sown
+  forest.advance(61.0)
+  tree = strangler_at(forest, 150)
+  forest.ripen(tree)
+  expect forest.ledger.crops[tree] == 300
+  before = copy forest
+  expect forest.sow(150) == :already_grown
+  expect forest.is_like(before) and forest.stranglers == before.stranglers
+  forest.strip(tree)
+  expect (forest.ledger.crops[tree], forest.ledger.fallen) == (0, before.ledger.fallen + 300)
+}
+
+test "stranglers fruit again and again, birds pick from them, and the families below nest on" {
+  set_time_limit(120s)
+  var forest = with_seeds(Forest.new(1), 20)
+  nests = List.filled_by(20, k => Size(k * 14))
+  for nest in nests { expect forest.sow(nest) == :sown }
+  forest.advance(61.0)
+  trees = nests.map(nest => strangler_at(forest, nest))
+  for _ in 0..3 {
+    var fruited = Set<Size>(), emptied = Set<Size>(), visited = Set<Size>()
+    for _ in 0..400 {
+      forest.advance(1.0)
+      for tree in trees {
+        if forest.ledger.crops[tree] > 0 { fruited.add(tree) } else { emptied.add(tree) }
+        if forest.birds.any(bird => bird.errand == :gather_at(tree)) { visited.add(tree) }
+      }
+    }
+
+    expect (fruited.size, emptied.size, visited.size) == (20, 20, 20)
+  }
+
+  expect nests.all(nest => forest.chronicle.records[nest].broods >= 6)
 }

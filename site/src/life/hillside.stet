@@ -30,9 +30,15 @@ pub data NestTree { terrace: Size, foot: Vec2, hollow: Vec2, crown: Vec2, scale:
 // The place that's this far from the hollow's center, with x running toward the slit.
 pub fn NestTree.place(self, x: F32, y: F32) -> Vec2 { @hollow + vec2(x * @facing, y) * @scale }
 
-pub data FigTree { terrace: Size, foot: Vec2, crown: Vec2, scale: F32 }
+// A strangler grows in the crown of the nest tree that's its `host`. A wild fig tree has none.
+pub data FigTree { terrace: Size, foot: Vec2, crown: Vec2, scale: F32, host: Size? = none }
 
-// Terraces and trees are listed from far to near.
+pub fn FigTree.crown_size(self) -> Vec2 {
+  if @host is none { fig_crown_size } else { nest_crown_size }
+}
+
+// Terraces and trees are listed from far to near. Stranglers follow the wild fig trees, in the
+// order that they grew up.
 pub type Hillside {
   pub readonly terraces: List<Terrace> = [],
   pub readonly nest_trees: List<NestTree> = [],
@@ -50,6 +56,22 @@ pub fn Hillside.new(edit dice: Dice) -> Hillside {
   }
 
   hillside
+}
+
+// The fig tree that a sapling over this nest would become.
+pub fn Hillside.strangler_over(self, nest: Size) -> FigTree {
+  host = @nest_trees[nest]
+  FigTree {
+    terrace: host.terrace,
+    foot: host.foot,
+    crown: host.crown,
+    scale: host.scale,
+    host: nest,
+  }
+}
+
+pub fn Hillside.add_stranglers(edit self, nests: [Size]) {
+  @fig_trees += nests.map(nest => @strangler_over(nest))
 }
 
 // These two give the trees' numbers, nearest first.

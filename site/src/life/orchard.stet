@@ -32,6 +32,11 @@ pub fn Orchard.new(tree_count: Size, edit dice: Dice) -> Orchard {
   Orchard { cycles, dice: Dice.new(dice.roll(0, 999_999)) }
 }
 
+// Each of these trees starts ripening at once.
+pub fn Orchard.add_trees(edit self, count: Size) {
+  for _ in 0..count { @cycles.push(next_cycle(:bare, edit @dice)) }
+}
+
 fn pace_of_season(x: F32, time: F64) -> F32 {
   1 + sin((F32((time / year_seconds).floor_mod(1.0)) - x / hillside.width * 0.6) * tau) * 0.6
 }

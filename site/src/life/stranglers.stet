@@ -5,7 +5,15 @@ const first_seeds = 3
 const most_seeds = 20
 const mothers_to_a_seed = 20
 
+pub const growing_seconds = 60.0
+
 pub type Plot = empty | sapling(sown_at: F64) | grown
+
+pub fn Plot.is_due(self, now: F64) -> Bool {
+  claim result == (self is :sapling(sown_at) and now >= sown_at + 60.0)
+
+  self is :sapling(sown_at) and now >= sown_at + growing_seconds
+}
 
 // What comes of a touch with the Sow tool.
 pub type Sowing = sown | pulled_up | already_grown | no_seed
@@ -74,4 +82,27 @@ pub fn Stranglers.sow(edit self, nest: Size, now: F64) -> Sowing {
       :pulled_up
     }
   }
+}
+
+// The saplings whose time has come are grown. Returns the nests that they stand over.
+pub fn Stranglers.grow(edit self, now: F64) -> List<Size> {
+  claim result == nests_due(old @plots, now)
+  claim every nest, plot in old @plots {
+    identical(@plots[nest], if plot.is_due(now) { :grown } else { plot })
+  }
+
+  claim @seeds == old @seeds and @mothers_stayed == old @mothers_stayed
+
+  due = nests_due(@plots, now)
+  @plots = @plots.map(plot => if plot.is_due(now) { Plot.grown } else { plot })
+  due
+}
+
+fn nests_due(plots: [Plot], now: F64) -> List<Size> {
+  var due = List<Size>()
+  for nest, plot in plots {
+    if plot.is_due(now) { due.push(nest) }
+  }
+
+  due
 }

@@ -28,7 +28,7 @@ pub fn Fig.color_at(self, at: Vec2, light: Light) -> Rgba {
 pub fn place_on(tree: FigTree, tree_number: Int, dot: Int) -> Vec2 {
   bunch = dot / 3
   around = direction(F32(bunch) * 2.4 + F32(tree_number)) * sqrt(random(tree_number * 100 + bunch))
-  in_crown = vec2(around.x * 0.86, around.y * 0.62 - 0.08) * hillside.fig_crown_size
+  in_crown = vec2(around.x * 0.86, around.y * 0.62 - 0.08) * tree.crown_size()
   tree.crown + (in_crown + direction(F32(dot) * tau / 3 + F32(bunch)) * 2.1) * tree.scale
 }
 

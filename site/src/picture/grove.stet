@@ -35,7 +35,7 @@ pub fn Grove.new(hillside: Hillside, number: Size) -> Grove {
   }
 
   for tree in hillside.fig_trees {
-    if tree.terrace == number { grove.add_fig_tree(tree) }
+    if tree.terrace == number and tree.host is none { grove.add_fig_tree(tree) }
   }
 
   grove.add_thicket(terrace)
@@ -76,7 +76,7 @@ fn Grove.place_in_dome(edit self, number: Int, count: Int) -> Vec2 {
   vec2(around.x, min(around.y, 0.38)) + @dice.in_disc() * 0.13
 }
 
-// A strangler fig has a knot of stems for a trunk, and roots that hang from its boughs.
+// A wild fig tree has a knot of stems for a trunk, and roots that hang from its boughs.
 fn Grove.add_fig_tree(edit self, tree: FigTree) {
   size = hillside.fig_crown_size * @scale
   for _ in 0..12 {

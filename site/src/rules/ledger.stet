@@ -48,9 +48,8 @@ pub type Ledger {
   claim every pub method except [listen] {
     every k, parent in old @parents { @parents[k].heard == parent.heard }
   }
-  claim every pub method {
-    @families.size == old @families.size and @crops.size == old @crops.size
-  }
+  claim every pub method { @families.size == old @families.size }
+  claim every pub method except [add_trees] { @crops.size == old @crops.size }
 
 spec fn carried_by(parents: [Provider]) -> Int { parents.sum(parent => parent.load) }
 
@@ -103,6 +102,18 @@ pub fn Ledger.new(tree_count: Size, mothers: [Patience]) -> Ledger {
 }
 
 // ## In the trees
+
+// A new tree has no figs.
+pub fn Ledger.add_trees(edit self, count: Size) {
+  claim @crops.size == old @crops.size + count
+  claim every k, crop in @crops {
+    crop == (if k < old @crops.size { (old @crops)[k] } else { 0 })
+  }
+
+  claim @parents == old @parents and @families == old @families and @ripened == old @ripened
+
+  @crops += List.filled(count, 0)
+}
 
 pub fn Ledger.ripen(edit self, tree: Size, figs: Size) {
   claim @crops[tree] == min((old @crops)[tree] + figs, full_crop)
