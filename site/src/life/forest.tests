@@ -597,3 +597,55 @@ test "stranglers fruit again and again, birds pick from them, and the families b
 
   expect nests.all(nest => forest.chronicle.records[nest].broods >= 6)
 }
+
+fn Forest.places_to_sow(self) -> List<Size> { @stranglers.places_to_sow(@hillside) }
+
+// How far a nest's hollow is from the nearest fig tree or sapling, in a bird's own units.
+fn Forest.distance_to_figs(self, nest: Size) -> F32 {
+  home = @hillside.nest_trees[nest]
+  sown = List.filled_by(@nests.size, k => k).filter(k => @stranglers.plots[k] != :empty)
+  crowns = @hillside.fig_trees[..45].map(tree => (tree.crown, tree.scale))
+    + sown.map(k => (@hillside.nest_trees[k].crown, @hillside.nest_trees[k].scale))
+  crowns.map(((at, scale)) => (at - home.hollow).length() / ((scale + home.scale) / 2)).min()
+    else panic("there's no fig tree")
+}
+
+test "the ten places to sow are farther from any fig tree or sapling than all the rest" {
+  var forest = with_seeds(Forest.new(1), 20)
+  for _ in 0..20 {
+    places = forest.places_to_sow()
+    expect Set.of(places).size == 10
+    nearest = places.map(nest => forest.distance_to_figs(nest)).min() else panic("no places")
+    for nest in 0..forest.nests.size {
+      expect places.has(nest) or forest.distance_to_figs(nest) <= nearest
+    }
+
+    expect forest.sow(places[3]) == :sown and not forest.places_to_sow().has(places[3])
+    expect forest.sow(places[3]) == :pulled_up and forest.places_to_sow() == places
+    expect forest.sow(places[3]) == :sown
+    forest.advance(10.0)
+  }
+}
+
+// The percentage of mothers who stay in the next hour, and the number of chicks that are lost.
+fn Forest.next_hour(edit self) -> (Int, Int) {
+  @chronicle.restart_counts()
+  @advance(3600.0)
+  records = @chronicle.records
+  stayed = records.sum(record => record.stayed) * 100 / records.sum(record => record.broods)
+  (stayed, records.sum(record => record.lost))
+}
+
+// README.md gives these figures.
+test "twelve stranglers in the farthest places keep more mothers in, and save chicks" {
+  set_time_limit(240s)
+  var plain = with_seeds(Forest.new(1), 12)
+  var sown = copy plain
+  for _ in 0..12 { expect sown.sow(sown.places_to_sow()[0]) == :sown }
+  plain.advance(61.0)
+  sown.advance(61.0)
+  expect sown.stranglers.plots.count(plot => plot == :grown) == 12
+  (with_figs, without) = (sown.next_hour(), plain.next_hour())
+  expect with_figs.0 >= without.0 + 3 and with_figs.1 < without.1
+  expect (with_figs, without) == ((25, 1023), (18, 1489))
+}

@@ -1,9 +1,12 @@
 // The viewer's seeds, and the strangler figs that they become in the crowns of nest trees.
 import ../rules/ledger { agree_but_for }
+import ./flight { Perch }
+import ./hillside { Hillside }
 
 const first_seeds = 3
 const most_seeds = 20
 const mothers_to_a_seed = 20
+const places_marked = 10
 
 pub const growing_seconds = 60.0
 
@@ -105,4 +108,19 @@ fn nests_due(plots: [Plot], now: F64) -> List<Size> {
   }
 
   due
+}
+
+// The nests whose hollows are farthest from any fig tree or sapling, with the farthest first.
+pub fn Stranglers.places_to_sow(self, trees: Hillside) -> List<Size> {
+  var crowns = trees.fig_trees.map(tree => Perch { at: tree.crown, scale: tree.scale })
+  for nest, tree in trees.nest_trees {
+    if @plots[nest] is :sapling(_) { crowns.push(Perch { at: tree.crown, scale: tree.scale }) }
+  }
+
+  distances = trees.nest_trees.map(tree => {
+    hollow = Perch { at: tree.hollow, scale: tree.scale }
+    crowns.map(crown => hollow.distance_to(crown)).min() else panic("there's no fig tree")
+  })
+
+  List.filled_by(distances.size, k => Size(k)).sorted_by(k => -distances[k])[..places_marked]
 }
