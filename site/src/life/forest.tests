@@ -513,6 +513,13 @@ pub fn with_seeds(forest: Forest, seeds: Int) -> Forest {
   rich
 }
 
+// The same forest at the same moment, but that its saplings have had their time.
+pub fn with_saplings_grown(forest: Forest) -> Forest {
+  var later = forest
+  later.grow_saplings(forest.time + 60.0)
+  later
+}
+
 // Whether the two have the same families, birds, martens, trees and figs.
 fn Forest.is_like(self, other: Forest) -> Bool {
   @ledger == other.ledger

@@ -10,9 +10,11 @@ import ./inmates { Hatchling, Sitter }
 import ./light { Light }
 import ./martens { Prowler }
 import ./trails { Ribbon }
+import ./vines { Vines }
 
 pub type Cast {
   pub readonly time: F64,
+  pub readonly vines: List<Vines>,
   glows: Buffer<Glow>,
   ribbons: Buffer<Ribbon>,
   hollows: Buffer<Hollow>,
@@ -28,6 +30,7 @@ pub fn Cast.new(forest: Forest) -> Cast {
   passing = Effects.of(forest)
   Cast {
     time: forest.time,
+    vines: vines.by_terrace(forest),
     glows: Buffer.of(figs.glows(forest) + passing.glows),
     ribbons: Buffer.of(trails.ribbons(forest)),
     hollows: Buffer.of(hollows.all(forest)),

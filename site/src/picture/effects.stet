@@ -6,11 +6,12 @@ import shading { Quad, Rgb, Rgba, Vec2, abs, mix, random, rgb, saturate, smooths
 import ../life/chronicle { Happening }
 import ../life/flight { Arc, Flight, Perch }
 import ../life/forest { Forest }
-import ../life/hillside { FigTree, Hillside, NestTree }
+import ../life/hillside { Hillside, NestTree }
 import ./figs { Fig, Glow }
 import ./hollows
 import ./hornbills { Hornbill }
 import ./light { Light }
+import ./openings { Openings }
 
 pub const ripen_color = rgb(1.4, 0.7, 0.12)
 pub const strip_color = rgb(0.75, 0.45, 1.3)
@@ -59,7 +60,7 @@ fn Effects.add(edit self, happening: Happening, trees: Hillside, now: F64) {
     :stripped(number, crop) => {
       tree = trees.fig_trees[number]
       @add_ripple(tree.crown, 130 * tree.scale, strip_color, age)
-      @add_windfall(tree, number, crop, age)
+      @add_windfall(trees, number, crop, age)
     }
     :broke_out(nest) => {
       tree = trees.nest_trees[nest]
@@ -90,19 +91,21 @@ fn Effects.add_ripple(edit self, at: Vec2, reach: F32, color: Rgb, age: F32) {
   @glows.push(Glow { at, radius: reach * 0.6, color: color * ((1 - progress).powi(3) * 0.6) })
 }
 
-// The figs of a stripped tree drop one after another, and shrivel on the ground.
-fn Effects.add_windfall(edit self, tree: FigTree, number: Size, crop: Int, age: F32) {
+// The figs of a stripped tree drop one after another, and shrivel on the ground. A strangler's fall
+// behind the hollow.
+fn Effects.add_windfall(edit self, trees: Hillside, number: Size, crop: Int, age: F32) {
+  tree = trees.fig_trees[number]
   radius = saturate(3.5 - age) * 2 * tree.scale
   if radius == 0 { return }
+  openings = Openings.around(tree, trees)
   for dot in 0..crop.ceil_div(figs.figs_to_a_dot) {
     start = figs.place_on(tree, number, dot)
     drop = max(age - random(dot) * 0.7, 0).powi(2) * 110 * tree.scale
     ground = tree.foot.y + random(dot + 99) * 7 * tree.scale
-    @figs.push(Fig {
-      at: vec2(start.x, min(start.y + drop, ground)),
-      radius,
-      color: figs.color_of(number, dot),
-    })
+    at = vec2(start.x, min(start.y + drop, ground))
+    if openings.room_at(at) > radius {
+      @figs.push(Fig { at, radius, color: figs.color_of(number, dot) })
+    }
   }
 }
 

@@ -5,6 +5,7 @@ import ../life/forest { Forest }
 import ../life/hillside { FigTree }
 import ../rules/ledger { full_crop }
 import ./light { Light }
+import ./openings { Openings }
 
 // Each fig that's drawn on a tree stands for this many.
 pub const figs_to_a_dot = 5
@@ -39,9 +40,12 @@ pub fn color_of(tree_number: Int, dot: Int) -> Rgb {
 pub fn on_trees(forest: Forest) -> List<Fig> {
   var figs = List<Fig>()
   for number, tree in forest.hillside.fig_trees {
+    openings = Openings.around(tree, forest.hillside)
     for dot in 0..forest.ledger.crops[number].ceil_div(figs_to_a_dot) {
-      color = color_of(number, dot)
-      figs.push(Fig { at: place_on(tree, number, dot), radius: 2 * tree.scale, color })
+      (at, radius) = (place_on(tree, number, dot), 2 * tree.scale)
+      if openings.room_at(at) > radius {
+        figs.push(Fig { at, radius, color: color_of(number, dot) })
+      }
     }
   }
 

@@ -11,6 +11,7 @@ import ./grove { Grove }
 import ./light { Light }
 import ./plants { Leaf, Limb }
 import ./sky
+import ./vines { Vines }
 
 data Layer {
   terrace: Terrace,
@@ -42,7 +43,7 @@ pub fn Scene.draw(self, canvas: HTMLCanvasElement, camera: Camera2d, cast: Cast,
   picture = frame.render_to_texture(frame.width, frame.height, transparent, (edit pass) => {
     pass.camera = camera
     pass.fill(pixel => sky.color(pixel.position_2d(), light))
-    for layer in @layers { layer.draw(edit pass, light) }
+    for number, layer in @layers { layer.draw(edit pass, cast.vines[number], light) }
     cast.draw(edit pass, light)
     effects.draw_rings(edit pass, gpu.Buffer.of(marks), light)
   })
@@ -59,7 +60,7 @@ fn develop(color: Rgb) -> Rgb {
   color.map(amount => (1 - exp(max(amount, 0) * -1.6)).pow(1.2))
 }
 
-fn Layer.draw(self, edit pass: RenderPass, light: Light) {
+fn Layer.draw(self, edit pass: RenderPass, stranglers: Vines, light: Light) {
   depth = @terrace.depth
   pass.draw_quads(
     gpu.Buffer.of([@terrace]),
@@ -68,13 +69,25 @@ fn Layer.draw(self, edit pass: RenderPass, light: Light) {
     (pixel, terrace) => ground.color(terrace, pixel.position_2d(), light),
   )
   draw_leaves(edit pass, @thicket, depth * 0.85 + 0.25, light)
+  draw_limbs(edit pass, @limbs, depth, light)
+  if not stranglers.roots.is_empty() {
+    draw_limbs(edit pass, gpu.Buffer.of(stranglers.roots), depth, light)
+  }
+
+  draw_leaves(edit pass, @leaves, depth, light)
+  if not stranglers.leaves.is_empty() {
+    // These get less of the haze, so that a far one can still be told from a wild fig tree.
+    draw_leaves(edit pass, gpu.Buffer.of(stranglers.leaves), depth * 0.5, light)
+  }
+}
+
+fn draw_limbs(edit pass: RenderPass, limbs: gpu.Buffer<Limb>, depth: F32, light: Light) {
   pass.draw_quads(
-    @limbs,
+    limbs,
     :alpha,
     limb => limb.quad(light),
     (pixel, limb) => limb.color_at(pixel.position_2d(), depth, light),
   )
-  draw_leaves(edit pass, @leaves, depth, light)
 }
 
 // The corners of a quad's two triangles.
