@@ -18,9 +18,9 @@ main:has([aria-label="Pause"][aria-pressed="true"]) #forest { background: white;
 """
 
 scenes = {
-    f"{tool}-{width}": f'tab = open_tab("/"); tab.resize({width}, {height}); tab.click("{tool}")'
+    f"{tool}-{width}": f'tab = open_tab("/"); tab.resize({width}, {height}); tab.press("{key}")'
     for width, height in [(320, 568), (1440, 900)]
-    for tool in ["Ripen", "Strip", "Explore"]
+    for tool, key in {"Ripen": "r", "Strip": "s", "Explore": "e", "Sow": "g"}.items()
 }
 
 with tempfile.TemporaryDirectory() as project:

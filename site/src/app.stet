@@ -1,5 +1,6 @@
 // The page: the forest fills the window, and a few controls float over it.
 import extra/zoomable/buttons
+import widgets/toasts
 import ./page/banner { Banner }
 import ./page/card { Card }
 import ./page/help { Help }
@@ -27,5 +28,6 @@ view Page() {
       />
     </div>
     <Help/>
+    <toasts.ToastList/>
   </main>
 }

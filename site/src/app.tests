@@ -3,7 +3,7 @@ import test_tabs { BrowserTab, becomes_true, css, open_blank_tab, open_tab, role
 import ./helpers {
   brightness, click_at, close_in_on, color_near, color_of, count_red, hurry, figs_seen_on,
   first_sun, forest_canvas, forsaken_tree, glow_in, is_black, is_inland, is_white, look, nest_where,
-  nests_of, open_forest, run_for, settle,
+  nests_of, open_forest, run_for, seeds_shown, settle,
 }
 import ./life/chronicle { Record }
 import ./life/forest { Forest }
@@ -538,13 +538,23 @@ fn expect_panels_to_fit(tab: BrowserTab, width: Int, height: Int) {
 test "in any window the panels fit, and don't cover each other" {
   set_time_limit(8m)
   tab = open_forest()
-  hurry(tab, each(0s, 200s))
+
+  // Sow has the longest hint, and after this long its button has two digits.
+  if each(false, true) {
+    hurry(tab, 400s)
+    tab.press("g")
+    expect seeds_shown(tab) >= 10
+  }
+
   tab.press("n")
 
   // The card is tallest for a family of four chicks. After a while it has a record too.
   while tab.count(css(".signs li")) < 6 { tab.click("Next") }
   expect tab.count(css(".record")) == tab.count(css(".stayed"))
-  for width in [320, 360, 440, 441, 559, 560, 667, 820, 821, 900, 960, 1280, 1920] {
+  for width in [
+    320, 360, 399, 400, 440, 441, 500, 501, 559, 560, 667, 820, 821, 900, 960, 1079, 1080, 1280,
+    1920,
+  ] {
     for height in [320, 360, 500, 501, 560, 561, 700, 1112] {
       if width >= 560 or height >= 500 { expect_panels_to_fit(tab, width, height) }
     }

@@ -131,3 +131,9 @@ pub fn settle(tab: BrowserTab) {
 pub fn count_red(tab: BrowserTab, places: [Vec2]) -> Int {
   places.map(at => color_of(tab, at)).count(color => color.r > 170 and max(color.g, color.b) < 90)
 }
+
+pub const sow_button = css(".segmented button:last-child")
+
+pub fn seeds_shown(tab: BrowserTab) -> Int {
+  tab.texts(sow_button)[0].strip_prefix("Sow ")?.to_int() else panic("no seeds show")
+}

@@ -74,13 +74,17 @@ pub fn Hillside.add_stranglers(edit self, nests: [Size]) {
   @fig_trees += nests.map(nest => @strangler_over(nest))
 }
 
-// These two give the trees' numbers, nearest first.
+// These three give the trees' numbers, nearest first.
 pub fn Hillside.fig_trees_around(self, place: Vec2) -> List<Size> {
   nearest_first(@fig_trees.map(tree => tree.crown), place)
 }
 
 pub fn Hillside.nests_around(self, place: Vec2) -> List<Size> {
   nearest_first(@nest_trees.map(tree => tree.hollow), place)
+}
+
+pub fn Hillside.nest_crowns_around(self, place: Vec2) -> List<Size> {
+  nearest_first(@nest_trees.map(tree => tree.crown), place)
 }
 
 fn nearest_first(places: [Vec2], from: Vec2) -> List<Size> {

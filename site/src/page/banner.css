@@ -1,17 +1,25 @@
-.title { top: 0.75rem; left: 0.75rem; padding: 0.3rem 0.8rem; pointer-events: none; color: #fff3e0; }
+.banner {
+  position: absolute;
+  inset: 0.75rem 0.75rem auto;
+  display: flex;
+  gap: 0.25rem;
+  justify-content: space-between;
+  align-items: start;
+  pointer-events: none;
+}
+
+.title { position: static; flex: none; padding: 0.3rem 0.8rem; color: #fff3e0; }
 h1 { margin: 0; font: 500 2rem/1.1 var(--font-heading); letter-spacing: 0.01em; }
 .title p { margin: 0.25rem 0 0; font-size: 0.9rem; }
 
 .census {
-  top: 0.75rem;
-  right: 0.75rem;
+  position: static;
   display: grid;
   grid-template-columns: auto 9.5rem;
   gap: 0.3rem 0.8rem;
   padding: 0.55rem 0.8rem;
   font-size: 0.8rem;
   font-variant-numeric: tabular-nums;
-  pointer-events: none;
 }
 
 ul { margin: 0; padding: 0; list-style: none; }
@@ -26,10 +34,12 @@ polyline { fill: none; stroke: var(--tone); stroke-width: 1.5; vector-effect: no
 .hungry { --tone: #ff6b78; }
 
 @media (max-width: 820px), (max-height: 500px) {
-  .title { top: 0.35rem; left: 0.5rem; padding: 0.2rem 0.5rem; }
+  /* The hint may take two lines, so the census follows the title down. */
+  .banner { inset: 0.35rem 0.5rem auto; flex-direction: column; }
+  .title { padding: 0.2rem 0.5rem; }
   h1 { font-size: 1.4rem; }
   .title p { font-size: 0.75rem; }
-  .census { top: 4rem; right: auto; left: 0.5rem; display: block; padding: 0.2rem 0.6rem; font-size: 0.7rem; }
+  .census { display: block; padding: 0.2rem 0.6rem; font-size: 0.7rem; }
   ul { display: flex; gap: 0.6rem; }
   svg, .census p { display: none; }
 }

@@ -1,6 +1,7 @@
 // The title, and the counts that also say what the colors mean.
 import ../life/census { Census }
 import ../life/forest { history_length }
+import ../life/stranglers { Stranglers }
 import ./session { Tool }
 import ./words
 
@@ -8,30 +9,35 @@ pub view Banner() {
   live now = Census.of(session.forest.ledger.families)
   live tally = session.forest.chronicle.tally
 
-  <header class="panel title">
-    <h1>"The Sealed Nursery"</h1>
-    <p>{hint_for(session.tool)}</p>
-  </header>
-  <section class="panel census" aria-label="Census">
-    <ul>
-      <li class="sealed"><b>"{@now.sealed}"</b>" mothers sealed in"</li>
-      <li class="helping"><b>"{@now.helping}"</b>" out helping"</li>
-      <li class="hungry"><b>"{@now.hungry}"</b>" nests starving"</li>
-    </ul>
-    <History/>
-    <p>
-      "Chicks: {@tally.fledged.with_commas()} fledged, {@tally.starved.with_commas()} starved, {@tally.taken.with_commas()} taken by martens"
-    </p>
-    if words.share_who_stayed(session.forest.chronicle.outcomes) is some(share) {
-      <p class="stayed">{share}</p>
-    }
-  </section>
+  <div class="banner">
+    <header class="panel title">
+      <h1>"The Sealed Nursery"</h1>
+      <p>{hint_for(session.tool, session.forest.stranglers)}</p>
+    </header>
+    <section class="panel census" aria-label="Census">
+      <ul>
+        <li class="sealed"><b>"{@now.sealed}"</b>" mothers sealed in"</li>
+        <li class="helping"><b>"{@now.helping}"</b>" out helping"</li>
+        <li class="hungry"><b>"{@now.hungry}"</b>" nests starving"</li>
+      </ul>
+      <History/>
+      <p>
+        "Chicks: {@tally.fledged.with_commas()} fledged, {@tally.starved.with_commas()} starved, {@tally.taken.with_commas()} taken by martens"
+      </p>
+      if words.share_who_stayed(session.forest.chronicle.outcomes) is some(share) {
+        <p class="stayed">{share}</p>
+      }
+    </section>
+  </div>
 }
 
-table hint_for(tool: Tool) -> Str {
-  :ripen   => "Touch a fig tree to ripen it, or a hollow to look inside."
-  :strip   => "Sweep across the forest to strip its fig trees bare."
-  :explore => "Drag to wander, and touch a hollow to look inside."
+fn hint_for(tool: Tool, stranglers: Stranglers) -> Text {
+  match tool {
+    :ripen => "Touch a fig tree to ripen it, or a hollow to look inside."
+    :strip => "Sweep across the forest to strip its fig trees bare."
+    :explore => "Drag to wander, and touch a hollow to look inside."
+    :sow => "Touch a crown to sow a fig. {words.next_seed(stranglers)}"
+  }
 }
 
 view History() {

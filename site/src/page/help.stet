@@ -10,6 +10,7 @@ type Action =
   | ripen
   | strip
   | explore
+  | sow
   | left
   | right
   | up
@@ -24,6 +25,7 @@ live commands = [
   Command { id: Action.ripen, label: "Ripen trees", keys: "r" },
   Command { id: Action.strip, label: "Strip trees", keys: "s" },
   Command { id: Action.explore, label: "Explore", keys: "e" },
+  Command { id: Action.sow, label: "Sow strangler figs", keys: "g" },
   Command { id: Action.left, label: "Point left", keys: "shift+left" },
   Command { id: Action.right, label: "Point right", keys: "shift+right" },
   Command { id: Action.up, label: "Point up", keys: "shift+up" },
@@ -54,6 +56,7 @@ fn perform(chosen: Action) {
     :ripen => session.choose(:ripen)
     :strip => session.choose(:strip)
     :explore => session.choose(:explore)
+    :sow => session.choose(:sow)
     :left => pointer.steer(vec2(-1, 0))
     :right => pointer.steer(vec2(1, 0))
     :up => pointer.steer(vec2(0, -1))

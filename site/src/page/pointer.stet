@@ -33,7 +33,7 @@ pub fn press(event: PointerEvent) {
 pub fn move(event: PointerEvent) {
   @hover = if event.touch { none } else { position_of(event) }
   motion = @pointers.move(event) else return
-  if @is_sliding or session.tool == :explore { return session.follow(motion) }
+  if @is_sliding or session.tool is :explore | :sow { return session.follow(motion) }
 
   to = session.lookout.place_under(position_of(event))
   from = to - vec2(F32(motion.dx), F32(motion.dy)) * session.lookout.pixel()
@@ -79,6 +79,7 @@ fn ring_around_target(in_window: Vec2) -> Ring {
   match target_at(in_window) {
     :nest(nest) => marks.around_nest(trees.nest_trees[nest])
     :fig_tree(tree) => marks.around_fig_tree(trees.fig_trees[tree], session.tool == :ripen)
+    :crown(nest) => marks.around_crown(trees.nest_trees[nest])
   }
 }
 
@@ -86,6 +87,7 @@ fn click_at(in_window: Vec2) {
   match target_at(in_window) {
     :nest(nest) => session.watch(nest)
     :fig_tree(tree) => session.touch(tree, session.tool)
+    :crown(nest) => session.sow(nest)
   }
 }
 
@@ -94,6 +96,9 @@ fn position_of(event: PointerEvent) -> Vec2 { vec2(F32(event.x), F32(event.y)) }
 // There's nothing to do to a tree while exploring, so a click then follows the nearest family.
 fn target_at(in_window: Vec2) -> Target {
   (place, trees) = (session.lookout.place_under(in_window), session.forest.hillside)
-  if session.tool == :explore { return :nest(trees.nests_around(place)[0]) }
-  targets.at(place, trees, session.lookout.pixel())
+  match session.tool {
+    :ripen | :strip => targets.at(place, trees, session.lookout.pixel())
+    :explore => :nest(trees.nests_around(place)[0])
+    :sow => targets.for_sowing(place, trees, session.lookout.pixel())
+  }
 }

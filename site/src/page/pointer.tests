@@ -1,7 +1,7 @@
 import test_tabs { BrowserTab, css, open_blank_tab }
 import ../helpers {
   color_of, figs_seen_on, forest_canvas, forsaken_tree, is_white, look, nest_where, open_forest,
-  settle,
+  seeds_shown, settle,
 }
 import ../life/forest { Forest }
 import ./lookout { Lookout }
@@ -118,7 +118,7 @@ test "with any tool, the keys open the card that a click in the same place does"
   for k in 0..16 {
     // The places zigzag from edge to edge, between the panels.
     next = (k * 8 - 61, (k * 7 % 108 - 54).abs() - 24)
-    for tool in ["r", "s", "e"] {
+    for tool in ["r", "s", "e", "g"] {
       for tab in [clicked, keyed] { tab.press(tool) }
       clicked.point_at(forest_canvas, F64(500 + next.0 * 8), F64(312 + next.1 * 8))
       clicked.pointer_down()
@@ -136,6 +136,7 @@ test "with any tool, the keys open the card that a click in the same place does"
 
   // Exploring always opens a card, and the other tools do so only on a hollow.
   expect 16 < cards.count(card => not card.is_empty()) < 48
+  expect seeds_shown(keyed) == seeds_shown(clicked) < 3
 }
 
 test "a held key keeps the pointer moving, as far as the window's edge" {

@@ -1,6 +1,7 @@
 // The forest that's on the page, and what the viewer has chosen.
 import shading { vec2 }
 import extra/gestures { Motion }
+import widgets/toasts
 import ../life/forest { Forest }
 import ../rules/family { Family }
 import ../rules/mother { full_feathers }
@@ -9,7 +10,7 @@ import ./lookout { Lookout }
 const trees_nearby = 5
 const nests_remembered = 12
 
-pub type Tool = ripen | strip | explore
+pub type Tool = ripen | strip | explore | sow
 
 pub var forest = Forest.new(1)
 pub var lookout = Lookout.new()
@@ -55,8 +56,23 @@ pub fn touch(tree: Size, with_tool: Tool) {
   match with_tool {
     :ripen => @forest.ripen(tree)
     :strip => @forest.strip(tree)
-    :explore => {}
+    :explore | :sow => {}
   }
+}
+
+pub fn sow(nest: Size) {
+  match @forest.sow(nest) {
+    :sown | :pulled_up => refuse.stop()
+    :already_grown => refuse("This strangler is grown, and is here for good.")
+    :no_seed => refuse("You have no seed to sow.")
+  }
+}
+
+// A toast that's awaited goes when its action stops, so only the latest touch's reason shows.
+action refuse(reason: Text) {
+  restart if running
+
+  _ = await toasts.show_with_button(reason, "OK", duration: 5s)
 }
 
 pub fn touch_trees_near(nest: Size, with_tool: Tool) {

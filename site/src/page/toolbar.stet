@@ -16,6 +16,9 @@ pub view Toolbar() {
       <ToolButton tool={:explore} tip="Drag to move through the forest">
         <Icon name={icons.hand}/>"Explore"
       </ToolButton>
+      <ToolButton tool={:sow} tip="Click a crown to sow one of your seeds">
+        <Icon name={icons.sprout}/>"Sow {session.forest.stranglers.seeds}"
+      </ToolButton>
     </div>
     <Toggle label="Pause" is_on={session.is_paused} on.toggle={session.toggle_pause()}>
       <Icon name={icons.pause}/>

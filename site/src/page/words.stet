@@ -1,6 +1,7 @@
-// What the page says about the families.
+// What the page says about the families and the seeds.
 import ../life/chronicle { Record }
 import ../life/forest { Forest }
+import ../life/stranglers { Stranglers }
 import ../rules/chick { Chick, full_growth }
 import ../rules/family { Family, Outcome }
 import ../rules/ledger { father_of }
@@ -73,7 +74,12 @@ pub fn fathers_memory(forest: Forest, nest: Size) -> Text {
   "{sound_of(heard)}, {seconds} s ago"
 }
 
-// ## Whether it paid
+// ## Seeds, and whether they paid
+
+pub fn next_seed(stranglers: Stranglers) -> Text {
+  stays = stranglers.stays_to_next_seed() else return "No more seeds will come."
+  "Next seed when {stays} more {if stays == 1 { "mother stays" } else { "mothers stay" }}."
+}
 
 // Each sentence is left out until it has something to count.
 pub fn record_of(record: Record) -> Text? {

@@ -1,4 +1,5 @@
 import ../life/chronicle { after_two_broods }
+import ../life/stranglers { after_stays }
 import ../rules/family { Clutch }
 import ../rules/mother { Patience }
 import ../rules/provider { Load }
@@ -188,4 +189,15 @@ test "the census says how many stayed, of as many as there have been" {
   expect share_who_stayed([:left]) == "0 of the last 1 mother stayed"
   expect share_who_stayed(List.filled(19, Outcome.stayed) + List.filled(50, Outcome.left))
     == "19 of the last 69 mothers stayed"
+}
+
+test "the hint says how near the next seed is, until the last has come" {
+  expect [0, 19, 20, 339, 340, 400].map(mothers => next_seed(after_stays(mothers))) == [
+    "Next seed when 20 more mothers stay.",
+    "Next seed when 1 more mother stays.",
+    "Next seed when 20 more mothers stay.",
+    "Next seed when 1 more mother stays.",
+    "No more seeds will come.",
+    "No more seeds will come.",
+  ]
 }

@@ -1,13 +1,19 @@
 // Rings that pick out what the viewer is pointing at or following.
-import shading { Vec2, gray }
+import shading { Vec2, gray, rgb }
 import ../life/forest { Forest }
 import ../life/hillside { FigTree, NestTree }
 import ../rules/ledger { father_of, mother_of }
 import ./effects { Ring, ripen_color, strip_color }
 
+const sow_color = rgb(0.3, 1.4, 1.1)
+
 pub fn around_fig_tree(tree: FigTree, will_ripen: Bool) -> Ring {
   color = if will_ripen { ripen_color } else { strip_color }
-  Ring { at: tree.crown, radius: 60 * tree.scale, color: color * 0.6 }
+  Ring { at: tree.crown, radius: (tree.crown_size().x + 10) * tree.scale, color: color * 0.6 }
+}
+
+pub fn around_crown(tree: NestTree) -> Ring {
+  Ring { at: tree.crown, radius: 32 * tree.scale, color: sow_color }
 }
 
 pub fn around_nest(tree: NestTree) -> Ring {

@@ -1,0 +1,165 @@
+// Sowing, as the viewer does it on the page.
+import shading { Vec2, direction }
+import test_tabs { BrowserTab, css, open_blank_tab, wait }
+import ../helpers {
+  click_at, color_of, forest_canvas, hurry, look, open_forest, run_for, seeds_shown, settle,
+  sow_button,
+}
+import ../life/hillside { Hillside }
+import ../picture/figs
+
+with test_tabs
+
+// Four nest trees on the near terraces, which no panel covers.
+fn four_hosts(trees: Hillside) -> List<Size> {
+  [700, 950, 1200, 1450].map(x => trees.nest_crowns_around(vec2(F32(x), 850))[0])
+}
+
+fn notices(tab: BrowserTab) -> List<Text> { tab.texts(css(".toast")).map(text => text.cut('.').0) }
+
+// How many of twelve places in a crown have a strangler's jade leaves.
+fn jade_seen(tab: BrowserTab, crown: Vec2, reach: F32) -> Int {
+  places = List.filled_by(12, k => crown + direction(F32(k) * 0.52) * vec2(reach, 4))
+  colors = places.map(at => color_of(tab, at))
+  colors.count(color => color.g > 110 and color.g > color.r + 30 and color.b > color.r + 15)
+}
+
+test "three seeds are sown while paused, a fourth is refused, and one is pulled up to sow again" {
+  set_time_limit(8m)
+  (tab, trees) = (open_forest(), Forest.new(1).hillside)
+  crowns = four_hosts(trees).map(nest => trees.nest_trees[nest].crown)
+  tab.click("Sow 3")
+  expect tab.texts(css(".title p"))
+    == ["Touch a crown to sow a fig. Next seed when 20 more mothers stay."]
+  for crown in crowns[..3] { click_at(tab, crown) }
+  expect seeds_shown(tab) == 0 and notices(tab) == []
+  for _ in 0..2 { click_at(tab, crowns[3]) }
+  expect seeds_shown(tab) == 0 and notices(tab) == ["You have no seed to sow"]
+  click_at(tab, crowns[1])
+  expect seeds_shown(tab) == 1 and notices(tab) == []
+  click_at(tab, crowns[3])
+  expect seeds_shown(tab) == 0
+
+  look(tab)
+  expect crowns.map(crown => jade_seen(tab, crown, 9) >= 4) == [true, false, true, true]
+}
+
+test "with Sow, a drag across ten crowns moves the view and sows nothing" {
+  set_time_limit(8m)
+  (tab, trees) = (open_forest(), Forest.new(1).hillside)
+  tab.press("g")
+  for k, tree in trees.nest_trees[212..222] {
+    tab.point_at(forest_canvas, F64(tree.crown.x) / 2.0, F64(tree.crown.y) / 2.0)
+    if k == 0 { tab.pointer_down() }
+  }
+
+  tab.pointer_up()
+  expect seeds_shown(tab) == 3
+
+  // Zoomed in, a drag brings a hollow to the middle of the window, where a key then touches it.
+  world = Forest.new(1)
+  nest = helpers.nest_where(world, family => family.stage == :helping)
+  tab.press("e")
+  helpers.close_in_on(tab, trees.nest_trees[nest].hollow + vec2(0, 50))
+  tab.press("g")
+  tab.point_at(forest_canvas, 500.0, 200.0)
+  tab.pointer_down()
+  tab.point_at(forest_canvas, 500.0, 400.0)
+  tab.pointer_up()
+  tab.press("t")
+  expect tab.texts(css(".family h2")) == ["The mother is out"] and seeds_shown(tab) == 3
+}
+
+test "two minutes of pause don't grow a sapling, and 15 seconds of fast forward do" {
+  set_time_limit(8m)
+  (tab, trees) = (open_forest(), Forest.new(1).hillside)
+  hosts = four_hosts(trees).map(nest => trees.nest_trees[nest])
+  tab.press("g")
+  for host in hosts[..2] { click_at(tab, host.crown) }
+  tab.set_frame_rate(4)
+  wait(2m)
+  tab.click("Fast forward")
+  run_for(tab, 14500ms)
+  click_at(tab, hosts[1].crown)
+  expect seeds_shown(tab) >= 2 and notices(tab) == []
+
+  run_for(tab, 1s)
+  seeds = seeds_shown(tab)
+  click_at(tab, hosts[0].crown)
+  expect seeds_shown(tab) == seeds
+  expect notices(tab) == ["This strangler is grown, and is here for good"]
+}
+
+// How many of its first twelve figs show on the first strangler to have grown.
+fn figs_on_strangler(tab: BrowserTab, trees: Hillside, nest: Size) -> Int {
+  tab.hover("Help")
+  settle(tab)
+  look(tab)
+  places =
+    List.filled_by(12, dot => figs.place_on(trees.strangler_over(nest), trees.fig_trees.size, dot))
+  colors = places.map(at => color_of(tab, at))
+  colors.count(color => color.r > 200 and color.r > color.b + 70 and color.g < 205)
+}
+
+test "a grown strangler is reached by Ripen, Strip and the card, and its hollow by any tool" {
+  set_time_limit(8m)
+  (tab, trees) = (open_forest(), Forest.new(1).hillside)
+  nest = four_hosts(trees)[2]
+  host = trees.nest_trees[nest]
+  tab.press("g")
+  click_at(tab, host.crown)
+  hurry(tab, 61s)
+
+  tab.press("r")
+  click_at(tab, host.crown)
+  expect figs_on_strangler(tab, trees, nest) >= 6
+  tab.press("s")
+  click_at(tab, host.crown)
+  expect figs_on_strangler(tab, trees, nest) == 0
+  expect jade_seen(tab, host.crown, 26) >= 6
+
+  var cards = List<List<Text>>()
+  for key in ["r", "s", "e", "g"] {
+    tab.press(key)
+    click_at(tab, host.hollow)
+    cards.push(tab.texts(css(".family")))
+    if key != "g" { tab.click("Close the card") }
+  }
+
+  expect cards.all(card => card.size == 1 and card == cards[0])
+  tab.click("Ripen nearby")
+  expect figs_on_strangler(tab, trees, nest) >= 6
+  tab.click("Strip nearby")
+  expect figs_on_strangler(tab, trees, nest) == 0
+}
+
+test "Ripen on a sapling's crown ripens the wild tree that it would with no sapling there" {
+  set_time_limit(8m)
+  (tab, world) = (open_forest(), Forest.new(1))
+  (trees, bare) = (world.hillside, helpers.forsaken_tree(world))
+  crowns = trees.nest_trees.map(tree => tree.crown)
+  crown = crowns.last_where(at => trees.fig_trees_around(at)[0] == bare) else panic("none is near")
+  tab.press("g")
+  click_at(tab, crown)
+  tab.press("r")
+  click_at(tab, crown)
+  settle(tab)
+  expect seeds_shown(tab) == 2 and helpers.figs_seen_on(look(tab), world, bare) >= 6
+}
+
+test "on a phone all four tools can be pressed, and the seeds in hand can be read" {
+  set_time_limit(8m)
+  (width, height) = each((390, 800), (320, 568), (800, 390))
+  tab = open_blank_tab()
+  tab.resize(width, height)
+  tab.visit("/")
+  toolbar = tab.bounding_box(css(".toolbar"))
+  for tool in ["Strip", "Explore", "Sow 3", "Ripen"] {
+    tab.click(tool)
+    box = tab.bounding_box(tool)
+    expect tab.attribute(tool, "aria-pressed") == "true" and min(box.width, box.height) >= 24.0
+    expect toolbar.x <= box.x and box.x + box.width <= toolbar.x + toolbar.width <= F64(width)
+  }
+
+  expect not tab.overflows_horizontally(sow_button)
+}
