@@ -1,6 +1,6 @@
 // Sowing, as the viewer does it on the page.
 import shading { Vec2, direction }
-import test_tabs { BrowserTab, css, open_blank_tab, wait }
+import test_tabs { BrowserTab, TestColor, css, open_blank_tab, wait }
 import ../helpers {
   click_at, color_of, forest_canvas, hurry, look, open_forest, run_for, seeds_shown, settle,
   sow_button,
@@ -42,6 +42,58 @@ test "three seeds are sown while paused, a fourth is refused, and one is pulled 
 
   look(tab)
   expect crowns.map(crown => jade_seen(tab, crown, 9) >= 4) == [true, false, true, true]
+}
+
+// The nest trees that have a ring of this radius around their crowns, in a color that's wanted.
+fn ringed(
+  tab: BrowserTab,
+  trees: Hillside,
+  radius: F32,
+  is_wanted: fn(TestColor) -> Bool,
+) -> List<Size> {
+  List.filled_by(trees.nest_trees.size, nest => Size(nest)).filter(nest => {
+    tree = trees.nest_trees[nest]
+    around = [0, 1, 2].map(k => tree.crown + direction(F32(k) * 2.1 - 1.6) * (radius * tree.scale))
+    around.all(at => not (0 < at.x < 1999) or is_wanted(color_of(tab, at)))
+  })
+}
+
+fn marked(tab: BrowserTab, trees: Hillside) -> List<Size> {
+  ringed(
+    look(tab),
+    trees,
+    21,
+    color => color.g > 190 and color.g > color.b + 30 and color.g > color.r,
+  )
+}
+
+test "Sow marks ten crowns, which follow what's sown and pulled up, and other tools mark none" {
+  set_time_limit(8m)
+  tab = open_forest()
+  var world = Forest.new(1)
+  trees = copy world.hillside
+  first = world.stranglers.places_to_sow(trees)
+  tab.press("g")
+  expect marked(tab, trees) == first.sorted() and first.size == 10
+
+  click_at(tab, trees.nest_trees[first[0]].crown)
+  expect world.sow(first[0]) == :sown
+  second = marked(tab, trees)
+  expect second == world.stranglers.places_to_sow(trees).sorted() and not second.has(first[0])
+  click_at(tab, trees.nest_trees[first[0]].crown)
+  expect marked(tab, trees) == first.sorted()
+  tab.press("e")
+  expect marked(tab, trees) == []
+}
+
+test "with Sow, the pointer rings the crown that a touch would go to" {
+  set_time_limit(8m)
+  (tab, trees) = (open_forest(), Forest.new(1).hillside)
+  nest = four_hosts(trees)[1]
+  at = (trees.nest_trees[nest].crown + vec2(8, -12)) / 2
+  tab.press("g")
+  tab.point_at(forest_canvas, F64(at.x), F64(at.y))
+  expect ringed(look(tab), trees, 32, color => min(color.g, color.b) > 190) == [nest]
 }
 
 test "with Sow, a drag across ten crowns moves the view and sows nothing" {

@@ -51,6 +51,7 @@ fn draw(scene: Scene, canvas: HTMLCanvasElement) {
     []
   }
 
+  if session.tool == :sow { rings.append(marks.places_to_sow(session.forest)) }
   rings.append(pointer.rings())
 
   session.fit_window()

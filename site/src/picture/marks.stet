@@ -1,4 +1,4 @@
-// Rings that pick out what the viewer is pointing at or following.
+// Rings that pick out what the viewer is pointing at or following, and where to sow.
 import shading { Vec2, gray, rgb }
 import ../life/forest { Forest }
 import ../life/hillside { FigTree, NestTree }
@@ -6,6 +6,7 @@ import ../rules/ledger { father_of, mother_of }
 import ./effects { Ring, ripen_color, strip_color }
 
 const sow_color = rgb(0.3, 1.4, 1.1)
+const place_color = rgb(0.4, 1.6, 0.02)
 
 pub fn around_fig_tree(tree: FigTree, will_ripen: Bool) -> Ring {
   color = if will_ripen { ripen_color } else { strip_color }
@@ -14,6 +15,13 @@ pub fn around_fig_tree(tree: FigTree, will_ripen: Bool) -> Ring {
 
 pub fn around_crown(tree: NestTree) -> Ring {
   Ring { at: tree.crown, radius: 32 * tree.scale, color: sow_color }
+}
+
+pub fn places_to_sow(forest: Forest) -> List<Ring> {
+  forest.stranglers.places_to_sow(forest.hillside).map(nest => {
+    tree = forest.hillside.nest_trees[nest]
+    Ring { at: tree.crown, radius: 21 * tree.scale, color: place_color }
+  })
 }
 
 pub fn around_nest(tree: NestTree) -> Ring {
