@@ -9,10 +9,7 @@ import ./page/session
 import ./page/stage { Stage }
 import ./page/toolbar { Toolbar }
 
-task follow_a_first_family {
-  session.fit_window()
-  session.watch_another()
-}
+task follow_a_first_family { session.watch_another() }
 
 view Page() {
   <main class="dark" on.keydown={help.press_key(event)}>

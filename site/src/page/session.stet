@@ -1,14 +1,15 @@
 // The forest that's on the page, and what the viewer has chosen.
+import page { Rect }
 import shading { vec2 }
 import extra/gestures { Motion }
 import widgets/toasts
 import ../life/forest { Forest }
-import ../rules/family { Family }
-import ../rules/mother { full_feathers }
 import ./lookout { Lookout }
+import ./spotlight
 
 const trees_nearby = 5
 const nests_remembered = 12
+const panel_selectors = [".title", ".census", ".family", ".toolbar", ".zoom > *"]
 
 pub type Tool = ripen | strip | explore | sow
 
@@ -90,16 +91,20 @@ pub fn watch(nest: Size) {
 
 pub fn stop_watching() { @watched = none }
 
-// Moves on to a family near the middle of the window, whose mother will soon have to choose.
-pub fn watch_another() {
-  camera = @lookout.camera()
-  nests = @forest.hillside.nests_around(camera.top_left + camera.size * vec2(0.5, 0.6))
-  unseen = nests.filter(nest => not @seen.has(nest))
-  watch(
-    unseen.first_where(nest => is_near_her_choice(@forest.ledger.families[nest])) else unseen[0]
-  )
-}
+// Moves on to another family, whose hollow is in view and clear of the panels if any is. A card's
+// size depends on its family, so the choice is made again until drawing it shows no new box.
+pub action watch_another() {
+  restart if running
 
-fn is_near_her_choice(family: Family) -> Bool {
-  50 <= family.mother.feathers < full_feathers and family.chicks.any(chick => chick.is_nestling())
+  fit_window()
+  last = @watched
+  var panels = List<Rect>()
+  loop {
+    nest = spotlight.best_first(@forest, @lookout, panels, @seen).filter(other => other != last)[0]
+    @watched = nest
+    await next_draw()
+    boxes = panel_selectors.filter_map(selector => page.rect(selector))
+    if boxes.all(box => panels.has(box)) { return watch(nest) }
+    panels += boxes
+  }
 }
