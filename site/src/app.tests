@@ -498,6 +498,19 @@ test "keys choose a tool, pause, and open the help" {
   expect tab.count(role(:dialog)) == 0
 }
 
+test "the help explains sowing, and the colors on the way to red" {
+  tab = open_tab("/")
+  tab.click("Help")
+  for words_in_help in [
+    "Every 20th who stays",
+    "pull it up",
+    "Sow strangler figs",
+    "Pink or lilac",
+  ] {
+    expect tab.has_text(role(:dialog), words_in_help)
+  }
+}
+
 test "the zoom keys work while a button has the focus" {
   tab = open_tab("/")
   tab.press_in("Next", "+")

@@ -87,9 +87,27 @@ pub view Help() {
     <ul class="legend">
       <li class="amber">"Amber is a mother sealed in, or a father's path home."</li>
       <li class="blue">"Blue is a hollow that she has left, or her own path home."</li>
+      <li class="pink">"Pink or lilac is a hollow on its way to red."</li>
       <li class="red">"Red is a hollow where a chick is starving."</li>
       <li class="violet">"Violet is the path of an empty beak."</li>
+      <li class="jade">"Jade is a strangler fig that you've sown."</li>
+      <li class="lime">"Green rings mark where to sow."</li>
     </ul>
+    <p>
+      "You start with 3 seeds. A mother has stayed if, when she starts on the wall, she has a chick "
+      "left and all that are left are full grown. Every 20th who stays earns you a seed, until "
+      "you've had 20."
+    </p>
+    <p>
+      "Choose Sow and touch a nest tree's crown to sow a strangler fig, or touch a sapling to pull it "
+      "up and get the seed back. After 60 seconds of the forest's time it's a fig tree like any "
+      "other, for good, which the birds have to find for themselves. Sow rings the 10 trees whose "
+      "hollows are farthest from any fig tree or sapling."
+    </p>
+    <p>
+      "To see whether it paid, a large screen's census says how many of the last 100 mothers stayed, "
+      "and the card gives its nest's record since the page opened."
+    </p>
     <p>
       "Scroll or pinch to zoom. The arrow keys, or a drag with the right button, move the view."
     </p>
