@@ -598,6 +598,15 @@ test "on a phone the card shows her feathers, the figs and her hungriest chick" 
   expect tab.count(css(".family")) == 0
 }
 
+test "in a window that's both narrow and short, the card stays below the zoom buttons" {
+  set_time_limit(8m)
+  tab = open_tab("/")
+  for width in [320, 360, 441] {
+    tab.resize(width, 400)
+    expect not tab.bounding_box(css(".family")).overlaps(tab.bounding_box("Show all"))
+  }
+}
+
 test "on a tablet the toolbar doesn't cover the card's last button" {
   set_time_limit(8m)
   tab = open_tab("/")

@@ -58,6 +58,10 @@ footer button { flex: auto; padding-inline: 0.4rem; font-size: 0.78rem; }
   footer { grid-column: 1 / -1; }
 }
 
+/* The zoom buttons sit lower in a narrow window, and the card stays below them. */
+@media (max-width: 440px) { .family { max-height: calc(100% - 13.4rem); } }
+@media (width < 360px) { .family { max-height: calc(100% - 14.4rem); } }
+
 /* A sideways phone has no height to spare, so the bars go beside the words. The card stops short of
    the zoom buttons. */
 @media (min-width: 560px) and (max-height: 560px) {
