@@ -1,6 +1,7 @@
 // What has happened in the forest: a tally of its chicks, each nest's record, and the events of the
 // last few seconds.
 import ../rules/family { Family, Outcome, outcome_between }
+import ../rules/ledger { agree_but_for }
 
 pub const remembered_seconds = 16
 const outcomes_remembered = 100
@@ -59,8 +60,17 @@ pub fn Chronicle.age_touches(edit self, seconds: F64, now: F64) {
 
 // Notes how a family has changed. It has to have the same brood before and after.
 pub fn Chronicle.compare(edit self, nest: Size, before: Family, after: Family, time: F64) {
+  require nest < @records.size
+
+  // A brood goes on its own nest's record, and no other record changes.
+  spec outcome = outcome_between(before, after)
+  spec earlier = (old @records)[nest]
+  claim @records[nest].broods == earlier.broods + (if outcome is none { 0 } else { 1 })
+  claim @records[nest].stayed == earlier.stayed + (if outcome == some(:stayed) { 1 } else { 0 })
+  claim agree_but_for(nest, old @records, @records)
+
   if before.is_mother_inside() and not after.is_mother_inside() { @note(:broke_out(nest), time) }
-  if outcome_between(before, after) is some(outcome) { @count_brood(nest, outcome) }
+  if outcome_between(before, after) is some(ending) { @count_brood(nest, ending) }
   for k, chick in after.chicks {
     if chick.is_in_nest() or not before.chicks[k].is_in_nest() { continue }
     match chick.life {

@@ -71,6 +71,24 @@ pub type Forest {
   claim @nests.size == @ledger.families.size and @birds.size == @ledger.parents.size
   claim @ledger.crops.size == @hillside.fig_trees.size
   claim @ticks >= 0
+  // A grown strangler is one fig tree. A sapling is none, so no bird or tool can find it.
+  claim @stranglers.plots.size == @nests.size
+  claim every nest, plot in @stranglers.plots {
+    @hillside.fig_trees.count(tree => tree.host == nest) == (if plot == :grown { 1 } else { 0 })
+  }
+  claim every method except [advance, tick, grow_saplings, sow] {
+    identical(@stranglers.plots, old @stranglers.plots)
+  }
+  // A strangler that's grown is there for good.
+  claim every method {
+    every nest, plot in old @stranglers.plots {
+      plot != :grown or @stranglers.plots[nest] == :grown
+    }
+  }
+  // Seeds are earned only in a family's own second.
+  claim every method except [advance, tick, pass_second_in_turn, pass_second_in] {
+    @stranglers.mothers_stayed == old @stranglers.mothers_stayed
+  }
   // No parent carries more figs than the begging that it last heard asked for.
   claim every beak in @ledger.parents { beak.load <= beak.heard.figs_to_fetch }
   claim every pub method except [advance] { @ledger.families == old @ledger.families }
@@ -86,10 +104,14 @@ pub type Forest {
   }
 
 pub fn Forest.new(seed: Int) -> Forest {
+  claim result.stranglers.seeds == 3 and result.stranglers.mothers_stayed == 0
+
   var dice = Dice.new(seed)
   hillside = Hillside.new(edit dice)
   var mothers = List<Patience>(), nests = List<Nest>(), birds = List<Forager>()
   for tree in hillside.nest_trees {
+    invariant birds.size == nests.size * 2 and mothers.size == nests.size
+
     mothers.push(dice.roll(30, 70))
     nests.push(Nest { courtship_left: dice.roll(0, settling_seconds) })
     for spot in [fathers_spot, mothers_spot] {
@@ -129,7 +151,13 @@ pub fn Forest.advance(edit self, seconds: F64) {
       and now <= forest.time
   }
 
+  // A forest in which nothing is sown gains no tree.
+  claim if every plot in old @stranglers.plots { plot == :empty } {
+    identical(@hillside, old @hillside)
+  }
+
   // Nothing happens between ticks.
+  claim never uses Forest.grow_saplings except [Forest.tick]
   claim never uses Forest.move_bird except [Forest.tick]
   claim never uses Forest.pass_second_in except [Forest.tick]
   claim never uses Forest.raid except [Forest.tick]
@@ -144,6 +172,7 @@ pub fn Forest.advance(edit self, seconds: F64) {
   claim never uses Ledger.suffer_raid except [Forest.raid]
   claim never uses Ledger.ripen except [Orchard.bear_fruit]
   claim never uses Ledger.shed except [Orchard.bear_fruit]
+  claim never uses Ledger.add_trees except [Forest.grow_saplings]
 
   @time += seconds
   while F64(@ticks + 1) / ticks_a_second <= @time {
@@ -156,6 +185,11 @@ fn Forest.tick(edit self, now: F64) {
   claim @ticks == old @ticks
   claim Forest.pass_second_in_turn.calls.size == 1
   claim Orchard.bear_fruit.calls.size == (if @ticks % ticks_a_second == 0 { 1 } else { 0 })
+
+  // A sapling is grown at the first tick after its time is up, and not before.
+  claim every nest, plot in old @stranglers.plots {
+    identical(@stranglers.plots[nest], if plot.is_due(now) { :grown } else { plot })
+  }
 
   // No mother is forgotten, or hurried. In her turn her feathers grow as they do in one second, and
   // she acts on her verdict. Between her turns, neither happens.
@@ -216,6 +250,24 @@ spec fn keeps_mothers(before: Ledger, after: Ledger) -> Bool {
 
 // A sapling that's grown becomes a fig tree like any other. No bird is told of it.
 fn Forest.grow_saplings(edit self, now: F64) {
+  claim every nest, plot in old @stranglers.plots {
+    identical(@stranglers.plots[nest], if plot.is_due(now) { :grown } else { plot })
+  }
+
+  // It starts with no figs, and the other trees keep their places and their figs.
+  spec count = old @ledger.crops.size
+  claim @ledger.crops.size >= count and every tree, crop in @ledger.crops {
+    crop == (if tree < count { (old @ledger.crops)[tree] } else { 0 })
+  }
+
+  claim identical(@hillside.fig_trees[..count], old @hillside.fig_trees[..])
+  claim @ledger.families == old @ledger.families
+
+  // Until then, nothing at all changes.
+  claim if every plot in old @stranglers.plots { not plot.is_due(now) } {
+    identical(self, old self)
+  }
+
   nests = @stranglers.grow(now)
   @hillside.add_stranglers(nests)
   @orchard.add_trees(nests.size)
@@ -280,6 +332,12 @@ fn Forest.pass_second_in_turn(edit self, now: F64) {
 fn Forest.pass_second_in(edit self, nest: Size, now: F64) {
   claim has_lived_second((old @ledger.families)[nest], @ledger.families[nest])
   claim @ledger.changes_only_family(nest, old @ledger) and keeps_from_martens(old @ledger, @ledger)
+
+  // A mother who stays is counted once toward a seed, and no other is.
+  spec outcome =
+    outcome_between((old @ledger.families)[nest], after_second((old @ledger.families)[nest]))
+  claim @stranglers.mothers_stayed
+    == old @stranglers.mothers_stayed + (if outcome == some(:stayed) { 1 } else { 0 })
 
   // A mother is walled in only when she and her mate are both on the perch, and her beak is empty.
   claim before Ledger.seal_in(_, _, _) {
@@ -494,6 +552,7 @@ pub fn Forest.strip(edit self, tree: Size) {
 pub fn Forest.sow(edit self, nest: Size) -> Sowing {
   // No family, bird, marten, tree or fig changes, and nor does anyone's luck.
   claim identical(self, Forest { ..old self, stranglers: @stranglers })
+  claim if result == :sown { identical(@stranglers.plots[nest], :sapling(@time)) }
 
   @stranglers.sow(nest, @time)
 }

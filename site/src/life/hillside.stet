@@ -46,6 +46,8 @@ pub type Hillside {
 }
 
 pub fn Hillside.new(edit dice: Dice) -> Hillside {
+  claim every tree in result.fig_trees { tree.host is none }
+
   var hillside = Hillside {}, level: F32 = 225
   for number in 0..terrace_count {
     depth = 1 - F32(number) / F32(terrace_count - 1)
@@ -92,6 +94,10 @@ fn nearest_first(places: [Vec2], from: Vec2) -> List<Size> {
 }
 
 fn Hillside.plant_terrace(edit self, number: Size, edit dice: Dice) {
+  claim if every tree in old @fig_trees { tree.host is none } {
+    every tree in @fig_trees { tree.host is none }
+  }
+
   terrace = @terraces[number]
   scale = terrace.scale
   var left = dice.between(0, 25), nests_before_fig = dice.roll(0, 6)

@@ -102,8 +102,16 @@ pub fn Stranglers.grow(edit self, now: F64) -> List<Size> {
 }
 
 fn nests_due(plots: [Plot], now: F64) -> List<Size> {
+  claim every nest, plot in plots {
+    result.count(found => found == nest) == (if plot.is_due(now) { 1 } else { 0 })
+  }
+
   var due = List<Size>()
   for nest, plot in plots {
+    invariant every k, other in plots {
+      due.count(found => found == k) == (if k < nest and other.is_due(now) { 1 } else { 0 })
+    }
+
     if plot.is_due(now) { due.push(nest) }
   }
 

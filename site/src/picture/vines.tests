@@ -3,6 +3,7 @@ import ../life/forest { strangler_at, with_saplings_grown }
 import ../life/hillside { hollow_size }
 import ./effects { Effects }
 import ./figs
+import ./grove { Grove }
 import ./hollows { slit }
 import ./paint { stroke }
 
@@ -83,4 +84,14 @@ test "in no tree does a strangler's fig hide one, whether it hangs or falls" {
     places = places_near(forest.hillside, nest)
     for fig in shown { expect places.all(at => (at - fig.at).length() > fig.radius) }
   }
+}
+
+// The groves are grown again when a lost GPU comes back.
+test "a strangler is never drawn as a wild fig tree" {
+  wild = first_hillside()
+  var trees = copy wild
+  trees.add_stranglers([150])
+  terrace = trees.nest_trees[150].terrace
+  (before, after) = (Grove.new(wild, terrace), Grove.new(trees, terrace))
+  expect after.limbs == before.limbs and after.leaves == before.leaves
 }
