@@ -4,8 +4,20 @@ import ../life/hillside { FigTree, Hillside }
 import ./hollows { slit }
 import ./paint { stroke }
 
+// No leaf, root or fig needs more room than this.
+const ample_room: F32 = 12
+
 // A stroke with round ends, which covers one hollow, slit or perch.
 data Opening { from: Vec2, to: Vec2, radius: F32 }
+
+// This quick test spares most of the measuring, which is done thousands of times in a frame.
+fn Opening.is_far_from(self, at: Vec2) -> Bool {
+  reach = @radius + ample_room
+  at.x < min(@from.x, @to.x) - reach
+    or at.x > max(@from.x, @to.x) + reach
+    or at.y < min(@from.y, @to.y) - reach
+    or at.y > max(@from.y, @to.y) + reach
+}
 
 pub type Openings { all: List<Opening> }
 
@@ -28,10 +40,11 @@ pub fn Openings.around(tree: FigTree, trees: Hillside) -> Openings {
   Openings { all }
 }
 
-// The radius of the largest disc at this place that hides none of them.
+// The radius of the largest disc at this place that hides none of them, up to `ample_room`.
 pub fn Openings.room_at(self, at: Vec2) -> F32 {
-  var room = F32.infinity()
+  var room = ample_room
   for opening in @all {
+    if opening.is_far_from(at) { continue }
     room = min(room, stroke(at, opening.from, opening.to, opening.radius, opening.radius))
   }
 
