@@ -25,7 +25,7 @@ and each pair nests again.
 ### Proved
 
 These hold for any forest, from one family in site/src/rules up to `Forest.advance`, which the page
-calls to let time pass.
+calls to let time pass. They hold with stranglers as they do without.
 
 - **Every fig that's handed over at a slit is eaten by exactly one of that family,** and nobody else
   changes, in that nest or any other. The parent who brought it eats it just when there's no mother
@@ -51,13 +51,24 @@ calls to let time pass.
   its own memory and luck, its load, what it last heard, and the figs in the trees, and on no
   family. It listens and hands over figs only on its own perch, and listens before it sets out
   again. It then hears its own family's begging at that moment, and never carries more figs than
-  that asks for. When the trees fruit depends on no family either.
+  that asks for. When the trees fruit depends on no family either, but only on them and on what the
+  viewer has sown and touched.
 - **Hunger is heard.** A hungrier hollow never asks for fewer figs, a starving one asks for a full
   load, and only an empty one is silent.
 - **A marten does no harm while the mother is inside,** even as she breaks the wall, **or while
   either parent is on the perch.**
 - **The card raises no false alarm.** No bar is marked red until a chick has reached its mother's
   limit, and the bar of figs is then marked just when too few came. Drawing the bars is only tested.
+- **No seed is made or lost.** Those in hand, the saplings and the grown stranglers add up to 3, and
+  one more for every 20th mother who has stayed, up to 20. Each mother who stays is counted once,
+  and no other is. A tree has one strangler at most.
+- **Sowing and pulling up change nothing but that tree's sapling and the seeds in hand.** Sowing is
+  refused just when the strangler is grown, or a seed is needed and there's none.
+- **A sapling is no fig tree until its 60 seconds are up.** At the next tick it becomes exactly one,
+  with no figs, and no bird or family changes. It can't then be pulled up. A forest with nothing
+  sown gains no tree.
+- **All the nests' chicks add up to the census's totals,** as the forest counts them. Putting the
+  counts into words is only tested.
 
 ### Where the proofs stop
 
@@ -91,11 +102,21 @@ calls to let time pass.
   | Left alone | 37% | 15% | 1% |
   | All kept bare | 0% | 0% | 0% |
 
+- A forest that's never sown has the same figs and chicks after 600 seconds as it had before there
+  were seeds. One with a sapling is the same as one without for 59 seconds.
+- A grown strangler stands in its host's crown, ripens at once, fruits in turn, is found by birds,
+  and is reached by every tool. In no nest tree of the page's forest do its leaves, roots or figs
+  hide a hollow, a slit or a perch.
+- The marks are on the ten farthest nests, and sowing there pays. With twelve stranglers, each sown
+  in the farthest tree, 25% of mothers stay over the next 3,600 seconds and 1,023 chicks are lost.
+  With none it's 18% and 1,489.
+- The census counts the last 100 mothers, and each brood and chick is on its own nest's record.
 - The picture shows each kind of thing where it should be, and the card and the census say what's
   so. site/src/app.tests reads the pixels, on a GPU that's drawn in software. The page hasn't been
   run on a real one.
 - The clock keeps its pace, a touch goes to what's drawn under it, a sweep misses no tree, the
-  keyboard's pointer does what a click does, and the panels fit windows from 320 pixels wide.
+  keyboard's pointer does what a click does, and the panels fit windows from 320 pixels wide. The
+  hollow that's chosen to follow is in view and clear of them.
 - The title and the hint can be read over the sun, a glowing hollow and pure white. The scripts in
   test/ measure that from screenshots, and need Python.
 
@@ -143,15 +164,25 @@ A mother who's outside forages as a father does, and knows no more than he does.
 or be taken, and a parent on the perch drives a marten off. Each visit to the page starts from the
 same forest, and trees can be touched while it's paused.
 
+- With Sow, as with Ripen, a touch that only just misses a hollow opens its card, unless it's on a
+  crown.
+- Where a strangler's crown overlaps another fig tree's, a touch goes to the one whose middle is
+  nearer.
+- A record's two sentences show separately, so a nest may have chicks counted and no brood yet.
+- A mother with no chick left counts as a brood that she didn't stay for.
+- Next always moves to another family. It comes back to one that's been followed lately sooner than
+  choose one that's hidden, and never moves the view.
+
 ## The code
 
 | In site/src | What it has |
 |-|-|
 | rules/ | Families, begging and the ledger of figs, in whole numbers, with the claims |
-| life/ | The hillside, the fruiting trees, and the birds' and martens' movements. Start at forest.stet, whose claims tie them to the rules |
+| life/ | The hillside, the fruiting trees, the seeds and stranglers, and the birds' and martens' movements. Start at forest.stet, whose claims tie them to the rules |
 | picture/ | The shaders. There are no images, and every shape is cut out of a quad. Start at scene.stet |
 | page/ | The pointer, the camera and the panels |
 
-The page uses Stet's look, icons, dialog, tooltips, shortcuts, extra/gestures and the buttons of
-extra/zoomable. It leaves zoomable's frame, which would enlarge the canvas's pixels where a camera
-has to draw them afresh, and toasts, since the forest has several events a second.
+The page uses Stet's look, icons, dialog, tooltips, shortcuts, toasts, extra/gestures and the buttons
+of extra/zoomable. It leaves zoomable's frame, which would enlarge the canvas's pixels where a
+camera has to draw them afresh. A toast only says why a sowing was refused, since the forest has
+several events a second.
