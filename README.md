@@ -51,8 +51,8 @@ calls to let time pass. They hold with stranglers as they do without.
   its own memory and luck, its load, what it last heard, and the figs in the trees, and on no
   family. It listens and hands over figs only on its own perch, and listens before it sets out
   again. It then hears its own family's begging at that moment, and never carries more figs than
-  that asks for. When the trees fruit depends on no family either, but only on them and on what the
-  viewer has sown and touched.
+  that asks for. When the trees fruit depends on no family either, given what the viewer has sown
+  and touched.
 - **Hunger is heard.** A hungrier hollow never asks for fewer figs, a starving one asks for a full
   load, and only an empty one is silent.
 - **A marten does no harm while the mother is inside,** even as she breaks the wall, **or while
@@ -182,7 +182,7 @@ same forest, and trees can be touched while it's paused.
 | picture/ | The shaders. There are no images, and every shape is cut out of a quad. Start at scene.stet |
 | page/ | The pointer, the camera and the panels |
 
-The page uses Stet's look, icons, dialog, tooltips, shortcuts, toasts, extra/gestures and the buttons
-of extra/zoomable. It leaves zoomable's frame, which would enlarge the canvas's pixels where a
-camera has to draw them afresh. A toast only says why a sowing was refused, since the forest has
+The page uses Stet's look, icons, dialog, tooltips, shortcuts, toasts, extra/gestures and the
+buttons of extra/zoomable. It leaves zoomable's frame, which would enlarge the canvas's pixels where
+a camera has to draw them afresh. A toast only says why a sowing was refused, since the forest has
 several events a second.
