@@ -148,7 +148,8 @@ calls to let time pass. They hold with stranglers as they do without.
   touch goes to the nest tree whose crown is nearest. It sows a sapling there, or pulls one up and
   gives the seed back. If the strangler is grown, or you have no seed, the page says so.
 - **Where to sow.** Sow marks the crowns of the 10 nest trees whose hollows are farthest from any
-  fig tree or sapling, as the birds reckon distance.
+  fig tree or sapling, as the birds reckon distance. If no mark is in view and clear of the panels
+  when you choose Sow, the view slides so that one is, where it can without zooming.
 - **Growing.** A sapling takes 60 seconds of the forest's time, and until then the birds, Ripen and
   Strip act as if it weren't there. Then it starts ripening, from no figs, and is a fig tree like
   any other for good. No bird is told of it. It never hides a hollow, a slit or a perch.
@@ -157,6 +158,16 @@ calls to let time pass. They hold with stranglers as they do without.
   the wall, and a chick when it flies or dies. Neither line shows until it has something to count.
 - **No seed is made or lost,** and no tree has two stranglers. Sowing and pulling up change no
   family, bird or fig, and a forest that's never sown lives as it did before there were seeds.
+
+### Feeding by hand
+
+- **Feed,** on the card or by `h`, takes 5 figs from the nearest fig tree that has figs, and passes
+  them through the slit at once, also while paused. Nearest is as "Ripen nearby" reckons it, in a
+  straight line from the hollow to the crown. The tree and the hollow both ripple.
+- **They're shared out as a parent's are,** one after another, and each eases hunger as much. They
+  count among the figs of the last 20 seconds.
+- **It costs no seed,** and you may press as often as you like. With no card open, `h` does nothing.
+- **Feeding one family changes no other,** and a forest that's never fed lives as it did before.
 
 ### Where the brief was silent
 
@@ -172,6 +183,11 @@ same forest, and trees can be touched while it's paused.
 - A mother with no chick left counts as a brood that she didn't stay for.
 - Next always moves to another family. It comes back to one that's been followed lately sooner than
   choose one that's hidden, and never moves the view.
+- If the nearest tree with figs has fewer than 5, Feed takes those that it has, and no other tree's.
+- Feed takes no fig if nobody is inside to eat it. The page says so, as it does if no tree has a fig.
+- A family that isn't hungry still eats the whole handful, as it does a parent's load.
+- Sow slides the view in one step, and as little as it can, with some room around the mark if
+  there's any. A mark is in view when its whole ring is.
 
 ## The code
 
