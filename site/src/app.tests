@@ -383,6 +383,22 @@ fn census_of(world: Forest) -> List<Text> {
   ]
 }
 
+test "the census says 1 nest starving, and nests for none or two" {
+  set_time_limit(8m)
+  tab = open_forest()
+  hurry(tab, 66s)
+  tab.set_frame_rate(4)
+  tab.click("Pause")
+  var said = List<Text>()
+  for _ in 0..24 {
+    line = tab.texts(css(".census li"))[2]
+    if not said.has(line) { said.push(line) }
+    wait(500ms)
+  }
+
+  expect said == ["0 nests starving", "1 nest starving", "2 nests starving"]
+}
+
 test "a large card gives its nest's record, once there's something to count" {
   set_time_limit(8m)
   tab = open_forest()

@@ -16,9 +16,9 @@ pub view Banner() {
     </header>
     <section class="panel census" aria-label="Census">
       <ul>
-        <li class="sealed"><b>"{@now.sealed}"</b>" mothers sealed in"</li>
+        <li class="sealed"><b>"{@now.sealed}"</b>" {words.sealed_in(@now.sealed)}"</li>
         <li class="helping"><b>"{@now.helping}"</b>" out helping"</li>
-        <li class="hungry"><b>"{@now.hungry}"</b>" nests starving"</li>
+        <li class="hungry"><b>"{@now.hungry}"</b>" {words.starving(@now.hungry)}"</li>
       </ul>
       <History/>
       <p>

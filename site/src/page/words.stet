@@ -74,6 +74,16 @@ pub fn fathers_memory(forest: Forest, nest: Size) -> Text {
   "{sound_of(heard)}, {seconds} s ago"
 }
 
+// ## What follows each count in the census
+
+pub fn sealed_in(mothers: Int) -> Str {
+  if mothers == 1 { "mother sealed in" } else { "mothers sealed in" }
+}
+
+pub fn starving(nests: Int) -> Str {
+  if nests == 1 { "nest starving" } else { "nests starving" }
+}
+
 // ## Seeds, and whether they paid
 
 pub fn next_seed(stranglers: Stranglers) -> Text {

@@ -184,6 +184,12 @@ test "a record says nothing of broods or of chicks until it has one to count" {
   expect record_of(Record { lost: 2 }) == "0 chicks fledged, 2 lost."
 }
 
+test "the census has a singular for one mother or nest, and a plural for any other count" {
+  expect (sealed_in(1), starving(1)) == ("mother sealed in", "nest starving")
+  count = each(0, 2, 11, 21, 101)
+  expect (sealed_in(count), starving(count)) == ("mothers sealed in", "nests starving")
+}
+
 test "the census says how many stayed, of as many as there have been" {
   expect share_who_stayed([]) is none
   expect share_who_stayed([:left]) == "0 of the last 1 mother stayed"
