@@ -6,6 +6,8 @@ import ./provider { Provider }
 
 pub const full_crop = 300
 
+const figs_to_a_handful = 5
+
 pub type Crop = Int where 0 <= it <= full_crop
 
 // Each nest has two parents. The father of nest n is number 2n, and the mother is the next.
@@ -191,6 +193,18 @@ pub fn Ledger.hand_over(edit self, parent: Size) -> Mouth? {
   if @families[nest_of(parent)].feed() is some(eater) { return :inside(eater) }
   @eaten_on_perch[parent] += 1
   :on_perch(parent)
+}
+
+// Takes a handful of figs from a tree, or as many as it has, and passes them to a family one after
+// another. Returns how many, which is 0 if nobody is inside to eat them.
+pub fn Ledger.feed_by_hand(edit self, nest: Size, tree: Size) -> Size {
+  handful = min(figs_to_a_handful, @crops[tree])
+  for given in 0..handful {
+    if @families[nest].feed() is none { return given }
+    @crops[tree] -= 1
+  }
+
+  handful
 }
 
 // This is the only way in which a parent learns of its family.

@@ -1,3 +1,6 @@
+import ./family { family_with }
+import ./hunger { Hunger }
+
 // Two sealed families and one tree with ten figs. The second family's father has just listened.
 fn small_forest() -> Ledger {
   var ledger = Ledger.new(1, [50, 50])
@@ -66,4 +69,41 @@ test "a family that's had thousands of figs still gets every one" {
   }
 
   expect (ledger.families[1].delivered, ledger.fallen) == (3000, 0)
+}
+
+// ## Feeding by hand
+
+// The same ledger, but that this family lives at a nest.
+pub fn with_family(ledger: Ledger, nest: Size, family: Family) -> Ledger {
+  var changed = ledger
+  changed.families[nest] = family
+  changed
+}
+
+test "a handful is 5 figs, or as many as the tree has left" {
+  var ledger = small_forest()
+  ledger.shed(0, 2)
+  expect List.filled_by(3, _ => ledger.feed_by_hand(1, 0)) == [5, 3, 0]
+  expect ledger.crops == [0] and ledger.families.map(family => family.delivered) == [0, 8]
+}
+
+test "a handful is shared out just as a father's five figs are" (
+  hungers: List<Hunger>,
+  mother_hunger: Hunger,
+) {
+  var by_hand = with_family(small_forest(), 1, family_with(hungers, mother_hunger))
+  var by_beak = copy by_hand
+  expect by_hand.feed_by_hand(1, 0) == 5
+  for _ in 0..5 {
+    expect by_beak.pick(father_of(1), 0) and by_beak.hand_over(father_of(1)) is not none
+  }
+
+  expect by_hand == by_beak
+}
+
+test "no fig leaves the tree for an empty hollow" {
+  var ledger = small_forest()
+  for _ in 0..200 { ledger.pass_second(1) }
+  before = copy ledger
+  expect ledger.feed_by_hand(1, 0) == 0 and ledger == before
 }
