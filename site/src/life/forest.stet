@@ -91,7 +91,7 @@ pub type Forest {
   }
   // No parent carries more figs than the begging that it last heard asked for.
   claim every beak in @ledger.parents { beak.load <= beak.heard.figs_to_fetch }
-  claim every pub method except [advance] { @ledger.families == old @ledger.families }
+  claim every pub method except [advance, feed] { @ledger.families == old @ledger.families }
   claim every method {
     @nests.size == old @nests.size
       and identical(@hillside.nest_trees, old @hillside.nest_trees)
@@ -546,6 +546,17 @@ pub fn Forest.strip(edit self, tree: Size) {
 
   @chronicle.note(:stripped(tree, @ledger.crops[tree]), @time)
   @orchard.strip(tree, edit @ledger)
+}
+
+// What comes of a press of Feed.
+pub type Feeding = fed | no_figs | nobody_inside
+
+// Gives a family a handful from the nearest fig tree that has figs.
+pub fn Forest.feed(edit self, nest: Size) -> Feeding {
+  tree = @hillside.fig_trees_near(nest).first_where(number => @ledger.crops[number] > 0)
+    else return :no_figs
+  if @ledger.feed_by_hand(nest, tree) == 0 { return :nobody_inside }
+  :fed
 }
 
 // Sows a strangler in a nest tree, or pulls up its sapling.

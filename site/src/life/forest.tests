@@ -1,4 +1,6 @@
-import ../rules/chick { Life }
+import ../rules/chick { Chick, Life }
+import ../rules/family { family_with, with_chicks, with_mother_out }
+import ../rules/ledger { with_family }
 import ../rules/provider { Begging }
 
 fn Forest.chicks_that_are(self, life: Life) -> Int {
@@ -655,4 +657,140 @@ test "twelve stranglers in the farthest places keep more mothers in, and save ch
   (with_figs, without) = (sown.next_hour(), plain.next_hour())
   expect with_figs.0 >= without.0 + 3 and with_figs.1 < without.1
   expect (with_figs, without) == ((25, 1023), (18, 1489))
+}
+
+// ## Feeding by hand
+
+pub const fed_nest = 150
+
+// All the fig trees, by the straight line from that nest's hollow to their crowns.
+fn Forest.trees_by_distance(self, nest: Size) -> List<Size> {
+  hollow = @hillside.nest_trees[nest].hollow
+  List
+    .filled_by(@ledger.crops.size, k => Size(k))
+    .sorted_by(k => (@hillside.fig_trees[k].crown - hollow).length_squared())
+}
+
+// Gives the trees that are nearest to `fed_nest` these crops, in order.
+fn Forest.set_nearest_crops(edit self, crops: [Size]) {
+  trees = @trees_by_distance(fed_nest)
+  for k, crop in crops {
+    @ledger.shed(trees[k], full_crop)
+    @ledger.ripen(trees[k], crop)
+  }
+}
+
+// A forest in which this family lives at `fed_nest`, and the nearest fig tree has 120 figs.
+pub fn forest_with(family: Family) -> Forest {
+  var forest = Forest.new(1)
+  forest.ledger = with_family(forest.ledger, fed_nest, family)
+  forest.set_nearest_crops([120])
+  forest
+}
+
+fn Forest.nearest_crop(self) -> Int { @ledger.crops[@trees_by_distance(fed_nest)[0]] }
+
+// The mother's hunger, and her chicks'.
+fn Forest.hungers(self) -> (Int, List<Int>) {
+  family = @ledger.families[fed_nest]
+  (family.mother.hunger, family.chicks.map(chick => Int(chick.hunger)))
+}
+
+test "a handful goes to the hungriest chicks in turn, and counts among the recent figs" {
+  var forest = forest_with(family_with([50, 44, 10], mother_hunger: 20, recent_figs: 3))
+  expect forest.feed(fed_nest) == :fed
+  expect forest.hungers() == (20, [14, 20, 10]) and forest.nearest_crop() == 115
+  expect forest.ledger.families[fed_nest].evidence().figs_delivered == 8
+}
+
+test "a hungry mother shares a handful with her chick, and an egg gets none" {
+  chicks = [Chick { life: :nestling, hunger: 30 }, Chick { life: :egg(3) }]
+  var forest = forest_with(with_chicks(family_with([], mother_hunger: 60), chicks))
+  expect forest.feed(fed_nest) == :fed
+  family = copy forest.ledger.families[fed_nest]
+  expect family.mother.figs_eaten == 3 and family.chicks.map(chick => chick.figs_eaten) == [2, 0]
+  expect forest.hungers() == (24, [6, 0])
+  expect forest.feed(fed_nest) == :fed and forest.nearest_crop() == 110
+}
+
+test "chicks are fed while their mother is out, and their nest is no longer starving" {
+  var forest = forest_with(with_mother_out(family_with([90, 70])))
+  starving = Census.of(forest.ledger.families).hungry
+  expect forest.feed(fed_nest) == :fed
+  expect forest.hungers() == (0, [54, 46])
+  expect Census.of(forest.ledger.families).hungry == starving - 1
+}
+
+test "a handful comes from a grown strangler, past a sapling and a bare tree, and costs no seed" {
+  var forest = forest_with(family_with([50]))
+  for nest in [fed_nest - 1, fed_nest + 2] { expect forest.sow(nest) == :sown }
+  forest = with_saplings_grown(forest)
+  expect forest.sow(fed_nest) == :sown
+  forest.set_nearest_crops([0, 40, 300])
+  second = forest.trees_by_distance(fed_nest)[1]
+  expect forest.hillside.fig_trees[second].host is not none
+
+  var crops = copy forest.ledger.crops
+  crops[second] = 35
+  stranglers = copy forest.stranglers
+  expect forest.feed(fed_nest) == :fed
+  expect forest.ledger.crops == crops and forest.stranglers == stranglers
+}
+
+// She can fly, her limit is 50, and 2 of the 9 figs that they need have come.
+pub fn about_to_leave() -> Family {
+  chicks = [55, 40].map(hunger => Chick { life: :nestling, hunger, growth: 100 })
+  with_chicks(family_with([], mother_hunger: 10, recent_figs: 2), chicks)
+}
+
+test "a handful keeps in a mother who would have started on the wall in her next second" {
+  var left_alone = forest_with(about_to_leave())
+  var fed = copy left_alone
+  expect fed.feed(fed_nest) == :fed and fed.hungers() == (10, [19, 16])
+  left_alone.pass_second_in(fed_nest, left_alone.time)
+  fed.pass_second_in(fed_nest, fed.time)
+  expect left_alone.ledger.families[fed_nest].stage == :breaking_out
+  expect fed.ledger.families[fed_nest].stage == :sealed
+}
+
+test "feeding any family takes from its nearest tree with figs, and changes no other, or any bird" {
+  plain = Forest.new(1)
+  expect plain.nests.size == 282
+  for nest, family in plain.ledger.families {
+    if family.stage != :sealed { continue }
+    var fed = copy plain, crops = copy plain.ledger.crops
+    tree = plain.trees_by_distance(nest).filter(k => crops[k] > 0)[0]
+    crops[tree] = max(crops[tree] - 5, 0)
+    expect fed.feed(nest) == :fed and fed.ledger.crops == crops
+    for other, before in plain.ledger.families {
+      expect (fed.ledger.families[other] == before) == (other != nest)
+    }
+
+    expect fed.ledger.parents == plain.ledger.parents
+    expect Forest { ..fed, ledger: plain.ledger }.is_like(plain)
+  }
+}
+
+test "a tree's last figs make a small handful, and the next press goes to the next tree" {
+  var forest = forest_with(family_with([100]))
+  forest.set_nearest_crops([3, 40])
+  expect forest.feed(fed_nest) == :fed and forest.hungers() == (0, [64])
+  expect forest.feed(fed_nest) == :fed and forest.hungers() == (0, [4])
+  expect forest.trees_by_distance(fed_nest)[..2].map(tree => forest.ledger.crops[tree]) == [0, 35]
+}
+
+test "one family can be fed every fig of a ripe forest, and then there are none to give" {
+  var forest = forest_with(family_with([50, 40]))
+  for tree in 0..45 { forest.ripen(tree) }
+  for _ in 0..45 * 60 { expect forest.feed(fed_nest) == :fed }
+  before = copy forest
+  expect forest.feed(fed_nest) == :no_figs and forest.is_like(before)
+  expect forest.ledger.crops.sum() == 0 and forest.ledger.families[fed_nest].recent.sum() == 13500
+}
+
+test "an empty hollow can't be fed" {
+  var forest = forest_with(Family.new(50))
+  before = copy forest
+  expect forest.feed(fed_nest) == :nobody_inside
+  expect forest.is_like(before) and forest.chronicle == before.chronicle
 }

@@ -76,9 +76,13 @@ pub fn Hillside.add_stranglers(edit self, nests: [Size]) {
   @fig_trees += nests.map(nest => @strangler_over(nest))
 }
 
-// These three give the trees' numbers, nearest first.
+// These four give the trees' numbers, nearest first.
 pub fn Hillside.fig_trees_around(self, place: Vec2) -> List<Size> {
   nearest_first(@fig_trees.map(tree => tree.crown), place)
+}
+
+pub fn Hillside.fig_trees_near(self, nest: Size) -> List<Size> {
+  @fig_trees_around(@nest_trees[nest].hollow)
 }
 
 pub fn Hillside.nests_around(self, place: Vec2) -> List<Size> {

@@ -77,8 +77,7 @@ action refuse(reason: Text) {
 }
 
 pub fn touch_trees_near(nest: Size, with_tool: Tool) {
-  trees = @forest.hillside.fig_trees_around(@forest.hillside.nest_trees[nest].hollow)
-  for tree in trees[..trees_nearby] { touch(tree, with_tool) }
+  for tree in @forest.hillside.fig_trees_near(nest)[..trees_nearby] { touch(tree, with_tool) }
 }
 
 // ## Following a family

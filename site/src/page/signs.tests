@@ -1,3 +1,4 @@
+import ../life/forest { about_to_leave, fed_nest, forest_with }
 import ../rules/family { family_with }
 
 fn red_readings(signs: [Sign]) -> List<Text> {
@@ -32,4 +33,14 @@ test "a small screen has two bars for eggs, three for chicks, and none once the 
   }
 
   expect counts == [0, 2, 3, 0]
+}
+
+test "a handful shows on the bar of figs at once, and no bar stays red once the chicks are fed" {
+  var forest = forest_with(about_to_leave())
+  expect red_readings(in_full(forest.ledger.families[fed_nest])) == ["2 of 9 needed", "hunger 55"]
+  expect forest.feed(fed_nest) == :fed
+  family = forest.ledger.families[fed_nest]
+  for signs in [in_full(family), in_brief(family)] {
+    expect signs[1].reading == "7 of 9 needed" and red_readings(signs) == []
+  }
 }

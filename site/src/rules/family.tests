@@ -8,6 +8,10 @@ pub fn family_with(hungers: [Hunger], mother_hunger: Hunger = 0, recent_figs: In
   }
 }
 
+pub fn with_chicks(family: Family, chicks: [Chick]) -> Family { Family { ..family, chicks } }
+
+pub fn with_mother_out(family: Family) -> Family { Family { ..family, stage: :helping } }
+
 test "a fig goes to the hungriest chick, and to the eldest in a tie" {
   var family = family_with([20, 40, 40])
   expect family.feed() == some(:chick(1))
