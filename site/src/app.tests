@@ -514,10 +514,12 @@ test "keys choose a tool, pause, and open the help" {
   expect tab.count(role(:dialog)) == 0
 }
 
-test "the help explains sowing, and the colors on the way to red" {
+test "the help explains feeding, sowing, and the colors on the way to red" {
   tab = open_tab("/")
   tab.click("Help")
   for words_in_help in [
+    "takes 5 figs from the nearest fig tree",
+    "Feed the family that you're following",
     "Every 20th who stays",
     "pull it up",
     "Sow strangler figs",
@@ -610,7 +612,7 @@ test "on a phone the card shows her feathers, the figs and her hungriest chick" 
   expect tick.overlaps(bar)
   expect ((tick.x - bar.x) / bar.width * 100.0).round() == F64(family.mother.patience)
   expect tab.texts(css(".father dd")).size == 3 and tab.is_visible(css("#close-up"))
-  for button in ["Ripen nearby", "Strip nearby", "Next", "Close the card"] { tab.click(button) }
+  for button in ["Feed", "Ripen nearby", "Strip nearby", "Next", "Close the card"] { tab.click(button) }
   expect tab.count(css(".family")) == 0
 }
 

@@ -35,8 +35,8 @@ header p { margin: 0.15rem 0 0; min-height: 2.6em; color: #cfdbe0; }
 .father dd { margin: 0; }
 .record { margin: 0; color: #cfdbe0; }
 
-footer { display: flex; gap: 0.3rem; }
-footer button { flex: auto; padding-inline: 0.4rem; font-size: 0.78rem; }
+footer { display: flex; gap: 0.25rem; }
+footer button { flex: auto; padding-inline: 0.15rem; font-size: 0.78rem; }
 
 /* On a small screen the card is a strip above the toolbar, with the close-up beside the words. */
 @media (max-width: 820px), (max-height: 560px) {

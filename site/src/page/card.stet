@@ -41,6 +41,7 @@ pub view Card(nest: Size) {
       <p class="record">{record}</p>
     }
     <footer>
+      <button class="small" on.click={session.feed_watched()}>"Feed"</button>
       <button class="small" on.click={session.touch_trees_near(nest, :ripen)}>
         "Ripen nearby"
       </button>

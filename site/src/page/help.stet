@@ -18,6 +18,7 @@ type Action =
   | touch
   | pause
   | hurry
+  | feed
   | next_family
   | explain
 
@@ -33,6 +34,7 @@ live commands = [
   Command { id: Action.touch, label: "Touch what you're pointing at", keys: "t" },
   Command { id: Action.pause, label: "Pause", keys: "p" },
   Command { id: Action.hurry, label: "Fast forward", keys: "f" },
+  Command { id: Action.feed, label: "Feed the family that you're following", keys: "h" },
   Command { id: Action.next_family, label: "Follow another family", keys: "n" },
   Command { id: Action.explain, label: "Show this", keys: "?" },
 ]
@@ -64,6 +66,7 @@ fn perform(chosen: Action) {
     :touch => pointer.click_by_key()
     :pause => session.toggle_pause()
     :hurry => session.toggle_speed()
+    :feed => session.feed_watched()
     :next_family => session.watch_another()
     :explain => open()
   }
@@ -93,6 +96,12 @@ pub view Help() {
       <li class="jade">"Jade is a strangler fig that you've sown."</li>
       <li class="lime">"Green rings mark where to sow."</li>
     </ul>
+    <p>
+      "To help by hand, press Feed on a family's card. It takes 5 figs from the nearest fig tree "
+      "that has any, and passes them through the slit at once, even while paused. They're shared out "
+      "as a parent's are, and count among the figs that she judges by. It costs no seed, so press as "
+      "often as you like."
+    </p>
     <p>
       "You start with 3 seeds. A mother has stayed if, when she starts on the wall, she has a chick "
       "left and all that are left are full grown. Every 20th who stays earns you a seed, until "

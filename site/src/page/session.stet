@@ -90,6 +90,14 @@ pub fn watch(nest: Size) {
 
 pub fn stop_watching() { @watched = none }
 
+pub fn feed_watched() {
+  match @forest.feed(@watched else return) {
+    :fed => refuse.stop()
+    :no_figs => refuse("No tree has a fig to give.")
+    :nobody_inside => refuse("Nobody is inside to feed.")
+  }
+}
+
 // Moves on to another family, whose hollow is in view and clear of the panels if any is. A card's
 // size depends on its family, so the choice is made again until drawing it shows no new box.
 pub action watch_another() {

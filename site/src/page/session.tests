@@ -1,4 +1,4 @@
-// Sowing, as the viewer does it on the page.
+// Sowing and feeding, as the viewer does them on the page.
 import shading { Vec2, direction }
 import test_tabs { BrowserTab, TestColor, css, open_blank_tab, wait }
 import ../helpers {
@@ -214,4 +214,85 @@ test "on a phone all four tools can be pressed, and the seeds in hand can be rea
   }
 
   expect not tab.overflows_horizontally(sow_button)
+}
+
+// ## Feeding by hand
+
+// What a large card says of the figs, and of each chick.
+fn readings(tab: BrowserTab) -> List<Text> { tab.texts(css(".signs .reading"))[1..] }
+
+// A sealed mother with two hungry chicks. Her own hunger is 58, so she takes some of each handful.
+fn pair_of_chicks(world: Forest) -> Size {
+  helpers.nest_where(world, family => {
+    has_two = family.chicks.size == 2 and family.chicks.all(chick => chick.hunger > 36)
+    family.stage == :sealed and has_two
+  })
+}
+
+test "Feed and h each give the family a handful while paused, and with no card h does nothing" {
+  set_time_limit(8m)
+  (tab, world) = (open_forest(), Forest.new(1))
+  nest = pair_of_chicks(world)
+  click_at(tab, world.hillside.nest_trees[nest].hollow)
+  expect readings(tab) == ["5 of 9 needed", "hunger 50", "hunger 45"]
+  tab.click("Feed")
+  expect readings(tab) == ["10 of 9 needed", "hunger 26", "hunger 21"]
+  tab.press("h")
+  expect readings(tab) == ["15 of 9 needed", "hunger 2", "hunger 9"]
+  expect seeds_shown(tab) == 3 and notices(tab) == []
+
+  card = tab.texts(css(".family"))
+  tab.click("Close the card")
+  screen = tab.screen()
+  tab.press("h")
+  expect tab.screen() == screen
+  click_at(tab, world.hillside.nest_trees[nest].hollow)
+  expect tab.texts(css(".family")) == card
+}
+
+test "Feed says why it gave nothing, to an empty hollow or from a bare forest" {
+  set_time_limit(8m)
+  (tab, world) = (open_forest(), Forest.new(1))
+  trees = world.hillside
+  click_at(
+    tab,
+    trees.nest_trees[helpers.nest_where(world, family => family.stage == :courting)].hollow,
+  )
+  for _ in 0..2 { tab.click("Feed") }
+  expect notices(tab) == ["Nobody is inside to feed"]
+  click_at(tab, trees.nest_trees[pair_of_chicks(world)].hollow)
+  tab.click("Feed")
+  expect notices(tab) == []
+
+  before = readings(tab)
+  tab.click("Strip")
+  tab.point_at(forest_canvas, 500.0, 300.0)
+  tab.pointer_down()
+  for tree in trees.fig_trees {
+    tab.point_at(forest_canvas, F64(tree.crown.x) / 2.0, F64(tree.crown.y) / 2.0)
+  }
+
+  tab.pointer_up()
+  tab.click("Feed")
+  expect notices(tab) == ["No tree has a fig to give"] and readings(tab) == before
+}
+
+test "in any window the card's four buttons can each be read and pressed" {
+  set_time_limit(8m)
+  (width, height) = each((1440, 900), (390, 800), (320, 568), (800, 390))
+  tab = open_blank_tab()
+  tab.resize(width, height)
+  tab.visit("/")
+  labels: List<Text> = ["Feed", "Ripen nearby", "Strip nearby", "Next"]
+  expect tab.texts(css(".family footer button")) == labels
+  row = tab.bounding_box(css(".family footer"))
+  for label in labels {
+    box = tab.bounding_box(label)
+    expect min(box.width, box.height) >= 24.0 and box.height == row.height < 36.0
+    expect row.x <= box.x and box.x + box.width <= row.x + row.width + 0.1
+    expect not tab.overflows_horizontally(label)
+  }
+
+  expect not tab.overflows_horizontally(css(".family"))
+  for label in labels { tab.click(label) }
 }
