@@ -9,6 +9,7 @@ const outcomes_remembered = 100
 pub type Event =
   | ripened(tree: Size)
   | stripped(tree: Size, crop: Int)
+  | fed(nest: Size, tree: Size)
   | broke_out(nest: Size)
   | fledged(nest: Size)
   | lost_chick(nest: Size)
@@ -52,7 +53,7 @@ pub fn Chronicle.forget_old(edit self, now: F64) {
 // Makes the viewer's touches this much older, and leaves the forest's own events as they are.
 pub fn Chronicle.age_touches(edit self, seconds: F64, now: F64) {
   for edit happening in @happenings {
-    if happening.event is :ripened(_) | :stripped(_, _) { happening.time -= seconds }
+    if happening.event is :ripened(_) | :stripped(_, _) | :fed(_, _) { happening.time -= seconds }
   }
 
   @forget_old(now)

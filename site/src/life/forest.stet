@@ -556,6 +556,7 @@ pub fn Forest.feed(edit self, nest: Size) -> Feeding {
   tree = @hillside.fig_trees_near(nest).first_where(number => @ledger.crops[number] > 0)
     else return :no_figs
   if @ledger.feed_by_hand(nest, tree) == 0 { return :nobody_inside }
+  @chronicle.note(:fed(nest, tree), @time)
   :fed
 }
 

@@ -735,6 +735,7 @@ test "a handful comes from a grown strangler, past a sapling and a bare tree, an
   stranglers = copy forest.stranglers
   expect forest.feed(fed_nest) == :fed
   expect forest.ledger.crops == crops and forest.stranglers == stranglers
+  expect forest.chronicle.happenings.last()?.event == some(:fed(fed_nest, second))
 }
 
 // She can fly, her limit is 50, and 2 of the 9 figs that they need have come.

@@ -2,8 +2,8 @@
 import shading { Vec2, direction }
 import test_tabs { BrowserTab, TestColor, css, open_blank_tab, wait }
 import ../helpers {
-  click_at, color_of, forest_canvas, hurry, look, open_forest, run_for, seeds_shown, settle,
-  sow_button,
+  brightness, click_at, color_of, forest_canvas, hurry, look, open_forest, run_for, seeds_shown,
+  settle, sow_button,
 }
 import ../life/hillside { Hillside }
 import ../picture/figs
@@ -248,6 +248,30 @@ test "Feed and h each give the family a handful while paused, and with no card h
   expect tab.screen() == screen
   click_at(tab, world.hillside.nest_trees[nest].hollow)
   expect tab.texts(css(".family")) == card
+}
+
+test "the tree that a handful came from and the hollow both ripple, and settle while paused" {
+  set_time_limit(8m)
+  (tab, world) = (open_forest(), Forest.new(1))
+  (trees, nest) = (world.hillside, pair_of_chicks(world))
+  home = trees.nest_trees[nest]
+  source = trees.fig_trees[trees.fig_trees_near(nest).filter(k => world.ledger.crops[k] > 0)[0]]
+  click_at(tab, home.hollow)
+  tab.hover("Feed")
+
+  // A ripple is 60% of its full size after 0.4 seconds.
+  places = [(source.crown, source.scale * 78), (home.hollow, home.scale * 33)].flat_map(
+    ((at, radius)) => List.filled_by(6, k => at + direction(F32(k) + 3) * radius)
+  )
+  look(tab)
+  before = places.map(at => brightness(color_of(tab, at)))
+  tab.press("h")
+  wait(366ms)
+  look(tab)
+  for k, at in places { expect brightness(color_of(tab, at)) > before[k] + 100 }
+  settle(tab)
+  look(tab)
+  expect places.map(at => brightness(color_of(tab, at))) == before
 }
 
 test "Feed says why it gave nothing, to an empty hollow or from a bare forest" {

@@ -15,6 +15,7 @@ import ./openings { Openings }
 
 pub const ripen_color = rgb(1.4, 0.7, 0.12)
 pub const strip_color = rgb(0.75, 0.45, 1.3)
+const feed_color = rgb(1.8, 1.5, 0.9)
 
 // A thin circle of light, which stays a few pixels wide at any zoom.
 pub data Ring { at: Vec2, radius: F32, color: Rgb }
@@ -61,6 +62,11 @@ fn Effects.add(edit self, happening: Happening, trees: Hillside, now: F64) {
       tree = trees.fig_trees[number]
       @add_ripple(tree.crown, 130 * tree.scale, strip_color, age)
       @add_windfall(trees, number, crop, age)
+    }
+    :fed(nest, number) => {
+      (tree, home) = (trees.fig_trees[number], trees.nest_trees[nest])
+      @add_ripple(tree.crown, 130 * tree.scale, feed_color, age)
+      @add_ripple(home.hollow, 55 * home.scale, feed_color, age)
     }
     :broke_out(nest) => {
       tree = trees.nest_trees[nest]
