@@ -66,8 +66,8 @@ pub fn glow_in(tab: BrowserTab, world: Forest, is_wanted: fn(Family) -> Bool) ->
 }
 
 // Zooms in eight times, and brings `place` to the middle of the window in eight drags.
-pub fn close_in_on(tab: BrowserTab, place: Vec2) {
-  tab.click("Explore")
+pub fn close_in_on(tab: BrowserTab, place: Vec2, tool: Str = "Explore") {
+  tab.click(tool)
   for _ in 0..3 { tab.click("Zoom in") }
   end = vec2(500, 312) + (vec2(1000, 625) - place) / 2
   for _ in 0..8 {

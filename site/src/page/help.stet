@@ -111,7 +111,7 @@ pub view Help() {
       "Choose Sow and touch a nest tree's crown to sow a strangler fig, or touch a sapling to pull it "
       "up and get the seed back. After 60 seconds of the forest's time it's a fig tree like any "
       "other, for good, which the birds have to find for themselves. Sow rings the 10 trees whose "
-      "hollows are farthest from any fig tree or sapling."
+      "hollows are farthest from any fig tree or sapling, and slides the view to one if none shows."
     </p>
     <p>
       "To see whether it paid, a large screen's census says how many of the last 100 mothers stayed, "

@@ -30,6 +30,8 @@ pub fn Lookout.place_under(self, in_window: Vec2) -> Vec2 {
   @camera().top_left + in_window * @pixel()
 }
 
+pub fn Lookout.in_window(self, place: Vec2) -> Vec2 { (place - @camera().top_left) / @pixel() }
+
 pub fn Lookout.resize(edit self, window: Vec2) {
   @window = window.max(vec2(1, 1))
   @center_on(@center)
@@ -43,6 +45,13 @@ pub fn Lookout.move(edit self, about: Vec2, magnify: F32, shift: Vec2 = Vec2.zer
 }
 
 pub fn Lookout.zoom_by(edit self, magnify: F32) { @move(@window / 2, magnify) }
+
+// The view with the forest moved this many pixels, or as far as its edges allow.
+pub fn Lookout.slid_by(self, shift: Vec2) -> Lookout {
+  var slid = self
+  slid.center_on(@center - shift * @pixel())
+  slid
+}
 
 pub fn Lookout.center_on(edit self, place: Vec2) {
   half = @camera().size / 2

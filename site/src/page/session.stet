@@ -4,6 +4,7 @@ import shading { vec2 }
 import extra/gestures { Motion }
 import widgets/toasts
 import ../life/forest { Forest }
+import ../picture/marks
 import ./lookout { Lookout }
 import ./spotlight
 
@@ -42,6 +43,8 @@ pub fn fit_window() {
   @lookout.resize(vec2(F32(width), F32(height)))
 }
 
+fn panel_boxes() -> List<Rect> { panel_selectors.filter_map(selector => page.rect(selector)) }
+
 pub fn follow(motion: Motion) {
   shift = vec2(F32(motion.dx), F32(motion.dy))
   @lookout.move(vec2(F32(motion.x), F32(motion.y)) - shift, F32(motion.scale), shift)
@@ -51,7 +54,16 @@ pub fn zoom_by(magnify: F64) { @lookout.zoom_by(F32(magnify)) }
 
 // ## Touching trees
 
-pub fn choose(chosen: Tool) { @tool = chosen }
+// Sow brings one of its marks into view. Its hint may move the panels, so they're drawn first.
+pub action choose(chosen: Tool) {
+  restart if running
+
+  @tool = chosen
+  if chosen != :sow { return }
+  await next_draw()
+  fit_window()
+  @lookout = spotlight.slid_to_show(marks.places_to_sow(@forest), @lookout, panel_boxes())
+}
 
 pub fn touch(tree: Size, with_tool: Tool) {
   match with_tool {
@@ -110,7 +122,7 @@ pub action watch_another() {
     nest = spotlight.best_first(@forest, @lookout, panels, @seen).filter(other => other != last)[0]
     @watched = nest
     await next_draw()
-    boxes = panel_selectors.filter_map(selector => page.rect(selector))
+    boxes = panel_boxes()
     if boxes.all(box => panels.has(box)) { return watch(nest) }
     panels += boxes
   }

@@ -111,9 +111,7 @@ test "with Sow, a drag across ten crowns moves the view and sows nothing" {
   // Zoomed in, a drag brings a hollow to the middle of the window, where a key then touches it.
   world = Forest.new(1)
   nest = helpers.nest_where(world, family => family.stage == :helping)
-  tab.press("e")
-  helpers.close_in_on(tab, trees.nest_trees[nest].hollow + vec2(0, 50))
-  tab.press("g")
+  helpers.close_in_on(tab, trees.nest_trees[nest].hollow + vec2(0, 50), tool: "Sow 3")
   tab.point_at(forest_canvas, 500.0, 200.0)
   tab.pointer_down()
   tab.point_at(forest_canvas, 500.0, 400.0)

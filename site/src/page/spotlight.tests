@@ -1,6 +1,9 @@
-import shading { direction }
+import shading { black, direction, round }
 import test_tabs { BrowserTab, css, open_blank_tab }
 import ../helpers { forest_canvas, is_white, look }
+import ../life/dice { Dice }
+import ../life/hillside { NestTree }
+import ../picture/marks
 
 fn lookout_of(width: Int, height: Int) -> Lookout {
   var lookout = Lookout.new()
@@ -85,4 +88,102 @@ test "on a phone, the first family's hollow and each next one's are behind no pa
     followed.push(hollow)
     tab.click("Next")
   }
+}
+
+// ## Bringing a mark into view
+
+const lone_mark = Ring { at: vec2(300, 600), radius: 20, color: black }
+
+test "a mark that's out of sight is slid in from the nearest edge, and past a panel that's there" {
+  lookout = lookout_of(400, 1250)
+  panel = rect_of(vec2(0, 0), vec2(100, 1250))
+  expect slid_to_show([lone_mark], lookout, []).in_window(lone_mark.at).map(round) == vec2(60, 600)
+  expect slid_to_show([lone_mark], lookout, [panel]).in_window(lone_mark.at).map(round)
+    == vec2(160, 600)
+}
+
+test "a mark is slid into a gap that only just holds it, and the view stays if none does" {
+  lookout = lookout_of(400, 1250)
+  left = rect_of(vec2(0, 0), vec2(100, 1250))
+  wide = slid_to_show([lone_mark], lookout, [left, rect_of(vec2(141, 0), vec2(259, 1250))])
+  expect wide.in_window(lone_mark.at).map(round) == vec2(120, 600)
+  expect slid_to_show([lone_mark], lookout, [left, rect_of(vec2(139, 0), vec2(261, 1250))])
+    == lookout
+}
+
+fn box_of(mark: Ring, lookout: Lookout, slack: F32) -> Rect {
+  radius = mark.radius / lookout.pixel() + slack
+  rect_of(in_window(lookout, mark.at) - vec2(radius, radius), vec2(radius, radius) * 2)
+}
+
+fn is_any_seen(rings: [Ring], lookout: Lookout, panels: [Rect], slack: F32) -> Bool {
+  rings.map(mark => box_of(mark, lookout, slack)).any(box => {
+    fits_across = box.x >= 0.0 and box.x + box.width <= F64(lookout.window.x)
+    fits_down = box.y >= 0.0 and box.y + box.height <= F64(lookout.window.y)
+    fits_across and fits_down and not panels.any(panel => panel.overlaps(box))
+  })
+}
+
+// The slow way is to try the view at every 20th unit of the forest.
+test "the view slides just when no mark shows and some view would show one, and never zooms" {
+  set_time_limit(120s)
+  rings = marks.places_to_sow(Forest.new(1))
+  var dice = Dice.new(7), outcomes = Set<(Bool, Bool)>()
+  for _ in 0..200 {
+    var lookout = lookout_of(dice.roll(320, 1500), dice.roll(320, 1000))
+    lookout.zoom_by(dice.between(0.5, 3).powi(2))
+    lookout.center_on(vec2(dice.between(0, 2000), dice.between(0, 1250)))
+    panels = List.filled_by(dice.roll(0, 5), _ => {
+      size = lookout.window * vec2(dice.between(0.2, 1), dice.between(0.2, 1))
+      rect_of((lookout.window - size) * vec2(dice.between(0, 1), dice.between(0, 1)), size)
+    })
+
+    slid = slid_to_show(rings, lookout, panels)
+    was_seen = is_any_seen(rings, lookout, panels, 0)
+    outcomes.add((was_seen, slid == lookout))
+    expect slid.zoom == lookout.zoom
+    if slid != lookout {
+      expect not was_seen and is_any_seen(rings, slid, panels, 0)
+    } else if not was_seen {
+      for k in 0..101 * 64 {
+        lookout.center_on(vec2(F32(k % 101), F32(k / 101)) * 20)
+        expect not is_any_seen(rings, lookout, panels, hair)
+      }
+    }
+  }
+
+  expect outcomes.size == 3
+}
+
+// The marks whose green rings are drawn where this view would have them.
+fn marks_drawn(tab: BrowserTab, lookout: Lookout) -> List<Ring> {
+  look(tab)
+  marks.places_to_sow(Forest.new(1)).filter(mark => {
+    around = List.filled_by(6, k => mark.at + direction(F32(k) * 1.05) * mark.radius)
+    around.map(place => in_window(lookout, place)).all(at => {
+      if not (0 < at.x < lookout.window.x - 1 and 0 < at.y < lookout.window.y - 1) { return false }
+      color = tab.color_at(forest_canvas, F64(at.x), F64(at.y))
+      color.g > 190 and color.g > color.b + 30 and color.g > color.r
+    })
+  })
+}
+
+test "Sow slides a phone's view to a mark that's behind no panel, and leaves a large window's"
+    with test_tabs {
+  set_time_limit(8m)
+  (width, height) = each((390, 800), (320, 568), (1440, 900))
+  tab = open_blank_tab()
+  tab.add_gpu()
+  tab.resize(width, height)
+  tab.set_gpu_drawing(false)
+  tab.visit("/")
+  tab.click("Sow 3")
+  tab.click("Pause")
+
+  panels = tab.bounding_boxes(css(".panel, .zoom > *"))
+    .map(box => Rect { x: box.x, y: box.y, width: box.width, height: box.height })
+  first = lookout_of(width, height)
+  lookout = slid_to_show(marks.places_to_sow(Forest.new(1)), first, panels)
+  expect (lookout == first) == (width == 1440) and tab.is_disabled("Zoom out")
+  expect is_any_seen(marks_drawn(tab, lookout), lookout, panels, 0)
 }
