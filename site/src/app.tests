@@ -612,7 +612,10 @@ test "on a phone the card shows her feathers, the figs and her hungriest chick" 
   expect tick.overlaps(bar)
   expect ((tick.x - bar.x) / bar.width * 100.0).round() == F64(family.mother.patience)
   expect tab.texts(css(".father dd")).size == 3 and tab.is_visible(css("#close-up"))
-  for button in ["Feed", "Ripen nearby", "Strip nearby", "Next", "Close the card"] { tab.click(button) }
+  for button in ["Feed", "Ripen nearby", "Strip nearby", "Next", "Close the card"] {
+    tab.click(button)
+  }
+
   expect tab.count(css(".family")) == 0
 }
 

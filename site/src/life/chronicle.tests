@@ -28,7 +28,10 @@ test "starved chicks stay in the tally after the events are forgotten" {
 
 test "a pause ages and forgets the viewer's touches, and nothing else" {
   var chronicle = Chronicle.new(8)
-  for event in [Event.ripened(1), :fledged(2), :stripped(3, 40), :fed(4, 5)] { chronicle.note(event, 100.0) }
+  for event in [Event.ripened(1), :fledged(2), :stripped(3, 40), :fed(4, 5)] {
+    chronicle.note(event, 100.0)
+  }
+
   chronicle.age_touches(5.0, 100.0)
   expect chronicle.happenings.map(happening => happening.time) == [95.0, 100.0, 95.0, 95.0]
   chronicle.age_touches(20.0, 100.0)

@@ -3,8 +3,8 @@
 import shading { vec2 }
 import ../rules/family { Family, Raid, outcome_between }
 import ../rules/ledger {
-  Ledger, Mouth, after_fig, after_raid, after_second, agree_but_for, father_of, full_crop,
-  mother_of, nest_of,
+  Ledger, Mouth, after_fig, after_figs, after_raid, after_second, agree_but_for, can_be_fed,
+  father_of, full_crop, is_no_worse_off, mother_of, nest_of,
 }
 import ../rules/mother { Patience }
 import ../rules/provider { begging_of }
@@ -173,6 +173,9 @@ pub fn Forest.advance(edit self, seconds: F64) {
   claim never uses Ledger.ripen except [Orchard.bear_fruit]
   claim never uses Ledger.shed except [Orchard.bear_fruit]
   claim never uses Ledger.add_trees except [Forest.grow_saplings]
+
+  // Time alone feeds nobody by hand.
+  claim never uses Ledger.feed_by_hand
 
   @time += seconds
   while F64(@ticks + 1) / ticks_a_second <= @time {
@@ -553,6 +556,30 @@ pub type Feeding = fed | no_figs | nobody_inside
 
 // Gives a family a handful from the nearest fig tree that has figs.
 pub fn Forest.feed(edit self, nest: Size) -> Feeding {
+  require nest < @nests.size
+
+  spec family = (old @ledger.families)[nest]
+  spec crops = old @ledger.crops
+  claim (result == :no_figs) == every crop in crops { crop == 0 }
+  claim if result != :no_figs { (result == :fed) == can_be_fed(family) }
+  claim if result != :fed { identical(self, old self) }
+
+  // The nearest tree with figs loses 5, or all that it has, and the family gets just those.
+  claim if result == :fed {
+    (old @hillside).fig_trees_near(nest).first_where(k => crops[k] > 0) is some(tree)
+      and @ledger.crops[tree] == max(crops[tree] - 5, 0)
+      and agree_but_for(tree, crops, @ledger.crops)
+      and @ledger.families[nest] == after_figs(family, min(crops[tree], 5))
+      and @ledger.families[nest].recent.sum() == family.recent.sum() + min(crops[tree], 5)
+  }
+
+  claim is_no_worse_off(family, @ledger.families[nest])
+
+  // No other family changes, nor any bird, marten, seed, season or record, nor anyone's luck.
+  claim agree_but_for(nest, old @ledger.families, @ledger.families)
+  claim identical(self, Forest { ..old self, ledger: @ledger, chronicle: @chronicle })
+  claim @chronicle.records == old @chronicle.records
+
   tree = @hillside.fig_trees_near(nest).first_where(number => @ledger.crops[number] > 0)
     else return :no_figs
   if @ledger.feed_by_hand(nest, tree) == 0 { return :nobody_inside }

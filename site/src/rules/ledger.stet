@@ -63,12 +63,16 @@ pub spec fn agree_but_for<T>(changed: Int, before: [T], after: [T]) -> Bool {
     and every k, item in before { k == changed or identical(after[k], item) }
 }
 
-// What a family becomes by each of its own methods. Only claims call these four, to say that the
+// What a family becomes by each of its own methods. Only claims call these five, to say that the
 // family's own claims hold of it in the ledger and the forest too.
 pub fn after_fig(family: Family) -> Family {
   var fed = family
   _ = fed.feed()
   fed
+}
+
+pub fn after_figs(family: Family, count: Size) -> Family {
+  if count == 0 { copy family } else { after_fig(after_figs(family, count - 1)) }
 }
 
 pub fn after_sealing(family: Family, eggs: Clutch) -> Family {
@@ -195,9 +199,44 @@ pub fn Ledger.hand_over(edit self, parent: Size) -> Mouth? {
   :on_perch(parent)
 }
 
+// Whether a mother or a hatched chick is inside.
+pub spec fn can_be_fed(family: Family) -> Bool {
+  family.stage is :sealed | :breaking_out or any chick in family.chicks { chick.life == :nestling }
+}
+
+// Nobody is hungrier or gone, and a mother who had no reason to leave still has none.
+pub spec fn is_no_worse_off(before: Family, after: Family) -> Bool {
+  after.stage == before.stage
+    and after.mother.feathers == before.mother.feathers
+    and after.mother.hunger <= before.mother.hunger
+    and after.chicks.size == before.chicks.size
+    and (every k, chick in before.chicks {
+      after.chicks[k].life == chick.life
+        and after.chicks[k].growth == chick.growth
+        and after.chicks[k].hunger <= chick.hunger
+    })
+    and (after.verdict() != :must_help or before.verdict() == :must_help)
+}
+
 // Takes a handful of figs from a tree, or as many as it has, and passes them to a family one after
 // another. Returns how many, which is 0 if nobody is inside to eat them.
 pub fn Ledger.feed_by_hand(edit self, nest: Size, tree: Size) -> Size {
+  require nest < @families.size, tree < @crops.size
+
+  spec family = (old @families)[nest]
+  claim result == (if can_be_fed(family) { min((old @crops)[tree], 5) } else { 0 })
+  claim @crops[tree] == (old @crops)[tree] - result
+
+  // They're shared out as a parent's are, and she counts them as she does a parent's.
+  claim @families[nest] == after_figs(family, result)
+  claim @families[nest].delivered == family.delivered + result
+  claim @families[nest].recent.sum() == family.recent.sum() + result
+  claim is_no_worse_off(family, @families[nest])
+
+  claim agree_but_for(nest, old @families, @families) and agree_but_for(tree, old @crops, @crops)
+  claim @parents == old @parents and @ripened == old @ripened
+  claim if result == 0 { identical(self, old self) }
+
   handful = min(figs_to_a_handful, @crops[tree])
   for given in 0..handful {
     if @families[nest].feed() is none { return given }
