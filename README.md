@@ -9,6 +9,7 @@ she has a choice: stay in and keep the martens off, or break out and be a second
   and you earn more seeds as mothers stay to raise their broods.
 - **Click a hollow** to follow its family close up. The card shows what the mother is judging by,
   and what the father last heard beside what there is to hear now.
+- **Feed that family by hand** with the card's Feed, or `h`, which brings it 5 figs at once.
 - **Scroll or pinch** to zoom, and pause or hurry time. `?` lists the keys.
 - **With no mouse,** Shift and the arrows move a pointer, and `t` touches what it's on.
 
@@ -25,7 +26,7 @@ and each pair nests again.
 ### Proved
 
 These hold for any forest, from one family in site/src/rules up to `Forest.advance`, which the page
-calls to let time pass. They hold with stranglers as they do without.
+calls to let time pass, and `Forest.feed`. They hold with stranglers as they do without.
 
 - **Every fig that's handed over at a slit is eaten by exactly one of that family,** and nobody else
   changes, in that nest or any other. The parent who brought it eats it just when there's no mother
@@ -33,8 +34,16 @@ calls to let time pass. They hold with stranglers as they do without.
   passed over for anyone who's less hungry, a starving chick for its mother, or a starving mother
   for a chick that's well fed.
 - **No fig is made or lost.** Each one that has ripened is on a tree or in a beak, or has been
-  eaten, or has fallen from a tree. The viewer's touch fills or empties one tree, and changes no
-  family.
+  eaten, or has fallen from a tree. A touch with Ripen or Strip fills or empties one tree, and
+  changes no family.
+- **Feed moves 5 figs from one tree to one family,** or all that the tree has if that's fewer. It's
+  the first tree with figs in the list that "Ripen nearby" uses. That the list is in order of
+  distance is only tested. The family ends up as it would after as many of a parent's figs, and they
+  count among the last 20 seconds'. Feed is refused, and nothing changes, just when every tree is
+  bare or there's no mother or hatched chick inside.
+- **A press of Feed does no harm.** Nobody gets hungrier, and no mother gains a reason to leave. No
+  other family or tree changes, nor any bird, marten, seed or record. Time alone feeds nobody by
+  hand.
 - **Time passes for everyone.** Each family lives one second in every ten ticks, each parent who's
   outside has one turn in every tick, and no tick is skipped. Once the mother is out, a grown chick
   flies in each second until none is left.
@@ -76,6 +85,8 @@ calls to let time pass. They hold with stranglers as they do without.
   is checked at run time, and a bad one panics.
 - Two forests that differ at one nest do drift apart, fathers and all. A mother who's out picks figs
   that her mate can see. What's proved is that he does the same when he sees the same figs.
+- So do a forest that's fed and one that isn't. The press changes no other family, but other birds
+  then find 5 figs fewer on that tree.
 - They say what a bird may know and where it may act, but not which tree it chooses, or that it ever
   brings a fig. Nor do they say that a pair ever nests, or that a marten ever comes.
 - They don't cover the page's clock, its controls or its picture.
@@ -102,8 +113,8 @@ calls to let time pass. They hold with stranglers as they do without.
   | Left alone | 37% | 15% | 1% |
   | All kept bare | 0% | 0% | 0% |
 
-- A forest that's never sown has the same figs and chicks after 600 seconds as it had before there
-  were seeds. One with a sapling is the same as one without for 59 seconds.
+- A forest that's never sown or fed has the same figs and chicks after 600 seconds as it had before
+  there were seeds or Feed. One with a sapling is the same as one without for 59 seconds.
 - A grown strangler stands in its host's crown, ripens at once, fruits in turn, is found by birds,
   and is reached by every tool. In no nest tree of the page's forest do its leaves, roots or figs
   hide a hollow, a slit or a perch.
@@ -117,6 +128,8 @@ calls to let time pass. They hold with stranglers as they do without.
 - The clock keeps its pace, a touch goes to what's drawn under it, a sweep misses no tree, the
   keyboard's pointer does what a click does, and the panels fit windows from 320 pixels wide. The
   hollow that's chosen to follow is in view and clear of them.
+- Feed and `h` feed the family on the card, and the tree and the hollow ripple. Sow slides the view
+  just when no mark shows and a slide would show one, and never zooms.
 - The title and the hint can be read over the sun, a glowing hollow and pure white. The scripts in
   test/ measure that from screenshots, and need Python.
 
@@ -185,9 +198,12 @@ same forest, and trees can be touched while it's paused.
   choose one that's hidden, and never moves the view.
 - If the nearest tree with figs has fewer than 5, Feed takes those that it has, and no other tree's.
 - Feed takes no fig if nobody is inside to eat it. The page says so, as it does if no tree has a fig.
-- A family that isn't hungry still eats the whole handful, as it does a parent's load.
+- A family that isn't hungry still eats the whole handful, as it does a parent's load. The figs are
+  eaten at once, so the close-up shows the ripple, and no fig on its way.
+- Feed never moves the view, even if the tree is out of sight. Holding `h` feeds again and again.
 - Sow slides the view in one step, and as little as it can, with some room around the mark if
-  there's any. A mark is in view when its whole ring is.
+  there's any. A mark is in view when its whole ring is. It does so in any window and at any zoom,
+  and again if you choose Sow again, even if that takes the followed hollow out of sight.
 
 ## The code
 
@@ -200,5 +216,5 @@ same forest, and trees can be touched while it's paused.
 
 The page uses Stet's look, icons, dialog, tooltips, shortcuts, toasts, extra/gestures and the
 buttons of extra/zoomable. It leaves zoomable's frame, which would enlarge the canvas's pixels where
-a camera has to draw them afresh. A toast only says why a sowing was refused, since the forest has
-several events a second.
+a camera has to draw them afresh. A toast only says why a sowing or a feeding was refused, since
+the forest has several events a second.
