@@ -197,7 +197,7 @@ same forest, and trees can be touched while it's paused.
 - Next always moves to another family. It comes back to one that's been followed lately sooner than
   choose one that's hidden, and never moves the view.
 - If the nearest tree with figs has fewer than 5, Feed takes those that it has, and no other tree's.
-- Feed takes no fig if nobody is inside to eat it. The page says so, as it does if no tree has a fig.
+- Feed takes no fig if nobody is inside to eat it. The page says so, as when every tree is bare.
 - A family that isn't hungry still eats the whole handful, as it does a parent's load. The figs are
   eaten at once, so the close-up shows the ripple, and no fig on its way.
 - Feed never moves the view, even if the tree is out of sight. Holding `h` feeds again and again.
