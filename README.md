@@ -25,37 +25,36 @@ and each pair nests again.
 
 ### Proved
 
-These hold for any forest, from one family in site/src/rules up to `Forest.advance`, which the page
-calls to let time pass, and `Forest.feed`. They hold with stranglers as they do without.
+These hold for any forest, with or without stranglers. Time moves in ticks, ten to a second. Hunger
+runs from 0 to 100, and a bird is starving from 85.
 
 - **Every fig that's handed over at a slit is eaten by exactly one of that family,** and nobody else
   changes, in that nest or any other. The parent who brought it eats it just when there's no mother
-  inside and no hatched chick, and then no hunger or count of deliveries changes. A chick is never
-  passed over for anyone who's less hungry, a starving chick for its mother, or a starving mother
-  for a chick that's well fed.
+  inside and no hatched chick, and then no hunger or count of deliveries changes.
+- **The hungry eat first.** A chick is never passed over for anyone who's less hungry. A starving
+  chick eats before its mother, and a starving mother before a chick whose hunger is below 50.
 - **No fig is made or lost.** Each one that has ripened is on a tree or in a beak, or has been
   eaten, or has fallen from a tree. A touch with Ripen or Strip fills or empties one tree, and
   changes no family.
-- **Feed moves 5 figs from one tree to one family,** or all that the tree has if that's fewer. It's
-  the first tree with figs in the list that "Ripen nearby" uses. That the list is in order of
-  distance is only tested. The family ends up as it would after as many of a parent's figs, and they
-  count among the last 20 seconds'. Feed is refused, and nothing changes, just when every tree is
-  bare or there's no mother or hatched chick inside.
-- **A press of Feed does no harm.** Nobody gets hungrier, and no mother gains a reason to leave. No
-  other family or tree changes, nor any bird, marten, seed or record. Time alone feeds nobody by
-  hand.
-- **Time passes for everyone.** Each family lives one second in every ten ticks, each parent who's
-  outside has one turn in every tick, and no tick is skipped. Once the mother is out, a grown chick
-  flies in each second until none is left.
+- **Feed moves 5 figs from one tree to one family,** or all that the tree has if that's fewer.
+  They're shared out and counted as a parent's are. Feed is refused, and nothing changes, just when
+  every tree is bare or there's no mother or hatched chick inside. That it takes from the nearest
+  tree with figs is only tested.
+- **A press of Feed does no harm at that moment.** Nobody gets hungrier, and no mother gains a
+  reason to leave. No other family or tree changes, nor any bird, marten, seed or record. The forest
+  never uses Feed by itself.
+- **Time passes for everyone.** No tick is skipped. Each family lives through every second, and each
+  parent who's outside has one turn in every tick. Once the mother is out, a grown chick flies in
+  each second that there is one.
 - **A mother can't leave until her flight feathers have regrown.** They grow by 2% in each second
   that she begins with her hunger below 25, and by 1% in any other, and nothing else regrows them.
   No chick starves to death before they're full. She's walled in only when she and her mate are on
   the perch, and she stays put until she's through the wall again.
-- **She then decides from recent deliveries and her chicks' hunger.** She starts on the wall just
-  when her hungriest chick has reached her own limit and the last 20 seconds brought fewer figs than
-  the family needs, or when she has no chick left to raise. It needs enough to make up for 20
-  seconds of her chicks' appetite, and of hers while she's inside. So she never sits by, able to
-  fly, while a chick starves and nothing comes.
+- **She then decides from recent deliveries and her chicks' hunger.** She starts to break the wall
+  when all her chicks are grown or gone, or when her hungriest chick has reached her own limit and
+  the last 20 seconds brought fewer figs than the family needs, and at no other time. The family
+  needs enough to make up for 20 seconds of her chicks' appetite, and of hers while she's inside. So
+  she never sits by, able to fly, while a chick starves and nothing comes.
 - **Fathers know only the begging from their last visit.** What a parent does in its turn depends on
   its own memory and luck, its load, what it last heard, and the figs in the trees, and on no
   family. It listens and hands over figs only on its own perch, and listens before it sets out
@@ -66,37 +65,40 @@ calls to let time pass, and `Forest.feed`. They hold with stranglers as they do 
   load, and only an empty one is silent.
 - **A marten does no harm while the mother is inside,** even as she breaks the wall, **or while
   either parent is on the perch.**
-- **The card raises no false alarm.** No bar is marked red until a chick has reached its mother's
-  limit, and the bar of figs is then marked just when too few came. Drawing the bars is only tested.
+- **The card's bars raise no false alarm.** None is red until a chick has reached its mother's
+  limit, and the bar of figs is then red just when too few came.
 - **No seed is made or lost.** Those in hand, the saplings and the grown stranglers add up to 3, and
   one more for every 20th mother who has stayed, up to 20. Each mother who stays is counted once,
   and no other is. A tree has one strangler at most.
-- **Sowing and pulling up change nothing but that tree's sapling and the seeds in hand.** Sowing is
-  refused just when the strangler is grown, or a seed is needed and there's none.
-- **A sapling is no fig tree until its 60 seconds are up.** At the next tick it becomes exactly one,
-  with no figs, and no bird or family changes. It can't then be pulled up. A forest with nothing
-  sown gains no tree.
-- **All the nests' chicks add up to the census's totals,** as the forest counts them. Putting the
-  counts into words is only tested.
+- **Sowing and pulling up change nothing but saplings and the seeds in hand.** The rule for sowing
+  changes only the chosen tree, and refuses just when its strangler is grown, or a seed is needed
+  and there's none. That Sow always follows that rule is only tested.
+- **A sapling is no fig tree until its 60 seconds are up.** At the next tick it becomes one fig
+  tree, with no figs, and no bird or family changes. It can't then be pulled up. A forest with
+  nothing sown gains no tree.
+- **The chicks on the nests' records add up to the census's totals.** That each chick who flies or
+  dies is counted, and only once, is only tested.
 
 ### Where the proofs stop
 
-- They're about calls that return. An index or a range that isn't proved, such as a tree's number,
-  is checked at run time, and a bad one panics.
-- Two forests that differ at one nest do drift apart, fathers and all. A mother who's out picks figs
-  that her mate can see. What's proved is that he does the same when he sees the same figs.
-- So do a forest that's fed and one that isn't. The press changes no other family, but other birds
-  then find 5 figs fewer on that tree.
-- They say what a bird may know and where it may act, but not which tree it chooses, or that it ever
-  brings a fig. Nor do they say that a pair ever nests, or that a marten ever comes.
-- They don't cover the page's clock, its controls or its picture.
+- They don't say that the program never panics. A number that isn't proved to be in range, such as a
+  tree's, is checked as it runs, and a bad one panics.
+- "Nothing else changes" is about that moment. All the families pick from the same trees, so any
+  difference spreads. Five minutes after one press of Feed, most families differ from what they
+  would have been.
+- A mother who's out picks figs that her mate can see, so she can change what he does. What's proved
+  is that he does the same when he sees the same figs.
+- The proofs say what a bird may know and where it may act, but not which tree it chooses, or that
+  it ever brings a fig. Nor do they say that a pair ever nests, or that a marten ever comes.
+- They don't cover the page's clock, its controls, its words or its picture, or drawing the card's
+  bars.
 
 ### Only tested
 
 - No chick starves to death between its mother's feathers being full and her getting out. The claims
   alone would let her stay by a starving chick for as long as enough figs come.
-- The numbers: how large an appetite is, how loudly a given hunger begs, how fast a chick grows, and
-  how long it lasts without food.
+- The numbers: the 20 seconds that she judges by, where starving begins, how large an appetite is,
+  how loudly a given hunger begs, how fast a chick grows, and how long it lasts without food.
 - Each pair's perch is at its own slit. Every pair goes on nesting, every tree fruits, and every
   terrace has a marten that prowls it. Every father feeds most of his broods, but in a lean season
   he may find nothing before his mate breaks out.
