@@ -62,3 +62,67 @@ I found two bugs, both in the page's layout, and none in the forest's rules.
   hunger and their mother every fig, and the card said "3614 of 5 needed". The ticket allows any
   number of presses, and a minute later no chick had starved. Should Feed refuse when nobody is
   hungry?
+
+## 2027-01-09, at b87ad33
+
+A second review of the same code, looking where the first didn't. I found two more bugs, both in the
+page, and none in the forest's rules. The two above are still open.
+
+### What I tried
+
+- The built page in plain Chromium, with its own mouse, key and touch events: taps where the card
+  will open, held keys, Caps Lock, a double click with Sow, scrolling Help by key, opening Help in
+  the middle of a sweep, larger default fonts, and the close-up of a nest at the forest's edge.
+- Five minutes of running with the drawing turned off, in which the browser's memory stayed level,
+  and then, in another run, 60 cards, 60 resizes and a window of 5120 by 1440 at twice the density.
+- A forest hour with six famines and all 20 seeds sown. My own count of 19,208 chicks that flew or
+  died matched the census, and the card never called a starving chick fed.
+- Ripen nearby after a famine, at each of 218 hungry nests. A fig always came within 18 seconds.
+- The touch screen was emulated, and the GPU was drawn in software.
+
+### Bugs
+
+**1. On a touch screen, tapping a hollow also presses the card's button that opens under the
+finger.** That can strip five trees, feed a family, follow the wrong one, or close the card again.
+
+- Input: with no card open, tap a hollow that's where one of the card's buttons will be. In a test:
+
+      tab = open_blank_tab(); tab.add_touch_screen(); tab.add_gpu(); tab.resize(390, 800)
+      tab.set_gpu_drawing(false); tab.visit("/"); tab.click("Pause"); tab.click("Close the card")
+      tab.finger_down(css("#forest"), 232.0, 718.0); tab.finger_up()
+
+- Right answer: that family's card opens, and nothing else happens, as with a mouse in the same
+  place. The hint says to touch "a hollow to look inside", and README.md says that "a touch goes to
+  what's drawn under it".
+- What it did:
+
+  | Window | Tap | Also pressed | What happened |
+  |-|-|-|-|
+  | 390 by 800 | 232, 718 (nest 274) | Strip nearby | With Ripen chosen, five trees were stripped, and the ripe one in the middle of the screen lost its 292 figs. |
+  | 844 by 390 | 23, 300 (nest 207) | Feed | The card says "8 of 5 needed" and hunger 0. After a mouse's click it says "3 of 5 needed" and hunger 18. |
+  | 844 by 390 | 452, 280 (nest 218) | Next | The card shows another family. |
+  | 390 by 800 | 371, 548 (nest 242) | Close the card | No card stays open, so the tap seems to do nothing. |
+
+  At 844 by 390, 15 hollows in the first view are where a button will be, and 5 of them are under
+  Strip nearby. With Explore it needn't be a hollow: at 390 by 800, taps 704 down and 50, 140, 250
+  and 340 across pressed each of the four buttons in turn.
+
+**2. With a larger font set in the browser, the toolbar covers the card, and the close-up can
+vanish.**
+
+- Input: set Chromium's default font size to 24, which is "Very large", and open the page at 1366 by
+  657 with a mouse. I set it by DevTools' `Page.setFontSizes`.
+- Right answer: no panel covers another, and the card has its close-up. README.md says that "the
+  panels fit windows from 320 pixels wide", and that a click follows a family "close up".
+- What it did: the toolbar covers 39 pixels of the card, with about half of Next, and the close-up
+  is 0 pixels high. At size 20, which is "Large", the toolbar covers 33 pixels of the card at 1100
+  by 700, and 1366 by 657 is fine.
+
+### For the owner to decide
+
+- **A click on the census or the title goes through to the forest.** At 1440 by 900, choose Sow and
+  click the census at 1250, 70. A seed is spent on the nearest crown, and after 60 seconds it can't
+  be had back. Should those two panels stop a click?
+- **Sow's second click undoes its first.** A double click on a crown sows a sapling and pulls it up,
+  so nothing is sown and nothing says why. Holding `p` likewise pauses and resumes with each repeat
+  of the key. Should a quick repeat be ignored?
