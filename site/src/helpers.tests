@@ -2,23 +2,45 @@
 import shading { Vec2, vec2 }
 import test_tabs { BrowserTab, TestColor, css, open_blank_tab, wait }
 import ./life/forest { Forest }
+import ./page/lookout { Lookout }
 import ./picture/figs
 import ./rules/family { Family }
 
 pub const forest_canvas = css("#forest")
 pub const first_sun = vec2(1135, 96)
 
-// At this size the whole forest shows, at half a pixel to each of its units. It's paused
-// before its first tick, so it's the same as a new Forest.
-pub fn open_forest() -> BrowserTab {
-  tab = open_blank_tab()
+pub type Device = mouse | touch_screen
+
+// The page is paused before its first tick, so its forest is the same as a new Forest.
+pub fn open_paused(width: Int, height: Int, device: Device) -> BrowserTab {
+  tab = open_blank_tab(browser: device.name)
+  if device == :touch_screen { tab.add_touch_screen() }
   tab.add_gpu()
-  tab.resize(1000, 625)
+  tab.resize(width, height)
   tab.set_gpu_drawing(false)
   tab.visit("/")
   tab.click("Pause")
+  tab
+}
+
+// At this size the whole forest shows, at half a pixel to each of its units.
+pub fn open_forest() -> BrowserTab {
+  tab = open_paused(1000, 625, :mouse)
   tab.click("Close the card")
   tab
+}
+
+// Clicks or taps a place in the window, whatever is there.
+pub fn touch_at(tab: BrowserTab, at: Vec2, device: Device) {
+  (x, y) = (F64(at.x), F64(at.y))
+  if device == :touch_screen {
+    tab.finger_down(css("main"), x, y)
+    tab.finger_up()
+  } else {
+    tab.point_at(css("main"), x, y)
+    tab.pointer_down()
+    tab.pointer_up()
+  }
 }
 
 // The GPU is drawn in software, so it's only turned on for the frames that a test looks at.
@@ -27,6 +49,13 @@ pub fn look(tab: BrowserTab) -> ignorable BrowserTab {
   wait(34ms)
   tab.set_gpu_drawing(false)
   tab
+}
+
+// The view that the page starts with in a window of this size.
+pub fn lookout_of(width: Int, height: Int) -> Lookout {
+  var lookout = Lookout.new()
+  lookout.resize(vec2(F32(width), F32(height)))
+  lookout
 }
 
 pub fn brightness(color: TestColor) -> Int { color.r + color.g + color.b }
@@ -63,6 +92,17 @@ pub fn forsaken_tree(world: Forest) -> Size {
 
 pub fn glow_in(tab: BrowserTab, world: Forest, is_wanted: fn(Family) -> Bool) -> TestColor {
   color_of(tab, world.hillside.nest_trees[nest_where(world, is_wanted)].place(2, -11))
+}
+
+// The colors of a few figs' places on each fig tree that's in view.
+pub fn fig_colors(tab: BrowserTab) -> List<TestColor> {
+  (window, trees) = (tab.bounding_box(forest_canvas), Forest.new(1).hillside.fig_trees)
+  lookout = lookout_of(window.width.to_int_clamped(), window.height.to_int_clamped())
+  look(tab)
+  List.filled_by(trees.size * 2, k => figs.place_on(trees[k / 2], k / 2, k % 2))
+    .map(place => lookout.in_window(place))
+    .filter(at => 0 < at.x < lookout.window.x - 1 and 0 < at.y < lookout.window.y - 1)
+    .map(at => tab.color_at(forest_canvas, F64(at.x), F64(at.y)))
 }
 
 // Zooms in eight times, and brings `place` to the middle of the window in eight drags.

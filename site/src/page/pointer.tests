@@ -1,7 +1,7 @@
-import test_tabs { BrowserTab, css, open_blank_tab }
+import test_tabs { BrowserTab, css, open_blank_tab, wait }
 import ../helpers {
-  color_of, figs_seen_on, forest_canvas, forsaken_tree, is_white, look, nest_where, open_forest,
-  seeds_shown, settle,
+  color_of, fig_colors, figs_seen_on, forest_canvas, forsaken_tree, is_white, look, nest_where,
+  open_forest, open_paused, seeds_shown, settle, touch_at,
 }
 import ../life/forest { Forest }
 import ./lookout { Lookout }
@@ -65,6 +65,52 @@ test "a sweep touches the same trees however seldom the pointer is reported" {
   tool = each("Ripen", "Strip")
   slow = crowns_after_sweep(tool, 150)
   for moves in [1, 4] { expect crowns_after_sweep(tool, moves) == slow }
+}
+
+// ## A finger
+
+fn open_phone(width: Int, height: Int) -> BrowserTab {
+  tab = open_paused(width, height, :touch_screen)
+  tab.tap("Close the card")
+  wait(2s)
+  tab
+}
+
+fn readings(tab: BrowserTab) -> List<Text> { tab.texts(css(".brief .reading")) }
+
+test "a tap on a hollow strips no tree, though Strip nearby opens under the finger" {
+  set_time_limit(8m)
+  (tapped, clicked) = (open_phone(390, 800), open_phone(390, 800))
+  touch_at(tapped, vec2(232, 718), :touch_screen)
+  touch_at(clicked, vec2(232, 718), :mouse)
+  expect tapped.texts(css(".family h2")) == ["Sealed in"]
+  expect readings(tapped)[..2] == ["26%", "0 of 4 needed"]
+  expect fig_colors(tapped) == fig_colors(clicked)
+}
+
+test "a tap on a hollow leaves its card open, though the close button opens under the finger" {
+  set_time_limit(8m)
+  tab = open_phone(390, 800)
+  touch_at(tab, vec2(371, 548), :touch_screen)
+  expect tab.texts(css(".family h2")) == ["The mother is out"]
+  expect readings(tab)[1] == "9 of 14 needed"
+}
+
+test "a tap on a hollow feeds nobody, and the next tap, on Feed, does" {
+  set_time_limit(8m)
+  tab = open_phone(844, 390)
+  touch_at(tab, vec2(23, 300), :touch_screen)
+  expect readings(tab) == ["77%", "3 of 5 needed", "hunger 18"]
+  wait(1s)
+  tab.tap("Feed")
+  expect readings(tab) == ["77%", "8 of 5 needed", "hunger 0"]
+}
+
+test "a tap on a hollow follows that family, though Next opens under the finger" {
+  set_time_limit(8m)
+  tab = open_phone(844, 390)
+  touch_at(tab, vec2(452, 280), :touch_screen)
+  expect readings(tab)[..2] == ["46%", "6 of 5 needed"]
 }
 
 // ## The keyboard

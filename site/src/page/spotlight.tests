@@ -1,15 +1,9 @@
 import shading { black, direction, round }
 import test_tabs { BrowserTab, css, open_blank_tab }
-import ../helpers { forest_canvas, is_white, look }
+import ../helpers { forest_canvas, is_white, look, lookout_of }
 import ../life/dice { Dice }
 import ../life/hillside { NestTree }
 import ../picture/marks
-
-fn lookout_of(width: Int, height: Int) -> Lookout {
-  var lookout = Lookout.new()
-  lookout.resize(vec2(F32(width), F32(height)))
-  lookout
-}
 
 fn in_window(lookout: Lookout, place: Vec2) -> Vec2 {
   (place - lookout.camera().top_left) / lookout.pixel()
