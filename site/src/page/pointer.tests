@@ -1,8 +1,10 @@
-import test_tabs { BrowserTab, css, open_blank_tab, wait }
+import shading { direction, round }
+import test_tabs { BoundingBox, BrowserTab, css, open_blank_tab, wait }
 import ../helpers {
-  color_of, fig_colors, figs_seen_on, forest_canvas, forsaken_tree, is_white, look, nest_where,
-  open_forest, open_paused, seeds_shown, settle, touch_at,
+  color_of, fig_colors, figs_seen_on, forest_canvas, forsaken_tree, is_white, look, lookout_of,
+  nest_where, open_forest, open_paused, seeds_shown, settle, touch_at,
 }
+import ../life/dice { Dice }
 import ../life/forest { Forest }
 import ./lookout { Lookout }
 
@@ -111,6 +113,68 @@ test "a tap on a hollow follows that family, though Next opens under the finger"
   tab = open_phone(844, 390)
   touch_at(tab, vec2(452, 280), :touch_screen)
   expect readings(tab)[..2] == ["46%", "6 of 5 needed"]
+}
+
+fn is_in(box: BoundingBox, at: Vec2) -> Bool {
+  box.overlaps(BoundingBox { x: F64(at.x) - 1.0, y: F64(at.y) - 1.0, width: 2.0, height: 2.0 })
+}
+
+// Two places on the forest of each kind: hollows where the card's buttons will be, places that only
+// just miss a button, and places anywhere.
+fn draw_places(tab: BrowserTab, lookout: Lookout, edit dice: Dice) -> List<Vec2> {
+  tab.press("n")
+  on_card = tab.bounding_boxes(css(".family button"))
+  tab.press_in("Close the card", "enter")
+  hollows = Forest.new(1).hillside.nest_trees.map(tree => lookout.in_window(tree.hollow))
+  kinds = [
+    hollows.filter(at => on_card.any(box => is_in(box, at))),
+    tab.bounding_boxes(css("button")).map(box => vec2(F32(box.x) + 16, F32(box.y) - 8)),
+    List.filled_by(20, _ => lookout.window * vec2(dice.between(0, 0.99), dice.between(0, 0.99))),
+  ]
+
+  panels = tab.bounding_boxes(css(".panel, .zoom > *"))
+  kinds.flat_map(kind => {
+    places = kind.map(at => at.map(round)).filter(at => not panels.any(box => is_in(box, at)))
+    List.filled_by(2, _ => places[dice.roll(0, places.size - 1)])
+  })
+}
+
+// A finger rolls a little before it lifts.
+test "with any tool, a tap on the forest does just what a click does where the finger came down" {
+  set_time_limit(8m)
+  (width, height) = each((390, 800), (844, 390))
+  (tapped, clicked) = (open_phone(width, height), open_phone(width, height))
+  var dice = Dice.new(width)
+  for tool in ["r", "s", "e", "g"] {
+    for tab in [tapped, clicked] { tab.press(tool) }
+    for at in draw_places(tapped, lookout_of(width, height), edit dice) {
+      rolled = at + direction(dice.between(0, 6.3)) * 8
+      tapped.finger_down(css("main"), F64(at.x), F64(at.y))
+      tapped.finger_move(css("main"), F64(rolled.x), F64(rolled.y))
+      tapped.finger_up()
+      touch_at(clicked, at, :mouse)
+      expect (tool, at, tapped.screen()) == (tool, at, clicked.screen())
+      if tapped.count(css(".family")) == 0 { continue }
+      for tab in [tapped, clicked] { tab.press_in("Close the card", "enter") }
+    }
+  }
+
+  // This takes the mouse's ring off the forest.
+  clicked.hover("Help")
+  for tab in [tapped, clicked] { settle(tab) }
+  expect fig_colors(tapped) == fig_colors(clicked)
+}
+
+test "a finger that came down on the card's close-up doesn't press a button that moves under it" {
+  set_time_limit(8m)
+  tab = open_paused(1000, 800, :touch_screen)
+  while tab.count(css(".signs li")) != 4 { tab.press("n") }
+  close = tab.bounding_box("Close the card")
+  while tab.count(css(".signs li")) != 6 { tab.press("n") }
+  tab.finger_down(css("main"), close.x + 18.0, close.y + 18.0)
+  while tab.count(css(".signs li")) != 4 { tab.press("n") }
+  tab.finger_up()
+  expect tab.count(css(".family")) == 1
 }
 
 // ## The keyboard
