@@ -184,6 +184,13 @@ runs from 0 to 100, and a bird is starving from 85.
 - **It costs no seed,** and you may press as often as you like. With no card open, `h` does nothing.
 - **Feeding one family changes no other,** and a forest that's never fed lives as it did before.
 
+### Touches and panels
+
+- **One touch does one thing, to what was drawn under it when it began,** by finger as by mouse. A
+  tap on the forest does just what a click there does, even beside a button, and presses nothing
+  that opens under the finger.
+- **A double click is two touches, and a held key repeats.**
+
 ### Where the brief was silent
 
 A mother who's outside forages as a father does, and knows no more than he does. A chick can starve

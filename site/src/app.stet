@@ -5,6 +5,7 @@ import ./page/banner { Banner }
 import ./page/card { Card }
 import ./page/help { Help }
 import ./page/lookout { closest_zoom }
+import ./page/pointer
 import ./page/session
 import ./page/stage { Stage }
 import ./page/toolbar { Toolbar }
@@ -12,7 +13,7 @@ import ./page/toolbar { Toolbar }
 task follow_a_first_family { session.watch_another() }
 
 view Page() {
-  <main class="dark" on.keydown={help.press_key(event)}>
+  <main class="dark" on.keydown={help.press_key(event)} on.touchend={pointer.end_touch(event)}>
     <Stage/>
     <Banner/>
     if session.watched is some(nest) { <Card nest={nest}/> }

@@ -1,4 +1,5 @@
 // What the mouse, fingers and the keyboard's pointer do on the forest.
+import browser
 import shading { Vec2, vec2 }
 import extra/gestures
 import ../picture/effects { Ring }
@@ -18,6 +19,10 @@ var hover: Vec2? = none
 // of the mouse or a finger.
 var aim: Vec2? = none
 
+// The place in the forest where the latest press began. A tap goes there, though the finger may
+// roll or the view move before it lifts.
+var pressed = Vec2.zero()
+
 // A pinch, or a drag with any button but the main one, slides the forest whichever tool is chosen.
 var is_sliding = false
 
@@ -26,6 +31,7 @@ var last_touched: Size? = none
 
 pub fn press(event: PointerEvent) {
   @pointers.press(event)
+  @pressed = session.lookout.place_under(position_of(event))
   @aim = none
   (@is_sliding, @last_touched) = (event.button != 0 or @pointers.count() > 1, none)
 }
@@ -43,7 +49,14 @@ pub fn move(event: PointerEvent) {
 }
 
 pub fn lift(event: PointerEvent) {
-  if @pointers.lift(event) and not @is_sliding { click_at(position_of(event)) }
+  if @pointers.lift(event) and not @is_sliding { click_at(@pressed) }
+}
+
+// After a tap the browser clicks whatever is under the finger by then, which may be a button that
+// has only just come there. So only a touch that began on a button, or in Help, gets its click.
+pub fn end_touch(event: BasicEvent) {
+  began_on = browser.event_of(event.handle)?.target?.as<Element>()
+  if began_on?.closest("button, dialog") is none { event.prevent_default() }
 }
 
 pub fn cancel(event: PointerEvent) { @pointers.cancel(event) }
@@ -55,7 +68,7 @@ pub fn steer(direction: Vec2) { @aim = aim_after(direction * key_stride) }
 pub fn click_by_key() {
   at = aim_after(Vec2.zero())
   @aim = at
-  click_at(at)
+  click_at(session.lookout.place_under(at))
 }
 
 // The keyboard's pointer starts in the middle of the window, and stays inside it.
@@ -76,15 +89,15 @@ pub fn rings() -> List<Ring> {
 
 fn ring_around_target(in_window: Vec2) -> Ring {
   trees = session.forest.hillside
-  match target_at(in_window) {
+  match target_at(session.lookout.place_under(in_window)) {
     :nest(nest) => marks.around_nest(trees.nest_trees[nest])
     :fig_tree(tree) => marks.around_fig_tree(trees.fig_trees[tree], session.tool == :ripen)
     :crown(nest) => marks.around_crown(trees.nest_trees[nest])
   }
 }
 
-fn click_at(in_window: Vec2) {
-  match target_at(in_window) {
+fn click_at(place: Vec2) {
+  match target_at(place) {
     :nest(nest) => session.watch(nest)
     :fig_tree(tree) => session.touch(tree, session.tool)
     :crown(nest) => session.sow(nest)
@@ -94,8 +107,8 @@ fn click_at(in_window: Vec2) {
 fn position_of(event: PointerEvent) -> Vec2 { vec2(F32(event.x), F32(event.y)) }
 
 // There's nothing to do to a tree while exploring, so a click then follows the nearest family.
-fn target_at(in_window: Vec2) -> Target {
-  (place, trees) = (session.lookout.place_under(in_window), session.forest.hillside)
+fn target_at(place: Vec2) -> Target {
+  trees = session.forest.hillside
   match session.tool {
     :ripen | :strip => targets.at(place, trees, session.lookout.pixel())
     :explore => :nest(trees.nests_around(place)[0])
