@@ -3,7 +3,7 @@ import test_tabs { BrowserTab, becomes_true, css, open_blank_tab, open_tab, role
 import ./helpers {
   brightness, click_at, close_in_on, color_near, color_of, count_red, hurry, figs_seen_on,
   first_sun, forest_canvas, forsaken_tree, glow_in, is_black, is_inland, is_white, look, nest_where,
-  nests_of, open_forest, run_for, seeds_shown, settle,
+  nests_of, open_forest, open_paused, run_for, seeds_shown, settle,
 }
 import ./life/chronicle { Record }
 import ./life/forest { Forest }
@@ -590,6 +590,32 @@ test "in any window the panels fit, and don't cover each other" {
       if width >= 560 or height >= 500 { expect_panels_to_fit(tab, width, height) }
     }
   }
+}
+
+test "on a touch screen the panels fit six windows, and the close button covers no word" {
+  set_time_limit(8m)
+  (tab, world) = (open_paused(1000, 625, :touch_screen), Forest.new(1))
+  nest = nest_where(
+    world,
+    family => family.stage == :sealed
+      and family.chicks[0].is_nestling()
+      and words.mothers_mind(family) == "She can't leave until her feathers have regrown.",
+  )
+  tab.click("Close the card")
+  click_at(tab, world.hillside.nest_trees[nest].hollow)
+  for (key, time) in [("r", 0s), ("g", 0s), ("g", 400s)] {
+    if time > 0s { hurry(tab, time) }
+    tab.press(key)
+    for (width, height) in [
+      (320, 568), (412, 800), (501, 800), (568, 320), (834, 1112), (1080, 810),
+    ] {
+      expect_panels_to_fit(tab, width, height)
+      expect not tab.bounding_box("Close the card")
+        .overlaps(tab.bounding_box(css(".family header p")))
+    }
+  }
+
+  expect seeds_shown(tab) >= 10
 }
 
 test "on a phone the card shows her feathers, the figs and her hungriest chick" {
