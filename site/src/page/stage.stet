@@ -77,8 +77,8 @@ pub view Stage() {
     on.pointercancel={pointer.cancel(event)}
     on.pointerleave={pointer.leave()}
     // A browser gives a tap to any button that it only just missed, unless it hit something that
-    // takes clicks.
-    on.click={}
+    // listens to the mouse.
+    on.mousedown={}
     on.contextmenu.prevent={}
     on.wheel.prevent={session.follow(gestures.wheel(event, always_zooms: true))}
   ></canvas>
