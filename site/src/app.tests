@@ -1,9 +1,11 @@
 import shading { direction, vec2 }
-import test_tabs { BrowserTab, becomes_true, css, open_blank_tab, open_tab, role, wait }
+import test_tabs {
+  BoundingBox, BrowserTab, becomes_true, css, open_blank_tab, open_tab, role, wait,
+}
 import ./helpers {
-  brightness, click_at, close_in_on, color_near, color_of, count_red, hurry, figs_seen_on,
+  Device, brightness, click_at, close_in_on, color_near, color_of, count_red, hurry, figs_seen_on,
   first_sun, forest_canvas, forsaken_tree, glow_in, is_black, is_inland, is_white, look, nest_where,
-  nests_of, open_forest, open_paused, run_for, seeds_shown, settle,
+  nests_of, open_forest, run_for, seeds_shown, settle,
 }
 import ./life/chronicle { Record }
 import ./life/forest { Forest }
@@ -537,38 +539,54 @@ test "the zoom keys work while a button has the focus" {
   expect tab.is_disabled("Zoom out")
 }
 
-fn expect_panels_to_fit(tab: BrowserTab, width: Int, height: Int) {
-  tab.resize(width, height)
-  names = [css(".family"), css(".toolbar"), css(".census"), css(".title"), "Zoom in", "Show all"]
-  boxes = names.map(name => tab.bounding_box(name))
+fn holds(outer: BoundingBox, inner: BoundingBox) -> Bool {
+  fits_across = outer.x <= inner.x and inner.x + inner.width <= outer.x + outer.width
+  fits_across and outer.y <= inner.y and inner.y + inner.height <= outer.y + outer.height
+}
+
+// Each of the parts has to be inside the frame, and clear of the others.
+fn misfits(name: Str, frame: BoundingBox, parts: [BoundingBox]) -> List<Text> {
   var faults = List<Text>()
-  for k, box in boxes {
-    fits_across = box.x >= 0.0 and box.x + box.width <= F64(width)
-    fits_down = box.y >= 0.0 and box.y + box.height <= F64(height)
-    if not fits_across or not fits_down { faults.push("{names[k]} is off the screen") }
-    for j, other in boxes[..k] {
-      if box.overlaps(other) { faults.push("{names[k]} meets {names[j]}") }
+  for k, part in parts {
+    if not holds(frame, part) { faults.push("part {k} is outside {name}") }
+    for j, other in parts[..k] {
+      if part.overlaps(other) { faults.push("parts {j} and {k} of {name} meet") }
     }
   }
 
-  // The card holds all of its parts without scrolling, and none covers another.
-  card = boxes[0]
-  parts = tab.bounding_boxes(css(".family :is(canvas, header, li, dt, dd, .record, footer button)"))
-  for k, part in parts {
-    fits =
-      part.x + part.width <= card.x + card.width and part.y + part.height <= card.y + card.height
-    if not fits { faults.push("part {k} is outside the card") }
-    if parts[..k].any(other => part.overlaps(other)) { faults.push("part {k} meets another") }
+  faults
+}
+
+fn smallest_button(tab: BrowserTab) -> F64 {
+  tab.bounding_boxes(css("button")).map(box => min(box.width, box.height)).min()
+    else panic("there's no button")
+}
+
+fn expect_panels_to_fit(tab: BrowserTab, width: Int, height: Int, device: Device) {
+  tab.resize(width, height)
+  window = BoundingBox { x: 0.0, y: 0.0, width: F64(width), height: F64(height) }
+  panels = tab.bounding_boxes(css(".title, .census, .family, .toolbar, .zoom button"))
+  [_, _, card, toolbar, _, _, _] = panels else panic("a panel is missing")
+  var faults = misfits("the window", window, panels)
+  faults += misfits("the toolbar", toolbar, tab.bounding_boxes(css(".toolbar button")))
+
+  // The card holds all of its parts without scrolling. Only the close button may be on the
+  // close-up.
+  for one_of_them in ["canvas", ".close"] {
+    parts = css(".family :is({one_of_them}, header, li, dt, dd, .record, footer button)")
+    faults += misfits("the card", card, tab.bounding_boxes(parts))
   }
 
-  if tab.texts(css(".family li")).size < 3 { faults.push("the card has too few bars") }
+  if tab.overflows_horizontally(css(".panel, button")) { faults.push("something spills out") }
+  if device == :touch_screen and smallest_button(tab) < 32.0 { faults.push("a button is small") }
   expect (width, height, faults) == (width, height, [])
 }
 
 // The sizes include those on either side of each change in the styles.
 test "in any window the panels fit, and don't cover each other" {
   set_time_limit(8m)
-  tab = open_forest()
+  device = each(Device.all)
+  tab = open_forest(device: device)
 
   // Sow has the longest hint, and after this long its button has two digits.
   if each(false, true) {
@@ -583,25 +601,74 @@ test "in any window the panels fit, and don't cover each other" {
   while tab.count(css(".signs li")) < 6 { tab.click("Next") }
   expect tab.count(css(".record")) == tab.count(css(".stayed"))
   for width in [
-    320, 360, 399, 400, 440, 441, 500, 501, 559, 560, 667, 820, 821, 900, 960, 1079, 1080, 1280,
-    1920,
+    320, 360, 399, 400, 440, 441, 459, 460, 500, 501, 559, 560, 568, 667, 820, 821, 879, 880, 900,
+    960, 1079, 1080, 1280, 1920,
   ] {
-    for height in [320, 360, 500, 501, 560, 561, 700, 1112] {
-      if width >= 560 or height >= 500 { expect_panels_to_fit(tab, width, height) }
+    for height in [320, 359, 360, 500, 501, 560, 561, 568, 599, 600, 700, 1112] {
+      if width < 560 and height < 500 { continue }
+      expect_panels_to_fit(tab, width, height, device)
+      expect tab.texts(css(".family li")).size >= 3
     }
   }
 }
 
+// For each thing that's said of a mother, the nest in the open whose card has the most to say.
+fn wordiest_nests(world: Forest) -> List<Size> {
+  in_open = nests_of(world).filter(nest => {
+    is_inland(world, nest) and world.hillside.nest_trees[nest].hollow.y > 260
+  })
+
+  by_length = in_open.sorted_by(nest => {
+    fathers = words.fathers_errand(world, nest) + words.fathers_memory(world, nest)
+    (world.ledger.families[nest].chicks.size, fathers.size)
+  })
+
+  Map.of(by_length, nest => (Text(words.mothers_mind(world.ledger.families[nest])), nest)).values()
+}
+
+test "in the tightest windows the panels fit, whichever the family and the tool" {
+  set_time_limit(8m)
+  device = each(Device.all)
+  tab = open_forest(device: device)
+  var world = Forest.new(1)
+  world.advance(400.0)
+  hurry(tab, 400s)
+  nests = wordiest_nests(world)
+  expect nests.size >= 8 and seeds_shown(tab) >= 10
+  for nest in nests {
+    click_at(tab, world.hillside.nest_trees[nest].hollow)
+    for tool in ["g", "r", "s", "e"] {
+      tab.resize(1000, 625)
+      tab.press(tool)
+      for (width, height) in [(320, 568), (568, 320), (568, 360), (821, 561)] {
+        expect_panels_to_fit(tab, width, height, device)
+      }
+    }
+
+    tab.resize(1000, 625)
+    tab.click("Close the card")
+  }
+}
+
+test "on a touch screen, the buttons of a notice and of Help are at least 32 pixels each way" {
+  set_time_limit(8m)
+  (tab, world) = (open_forest(device: :touch_screen), Forest.new(1))
+  empty = nest_where(world, family => family.stage == :courting)
+  click_at(tab, world.hillside.nest_trees[empty].hollow)
+  for key in ["h", "?"] { tab.press(key) }
+  expect tab.count(css(".toast")) == 1 and tab.count(role(:dialog)) == 1
+  expect smallest_button(tab) >= 32.0
+}
+
 test "on a touch screen the panels fit six windows, and the close button covers no word" {
   set_time_limit(8m)
-  (tab, world) = (open_paused(1000, 625, :touch_screen), Forest.new(1))
+  (tab, world) = (open_forest(device: :touch_screen), Forest.new(1))
   nest = nest_where(
     world,
     family => family.stage == :sealed
       and family.chicks[0].is_nestling()
       and words.mothers_mind(family) == "She can't leave until her feathers have regrown.",
   )
-  tab.click("Close the card")
   click_at(tab, world.hillside.nest_trees[nest].hollow)
   for (key, time) in [("r", 0s), ("g", 0s), ("g", 400s)] {
     if time > 0s { hurry(tab, time) }
@@ -609,9 +676,7 @@ test "on a touch screen the panels fit six windows, and the close button covers 
     for (width, height) in [
       (320, 568), (412, 800), (501, 800), (568, 320), (834, 1112), (1080, 810),
     ] {
-      expect_panels_to_fit(tab, width, height)
-      expect not tab.bounding_box("Close the card")
-        .overlaps(tab.bounding_box(css(".family header p")))
+      expect_panels_to_fit(tab, width, height, :touch_screen)
     }
   }
 
@@ -628,7 +693,7 @@ test "on a phone the card shows her feathers, the figs and her hungriest chick" 
   family = world.ledger.families[nest]
   click_at(tab, world.hillside.nest_trees[nest].hollow)
   (width, height) = each((390, 800), (320, 568), (800, 390))
-  expect_panels_to_fit(tab, width, height)
+  expect_panels_to_fit(tab, width, height, :mouse)
   expect tab.texts(css(".family li")) == [
     "Flight feathers {family.mother.feathers}%",
     "Figs in the last 20 s {family.recent.sum()} of {family.evidence().figs_needed} needed",

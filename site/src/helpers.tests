@@ -24,8 +24,8 @@ pub fn open_paused(width: Int, height: Int, device: Device) -> BrowserTab {
 }
 
 // At this size the whole forest shows, at half a pixel to each of its units.
-pub fn open_forest() -> BrowserTab {
-  tab = open_paused(1000, 625, :mouse)
+pub fn open_forest(device: Device = :mouse) -> BrowserTab {
+  tab = open_paused(1000, 625, device)
   tab.click("Close the card")
   tab
 }
