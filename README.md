@@ -189,6 +189,11 @@ runs from 0 to 100, and a bird is starving from 85.
 - **One touch does one thing, to what was drawn under it when it began,** by finger as by mouse. A
   tap on the forest does just what a click there does, even beside a button, and presses nothing
   that opens under the finger.
+- **The panels fit any window of at least 320 by 568, or 568 by 320,** at the browser's default font
+  size, with a mouse or a touch screen. The title, the census, the card, the toolbar and the zoom
+  buttons are each inside it and cover no other, and none of their buttons covers words. Help, a
+  notice or a tooltip may lie over them while it shows.
+- **On a touch screen, every button is at least 32 pixels each way.**
 - **A double click is two touches, and a held key repeats.**
 
 ### Where the brief was silent

@@ -1,6 +1,5 @@
 .banner {
-  position: absolute;
-  inset: 0.75rem 0.75rem auto;
+  grid-area: banner;
   display: flex;
   gap: 0.25rem;
   justify-content: space-between;
@@ -8,15 +7,16 @@
   pointer-events: none;
 }
 
-.title { position: static; flex: none; padding: 0.3rem 0.8rem; color: #fff3e0; }
+.title { flex: none; padding: 0.3rem 0.8rem; color: #fff3e0; }
 h1 { margin: 0; font: 500 2rem/1.1 var(--font-heading); letter-spacing: 0.01em; }
 .title p { margin: 0.25rem 0 0; font-size: 0.9rem; }
 
+/* It hangs below the banner, so that the card has all the room that's under the title. */
 .census {
-  position: static;
   display: grid;
   grid-template-columns: auto 9.5rem;
   gap: 0.3rem 0.8rem;
+  margin-bottom: -3rem;
   padding: 0.55rem 0.8rem;
   font-size: 0.8rem;
   font-variant-numeric: tabular-nums;
@@ -35,11 +35,18 @@ polyline { fill: none; stroke: var(--tone); stroke-width: 1.5; vector-effect: no
 
 @media (max-width: 820px), (max-height: 500px) {
   /* The hint may take two lines, so the census follows the title down. */
-  .banner { inset: 0.35rem 0.5rem auto; flex-direction: column; }
+  .banner { flex-direction: column; }
   .title { padding: 0.2rem 0.5rem; }
   h1 { font-size: 1.4rem; }
   .title p { font-size: 0.75rem; }
-  .census { display: block; padding: 0.2rem 0.6rem; font-size: 0.7rem; }
+  .census { display: block; margin: 0; padding: 0.2rem 0.6rem; font-size: 0.7rem; }
   ul { display: flex; gap: 0.6rem; }
   svg, .census p { display: none; }
+}
+
+/* In the shortest windows, the card needs the room that the census would take under the title. */
+@media (min-width: 560px) and (height < 360px) {
+  .banner { flex-direction: row; }
+  ul { display: block; }
+  li { line-height: 1.35; }
 }

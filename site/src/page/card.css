@@ -1,20 +1,21 @@
 .family {
-  bottom: 0.75rem;
-  left: 0.75rem;
-  display: grid;
+  grid-area: card;
+  place-self: end start;
+  display: flex;
+  flex-direction: column;
   gap: 0.55rem;
   width: 17.5rem;
-  max-height: calc(100% - 1.5rem);
+  max-height: 100%;
   overflow: hidden auto;
   padding: 0 0.8rem 0.75rem;
   font-size: 0.8rem;
   line-height: 1.3;
 }
 
-/* In a short window the close-up gives way, so that the card stays below the title. */
-.family :global(canvas) { width: calc(100% + 1.6rem); max-width: none; height: min(10.5rem, 100vh - var(--rest, 28rem)); margin: 0 -0.8rem; }
-.family:has(.record) { --rest: 30.7rem; }
+/* In a short window the close-up gives way, though it always holds the close button. */
+.family :global(canvas) { width: calc(100% + 1.6rem); max-width: none; height: 10.5rem; min-height: 2.6rem; margin: 0 -0.8rem; }
 .close { position: absolute; top: 0.3rem; right: 0.3rem; background: #08131c99; }
+@media (height < 600px) { .family { gap: 0.3rem; } }
 
 h2 { margin: 0; font: 600 1.1rem/1.2 var(--font-heading); }
 header p { margin: 0.15rem 0 0; min-height: 2.6em; color: #cfdbe0; }
@@ -41,35 +42,41 @@ footer button { flex: auto; padding-inline: 0.15rem; font-size: 0.78rem; }
 /* On a small screen the card is a strip above the toolbar, with the close-up beside the words. */
 @media (max-width: 820px), (max-height: 560px) {
   .family {
-    bottom: 4.3rem;
-    left: 0.5rem;
-    grid-template-columns: 7.5rem 1fr;
-    gap: 0.3rem 0.6rem;
-    width: min(26rem, 100% - 1rem);
-    max-height: calc(100% - 12.5rem);
+    display: grid;
+    grid-template:
+      "close-up header close"
+      "close-up father father"
+      "bars     bars   bars"
+      "footer   footer footer"
+      / min(7.5rem, 31vw) 1fr auto;
+    gap: 0 0.6rem;
+    width: min(26rem, 100%);
     padding: 0.5rem;
     font-size: 0.72rem;
   }
 
-  .family :global(canvas) { grid-row: 1 / 3; width: 100%; height: 7rem; margin: 0; border-radius: 8px; }
+  .family :global(canvas) { grid-area: close-up; width: 100%; height: 7rem; margin: 0; border-radius: 8px; }
+  .close { position: static; grid-area: close; place-self: start end; margin: -0.2rem -0.2rem 0 -0.4rem; }
+  header { grid-area: header; }
   h2 { font-size: 0.95rem; }
   .signs, .record { display: none; }
-  .brief:has(li) { display: flex; grid-area: 3 / 1 / 4 / 3; }
-  footer { grid-column: 1 / -1; }
+  .brief:has(li) { display: flex; grid-area: bars; }
+  .father { grid-area: father; }
+  footer { grid-area: footer; }
+  .father, .brief, footer { margin-top: 0.3rem; }
 }
 
-/* The zoom buttons sit lower in a narrow window, and the card stays below them. */
-@media (max-width: 440px) { .family { max-height: calc(100% - 13.4rem); } }
-@media (width < 360px) { .family { max-height: calc(100% - 14.4rem); } }
-
-/* A sideways phone has no height to spare, so the bars go beside the words. The card stops short of
-   the zoom buttons. */
+/* A sideways phone has no height to spare, so the bars go beside the words. */
 @media (min-width: 560px) and (max-height: 560px) {
   .family {
-    grid-template-columns: minmax(0, 7.5rem) minmax(14rem, 1fr);
-    width: min(36rem, 100% - 8rem);
-    max-height: none;
+    grid-template:
+      "close-up header close" auto
+      "close-up header bars" auto
+      "close-up father bars" 1fr
+      "footer   footer bars" auto
+      / minmax(0, 7.5rem) minmax(14rem, 1fr) auto;
+    width: min(36rem, 100%);
   }
 
-  .brief:has(li) { grid-area: 1 / 3 / 4; flex-direction: column; align-self: end; width: 6.4rem; }
+  .brief:has(li) { flex-direction: column; align-self: end; min-width: 6.4rem; margin: 0; white-space: nowrap; }
 }
