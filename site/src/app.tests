@@ -730,3 +730,19 @@ test "a browser that has no GPU is told so" {
   tab = open_tab("/")
   expect tab.texts(role(:alert)) == ["This page needs a browser that has WebGPU."]
 }
+
+// A test can only point at what's on top.
+test "with no GPU, the card doesn't hide the message that says so" {
+  set_time_limit(8m)
+  (width, height, device) =
+    each((800, 390, Device.mouse), (320, 568, :touch_screen), (844, 390, :touch_screen))
+  tab = open_blank_tab()
+  if device == :touch_screen { tab.add_touch_screen() }
+  tab.resize(width, height)
+  tab.visit("/")
+  expect tab.texts(role(:alert)) == ["This page needs a browser that has WebGPU."]
+  box = tab.bounding_box(role(:alert))
+  for x in [16.0, box.width / 2.0, box.width - 16.0] {
+    for y in [12.0, box.height - 12.0] { tab.point_at(role(:alert), x, y) }
+  }
+}
