@@ -3,9 +3,7 @@
 
 The letters are pale, so nothing that the forest draws, at any zoom or time of day, can be worse.
 """
-import shutil
 import sys
-import tempfile
 
 sys.dont_write_bytecode = True
 sys.path.insert(0, "test/lib")
@@ -23,12 +21,5 @@ scenes = {
     for tool, key in {"Ripen": "r", "Strip": "s", "Explore": "e", "Sow": "g"}.items()
 }
 
-with tempfile.TemporaryDirectory() as project:
-    shutil.copy("package.stet", project)
-    shutil.copytree("site/src", f"{project}/site/src")
-    for name in ["index.html", "style.css"]:
-        shutil.copy(f"site/{name}", f"{project}/site")
-    with open(f"{project}/site/style.css", "a") as styles:
-        styles.write(BACKDROP)
-
+with lettering.copy_of_page(BACKDROP) as project:
     lettering.check(project, scenes, 'tab.click("Pause")')

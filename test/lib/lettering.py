@@ -3,10 +3,13 @@
 A page test can read a canvas's own pixels, but not those of the text that lies over it.
 """
 import re
+import shutil
 import struct
 import subprocess
 import sys
+import tempfile
 import zlib
+from contextlib import contextmanager
 from pathlib import Path
 
 LEAST_CONTRAST = 4.5
@@ -28,21 +31,36 @@ def check(project, scenes, light_up):
         f'.map(box => "{name} is at {{box.x}} {{box.y}} {{box.width}} {{box.height}}")'
         for name, steps in scenes.items()
     ]
-    command = ["stet", "eval", "site/src/app.stet", "--for", "8m"]
-    run = subprocess.run(command, cwd=project, input="\n".join(lines), capture_output=True, text=True)
-    boxes = re.findall(r'"([\w-]+) is at ([\d. ]+)"', run.stdout)
-    if len(boxes) != len(scenes) * 2:
-        sys.exit(run.stdout + run.stderr)
-
     folder, contrasts = Path(project, "tmp/screenshots"), []
-    for k, (name, box) in enumerate(boxes):
-        box = [round(float(number)) for number in box.split()]
+    for k, (name, box) in enumerate(boxes_from(project, lines, len(scenes) * 2)):
         dark = luminances(folder / f"{name}-dark.png", *box)
         contrasts.append(worst_contrast(dark, luminances(folder / f"{name}.png", *box)))
         print(f"{name}, the {('title', 'hint')[k % 2]}: {contrasts[-1]:.1f} to 1")
 
     if min(contrasts) < LEAST_CONTRAST:
         sys.exit(f"The contrast has to be at least {LEAST_CONTRAST} to 1.")
+
+
+@contextmanager
+def copy_of_page(more_styles):
+    with tempfile.TemporaryDirectory() as project:
+        shutil.copy("package.stet", project)
+        shutil.copytree("site/src", f"{project}/site/src")
+        for name in ["index.html", "style.css"]:
+            shutil.copy(f"site/{name}", f"{project}/site")
+        with open(f"{project}/site/style.css", "a") as styles:
+            styles.write(more_styles)
+        yield project
+
+
+def boxes_from(project, lines, count):
+    """Runs the lines, which have to print "NAME is at X Y WIDTH HEIGHT" this many times."""
+    command = ["stet", "eval", "site/src/app.stet", "--for", "8m"]
+    run = subprocess.run(command, cwd=project, input="\n".join(lines), capture_output=True, text=True)
+    boxes = re.findall(r'"([\w-]+) is at ([-\d. ]+)"', run.stdout)
+    if len(boxes) != count:
+        sys.exit(run.stdout + run.stderr)
+    return [(name, [round(float(number)) for number in box.split()]) for name, box in boxes]
 
 
 def worst_contrast(dark, lit):
