@@ -194,6 +194,8 @@ runs from 0 to 100, and a bird is starving from 85.
   buttons are each inside it and cover no other, and none of their buttons covers words. Help, a
   notice or a tooltip may lie over them while it shows.
 - **On a touch screen, every button is at least 32 pixels each way.**
+- **With no WebGPU,** the message that says so shows whole in all those windows. It's opaque, and
+  may cover the panels.
 - **A double click is two touches, and a held key repeats.**
 
 ### Where the brief was silent

@@ -56,7 +56,10 @@ main {
   background: #08131cd9;
 }
 
-[role="alert"].panel { position: absolute; top: 40%; left: 50%; translate: -50%; }
+/* Nothing else says why there's no forest, so the message goes over the other panels. In a short
+   window it keeps to the left, clear of the card's close button. */
+[role="alert"].panel { position: absolute; z-index: 1; top: 40%; left: 50%; translate: -50%; background: #08131c; }
+@media (min-width: 560px) and (max-height: 560px) { [role="alert"].panel { left: 1rem; translate: none; } }
 
 #forest.tool-ripen, #forest.tool-strip, #forest.tool-sow { cursor: crosshair; }
 #forest.tool-explore { cursor: grab; }
