@@ -177,6 +177,26 @@ test "a finger that came down on the card's close-up doesn't press a button that
   expect tab.count(css(".family")) == 1
 }
 
+// ## The title and the census
+
+test "a click on the census or the title sows and strips nothing, and one on the sky sows" {
+  set_time_limit(8m)
+  tab = open_paused(1440, 900, :mouse)
+  before = fig_colors(tab)
+  for tool in ["Sow 3", "Strip"] {
+    tab.click(tool)
+    for at in [vec2(1250, 70), vec2(150, 40)] {
+      touch_at(tab, at, :mouse)
+      expect seeds_shown(tab) == 3
+    }
+  }
+
+  expect fig_colors(tab) == before
+  tab.click("Sow 3")
+  touch_at(tab, vec2(720, 40), :mouse)
+  expect seeds_shown(tab) == 2
+}
+
 // ## The keyboard
 
 // Steers the pointer by this many presses of Shift and an arrow, and touches what's there.
