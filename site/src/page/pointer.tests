@@ -1,8 +1,8 @@
 import shading { direction, round }
 import test_tabs { BoundingBox, BrowserTab, css, open_blank_tab, wait }
 import ../helpers {
-  color_of, fig_colors, figs_seen_on, forest_canvas, forsaken_tree, is_white, look, lookout_of,
-  nest_where, open_forest, open_paused, seeds_shown, settle, touch_at,
+  Device, color_of, fig_colors, figs_seen_on, forest_canvas, forsaken_tree, is_white, look,
+  lookout_of, nest_where, open_forest, open_paused, seeds_shown, settle, touch_at,
 }
 import ../life/dice { Dice }
 import ../life/forest { Forest }
@@ -195,6 +195,70 @@ test "a click on the census or the title sows and strips nothing, and one on the
   tab.click("Sow 3")
   touch_at(tab, vec2(720, 40), :mouse)
   expect seeds_shown(tab) == 2
+}
+
+fn drag(tab: BrowserTab, from: Vec2, to: Vec2, device: Device) {
+  if device == :touch_screen {
+    tab.finger_down(css("main"), F64(from.x), F64(from.y))
+    tab.finger_move(css("main"), F64(to.x), F64(to.y))
+    tab.finger_up()
+  } else {
+    tab.point_at(css("main"), F64(from.x), F64(from.y))
+    tab.pointer_down()
+    tab.point_at(css("main"), F64(to.x), F64(to.y))
+    tab.pointer_up()
+  }
+}
+
+test "with any tool, a click, tap or drag that begins on any panel does nothing to the forest" {
+  set_time_limit(8m)
+  (width, height, device) = each((1000, 625, Device.mouse), (390, 800, :touch_screen))
+  tab = open_paused(width, height, device)
+  tab.press("g")
+  before = (tab.texts(css(".panel")), fig_colors(tab))
+  var dice = Dice.new(width)
+  for tool in ["r", "s", "e", "g"] {
+    tab.press(tool)
+    for box in tab.bounding_boxes(css(".panel")) {
+      // No button is this near a panel's top edge, where a finger only just misses the forest.
+      at = vec2(F32(box.x + box.width * F64(dice.between(0.1, 0.9))), F32(box.y) + 2)
+      touch_at(tab, at, device)
+      drag(tab, at, vec2(F32(width) * 0.7, F32(height) * 0.5), device)
+    }
+  }
+
+  // This takes the mouse's ring off the forest.
+  tab.hover("Help")
+  expect (tab.texts(css(".panel")), fig_colors(tab)) == before
+}
+
+// Zooms in, drags the view, and reads the card of the family that's then in the middle.
+fn card_after_drag(tab: BrowserTab, from: Vec2, to: Vec2, device: Device) -> List<Text> {
+  for key in ["0", "+", "+", "+", "e"] { tab.press(key) }
+  drag(tab, from, to, device)
+  tab.press("t")
+  tab.texts(css(".family"))
+}
+
+test "a drag that begins between the title and the census carries on across either" {
+  set_time_limit(8m)
+  device = each(Device.all)
+  tab = open_forest(device: device)
+  (start, lower) = (vec2(520, 40), vec2(0, 100))
+  cards = [vec2(330, 50), vec2(900, 50)].map(end => {
+    card = card_after_drag(tab, start, end, device)
+    expect card == card_after_drag(tab, start + lower, end + lower, device)
+    card
+  })
+
+  expect cards[0] != cards[1]
+}
+
+test "the wheel zooms the forest over the title and the census too" {
+  set_time_limit(8m)
+  tab = open_forest()
+  tab.scroll_by(css(each(".title", ".census")), 0.0, -200.0)
+  expect tab.is_enabled("Zoom out")
 }
 
 // ## The keyboard
