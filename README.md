@@ -189,6 +189,9 @@ runs from 0 to 100, and a bird is starving from 85.
 - **One touch does one thing, to what was drawn under it when it began,** by finger as by mouse. A
   tap on the forest does just what a click there does, even beside a button, and presses nothing
   that opens under the finger.
+- **A click, tap or drag that begins on a panel does nothing to the forest.** The space between the
+  title and the census is forest, a drag from the forest carries on across them, and the wheel zooms
+  over them.
 - **The panels fit any window of at least 320 by 568, or 568 by 320,** at the browser's default font
   size, with a mouse or a touch screen. The title, the census, the card, the toolbar and the zoom
   buttons are each inside it and cover no other, and none of their buttons covers words. Help, a

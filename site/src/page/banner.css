@@ -7,6 +7,9 @@
   pointer-events: none;
 }
 
+/* The space between the two is forest, but a touch that begins on either does nothing. */
+.banner > * { pointer-events: auto; touch-action: none; -webkit-user-select: none; user-select: none; }
+
 .title { flex: none; padding: 0.3rem 0.8rem; color: #fff3e0; }
 h1 { margin: 0; font: 500 2rem/1.1 var(--font-heading); letter-spacing: 0.01em; }
 .title p { margin: 0.25rem 0 0; font-size: 0.9rem; }

@@ -2,6 +2,7 @@
 import ../life/census { Census }
 import ../life/forest { history_length }
 import ../life/stranglers { Stranglers }
+import ./pointer
 import ./session { Tool }
 import ./words
 
@@ -9,7 +10,7 @@ pub view Banner() {
   live now = Census.of(session.forest.ledger.families)
   live tally = session.forest.chronicle.tally
 
-  <div class="banner">
+  <div class="banner" on.contextmenu.prevent={} on.wheel.prevent={pointer.turn_wheel(event)}>
     <header class="panel title">
       <h1>"The Sealed Nursery"</h1>
       <p>{hint_for(session.tool, session.forest.stranglers)}</p>

@@ -63,6 +63,12 @@ pub fn cancel(event: PointerEvent) { @pointers.cancel(event) }
 
 pub fn leave() { @hover = none }
 
+// The wheel also turns over the title and the census, whose corner isn't the window's.
+pub fn turn_wheel(event: PointerEvent) {
+  in_window = PointerEvent { ..event, x: event.client_x, y: event.client_y }
+  session.follow(gestures.wheel(in_window, always_zooms: true))
+}
+
 pub fn steer(direction: Vec2) { @aim = aim_after(direction * key_stride) }
 
 pub fn click_by_key() {

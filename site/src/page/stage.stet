@@ -2,7 +2,6 @@
 import browser
 import gpu
 import graphics
-import extra/gestures
 import ../picture/cast { Cast }
 import ../picture/marks
 import ../picture/scene { Scene }
@@ -80,7 +79,7 @@ pub view Stage() {
     // listens to the mouse.
     on.mousedown={}
     on.contextmenu.prevent={}
-    on.wheel.prevent={session.follow(gestures.wheel(event, always_zooms: true))}
+    on.wheel.prevent={pointer.turn_wheel(event)}
   ></canvas>
   if @has_gpu == false {
     <p role="alert" class="panel">"This page needs a browser that has WebGPU."</p>
