@@ -2,8 +2,8 @@
 import shading { Vec2, direction }
 import test_tabs { BrowserTab, TestColor, css, open_blank_tab, wait }
 import ../helpers {
-  brightness, click_at, color_of, forest_canvas, hurry, look, open_forest, run_for, seeds_shown,
-  settle, sow_button,
+  brightness, click_at, color_of, forest_canvas, hurry, look, open_forest, open_paused, run_for,
+  seeds_shown, settle, sow_button, touch_at,
 }
 import ../life/hillside { Hillside }
 import ../picture/figs
@@ -246,6 +246,18 @@ test "Feed and h each give the family a handful while paused, and with no card h
   expect tab.screen() == screen
   click_at(tab, world.hillside.nest_trees[nest].hollow)
   expect tab.texts(css(".family")) == card
+}
+
+test "a mother who's fed as she breaks out is said to have made up her mind, and she leaves" {
+  set_time_limit(8m)
+  tab = open_paused(1440, 900, :mouse)
+  touch_at(tab, vec2(1034, 624), :mouse)
+  said: List<Text> = ["Breaking out", "Too little came. She has made up her mind to help."]
+  expect tab.texts(css(".family header > *")) == said and readings(tab)[0] == "11 of 15 needed"
+  for _ in 0..4 { tab.press("h") }
+  expect tab.texts(css(".family header > *")) == said and readings(tab)[0] == "31 of 15 needed"
+  run_for(tab, 4s)
+  expect tab.texts(css(".family h2")) == ["The mother is out"]
 }
 
 test "the tree that a handful came from and the hollow both ripple, and settle while paused" {
