@@ -123,6 +123,42 @@ test "a sealed mother does as the card says she will, however the figs come" (
   }
 }
 
+// Whether all that a line says of the present agrees with the figures that the card's bars show.
+fn agrees_with_bars(line: Str, family: Family) -> Bool {
+  evidence = family.evidence()
+  is_short = evidence.figs_delivered < evidence.figs_needed
+  is_hungry = evidence.worst_hunger >= family.mother.patience
+  can_fly = family.mother.feathers == 100
+  meanings: List<(Text, Bool)> = [
+    ("little is coming", is_short),
+    ("enough is coming", not is_short),
+    ("chicks are fed", not is_hungry),
+    ("chick is hungry", is_hungry),
+    ("can't leave", not can_fly),
+    ("could fly", can_fly),
+  ]
+
+  meanings.all(((phrase, is_so)) => is_so or not line.contains(phrase))
+}
+
+test "the card's words never contradict its bars, whenever the family is fed by hand" (
+  patience: Patience,
+  eggs: Clutch,
+  gap: u8,
+  figs_by_hand: u8,
+) {
+  var family = Family.new(patience), second = 0
+  family.seal_in(eggs)
+  while family.stage != :courting {
+    if second % (gap % 16 + 1) == 0 { _ = family.feed() }
+    var fed = copy family
+    for _ in 0..figs_by_hand % 32 { _ = fed.feed() }
+    expect agrees_with_bars(mothers_mind(fed), fed)
+    family.pass_second()
+    second += 1
+  }
+}
+
 test "a chick's growth is given as a share of the whole" {
   expect state_of(Chick { life: :nestling, growth: 50 }) == "Chick, 25% grown"
 }
