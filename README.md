@@ -182,6 +182,8 @@ runs from 0 to 100, and a bird is starving from 85.
 - **They're shared out as a parent's are,** one after another, and each eases hunger as much. They
   count among the figs of the last 20 seconds.
 - **It costs no seed,** and you may press as often as you like. With no card open, `h` does nothing.
+- **Feed can't keep a mother in once she has started on the wall.** If she's leaving to help, the
+  card says that she has made up her mind, however many figs have come since.
 - **Feeding one family changes no other,** and a forest that's never fed lives as it did before.
 
 ### Touches and panels

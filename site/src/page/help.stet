@@ -100,7 +100,7 @@ pub view Help() {
       "To help by hand, press Feed on a family's card. It takes 5 figs from the nearest fig tree "
       "that has any, and passes them through the slit at once, even while paused. They're shared out "
       "as a parent's are, and count among the figs that she judges by. It costs no seed, so press as "
-      "often as you like."
+      "often as you like. Feed can't keep her in once she has started on the wall."
     </p>
     <p>
       "You start with 3 seeds. A mother has stayed if, when she starts on the wall, she has a chick "

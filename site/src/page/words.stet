@@ -25,7 +25,7 @@ pub fn mothers_mind(family: Family) -> Str {
     _ if not family.chicks.any(chick => chick.is_in_nest()) => "No chick is left in the hollow."
     _ if family.is_brood_raised() => "Her chicks are grown, and ready to fly."
     :sealed => reason_for(family.verdict())
-    :breaking_out => "Too little is coming. She's going to help."
+    :breaking_out => "Too little came. She has made up her mind to help."
     :helping => "Two beaks bring figs, but nobody guards the chicks."
   }
 }

@@ -35,7 +35,7 @@ test "a poorly fed mother says why she leaves" {
     "Sealed in: Hunger is slowing her feathers. She can't leave yet.",
     "Sealed in: She could fly, but her chicks are fed, so she guards them.",
     "Sealed in: Too little is coming. Unless more comes now, she'll leave.",
-    "Breaking out: Too little is coming. She's going to help.",
+    "Breaking out: Too little came. She has made up her mind to help.",
     "The mother is out: Two beaks bring figs, but nobody guards the chicks.",
   ]
 }
