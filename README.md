@@ -131,7 +131,7 @@ runs from 0 to 100, and a bird is starving from 85.
   keyboard's pointer does what a click does, and the panels fit windows from 320 pixels wide. The
   hollow that's chosen to follow is in view and clear of them.
 - Feed and `h` feed the family on the card, and the tree and the hollow ripple. Sow slides the view
-  just when no mark shows and a slide would show one, and never zooms.
+  just when it's fully zoomed out, no mark shows and a slide would show one. It never zooms.
 - The title and the hint can be read over the sun, a glowing hollow and pure white. The scripts in
   test/ measure that from screenshots, and need Python.
 
@@ -164,7 +164,8 @@ runs from 0 to 100, and a bird is starving from 85.
   gives the seed back. If the strangler is grown, or you have no seed, the page says so.
 - **Where to sow.** Sow marks the crowns of the 10 nest trees whose hollows are farthest from any
   fig tree or sapling, as the birds reckon distance. If no mark is in view and clear of the panels
-  when you choose Sow, the view slides so that one is, where it can without zooming.
+  when you choose Sow, and the view is fully zoomed out, it slides so that one is, where it can
+  without zooming. Someone who has zoomed in means to sow there, so that view stays.
 - **Growing.** A sapling takes 60 seconds of the forest's time, and until then the birds, Ripen and
   Strip act as if it weren't there. Then it starts ripening, from no figs, and is a fig tree like
   any other for good. No bird is told of it. It never hides a hollow, a slit or a perch.
@@ -223,8 +224,8 @@ same forest, and trees can be touched while it's paused.
   eaten at once, so the close-up shows the ripple, and no fig on its way.
 - Feed never moves the view, even if the tree is out of sight. Holding `h` feeds again and again.
 - Sow slides the view in one step, and as little as it can, with some room around the mark if
-  there's any. A mark is in view when its whole ring is. It does so in any window and at any zoom,
-  and again if you choose Sow again, even if that takes the followed hollow out of sight.
+  there's any. A mark is in view when its whole ring is. It does so in any window, and again if you
+  choose Sow again, even if that takes the followed hollow out of sight.
 
 ## The code
 

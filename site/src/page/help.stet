@@ -111,7 +111,8 @@ pub view Help() {
       "Choose Sow and touch a nest tree's crown to sow a strangler fig, or touch a sapling to pull it "
       "up and get the seed back. After 60 seconds of the forest's time it's a fig tree like any "
       "other, for good, which the birds have to find for themselves. Sow rings the 10 trees whose "
-      "hollows are farthest from any fig tree or sapling, and slides the view to one if none shows."
+      "hollows are farthest from any fig tree or sapling. If none shows and you're fully zoomed "
+      "out, it slides the view to one."
     </p>
     <p>
       "To see whether it paid, a large screen's census says how many of the last 100 mothers stayed, "

@@ -54,12 +54,13 @@ pub fn zoom_by(magnify: F64) { @lookout.zoom_by(F32(magnify)) }
 
 // ## Touching trees
 
-// Sow brings one of its marks into view. Its hint may move the panels, so they're drawn first.
+// Sow brings one of its marks into view, unless the viewer has zoomed in, and so means to sow there.
+// Its hint may move the panels, so they're drawn first.
 pub action choose(chosen: Tool) {
   restart if running
 
   @tool = chosen
-  if chosen != :sow { return }
+  if chosen != :sow or @lookout.zoom > 1 { return }
   await next_draw()
   fit_window()
   @lookout = spotlight.slid_to_show(marks.places_to_sow(@forest), @lookout, panel_boxes())

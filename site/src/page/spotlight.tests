@@ -1,6 +1,6 @@
 import shading { black, direction, round }
-import test_tabs { BrowserTab, css, open_blank_tab }
-import ../helpers { forest_canvas, is_white, look, lookout_of }
+import test_tabs { BrowserTab, TestColor, css, open_blank_tab }
+import ../helpers { forest_canvas, is_white, look, lookout_of, open_paused }
 import ../life/dice { Dice }
 import ../life/hillside { NestTree }
 import ../picture/marks
@@ -180,4 +180,28 @@ test "Sow slides a phone's view to a mark that's behind no panel, and leaves a l
   lookout = slid_to_show(marks.places_to_sow(Forest.new(1)), first, panels)
   expect (lookout == first) == (width == 1440) and tab.is_disabled("Zoom out")
   expect is_any_seen(marks_drawn(tab, lookout), lookout, panels, 0)
+}
+
+// The colors of a few places across the window.
+fn picture(tab: BrowserTab, width: Int, height: Int) -> List<TestColor> {
+  look(tab)
+  List.filled_by(9, k => {
+    tab.color_at(forest_canvas, F64(width * (k + 1) / 10), F64(height * (k + 1) / 10))
+  })
+}
+
+test "Sow leaves a view that's zoomed in where it is, though no mark shows" with test_tabs {
+  set_time_limit(8m)
+  (width, height, presses) = each((1440, 900, 4), (390, 800, 1))
+  tab = open_paused(width, height, :mouse)
+  var lookout = lookout_of(width, height)
+  for _ in 0..presses {
+    tab.click("Zoom in")
+    lookout.zoom_by(2)
+  }
+
+  expect not is_any_seen(marks.places_to_sow(Forest.new(1)), lookout, [], 0)
+  before = picture(tab, width, height)
+  tab.click("Sow 3")
+  expect picture(tab, width, height) == before
 }
