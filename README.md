@@ -127,13 +127,17 @@ runs from 0 to 100, and a bird is starving from 85.
 - The picture shows each kind of thing where it should be, and the card and the census say what's
   so. site/src/app.tests reads the pixels, on a GPU that's drawn in software. The page hasn't been
   run on a real one.
-- The clock keeps its pace, a touch goes to what's drawn under it, a sweep misses no tree, the
-  keyboard's pointer does what a click does, and the panels fit windows from 320 pixels wide. The
-  hollow that's chosen to follow is in view and clear of them.
+- The clock keeps its pace, a touch goes to what's drawn under it, and a sweep misses no tree. A tap
+  and the keyboard's pointer do what a click does, and no touch on a panel reaches the forest.
+- The panels fit the windows that are named under "Touches and panels", and the hollow that's chosen
+  to follow is in view and clear of them. That's measured in Chromium, with an emulated touch
+  screen, and not on a real phone or with its fonts.
+- What the card says of a mother agrees with its bars, however she's fed.
 - Feed and `h` feed the family on the card, and the tree and the hollow ripple. Sow slides the view
   just when it's fully zoomed out, no mark shows and a slide would show one. It never zooms.
-- The title and the hint can be read over the sun, a glowing hollow and pure white. The scripts in
-  test/ measure that from screenshots, and need Python.
+- The title and the hint can be read over the sun, a glowing hollow and pure white, and nothing
+  hides the message about WebGPU or shows through it. The scripts in test/ measure those from
+  screenshots, and need Python.
 
 ### What the owner has settled
 
@@ -185,7 +189,10 @@ runs from 0 to 100, and a bird is starving from 85.
 - **It costs no seed,** and you may press as often as you like. With no card open, `h` does nothing.
 - **Feed can't keep a mother in once she has started on the wall.** If she's leaving to help, the
   card says that she has made up her mind, however many figs have come since.
-- **Feeding one family changes no other,** and a forest that's never fed lives as it did before.
+- **Feed doesn't refuse a family for being full.** It eats the whole handful, as it does a parent's
+  load.
+- **Feeding one family changes no other** at the moment of the press, and a forest that's never fed
+  lives as it did before.
 
 ### Touches and panels
 
@@ -220,8 +227,7 @@ same forest, and trees can be touched while it's paused.
   choose one that's hidden, and never moves the view.
 - If the nearest tree with figs has fewer than 5, Feed takes those that it has, and no other tree's.
 - Feed takes no fig if nobody is inside to eat it. The page says so, as when every tree is bare.
-- A family that isn't hungry still eats the whole handful, as it does a parent's load. The figs are
-  eaten at once, so the close-up shows the ripple, and no fig on its way.
+- A handful is eaten at once, so the close-up shows the ripple, and no fig on its way.
 - Feed never moves the view, even if the tree is out of sight. Holding `h` feeds again and again.
 - Sow slides the view in one step, and as little as it can, with some room around the mark if
   there's any. A mark is in view when its whole ring is. It does so in any window, and again if you
