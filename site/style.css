@@ -7,7 +7,7 @@
 html, body { margin: 0; height: 100%; overflow: hidden; background: #07141c; }
 #forest { position: absolute; inset: 0; width: 100%; height: 100%; touch-action: none; }
 
-/* Each panel has a cell of its own, so that whatever its size, it can't cover another. */
+/* Each panel has a cell of its own, so none has to know how large the others are. */
 main {
   position: fixed;
   inset: 0;
@@ -90,3 +90,4 @@ main {
 
 /* A notice goes over the sky, where it's in the way of no crown or button. */
 .toasts { --toasts-inset: 0 0.5rem auto auto; }
+@media (560px <= width <= 820px) and (height < 360px) { .zoom { margin-top: 1.75rem; } }

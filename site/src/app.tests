@@ -661,6 +661,18 @@ test "on a touch screen, the buttons of a notice and of Help are at least 32 pix
   expect smallest_button(tab) >= 32.0
 }
 
+test "in a small window, a notice covers none of the zoom buttons" {
+  set_time_limit(8m)
+  (tab, world) = (open_forest(device: each(Device.all)), Forest.new(1))
+  empty = nest_where(world, family => family.stage == :courting)
+  click_at(tab, world.hillside.nest_trees[empty].hollow)
+  tab.press("h")
+  for (width, height) in [(320, 568), (412, 800), (568, 320), (568, 360)] {
+    tab.resize(width, height)
+    expect not tab.bounding_box(css(".toast")).overlaps(tab.bounding_box(css(".zoom > *")))
+  }
+}
+
 test "on a touch screen the panels fit six windows, and the close button covers no word" {
   set_time_limit(8m)
   (tab, world) = (open_forest(device: :touch_screen), Forest.new(1))

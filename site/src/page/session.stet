@@ -54,8 +54,8 @@ pub fn zoom_by(magnify: F64) { @lookout.zoom_by(F32(magnify)) }
 
 // ## Touching trees
 
-// Sow brings one of its marks into view, unless the viewer has zoomed in, and so means to sow there.
-// Its hint may move the panels, so they're drawn first.
+// Sow brings one of its marks into view, unless the viewer has zoomed in to sow somewhere. Its
+// hint may move the panels, so they're drawn first.
 pub action choose(chosen: Tool) {
   restart if running
 
