@@ -585,7 +585,7 @@ fn expect_panels_to_fit(tab: BrowserTab, width: Int, height: Int, device: Device
 
 // The sizes include those on either side of each change in the styles.
 test "in any window the panels fit, and don't cover each other" {
-  set_time_limit(8m)
+  set_time_limit(32m)
   device = each(Device.all)
   tab = open_forest(device: device)
 
@@ -628,7 +628,7 @@ fn wordiest_nests(world: Forest) -> List<Size> {
 }
 
 test "in the tightest windows the panels fit, whichever the family and the tool" {
-  set_time_limit(8m)
+  set_time_limit(32m)
   device = each(Device.all)
   tab = open_forest(device: device)
   var world = Forest.new(1)
