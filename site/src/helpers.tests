@@ -99,7 +99,8 @@ pub fn fig_colors(tab: BrowserTab) -> List<TestColor> {
   (window, trees) = (tab.bounding_box(forest_canvas), Forest.new(1).hillside.fig_trees)
   lookout = lookout_of(window.width.to_int_clamped(), window.height.to_int_clamped())
   look(tab)
-  List.filled_by(trees.size * 2, k => figs.place_on(trees[k / 2], k / 2, k % 2))
+  places = List.filled_by(trees.size * 2, k => figs.place_on(trees[k / 2], k / 2, k % 2))
+  places
     .map(place => lookout.in_window(place))
     .filter(at => 0 < at.x < lookout.window.x - 1 and 0 < at.y < lookout.window.y - 1)
     .map(at => tab.color_at(forest_canvas, F64(at.x), F64(at.y)))
