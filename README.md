@@ -210,6 +210,8 @@ runs from 0 to 100, and a bird is starving from 85.
 - **With no WebGPU,** the message that says so shows whole in all those windows. It's opaque, and
   may cover the panels.
 - **A double click is two touches, and a held key repeats.**
+- **The keyboard's pointer touches the forest even behind a panel.**
+- **Ripen nearby and Strip nearby,** on the card, reach the five fig trees nearest to that hollow.
 
 ### Where the brief was silent
 
