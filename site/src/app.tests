@@ -1,11 +1,9 @@
 import shading { direction, vec2 }
-import test_tabs {
-  BoundingBox, BrowserTab, becomes_true, css, open_blank_tab, open_tab, role, wait,
-}
+import test_tabs { BoundingBox, BrowserTab, becomes_true, css, open_tab, role, wait }
 import ./helpers {
   Device, brightness, click_at, close_in_on, color_near, color_of, count_red, hurry, figs_seen_on,
   first_sun, forest_canvas, forsaken_tree, glow_in, is_black, is_inland, is_white, look, nest_where,
-  nests_of, open_forest, run_for, seeds_shown, settle,
+  nests_of, open_forest, open_page, run_for, seeds_shown, settle,
 }
 import ./life/chronicle { Record }
 import ./life/forest { Forest }
@@ -337,11 +335,8 @@ test "a father swallows a fig in the close-up of an empty hollow, and the card s
 
 test "stripping the trees near a family brings its mother out" {
   set_time_limit(8m)
-  tab = open_blank_tab()
-  tab.add_gpu()
-  tab.set_gpu_drawing(false)
+  tab = open_page(1280, 800)
   tab.set_frame_rate(4)
-  tab.visit("/")
   expect tab.texts(css(".family h2")) == ["Sealed in"]
   tab.click("Strip nearby")
   tab.click("Fast forward")
@@ -749,10 +744,7 @@ test "with no GPU, the card doesn't hide the message that says so" {
   set_time_limit(8m)
   (width, height, device) =
     each((800, 390, Device.mouse), (320, 568, :touch_screen), (844, 390, :touch_screen))
-  tab = open_blank_tab()
-  if device == :touch_screen { tab.add_touch_screen() }
-  tab.resize(width, height)
-  tab.visit("/")
+  tab = open_page(width, height, device: device, has_gpu: false)
   expect tab.texts(role(:alert)) == ["This page needs a browser that has WebGPU."]
   box = tab.bounding_box(role(:alert))
   for x in [16.0, box.width / 2.0, box.width - 16.0] {

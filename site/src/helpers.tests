@@ -11,21 +11,35 @@ pub const first_sun = vec2(1135, 96)
 
 pub type Device = mouse | touch_screen
 
-// The page is paused before its first tick, so its forest is the same as a new Forest.
-pub fn open_paused(width: Int, height: Int, device: Device) -> BrowserTab {
+// Time passes only on a page that has a GPU.
+pub fn open_page(
+  width: Int,
+  height: Int,
+  device: Device = :mouse,
+  has_gpu: Bool = true,
+) -> BrowserTab {
   tab = open_blank_tab(browser: device.name)
   if device == :touch_screen { tab.add_touch_screen() }
-  tab.add_gpu()
+  if has_gpu {
+    tab.add_gpu()
+    tab.set_gpu_drawing(false)
+  }
+
   tab.resize(width, height)
-  tab.set_gpu_drawing(false)
   tab.visit("/")
+  tab
+}
+
+// The page is paused before its first tick, so its forest is the same as a new Forest.
+pub fn open_paused(width: Int, height: Int, device: Device = :mouse) -> BrowserTab {
+  tab = open_page(width, height, device: device)
   tab.click("Pause")
   tab
 }
 
 // At this size the whole forest shows, at half a pixel to each of its units.
 pub fn open_forest(device: Device = :mouse) -> BrowserTab {
-  tab = open_paused(1000, 625, device)
+  tab = open_paused(1000, 625, device: device)
   tab.click("Close the card")
   tab
 }

@@ -1,8 +1,8 @@
 import shading { direction, round }
-import test_tabs { BoundingBox, BrowserTab, css, open_blank_tab, wait }
+import test_tabs { BoundingBox, BrowserTab, css, wait }
 import ../helpers {
   Device, color_of, fig_colors, figs_seen_on, forest_canvas, forsaken_tree, is_white, look,
-  lookout_of, nest_where, open_forest, open_paused, seeds_shown, settle, touch_at,
+  lookout_of, nest_where, open_forest, open_page, open_paused, seeds_shown, settle, touch_at,
 }
 import ../life/dice { Dice }
 import ../life/forest { Forest }
@@ -12,9 +12,7 @@ with test_tabs
 
 test "on a phone that's held sideways, a tap in the middle of a fig tree opens no card" {
   set_time_limit(8m)
-  tab = open_blank_tab()
-  tab.resize(667, 375)
-  tab.visit("/")
+  tab = open_page(667, 375, has_gpu: false)
   tab.click("Close the card")
 
   trees = Forest.new(1).hillside
@@ -72,7 +70,7 @@ test "a sweep touches the same trees however seldom the pointer is reported" {
 // ## A finger
 
 fn open_phone(width: Int, height: Int) -> BrowserTab {
-  tab = open_paused(width, height, :touch_screen)
+  tab = open_paused(width, height, device: :touch_screen)
   tab.tap("Close the card")
   wait(2s)
   tab
@@ -167,7 +165,7 @@ test "with any tool, a tap on the forest does just what a click does where the f
 
 test "a finger that came down on the card's close-up doesn't press a button that moves under it" {
   set_time_limit(8m)
-  tab = open_paused(1000, 800, :touch_screen)
+  tab = open_paused(1000, 800, device: :touch_screen)
   while tab.count(css(".signs li")) != 4 { tab.press("n") }
   close = tab.bounding_box("Close the card")
   while tab.count(css(".signs li")) != 6 { tab.press("n") }
@@ -181,7 +179,7 @@ test "a finger that came down on the card's close-up doesn't press a button that
 
 test "a click on the census or the title sows and strips nothing, and one on the sky sows" {
   set_time_limit(8m)
-  tab = open_paused(1440, 900, :mouse)
+  tab = open_paused(1440, 900)
   before = fig_colors(tab)
   for tool in ["Sow 3", "Strip"] {
     tab.click(tool)
@@ -213,7 +211,7 @@ fn drag(tab: BrowserTab, from: Vec2, to: Vec2, device: Device) {
 test "with any tool, a click, tap or drag that begins on any panel does nothing to the forest" {
   set_time_limit(8m)
   (width, height, device) = each((1000, 625, Device.mouse), (390, 800, :touch_screen))
-  tab = open_paused(width, height, device)
+  tab = open_paused(width, height, device: device)
   tab.press("g")
   before = (tab.texts(css(".panel")), fig_colors(tab))
   var dice = Dice.new(width)
@@ -297,17 +295,11 @@ test "the keyboard alone can ripen one tree, and follow a mother who's out" {
   expect tab.texts(css(".family h2")) == ["The mother is out"]
 }
 
-fn open_small_page() -> BrowserTab {
-  tab = open_blank_tab()
-  tab.resize(1000, 624)
-  tab.visit("/")
-  tab.click("Close the card")
-  tab
-}
-
 test "with any tool, the keys open the card that a click in the same place does" {
   set_time_limit(8m)
-  (clicked, keyed) = (open_small_page(), open_small_page())
+  clicked = open_page(1000, 624, has_gpu: false)
+  keyed = open_page(1000, 624, has_gpu: false)
+  for tab in [clicked, keyed] { tab.click("Close the card") }
   var at = (0, 0), cards = List<List<Text>>()
   for k in 0..16 {
     // The places zigzag from edge to edge, between the panels.

@@ -1,9 +1,9 @@
 // Sowing and feeding, as the viewer does them on the page.
 import shading { Vec2, direction }
-import test_tabs { BrowserTab, TestColor, css, open_blank_tab, wait }
+import test_tabs { BrowserTab, TestColor, css, wait }
 import ../helpers {
-  brightness, click_at, color_of, forest_canvas, hurry, look, open_forest, open_paused, run_for,
-  seeds_shown, settle, sow_button, touch_at,
+  brightness, click_at, color_of, forest_canvas, hurry, look, open_forest, open_page, open_paused,
+  run_for, seeds_shown, settle, sow_button, touch_at,
 }
 import ../life/hillside { Hillside }
 import ../picture/figs
@@ -200,9 +200,7 @@ test "Ripen on a sapling's crown ripens the wild tree that it would with no sapl
 test "on a phone all four tools can be pressed, and the seeds in hand can be read" {
   set_time_limit(8m)
   (width, height) = each((390, 800), (320, 568), (800, 390))
-  tab = open_blank_tab()
-  tab.resize(width, height)
-  tab.visit("/")
+  tab = open_page(width, height, has_gpu: false)
   toolbar = tab.bounding_box(css(".toolbar"))
   for tool in ["Strip", "Explore", "Sow 3", "Ripen"] {
     tab.click(tool)
@@ -250,7 +248,7 @@ test "Feed and h each give the family a handful while paused, and with no card h
 
 test "a mother who's fed as she breaks out is said to have made up her mind, and she leaves" {
   set_time_limit(8m)
-  tab = open_paused(1440, 900, :mouse)
+  tab = open_paused(1440, 900)
   touch_at(tab, vec2(1034, 624), :mouse)
   said: List<Text> = ["Breaking out", "Too little came. She has made up her mind to help."]
   expect tab.texts(css(".family header > *")) == said and readings(tab)[0] == "11 of 15 needed"
@@ -314,9 +312,7 @@ test "Feed says why it gave nothing, to an empty hollow or from a bare forest" {
 test "in any window the card's four buttons can each be read and pressed" {
   set_time_limit(8m)
   (width, height) = each((1440, 900), (390, 800), (320, 568), (800, 390))
-  tab = open_blank_tab()
-  tab.resize(width, height)
-  tab.visit("/")
+  tab = open_page(width, height, has_gpu: false)
   labels: List<Text> = ["Feed", "Ripen nearby", "Strip nearby", "Next"]
   expect tab.texts(css(".family footer button")) == labels
   row = tab.bounding_box(css(".family footer"))

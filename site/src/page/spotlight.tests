@@ -1,6 +1,6 @@
 import shading { black, direction, round }
-import test_tabs { BrowserTab, TestColor, css, open_blank_tab }
-import ../helpers { forest_canvas, is_white, look, lookout_of, open_paused }
+import test_tabs { BrowserTab, TestColor, css }
+import ../helpers { forest_canvas, is_white, look, lookout_of, open_page, open_paused }
 import ../life/dice { Dice }
 import ../life/hillside { NestTree }
 import ../picture/marks
@@ -64,13 +64,7 @@ test "on a phone, the first family's hollow and each next one's are behind no pa
     with test_tabs {
   set_time_limit(8m)
   (width, height) = each((390, 800), (320, 568), (800, 390))
-  tab = open_blank_tab()
-  tab.add_gpu()
-  tab.resize(width, height)
-  tab.set_gpu_drawing(false)
-  tab.visit("/")
-  tab.click("Pause")
-
+  tab = open_paused(width, height)
   var followed = List<Rect>()
   for _ in 0..3 {
     hollow = ringed_hollow(tab, Forest.new(1).hillside.nest_trees, lookout_of(width, height))
@@ -166,11 +160,7 @@ test "Sow slides a phone's view to a mark that's behind no panel, and leaves a l
     with test_tabs {
   set_time_limit(8m)
   (width, height) = each((390, 800), (320, 568), (1440, 900))
-  tab = open_blank_tab()
-  tab.add_gpu()
-  tab.resize(width, height)
-  tab.set_gpu_drawing(false)
-  tab.visit("/")
+  tab = open_page(width, height)
   tab.click("Sow 3")
   tab.click("Pause")
 
@@ -193,7 +183,7 @@ fn picture(tab: BrowserTab, width: Int, height: Int) -> List<TestColor> {
 test "Sow leaves a view that's zoomed in where it is, though no mark shows" with test_tabs {
   set_time_limit(8m)
   (width, height, presses) = each((1440, 900, 4), (390, 800, 1))
-  tab = open_paused(width, height, :mouse)
+  tab = open_paused(width, height)
   var lookout = lookout_of(width, height)
   for _ in 0..presses {
     tab.click("Zoom in")
