@@ -1,9 +1,10 @@
 import shading { direction, vec2 }
 import test_tabs { BoundingBox, BrowserTab, becomes_true, css, open_tab, role, wait }
 import ./helpers {
-  Device, brightness, click_at, close_in_on, color_near, color_of, count_red, hurry, figs_seen_on,
-  first_sun, forest_canvas, forsaken_tree, glow_in, is_black, is_inland, is_white, look, nest_where,
-  nests_of, open_forest, open_page, run_for, seeds_shown, settle,
+  Device, brightness, close_in_on, color_near, color_of, count_red, drag, figs_seen_on, first_sun,
+  forest_canvas, forsaken_tree, glow_in, hurry, is_black, is_inland, is_white, look,
+  move_mouse_away, nest_where, nests_of, open_card, open_forest, open_page, pixel_of, run_for,
+  seeds_shown, settle, strip_every_tree, touch_at,
 }
 import ./life/chronicle { Record }
 import ./life/forest { Forest }
@@ -112,14 +113,7 @@ test "hollows turn red when the whole forest has been stripped" {
   places = world.hillside.nest_trees[200..260].map(tree => tree.place(2, -11))
   expect count_red(look(tab), places) == 0
 
-  tab.click("Strip")
-  tab.point_at(forest_canvas, 500.0, 300.0)
-  tab.pointer_down()
-  for tree in world.hillside.fig_trees {
-    tab.point_at(forest_canvas, F64(tree.crown.x) / 2.0, F64(tree.crown.y) / 2.0)
-  }
-
-  tab.pointer_up()
+  strip_every_tree(tab, world)
   hurry(tab, 56s)
   expect count_red(look(tab), places) > 20
 }
@@ -197,15 +191,12 @@ test "a click ripens a bare tree, and a drag strips it again" {
   bare = world.ledger.crops[..35].find_last_where(crop => crop == 0) else panic("no tree is bare")
   crown = world.hillside.fig_trees[bare].crown
   expect figs_seen_on(look(tab), world, bare) == 0
-  click_at(tab, crown)
+  touch_at(tab, pixel_of(crown))
   run_for(tab, 1700ms)
   expect figs_seen_on(look(tab), world, bare) >= 6
 
   tab.click("Strip")
-  tab.point_at(forest_canvas, 500.0, 300.0)
-  tab.pointer_down()
-  tab.point_at(forest_canvas, F64(crown.x) / 2.0, F64(crown.y) / 2.0)
-  tab.pointer_up()
+  drag(tab, [vec2(500, 300), pixel_of(crown)])
   run_for(tab, 2s)
   expect figs_seen_on(look(tab), world, bare) <= 1
 }
@@ -214,11 +205,11 @@ test "a tree that's stripped while the forest is paused loses its figs" {
   set_time_limit(8m)
   (tab, world) = (open_forest(), Forest.new(1))
   tree = forsaken_tree(world)
-  click_at(tab, world.hillside.fig_trees[tree].crown)
+  touch_at(tab, pixel_of(world.hillside.fig_trees[tree].crown))
   settle(tab)
   expect figs_seen_on(look(tab), world, tree) >= 6
   tab.click("Strip")
-  click_at(tab, world.hillside.fig_trees[tree].crown)
+  touch_at(tab, pixel_of(world.hillside.fig_trees[tree].crown))
   settle(tab)
   expect figs_seen_on(look(tab), world, tree) == 0
 }
@@ -236,11 +227,10 @@ test "while it's paused, touches that leave a tree as it was leave the picture a
   for tools in rounds {
     for tool in tools {
       tab.click(tool)
-      click_at(tab, tree.crown)
+      touch_at(tab, pixel_of(tree.crown))
     }
 
-    // This takes the pointer's ring off the tree.
-    tab.hover("Help")
+    move_mouse_away(tab)
     settle(tab)
     look(tab)
     expect places.map(at => color_of(tab, at)) == before
@@ -255,7 +245,7 @@ test "a click on a hollow opens a card with its close-up, and with what each par
   })
 
   (family, tree) = (world.ledger.families[nest], world.hillside.nest_trees[nest])
-  click_at(tab, tree.hollow)
+  open_card(tab, world, nest)
   expect tab.texts(css(".family header > *"))
     == ["Sealed in", "She can't leave until her feathers have regrown."]
   expect tab.texts(css(".signs .reading"))[..3] == [
@@ -285,7 +275,7 @@ test "the card sets what an absent father last heard beside what there is to hea
     is_gathering and is_clamoring and beak.heard == :calling and is_inland(world, nest)
   }) else panic("no father is behind the news")
 
-  click_at(tab, world.hillside.nest_trees[nest].hollow)
+  open_card(tab, world, nest)
   seconds = (world.time - world.birds[father_of(nest)].listened_at).to_int_clamped()
   expect seconds > 0
   expect tab.texts(css(".father dd"))
@@ -300,7 +290,7 @@ test "no bar is red while too few figs have come but no chick is hungry" {
     family.stage == :sealed and is_short and 0 < family.worst_hunger() < 30
   })
 
-  click_at(tab, world.hillside.nest_trees[nest].hollow)
+  open_card(tab, world, nest)
   expect tab.has_text(css(".signs"), "Figs in the last 20 s")
   expect tab.texts(css(".signs .bad")) == []
 }
@@ -325,7 +315,7 @@ test "a father swallows a fig in the close-up of an empty hollow, and the card s
   }) else panic("no father is eating")
 
   tree = world.hillside.nest_trees[nest]
-  click_at(tab, tree.hollow)
+  open_card(tab, world, nest)
   expect tab.texts(css(".father dd"))[0] == "is eating what he brought"
   expect fig_by_fathers_bill(tab, tree.facing) >= 2
   run_for(tab, 3500ms)
@@ -404,7 +394,7 @@ test "a large card gives its nest's record, once there's something to count" {
   record = Record { broods: 2, stayed: 1, fledged: 5, lost: 1 }
   nest = world.chronicle.records.find(record) else panic("no nest has that record")
 
-  click_at(tab, world.hillside.nest_trees[nest].hollow)
+  open_card(tab, world, nest)
   tab.resize(1440, 900)
   expect tab.count(css(".family")) == 1 and tab.count(css(".record")) == 0
   hurry(tab, 295s)
@@ -419,10 +409,7 @@ test "zooming in enlarges the middle, and a drag slides the forest" {
   tab = open_forest()
   tab.click("Explore")
   tab.click("Zoom in")
-  tab.point_at(forest_canvas, 700.0, 150.0)
-  tab.pointer_down()
-  tab.point_at(forest_canvas, 500.0, 550.0)
-  tab.pointer_up()
+  drag(tab, [vec2(700, 150), vec2(500, 550)])
   look(tab)
 
   // The drag stops at the top edge, so the window's corner is at (700, 0) in the forest.
@@ -434,7 +421,7 @@ test "two fingers zoom the forest, and don't strip it" {
   set_time_limit(8m)
   (tab, world) = (open_forest(), Forest.new(1))
   ripe = world.ledger.crops.find_last_where(crop => crop > 100) else panic("no tree is ripe")
-  crown = world.hillside.fig_trees[ripe].crown / 2
+  crown = pixel_of(world.hillside.fig_trees[ripe].crown)
   (x, y) = (F64(crown.x), F64(crown.y))
   tab.click("Strip")
   tab.finger_down(forest_canvas, x, y, finger: 1)
@@ -474,7 +461,7 @@ test "the forest's clock runs at four times the pace when hurried, and stops whe
     gain == 56 and is_inland(world, nest)
   }) else panic("no mother stays well fed")
 
-  click_at(tab, world.hillside.nest_trees[nest].hollow)
+  open_card(tab, world, nest)
   start = feathers_on_card(tab)
   wait(3s)
   expect feathers_on_card(tab) == start
@@ -632,7 +619,7 @@ test "in the tightest windows the panels fit, whichever the family and the tool"
   nests = wordiest_nests(world)
   expect nests.size >= 8 and seeds_shown(tab) >= 10
   for nest in nests {
-    click_at(tab, world.hillside.nest_trees[nest].hollow)
+    open_card(tab, world, nest)
     for tool in ["g", "r", "s", "e"] {
       tab.resize(1000, 625)
       tab.press(tool)
@@ -650,7 +637,7 @@ test "on a touch screen, the buttons of a notice and of Help are at least 32 pix
   set_time_limit(8m)
   (tab, world) = (open_forest(device: :touch_screen), Forest.new(1))
   empty = nest_where(world, family => family.stage == :courting)
-  click_at(tab, world.hillside.nest_trees[empty].hollow)
+  open_card(tab, world, empty)
   for key in ["h", "?"] { tab.press(key) }
   expect tab.count(css(".toast")) == 1 and tab.count(role(:dialog)) == 1
   expect smallest_button(tab) >= 32.0
@@ -660,7 +647,7 @@ test "in a small window, a notice covers none of the zoom buttons" {
   set_time_limit(8m)
   (tab, world) = (open_forest(device: each(Device.all)), Forest.new(1))
   empty = nest_where(world, family => family.stage == :courting)
-  click_at(tab, world.hillside.nest_trees[empty].hollow)
+  open_card(tab, world, empty)
   tab.press("h")
   for (width, height) in [(320, 568), (412, 800), (568, 320), (568, 360)] {
     tab.resize(width, height)
@@ -677,7 +664,7 @@ test "on a touch screen the panels fit six windows, and the close button covers 
       and family.chicks[0].is_nestling()
       and words.mothers_mind(family) == "She can't leave until her feathers have regrown.",
   )
-  click_at(tab, world.hillside.nest_trees[nest].hollow)
+  open_card(tab, world, nest)
   for (key, time) in [("r", 0s), ("g", 0s), ("g", 400s)] {
     if time > 0s { hurry(tab, time) }
     tab.press(key)
@@ -699,7 +686,7 @@ test "on a phone the card shows her feathers, the figs and her hungriest chick" 
   })
 
   family = world.ledger.families[nest]
-  click_at(tab, world.hillside.nest_trees[nest].hollow)
+  open_card(tab, world, nest)
   (width, height) = each((390, 800), (320, 568), (800, 390))
   expect_panels_to_fit(tab, width, height, :mouse)
   expect tab.texts(css(".family li")) == [

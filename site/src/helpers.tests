@@ -7,6 +7,7 @@ import ./picture/figs
 import ./rules/family { Family }
 
 pub const forest_canvas = css("#forest")
+pub const whole_page = css("main")
 pub const first_sun = vec2(1135, 96)
 
 pub type Device = mouse | touch_screen
@@ -44,18 +45,43 @@ pub fn open_forest(device: Device = :mouse) -> BrowserTab {
   tab
 }
 
-// Clicks or taps a place in the window, whatever is there.
-pub fn touch_at(tab: BrowserTab, at: Vec2, device: Device) {
-  (x, y) = (F64(at.x), F64(at.y))
-  if device == :touch_screen {
-    tab.finger_down(css("main"), x, y)
-    tab.finger_up()
-  } else {
-    tab.point_at(css("main"), x, y)
-    tab.pointer_down()
-    tab.pointer_up()
+// Where a place in the forest is in `open_forest`'s window.
+pub fn pixel_of(place: Vec2) -> Vec2 { place / 2 }
+
+// Presses at the path's first pixel, moves through the rest, and lifts. The test fails if it
+// begins on anything but `target`.
+pub fn drag(tab: BrowserTab, path: [Vec2], device: Device = :mouse, target: Str = forest_canvas) {
+  for k, at in path {
+    (x, y) = (F64(at.x), F64(at.y))
+    if device == :mouse {
+      tab.point_at(target, x, y)
+      if k == 0 { tab.pointer_down() }
+    } else if k == 0 {
+      tab.finger_down(target, x, y)
+    } else {
+      tab.finger_move(target, x, y)
+    }
   }
+
+  if device == :mouse { tab.pointer_up() } else { tab.finger_up() }
 }
+
+// Clicks or taps one of the window's pixels.
+pub fn touch_at(tab: BrowserTab, at: Vec2, device: Device = :mouse, target: Str = forest_canvas) {
+  drag(tab, [at], device: device, target: target)
+}
+
+pub fn open_card(tab: BrowserTab, world: Forest, nest: Size) {
+  touch_at(tab, pixel_of(world.hillside.nest_trees[nest].hollow))
+}
+
+pub fn strip_every_tree(tab: BrowserTab, world: Forest) {
+  tab.click("Strip")
+  drag(tab, [vec2(500, 300)] + world.hillside.fig_trees.map(tree => pixel_of(tree.crown)))
+}
+
+// This takes the mouse's ring off the forest.
+pub fn move_mouse_away(tab: BrowserTab) { tab.hover("Help") }
 
 // The GPU is drawn in software, so it's only turned on for the frames that a test looks at.
 pub fn look(tab: BrowserTab) -> ignorable BrowserTab {
@@ -125,13 +151,7 @@ pub fn close_in_on(tab: BrowserTab, place: Vec2, tool: Str = "Explore") {
   tab.click(tool)
   for _ in 0..3 { tab.click("Zoom in") }
   end = vec2(500, 312) + (vec2(1000, 625) - place) / 2
-  for _ in 0..8 {
-    tab.point_at(forest_canvas, 500.0, 312.0)
-    tab.pointer_down()
-    tab.point_at(forest_canvas, F64(end.x), F64(end.y))
-    tab.pointer_up()
-  }
-
+  for _ in 0..8 { drag(tab, [vec2(500, 312), end]) }
   look(tab)
 }
 
@@ -144,12 +164,6 @@ pub fn color_near(tab: BrowserTab, middle: Vec2, at: Vec2) -> TestColor {
 pub fn is_black(color: TestColor) -> Bool { brightness(color) < 150 }
 
 pub fn is_white(color: TestColor) -> Bool { min(color.r, color.b) > 190 }
-
-pub fn click_at(tab: BrowserTab, place: Vec2) {
-  tab.point_at(forest_canvas, F64(place.x) / 2.0, F64(place.y) / 2.0)
-  tab.pointer_down()
-  tab.pointer_up()
-}
 
 // How many of a tree's first twelve figs show where they would hang.
 pub fn figs_seen_on(tab: BrowserTab, world: Forest, number: Size) -> Int {

@@ -1,8 +1,9 @@
 import shading { direction, round }
 import test_tabs { BoundingBox, BrowserTab, css, wait }
 import ../helpers {
-  Device, color_of, fig_colors, figs_seen_on, forest_canvas, forsaken_tree, is_white, look,
-  lookout_of, nest_where, open_forest, open_page, open_paused, seeds_shown, settle, touch_at,
+  Device, color_of, drag, fig_colors, figs_seen_on, forest_canvas, forsaken_tree, is_white, look,
+  lookout_of, move_mouse_away, nest_where, open_forest, open_page, open_paused, pixel_of,
+  seeds_shown, settle, touch_at, whole_page,
 }
 import ../life/dice { Dice }
 import ../life/forest { Forest }
@@ -19,26 +20,8 @@ test "on a phone that's held sideways, a tap in the middle of a fig tree opens n
   crowded = trees.fig_trees.min_by(
     tree => (trees.nest_trees[trees.nests_around(tree.crown)[0]].hollow - tree.crown).length()
   ) else panic("there's no fig tree")
-  var lookout = Lookout.new()
-  lookout.resize(vec2(667, 375))
-  at = (crowded.crown - lookout.camera().top_left) / lookout.pixel()
-  tab.point_at(forest_canvas, F64(at.x), F64(at.y))
-  tab.pointer_down()
-  tab.pointer_up()
+  touch_at(tab, lookout_of(667, 375).in_window(crowded.crown))
   expect tab.count(css(".family")) == 0
-}
-
-// Drags in a straight line between two places in the forest, in this many moves of the pointer.
-fn sweep(tab: BrowserTab, from: Vec2, to: Vec2, moves: Int) {
-  for k in 0..=moves {
-    at = from.mix(to, F32(k) / F32(moves)) / 2
-    tab.point_at(forest_canvas, F64(at.x), F64(at.y))
-    if k == 0 { tab.pointer_down() }
-  }
-
-  tab.pointer_up()
-  settle(tab)
-  look(tab)
 }
 
 test "a quick sweep ripens the tree that it starts on" {
@@ -46,15 +29,19 @@ test "a quick sweep ripens the tree that it starts on" {
   (tab, world) = (open_forest(), Forest.new(1))
   tree = forsaken_tree(world)
   crown = world.hillside.fig_trees[tree].crown
-  sweep(tab, crown, crown - vec2(500, 200), 1)
-  expect figs_seen_on(tab, world, tree) >= 6
+  drag(tab, [crown, crown - vec2(500, 200)].map(pixel_of))
+  settle(tab)
+  expect figs_seen_on(look(tab), world, tree) >= 6
 }
 
 // The color of each crown, once a new forest has been swept from corner to corner.
 fn crowns_after_sweep(tool: Str, moves: Int) -> List<(Int, Int, Int)> {
   tab = open_forest()
   tab.click(tool)
-  sweep(tab, vec2(150, 1000), vec2(1850, 400), moves)
+  (from, to) = (vec2(75, 500), vec2(925, 200))
+  drag(tab, List.filled_by(moves + 1, k => from.mix(to, F32(k) / F32(moves))))
+  settle(tab)
+  look(tab)
   colors = Forest.new(1).hillside.fig_trees.map(tree => color_of(tab, tree.crown))
   tab.close()
   colors.map(color => (color.r, color.g, color.b))
@@ -81,8 +68,8 @@ fn readings(tab: BrowserTab) -> List<Text> { tab.texts(css(".brief .reading")) }
 test "a tap on a hollow strips no tree, though Strip nearby opens under the finger" {
   set_time_limit(8m)
   (tapped, clicked) = (open_phone(390, 800), open_phone(390, 800))
-  touch_at(tapped, vec2(232, 718), :touch_screen)
-  touch_at(clicked, vec2(232, 718), :mouse)
+  touch_at(tapped, vec2(232, 718), device: :touch_screen)
+  touch_at(clicked, vec2(232, 718))
   expect tapped.texts(css(".family h2")) == ["Sealed in"]
   expect readings(tapped)[..2] == ["26%", "0 of 4 needed"]
   expect fig_colors(tapped) == fig_colors(clicked)
@@ -91,7 +78,7 @@ test "a tap on a hollow strips no tree, though Strip nearby opens under the fing
 test "a tap on a hollow leaves its card open, though the close button opens under the finger" {
   set_time_limit(8m)
   tab = open_phone(390, 800)
-  touch_at(tab, vec2(371, 548), :touch_screen)
+  touch_at(tab, vec2(371, 548), device: :touch_screen)
   expect tab.texts(css(".family h2")) == ["The mother is out"]
   expect readings(tab)[1] == "9 of 14 needed"
 }
@@ -99,7 +86,7 @@ test "a tap on a hollow leaves its card open, though the close button opens unde
 test "a tap on a hollow feeds nobody, and the next tap, on Feed, does" {
   set_time_limit(8m)
   tab = open_phone(844, 390)
-  touch_at(tab, vec2(23, 300), :touch_screen)
+  touch_at(tab, vec2(23, 300), device: :touch_screen)
   expect readings(tab) == ["77%", "3 of 5 needed", "hunger 18"]
   wait(1s)
   tab.tap("Feed")
@@ -109,7 +96,7 @@ test "a tap on a hollow feeds nobody, and the next tap, on Feed, does" {
 test "a tap on a hollow follows that family, though Next opens under the finger" {
   set_time_limit(8m)
   tab = open_phone(844, 390)
-  touch_at(tab, vec2(452, 280), :touch_screen)
+  touch_at(tab, vec2(452, 280), device: :touch_screen)
   expect readings(tab)[..2] == ["46%", "6 of 5 needed"]
 }
 
@@ -147,18 +134,15 @@ test "with any tool, a tap on the forest does just what a click does where the f
     for tab in [tapped, clicked] { tab.press(tool) }
     for at in draw_places(tapped, lookout_of(width, height), edit dice) {
       rolled = at + direction(dice.between(0, 6.3)) * 8
-      tapped.finger_down(css("main"), F64(at.x), F64(at.y))
-      tapped.finger_move(css("main"), F64(rolled.x), F64(rolled.y))
-      tapped.finger_up()
-      touch_at(clicked, at, :mouse)
+      drag(tapped, [at, rolled], device: :touch_screen)
+      touch_at(clicked, at)
       expect (tool, at, tapped.screen()) == (tool, at, clicked.screen())
       if tapped.count(css(".family")) == 0 { continue }
       for tab in [tapped, clicked] { tab.press_in("Close the card", "enter") }
     }
   }
 
-  // This takes the mouse's ring off the forest.
-  clicked.hover("Help")
+  move_mouse_away(clicked)
   for tab in [tapped, clicked] { settle(tab) }
   expect fig_colors(tapped) == fig_colors(clicked)
 }
@@ -169,7 +153,7 @@ test "a finger that came down on the card's close-up doesn't press a button that
   while tab.count(css(".signs li")) != 4 { tab.press("n") }
   close = tab.bounding_box("Close the card")
   while tab.count(css(".signs li")) != 6 { tab.press("n") }
-  tab.finger_down(css("main"), close.x + 18.0, close.y + 18.0)
+  tab.finger_down(whole_page, close.x + 18.0, close.y + 18.0)
   while tab.count(css(".signs li")) != 4 { tab.press("n") }
   tab.finger_up()
   expect tab.count(css(".family")) == 1
@@ -184,28 +168,15 @@ test "a click on the census or the title sows and strips nothing, and one on the
   for tool in ["Sow 3", "Strip"] {
     tab.click(tool)
     for at in [vec2(1250, 70), vec2(150, 40)] {
-      touch_at(tab, at, :mouse)
+      touch_at(tab, at, target: whole_page)
       expect seeds_shown(tab) == 3
     }
   }
 
   expect fig_colors(tab) == before
   tab.click("Sow 3")
-  touch_at(tab, vec2(720, 40), :mouse)
+  touch_at(tab, vec2(720, 40))
   expect seeds_shown(tab) == 2
-}
-
-fn drag(tab: BrowserTab, from: Vec2, to: Vec2, device: Device) {
-  if device == :touch_screen {
-    tab.finger_down(css("main"), F64(from.x), F64(from.y))
-    tab.finger_move(css("main"), F64(to.x), F64(to.y))
-    tab.finger_up()
-  } else {
-    tab.point_at(css("main"), F64(from.x), F64(from.y))
-    tab.pointer_down()
-    tab.point_at(css("main"), F64(to.x), F64(to.y))
-    tab.pointer_up()
-  }
 }
 
 test "with any tool, a click, tap or drag that begins on any panel does nothing to the forest" {
@@ -220,20 +191,20 @@ test "with any tool, a click, tap or drag that begins on any panel does nothing 
     for box in tab.bounding_boxes(css(".panel")) {
       // No button is this near a panel's top edge, where a finger only just misses the forest.
       at = vec2(F32(box.x + box.width * F64(dice.between(0.1, 0.9))), F32(box.y) + 2)
-      touch_at(tab, at, device)
-      drag(tab, at, vec2(F32(width) * 0.7, F32(height) * 0.5), device)
+      on_forest = vec2(F32(width) * 0.7, F32(height) * 0.5)
+      touch_at(tab, at, device: device, target: whole_page)
+      drag(tab, [at, on_forest], device: device, target: whole_page)
     }
   }
 
-  // This takes the mouse's ring off the forest.
-  tab.hover("Help")
+  move_mouse_away(tab)
   expect (tab.texts(css(".panel")), fig_colors(tab)) == before
 }
 
 // Zooms in, drags the view, and reads the card of the family that's then in the middle.
 fn card_after_drag(tab: BrowserTab, from: Vec2, to: Vec2, device: Device) -> List<Text> {
   for key in ["0", "+", "+", "+", "e"] { tab.press(key) }
-  drag(tab, from, to, device)
+  drag(tab, [from, to], device: device)
   tab.press("t")
   tab.texts(css(".family"))
 }
@@ -306,9 +277,7 @@ test "with any tool, the keys open the card that a click in the same place does"
     next = (k * 8 - 61, (k * 7 % 108 - 54).abs() - 24)
     for tool in ["r", "s", "e", "g"] {
       for tab in [clicked, keyed] { tab.press(tool) }
-      clicked.point_at(forest_canvas, F64(500 + next.0 * 8), F64(312 + next.1 * 8))
-      clicked.pointer_down()
-      clicked.pointer_up()
+      touch_at(clicked, vec2(F32(500 + next.0 * 8), F32(312 + next.1 * 8)))
       touch_by_keys(keyed, next.0 - at.0, next.1 - at.1)
       at = next
 

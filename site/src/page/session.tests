@@ -2,8 +2,9 @@
 import shading { Vec2, direction }
 import test_tabs { BrowserTab, TestColor, css, wait }
 import ../helpers {
-  brightness, click_at, color_of, forest_canvas, hurry, look, open_forest, open_page, open_paused,
-  run_for, seeds_shown, settle, sow_button, touch_at,
+  brightness, close_in_on, color_of, drag, figs_seen_on, forest_canvas, forsaken_tree, hurry, look,
+  move_mouse_away, nest_where, open_card, open_forest, open_page, open_paused, pixel_of, run_for,
+  seeds_shown, settle, sow_button, strip_every_tree, touch_at,
 }
 import ../life/hillside { Hillside }
 import ../picture/figs
@@ -31,13 +32,13 @@ test "three seeds are sown while paused, a fourth is refused, and one is pulled 
   tab.click("Sow 3")
   expect tab.texts(css(".title p"))
     == ["Touch a crown to sow a fig. Next seed when 20 more mothers stay."]
-  for crown in crowns[..3] { click_at(tab, crown) }
+  for crown in crowns[..3] { touch_at(tab, pixel_of(crown)) }
   expect seeds_shown(tab) == 0 and notices(tab) == []
-  for _ in 0..2 { click_at(tab, crowns[3]) }
+  for _ in 0..2 { touch_at(tab, pixel_of(crowns[3])) }
   expect seeds_shown(tab) == 0 and notices(tab) == ["You have no seed to sow"]
-  click_at(tab, crowns[1])
+  touch_at(tab, pixel_of(crowns[1]))
   expect seeds_shown(tab) == 1 and notices(tab) == []
-  click_at(tab, crowns[3])
+  touch_at(tab, pixel_of(crowns[3]))
   expect seeds_shown(tab) == 0
 
   look(tab)
@@ -76,11 +77,11 @@ test "Sow marks ten crowns, which follow what's sown and pulled up, and other to
   tab.press("g")
   expect marked(tab, trees) == first.sorted() and first.size == 10
 
-  click_at(tab, trees.nest_trees[first[0]].crown)
+  touch_at(tab, pixel_of(trees.nest_trees[first[0]].crown))
   expect world.sow(first[0]) == :sown
   second = marked(tab, trees)
   expect second == world.stranglers.places_to_sow(trees).sorted() and not second.has(first[0])
-  click_at(tab, trees.nest_trees[first[0]].crown)
+  touch_at(tab, pixel_of(trees.nest_trees[first[0]].crown))
   expect marked(tab, trees) == first.sorted()
   tab.press("e")
   expect marked(tab, trees) == []
@@ -90,7 +91,7 @@ test "with Sow, the pointer rings the crown that a touch would go to" {
   set_time_limit(8m)
   (tab, trees) = (open_forest(), Forest.new(1).hillside)
   nest = four_hosts(trees)[1]
-  at = (trees.nest_trees[nest].crown + vec2(8, -12)) / 2
+  at = pixel_of(trees.nest_trees[nest].crown + vec2(8, -12))
   tab.press("g")
   tab.point_at(forest_canvas, F64(at.x), F64(at.y))
   expect ringed(look(tab), trees, 32, color => min(color.g, color.b) > 190) == [nest]
@@ -100,22 +101,14 @@ test "with Sow, a drag across ten crowns moves the view and sows nothing" {
   set_time_limit(8m)
   (tab, trees) = (open_forest(), Forest.new(1).hillside)
   tab.press("g")
-  for k, tree in trees.nest_trees[212..222] {
-    tab.point_at(forest_canvas, F64(tree.crown.x) / 2.0, F64(tree.crown.y) / 2.0)
-    if k == 0 { tab.pointer_down() }
-  }
-
-  tab.pointer_up()
+  drag(tab, trees.nest_trees[212..222].map(tree => pixel_of(tree.crown)))
   expect seeds_shown(tab) == 3
 
   // Zoomed in, a drag brings a hollow to the middle of the window, where a key then touches it.
   world = Forest.new(1)
-  nest = helpers.nest_where(world, family => family.stage == :helping)
-  helpers.close_in_on(tab, trees.nest_trees[nest].hollow + vec2(0, 50), tool: "Sow 3")
-  tab.point_at(forest_canvas, 500.0, 200.0)
-  tab.pointer_down()
-  tab.point_at(forest_canvas, 500.0, 400.0)
-  tab.pointer_up()
+  nest = nest_where(world, family => family.stage == :helping)
+  close_in_on(tab, trees.nest_trees[nest].hollow + vec2(0, 50), tool: "Sow 3")
+  drag(tab, [vec2(500, 200), vec2(500, 400)])
   tab.press("t")
   expect tab.texts(css(".family h2")) == ["The mother is out"] and seeds_shown(tab) == 3
 }
@@ -125,24 +118,24 @@ test "two minutes of pause don't grow a sapling, and 15 seconds of fast forward 
   (tab, trees) = (open_forest(), Forest.new(1).hillside)
   hosts = four_hosts(trees).map(nest => trees.nest_trees[nest])
   tab.press("g")
-  for host in hosts[..2] { click_at(tab, host.crown) }
+  for host in hosts[..2] { touch_at(tab, pixel_of(host.crown)) }
   tab.set_frame_rate(4)
   wait(2m)
   tab.click("Fast forward")
   run_for(tab, 14500ms)
-  click_at(tab, hosts[1].crown)
+  touch_at(tab, pixel_of(hosts[1].crown))
   expect seeds_shown(tab) >= 2 and notices(tab) == []
 
   run_for(tab, 1s)
   seeds = seeds_shown(tab)
-  click_at(tab, hosts[0].crown)
+  touch_at(tab, pixel_of(hosts[0].crown))
   expect seeds_shown(tab) == seeds
   expect notices(tab) == ["This strangler is grown, and is here for good"]
 }
 
 // How many of its first twelve figs show on the first strangler to have grown.
 fn figs_on_strangler(tab: BrowserTab, trees: Hillside, nest: Size) -> Int {
-  tab.hover("Help")
+  move_mouse_away(tab)
   settle(tab)
   look(tab)
   places =
@@ -157,21 +150,21 @@ test "a grown strangler is reached by Ripen, Strip and the card, and its hollow 
   nest = four_hosts(trees)[2]
   host = trees.nest_trees[nest]
   tab.press("g")
-  click_at(tab, host.crown)
+  touch_at(tab, pixel_of(host.crown))
   hurry(tab, 61s)
 
   tab.press("r")
-  click_at(tab, host.crown)
+  touch_at(tab, pixel_of(host.crown))
   expect figs_on_strangler(tab, trees, nest) >= 6
   tab.press("s")
-  click_at(tab, host.crown)
+  touch_at(tab, pixel_of(host.crown))
   expect figs_on_strangler(tab, trees, nest) == 0
   expect jade_seen(tab, host.crown, 26) >= 6
 
   var cards = List<List<Text>>()
   for key in ["r", "s", "e", "g"] {
     tab.press(key)
-    click_at(tab, host.hollow)
+    touch_at(tab, pixel_of(host.hollow))
     cards.push(tab.texts(css(".family")))
     if key != "g" { tab.click("Close the card") }
   }
@@ -186,15 +179,15 @@ test "a grown strangler is reached by Ripen, Strip and the card, and its hollow 
 test "Ripen on a sapling's crown ripens the wild tree that it would with no sapling there" {
   set_time_limit(8m)
   (tab, world) = (open_forest(), Forest.new(1))
-  (trees, bare) = (world.hillside, helpers.forsaken_tree(world))
+  (trees, bare) = (world.hillside, forsaken_tree(world))
   crowns = trees.nest_trees.map(tree => tree.crown)
   crown = crowns.last_where(at => trees.fig_trees_around(at)[0] == bare) else panic("none is near")
   tab.press("g")
-  click_at(tab, crown)
+  touch_at(tab, pixel_of(crown))
   tab.press("r")
-  click_at(tab, crown)
+  touch_at(tab, pixel_of(crown))
   settle(tab)
-  expect seeds_shown(tab) == 2 and helpers.figs_seen_on(look(tab), world, bare) >= 6
+  expect seeds_shown(tab) == 2 and figs_seen_on(look(tab), world, bare) >= 6
 }
 
 test "on a phone all four tools can be pressed, and the seeds in hand can be read" {
@@ -219,7 +212,7 @@ fn readings(tab: BrowserTab) -> List<Text> { tab.texts(css(".signs .reading"))[1
 
 // A sealed mother with two hungry chicks. Her own hunger is 58, so she takes some of each handful.
 fn pair_of_chicks(world: Forest) -> Size {
-  helpers.nest_where(world, family => {
+  nest_where(world, family => {
     has_two = family.chicks.size == 2 and family.chicks.all(chick => chick.hunger > 36)
     family.stage == :sealed and has_two
   })
@@ -229,7 +222,7 @@ test "Feed and h each give the family a handful while paused, and with no card h
   set_time_limit(8m)
   (tab, world) = (open_forest(), Forest.new(1))
   nest = pair_of_chicks(world)
-  click_at(tab, world.hillside.nest_trees[nest].hollow)
+  open_card(tab, world, nest)
   expect readings(tab) == ["5 of 9 needed", "hunger 50", "hunger 45"]
   tab.click("Feed")
   expect readings(tab) == ["10 of 9 needed", "hunger 26", "hunger 21"]
@@ -242,14 +235,14 @@ test "Feed and h each give the family a handful while paused, and with no card h
   screen = tab.screen()
   tab.press("h")
   expect tab.screen() == screen
-  click_at(tab, world.hillside.nest_trees[nest].hollow)
+  open_card(tab, world, nest)
   expect tab.texts(css(".family")) == card
 }
 
 test "a mother who's fed as she breaks out is said to have made up her mind, and she leaves" {
   set_time_limit(8m)
   tab = open_paused(1440, 900)
-  touch_at(tab, vec2(1034, 624), :mouse)
+  touch_at(tab, vec2(1034, 624))
   said: List<Text> = ["Breaking out", "Too little came. She has made up her mind to help."]
   expect tab.texts(css(".family header > *")) == said and readings(tab)[0] == "11 of 15 needed"
   for _ in 0..4 { tab.press("h") }
@@ -264,7 +257,7 @@ test "the tree that a handful came from and the hollow both ripple, and settle w
   (trees, nest) = (world.hillside, pair_of_chicks(world))
   home = trees.nest_trees[nest]
   source = trees.fig_trees[trees.fig_trees_near(nest).filter(k => world.ledger.crops[k] > 0)[0]]
-  click_at(tab, home.hollow)
+  open_card(tab, world, nest)
   tab.hover("Feed")
 
   // A ripple is 60% of its full size after 0.4 seconds.
@@ -285,26 +278,15 @@ test "the tree that a handful came from and the hollow both ripple, and settle w
 test "Feed says why it gave nothing, to an empty hollow or from a bare forest" {
   set_time_limit(8m)
   (tab, world) = (open_forest(), Forest.new(1))
-  trees = world.hillside
-  click_at(
-    tab,
-    trees.nest_trees[helpers.nest_where(world, family => family.stage == :courting)].hollow,
-  )
+  open_card(tab, world, nest_where(world, family => family.stage == :courting))
   for _ in 0..2 { tab.click("Feed") }
   expect notices(tab) == ["Nobody is inside to feed"]
-  click_at(tab, trees.nest_trees[pair_of_chicks(world)].hollow)
+  open_card(tab, world, pair_of_chicks(world))
   tab.click("Feed")
   expect notices(tab) == []
 
   before = readings(tab)
-  tab.click("Strip")
-  tab.point_at(forest_canvas, 500.0, 300.0)
-  tab.pointer_down()
-  for tree in trees.fig_trees {
-    tab.point_at(forest_canvas, F64(tree.crown.x) / 2.0, F64(tree.crown.y) / 2.0)
-  }
-
-  tab.pointer_up()
+  strip_every_tree(tab, world)
   tab.click("Feed")
   expect notices(tab) == ["No tree has a fig to give"] and readings(tab) == before
 }
