@@ -1,10 +1,10 @@
 import shading { direction, vec2 }
 import test_tabs { BoundingBox, BrowserTab, becomes_true, css, open_tab, role, wait }
 import ./helpers {
-  Device, brightness, close_in_on, color_near, color_of, count_red, drag, figs_seen_on, first_sun,
-  forest_canvas, forsaken_tree, glow_in, hurry, is_black, is_inland, is_white, look,
-  move_mouse_away, nest_where, nests_of, open_card, open_forest, open_page, pixel_of, run_for,
-  seeds_shown, settle, strip_every_tree, touch_at,
+  Device, brightness, close_in_on, color_at, color_near, color_of, count_red, drag, figs_seen_on,
+  first_sun, forest_canvas, forsaken_tree, glow_in, hurry, is_black, is_dark_fig, is_inland,
+  is_white, look, look_at_rest, nest_where, nests_of, open_card, open_forest, open_page, pixel_of,
+  readings, ripe_tree, run_for, seeds_shown, settle, strip_every_tree, touch_at,
 }
 import ./life/chronicle { Record }
 import ./life/forest { Forest }
@@ -22,7 +22,7 @@ test "the sun is low over a dark hillside, and then it sets" {
   set_time_limit(8m)
   tab = look(open_forest())
   expect brightness(color_of(tab, first_sun)) > 680
-  expect brightness(tab.color_at(forest_canvas, 100.0, 620.0)) < 150
+  expect brightness(color_at(tab, vec2(100, 620))) < 150
 
   hurry(tab, 160s)
   night = color_of(look(tab), first_sun)
@@ -50,8 +50,8 @@ test "a ripe tree has orange figs on it" {
   set_time_limit(8m)
   tab = look(open_forest())
   world = Forest.new(1)
-  ripe = world.ledger.crops.find_last_where(crop => crop > 100) else panic("no tree is ripe")
-  expect figs_seen_on(tab, world, ripe) >= 6
+  ripe = ripe_tree(world)
+  expect figs_seen_on(tab, world.hillside, ripe) >= 6
 }
 
 test "a hollow is amber with its mother in, blue with her out, and dark when it's empty" {
@@ -103,8 +103,7 @@ test "a fig shows on its way from the slit to whoever eats it" {
   }) else panic("no fig is inside a hollow")
 
   close_in_on(tab, fig.at)
-  color = color_near(tab, fig.at, fig.at + vec2(-0.3, 0.3) * fig.radius)
-  expect color.r > 170 and color.g < 110 and color.b >= color.g
+  expect is_dark_fig(color_near(tab, fig.at, fig.at + vec2(-0.3, 0.3) * fig.radius))
 }
 
 test "hollows turn red when the whole forest has been stripped" {
@@ -190,15 +189,15 @@ test "a click ripens a bare tree, and a drag strips it again" {
   (tab, world) = (open_forest(), Forest.new(1))
   bare = world.ledger.crops[..35].find_last_where(crop => crop == 0) else panic("no tree is bare")
   crown = world.hillside.fig_trees[bare].crown
-  expect figs_seen_on(look(tab), world, bare) == 0
+  expect figs_seen_on(look(tab), world.hillside, bare) == 0
   touch_at(tab, pixel_of(crown))
   run_for(tab, 1700ms)
-  expect figs_seen_on(look(tab), world, bare) >= 6
+  expect figs_seen_on(look(tab), world.hillside, bare) >= 6
 
   tab.click("Strip")
   drag(tab, [vec2(500, 300), pixel_of(crown)])
   run_for(tab, 2s)
-  expect figs_seen_on(look(tab), world, bare) <= 1
+  expect figs_seen_on(look(tab), world.hillside, bare) <= 1
 }
 
 test "a tree that's stripped while the forest is paused loses its figs" {
@@ -207,11 +206,11 @@ test "a tree that's stripped while the forest is paused loses its figs" {
   tree = forsaken_tree(world)
   touch_at(tab, pixel_of(world.hillside.fig_trees[tree].crown))
   settle(tab)
-  expect figs_seen_on(look(tab), world, tree) >= 6
+  expect figs_seen_on(look(tab), world.hillside, tree) >= 6
   tab.click("Strip")
   touch_at(tab, pixel_of(world.hillside.fig_trees[tree].crown))
   settle(tab)
-  expect figs_seen_on(look(tab), world, tree) == 0
+  expect figs_seen_on(look(tab), world.hillside, tree) == 0
 }
 
 test "while it's paused, touches that leave a tree as it was leave the picture as it was" {
@@ -230,9 +229,7 @@ test "while it's paused, touches that leave a tree as it was leave the picture a
       touch_at(tab, pixel_of(tree.crown))
     }
 
-    move_mouse_away(tab)
-    settle(tab)
-    look(tab)
+    look_at_rest(tab)
     expect places.map(at => color_of(tab, at)) == before
   }
 }
@@ -248,7 +245,7 @@ test "a click on a hollow opens a card with its close-up, and with what each par
   open_card(tab, world, nest)
   expect tab.texts(css(".family header > *"))
     == ["Sealed in", "She can't leave until her feathers have regrown."]
-  expect tab.texts(css(".signs .reading"))[..3] == [
+  expect readings(tab, :in_full)[..3] == [
     "{family.mother.feathers}%",
     "{family.recent.sum()} of {family.evidence().figs_needed} needed",
     "hunger {family.chicks[0].hunger}",
@@ -304,7 +301,7 @@ fn fig_by_fathers_bill(tab: BrowserTab, facing: F32) -> Int {
     tab.color_at(css("#close-up"), x, box.height / 2.0 - F64(4 + k / 5) * unit)
   })
 
-  colors.count(color => color.r > 170 and color.g < 110 and color.b >= color.g)
+  colors.count(is_dark_fig)
 }
 
 test "a father swallows a fig in the close-up of an empty hollow, and the card says so" {
@@ -420,7 +417,7 @@ test "zooming in enlarges the middle, and a drag slides the forest" {
 test "two fingers zoom the forest, and don't strip it" {
   set_time_limit(8m)
   (tab, world) = (open_forest(), Forest.new(1))
-  ripe = world.ledger.crops.find_last_where(crop => crop > 100) else panic("no tree is ripe")
+  ripe = ripe_tree(world)
   crown = pixel_of(world.hillside.fig_trees[ripe].crown)
   (x, y) = (F64(crown.x), F64(crown.y))
   tab.click("Strip")
@@ -432,7 +429,7 @@ test "two fingers zoom the forest, and don't strip it" {
   expect tab.is_enabled("Zoom out")
   tab.click("Show all")
   run_for(tab, 1500ms)
-  expect figs_seen_on(look(tab), world, ripe) >= 6
+  expect figs_seen_on(look(tab), world.hillside, ripe) >= 6
 }
 
 test "the same forest comes back after the GPU has been lost" {
@@ -448,7 +445,7 @@ test "the same forest comes back after the GPU has been lost" {
 
 // A well fed mother's feathers grow by 2% in each of the forest's seconds.
 fn feathers_on_card(tab: BrowserTab) -> Int {
-  tab.texts(css(".signs .reading"))[0].strip_suffix("%")?.to_int() else panic("no feathers show")
+  readings(tab, :in_full)[0].strip_suffix("%")?.to_int() else panic("no feathers show")
 }
 
 test "the forest's clock runs at four times the pace when hurried, and stops when paused or hidden" {

@@ -2,6 +2,7 @@
 import shading { Vec2, vec2 }
 import test_tabs { BrowserTab, TestColor, css, open_blank_tab, wait }
 import ./life/forest { Forest }
+import ./life/hillside { Hillside }
 import ./page/lookout { Lookout }
 import ./picture/figs
 import ./rules/family { Family }
@@ -100,8 +101,15 @@ pub fn lookout_of(width: Int, height: Int) -> Lookout {
 
 pub fn brightness(color: TestColor) -> Int { color.r + color.g + color.b }
 
-pub fn color_of(tab: BrowserTab, at: Vec2) -> TestColor {
-  tab.color_at(forest_canvas, F64(at.x) / 2.0, F64(at.y) / 2.0)
+pub fn color_at(tab: BrowserTab, pixel: Vec2) -> TestColor {
+  tab.color_at(forest_canvas, F64(pixel.x), F64(pixel.y))
+}
+
+pub fn color_of(tab: BrowserTab, place: Vec2) -> TestColor { color_at(tab, pixel_of(place)) }
+
+// Whether a pixel's color can be read in this view's window.
+pub fn is_in_window(pixel: Vec2, lookout: Lookout) -> Bool {
+  0 < pixel.x < lookout.window.x - 1 and 0 < pixel.y < lookout.window.y - 1
 }
 
 pub fn nests_of(world: Forest) -> List<Size> { List.filled_by(world.nests.size, nest => nest) }
@@ -117,6 +125,10 @@ pub fn nest_where(world: Forest, is_wanted: fn(Family) -> Bool) -> Size {
   nests_of(world)
       .last_where(nest => is_inland(world, nest) and is_wanted(world.ledger.families[nest]))
     else panic("there's no such nest")
+}
+
+pub fn ripe_tree(world: Forest) -> Size {
+  world.ledger.crops.find_last_where(crop => crop > 100) else panic("no tree is ripe")
 }
 
 // The nearest bare fig tree that no fan of trails hides.
@@ -142,8 +154,8 @@ pub fn fig_colors(tab: BrowserTab) -> List<TestColor> {
   places = List.filled_by(trees.size * 2, k => figs.place_on(trees[k / 2], k / 2, k % 2))
   places
     .map(place => lookout.in_window(place))
-    .filter(at => 0 < at.x < lookout.window.x - 1 and 0 < at.y < lookout.window.y - 1)
-    .map(at => tab.color_at(forest_canvas, F64(at.x), F64(at.y)))
+    .filter(at => is_in_window(at, lookout))
+    .map(at => color_at(tab, at))
 }
 
 // Zooms in eight times, and brings `place` to the middle of the window in eight drags.
@@ -157,17 +169,24 @@ pub fn close_in_on(tab: BrowserTab, place: Vec2, tool: Str = "Explore") {
 
 // The color at a place, once the window has closed in on `middle`.
 pub fn color_near(tab: BrowserTab, middle: Vec2, at: Vec2) -> TestColor {
-  in_window = vec2(500, 312.5) + (at - middle) * 4
-  tab.color_at(forest_canvas, F64(in_window.x), F64(in_window.y))
+  color_at(tab, vec2(500, 312.5) + (at - middle) * 4)
 }
 
 pub fn is_black(color: TestColor) -> Bool { brightness(color) < 150 }
 
 pub fn is_white(color: TestColor) -> Bool { min(color.r, color.b) > 190 }
 
+pub fn is_dark_fig(color: TestColor) -> Bool {
+  color.r > 170 and color.g < 110 and color.b >= color.g
+}
+
+pub fn is_mark_green(color: TestColor) -> Bool {
+  color.g > 190 and color.g > color.b + 30 and color.g > color.r
+}
+
 // How many of a tree's first twelve figs show where they would hang.
-pub fn figs_seen_on(tab: BrowserTab, world: Forest, number: Size) -> Int {
-  places = List.filled_by(12, dot => figs.place_on(world.hillside.fig_trees[number], number, dot))
+pub fn figs_seen_on(tab: BrowserTab, trees: Hillside, number: Size) -> Int {
+  places = List.filled_by(12, dot => figs.place_on(trees.fig_trees[number], number, dot))
   places
     .map(at => color_of(tab, at))
     .count(color => color.r > 200 and color.r > color.b + 70 and color.g < 205)
@@ -197,6 +216,13 @@ pub fn settle(tab: BrowserTab) {
   wait(250ms)
 }
 
+// Looks at the forest with no ripple, falling fig or mouse's ring on it.
+pub fn look_at_rest(tab: BrowserTab) -> ignorable BrowserTab {
+  move_mouse_away(tab)
+  settle(tab)
+  look(tab)
+}
+
 pub fn count_red(tab: BrowserTab, places: [Vec2]) -> Int {
   places.map(at => color_of(tab, at)).count(color => color.r > 170 and max(color.g, color.b) < 90)
 }
@@ -205,4 +231,15 @@ pub const sow_button = css(".segmented button:last-child")
 
 pub fn seeds_shown(tab: BrowserTab) -> Int {
   tab.texts(sow_button)[0].strip_prefix("Sow ")?.to_int() else panic("no seeds show")
+}
+
+// The card has a list of bars for each size of screen, and shows one of them.
+pub table Bars | selector: Str {
+  in_full      | ".signs"
+  in_brief     | ".brief"
+}
+
+// The figure beside each bar: her feathers, then the figs, and then the chicks.
+pub fn readings(tab: BrowserTab, bars: Bars) -> List<Text> {
+  tab.texts(css("{bars.selector} .reading"))
 }

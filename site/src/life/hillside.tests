@@ -1,4 +1,5 @@
-fn hillside_of(seed: Int) -> Hillside {
+// It's the hillside of `Forest.new(seed)`, without the wait for its families to settle.
+pub fn hillside_of(seed: Int) -> Hillside {
   var dice = Dice.new(seed)
   Hillside.new(edit dice)
 }

@@ -1,8 +1,8 @@
 import shading { direction, round }
 import test_tabs { BoundingBox, BrowserTab, css, wait }
 import ../helpers {
-  Device, color_of, drag, fig_colors, figs_seen_on, forest_canvas, forsaken_tree, is_white, look,
-  lookout_of, move_mouse_away, nest_where, open_forest, open_page, open_paused, pixel_of,
+  Device, color_at, color_of, drag, fig_colors, figs_seen_on, forsaken_tree, is_white, look,
+  lookout_of, move_mouse_away, nest_where, open_forest, open_page, open_paused, pixel_of, readings,
   seeds_shown, settle, touch_at, whole_page,
 }
 import ../life/dice { Dice }
@@ -31,7 +31,7 @@ test "a quick sweep ripens the tree that it starts on" {
   crown = world.hillside.fig_trees[tree].crown
   drag(tab, [crown, crown - vec2(500, 200)].map(pixel_of))
   settle(tab)
-  expect figs_seen_on(look(tab), world, tree) >= 6
+  expect figs_seen_on(look(tab), world.hillside, tree) >= 6
 }
 
 // The color of each crown, once a new forest has been swept from corner to corner.
@@ -63,15 +63,13 @@ fn open_phone(width: Int, height: Int) -> BrowserTab {
   tab
 }
 
-fn readings(tab: BrowserTab) -> List<Text> { tab.texts(css(".brief .reading")) }
-
 test "a tap on a hollow strips no tree, though Strip nearby opens under the finger" {
   set_time_limit(8m)
   (tapped, clicked) = (open_phone(390, 800), open_phone(390, 800))
   touch_at(tapped, vec2(232, 718), device: :touch_screen)
   touch_at(clicked, vec2(232, 718))
   expect tapped.texts(css(".family h2")) == ["Sealed in"]
-  expect readings(tapped)[..2] == ["26%", "0 of 4 needed"]
+  expect readings(tapped, :in_brief)[..2] == ["26%", "0 of 4 needed"]
   expect fig_colors(tapped) == fig_colors(clicked)
 }
 
@@ -80,24 +78,24 @@ test "a tap on a hollow leaves its card open, though the close button opens unde
   tab = open_phone(390, 800)
   touch_at(tab, vec2(371, 548), device: :touch_screen)
   expect tab.texts(css(".family h2")) == ["The mother is out"]
-  expect readings(tab)[1] == "9 of 14 needed"
+  expect readings(tab, :in_brief)[1] == "9 of 14 needed"
 }
 
 test "a tap on a hollow feeds nobody, and the next tap, on Feed, does" {
   set_time_limit(8m)
   tab = open_phone(844, 390)
   touch_at(tab, vec2(23, 300), device: :touch_screen)
-  expect readings(tab) == ["77%", "3 of 5 needed", "hunger 18"]
+  expect readings(tab, :in_brief) == ["77%", "3 of 5 needed", "hunger 18"]
   wait(1s)
   tab.tap("Feed")
-  expect readings(tab) == ["77%", "8 of 5 needed", "hunger 0"]
+  expect readings(tab, :in_brief) == ["77%", "8 of 5 needed", "hunger 0"]
 }
 
 test "a tap on a hollow follows that family, though Next opens under the finger" {
   set_time_limit(8m)
   tab = open_phone(844, 390)
   touch_at(tab, vec2(452, 280), device: :touch_screen)
-  expect readings(tab)[..2] == ["46%", "6 of 5 needed"]
+  expect readings(tab, :in_brief)[..2] == ["46%", "6 of 5 needed"]
 }
 
 fn is_in(box: BoundingBox, at: Vec2) -> Bool {
@@ -258,7 +256,7 @@ test "the keyboard alone can ripen one tree, and follow a mother who's out" {
   (across, down) = presses_to(world.hillside.fig_trees[tree].crown)
   touch_by_keys(tab, across, down)
   settle(tab)
-  expect figs_seen_on(look(tab), world, tree) >= 6
+  expect figs_seen_on(look(tab), world.hillside, tree) >= 6
 
   nest = nest_where(world, family => family.stage == :helping)
   (farther, lower) = presses_to(world.hillside.nest_trees[nest].hollow)
@@ -303,6 +301,6 @@ test "a held key keeps the pointer moving, as far as the window's edge" {
   tab.key_up("left")
   tab.key_up("shift")
   for _ in 0..2 { tab.press("shift+right") }
-  expect is_white(look(tab).color_at(forest_canvas, 20.5, 312.5))
+  expect is_white(color_at(look(tab), vec2(20.5, 312.5)))
   expect tab.is_disabled("Zoom out")
 }

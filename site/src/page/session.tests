@@ -2,12 +2,11 @@
 import shading { Vec2, direction }
 import test_tabs { BrowserTab, TestColor, css, wait }
 import ../helpers {
-  brightness, close_in_on, color_of, drag, figs_seen_on, forest_canvas, forsaken_tree, hurry, look,
-  move_mouse_away, nest_where, open_card, open_forest, open_page, open_paused, pixel_of, run_for,
-  seeds_shown, settle, sow_button, strip_every_tree, touch_at,
+  brightness, close_in_on, color_of, drag, figs_seen_on, forest_canvas, forsaken_tree, hurry,
+  is_mark_green, look, look_at_rest, nest_where, open_card, open_forest, open_page, open_paused,
+  pixel_of, readings, run_for, seeds_shown, settle, sow_button, strip_every_tree, touch_at,
 }
 import ../life/hillside { Hillside }
-import ../picture/figs
 
 with test_tabs
 
@@ -60,12 +59,7 @@ fn ringed(
 }
 
 fn marked(tab: BrowserTab, trees: Hillside) -> List<Size> {
-  ringed(
-    look(tab),
-    trees,
-    21,
-    color => color.g > 190 and color.g > color.b + 30 and color.g > color.r,
-  )
+  ringed(look(tab), trees, 21, is_mark_green)
 }
 
 test "Sow marks ten crowns, which follow what's sown and pulled up, and other tools mark none" {
@@ -133,32 +127,23 @@ test "two minutes of pause don't grow a sapling, and 15 seconds of fast forward 
   expect notices(tab) == ["This strangler is grown, and is here for good"]
 }
 
-// How many of its first twelve figs show on the first strangler to have grown.
-fn figs_on_strangler(tab: BrowserTab, trees: Hillside, nest: Size) -> Int {
-  move_mouse_away(tab)
-  settle(tab)
-  look(tab)
-  places =
-    List.filled_by(12, dot => figs.place_on(trees.strangler_over(nest), trees.fig_trees.size, dot))
-  colors = places.map(at => color_of(tab, at))
-  colors.count(color => color.r > 200 and color.r > color.b + 70 and color.g < 205)
-}
-
 test "a grown strangler is reached by Ripen, Strip and the card, and its hollow by any tool" {
   set_time_limit(8m)
   (tab, trees) = (open_forest(), Forest.new(1).hillside)
   nest = four_hosts(trees)[2]
-  host = trees.nest_trees[nest]
+  (host, strangler) = (trees.nest_trees[nest], trees.fig_trees.size)
+  var grown = copy trees
+  grown.add_stranglers([nest])
   tab.press("g")
   touch_at(tab, pixel_of(host.crown))
   hurry(tab, 61s)
 
   tab.press("r")
   touch_at(tab, pixel_of(host.crown))
-  expect figs_on_strangler(tab, trees, nest) >= 6
+  expect figs_seen_on(look_at_rest(tab), grown, strangler) >= 6
   tab.press("s")
   touch_at(tab, pixel_of(host.crown))
-  expect figs_on_strangler(tab, trees, nest) == 0
+  expect figs_seen_on(look_at_rest(tab), grown, strangler) == 0
   expect jade_seen(tab, host.crown, 26) >= 6
 
   var cards = List<List<Text>>()
@@ -171,9 +156,9 @@ test "a grown strangler is reached by Ripen, Strip and the card, and its hollow 
 
   expect cards.all(card => card.size == 1 and card == cards[0])
   tab.click("Ripen nearby")
-  expect figs_on_strangler(tab, trees, nest) >= 6
+  expect figs_seen_on(look_at_rest(tab), grown, strangler) >= 6
   tab.click("Strip nearby")
-  expect figs_on_strangler(tab, trees, nest) == 0
+  expect figs_seen_on(look_at_rest(tab), grown, strangler) == 0
 }
 
 test "Ripen on a sapling's crown ripens the wild tree that it would with no sapling there" {
@@ -187,7 +172,7 @@ test "Ripen on a sapling's crown ripens the wild tree that it would with no sapl
   tab.press("r")
   touch_at(tab, pixel_of(crown))
   settle(tab)
-  expect seeds_shown(tab) == 2 and figs_seen_on(look(tab), world, bare) >= 6
+  expect seeds_shown(tab) == 2 and figs_seen_on(look(tab), world.hillside, bare) >= 6
 }
 
 test "on a phone all four tools can be pressed, and the seeds in hand can be read" {
@@ -207,9 +192,6 @@ test "on a phone all four tools can be pressed, and the seeds in hand can be rea
 
 // ## Feeding by hand
 
-// What a large card says of the figs, and of each chick.
-fn readings(tab: BrowserTab) -> List<Text> { tab.texts(css(".signs .reading"))[1..] }
-
 // A sealed mother with two hungry chicks. Her own hunger is 58, so she takes some of each handful.
 fn pair_of_chicks(world: Forest) -> Size {
   nest_where(world, family => {
@@ -223,11 +205,11 @@ test "Feed and h each give the family a handful while paused, and with no card h
   (tab, world) = (open_forest(), Forest.new(1))
   nest = pair_of_chicks(world)
   open_card(tab, world, nest)
-  expect readings(tab) == ["5 of 9 needed", "hunger 50", "hunger 45"]
+  expect readings(tab, :in_full)[1..] == ["5 of 9 needed", "hunger 50", "hunger 45"]
   tab.click("Feed")
-  expect readings(tab) == ["10 of 9 needed", "hunger 26", "hunger 21"]
+  expect readings(tab, :in_full)[1..] == ["10 of 9 needed", "hunger 26", "hunger 21"]
   tab.press("h")
-  expect readings(tab) == ["15 of 9 needed", "hunger 2", "hunger 9"]
+  expect readings(tab, :in_full)[1..] == ["15 of 9 needed", "hunger 2", "hunger 9"]
   expect seeds_shown(tab) == 3 and notices(tab) == []
 
   card = tab.texts(css(".family"))
@@ -244,9 +226,11 @@ test "a mother who's fed as she breaks out is said to have made up her mind, and
   tab = open_paused(1440, 900)
   touch_at(tab, vec2(1034, 624))
   said: List<Text> = ["Breaking out", "Too little came. She has made up her mind to help."]
-  expect tab.texts(css(".family header > *")) == said and readings(tab)[0] == "11 of 15 needed"
+  expect tab.texts(css(".family header > *")) == said
+    and readings(tab, :in_full)[1] == "11 of 15 needed"
   for _ in 0..4 { tab.press("h") }
-  expect tab.texts(css(".family header > *")) == said and readings(tab)[0] == "31 of 15 needed"
+  expect tab.texts(css(".family header > *")) == said
+    and readings(tab, :in_full)[1] == "31 of 15 needed"
   run_for(tab, 4s)
   expect tab.texts(css(".family h2")) == ["The mother is out"]
 }
@@ -285,10 +269,10 @@ test "Feed says why it gave nothing, to an empty hollow or from a bare forest" {
   tab.click("Feed")
   expect notices(tab) == []
 
-  before = readings(tab)
+  before = readings(tab, :in_full)
   strip_every_tree(tab, world)
   tab.click("Feed")
-  expect notices(tab) == ["No tree has a fig to give"] and readings(tab) == before
+  expect notices(tab) == ["No tree has a fig to give"] and readings(tab, :in_full) == before
 }
 
 test "in any window the card's four buttons can each be read and pressed" {

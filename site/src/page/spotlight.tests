@@ -1,10 +1,14 @@
 import shading { black, direction, round }
 import test_tabs { BrowserTab, TestColor, css }
-import ../helpers { forest_canvas, is_white, look, lookout_of, open_page, open_paused }
+import ../helpers {
+  color_at, forest_canvas, is_in_window, is_mark_green, is_white, look, lookout_of, open_page,
+  open_paused,
+}
 import ../life/dice { Dice }
 import ../life/hillside { NestTree }
 import ../picture/marks
 
+// This is apart from `Lookout.in_window`, which the code that these tests check relies on.
 fn in_window(lookout: Lookout, place: Vec2) -> Vec2 {
   (place - lookout.camera().top_left) / lookout.pixel()
 }
@@ -45,16 +49,23 @@ test "zoomed in, the few hollows in view take turns" {
   }
 }
 
+// Whether a whole ring is in view, and drawn in a color that's wanted.
+fn has_ring(
+  tab: BrowserTab,
+  lookout: Lookout,
+  middle: Vec2,
+  radius: F32,
+  is_wanted: fn(TestColor) -> Bool,
+) -> Bool {
+  around = List.filled_by(6, k => in_window(lookout, middle + direction(F32(k) * 1.05) * radius))
+  around.all(at => is_in_window(at, lookout) and is_wanted(color_at(tab, at)))
+}
+
 // The box of the hollow that has a white ring around it, which is the one that's followed.
 fn ringed_hollow(tab: BrowserTab, trees: [NestTree], lookout: Lookout) -> Rect {
   look(tab)
-  [tree] = trees.filter(tree => {
-    around = List.filled_by(6, k => tree.hollow + direction(F32(k) * 1.05) * (27 * tree.scale))
-    around.map(place => in_window(lookout, place)).all(at => {
-      is_in_view = 0 < at.x < lookout.window.x - 1 and 0 < at.y < lookout.window.y - 1
-      is_in_view and is_white(tab.color_at(forest_canvas, F64(at.x), F64(at.y)))
-    })
-  }) else panic("there isn't just one ring in view")
+  [tree] = trees.filter(tree => has_ring(tab, lookout, tree.hollow, 27 * tree.scale, is_white))
+    else panic("there isn't just one ring in view")
 
   size = hollow_size * (tree.scale / lookout.pixel())
   rect_of(in_window(lookout, tree.hollow) - size, size * 2)
@@ -146,14 +157,8 @@ test "the view slides just when no mark shows and some view would show one, and 
 // The marks whose green rings are drawn where this view would have them.
 fn marks_drawn(tab: BrowserTab, lookout: Lookout) -> List<Ring> {
   look(tab)
-  marks.places_to_sow(Forest.new(1)).filter(mark => {
-    around = List.filled_by(6, k => mark.at + direction(F32(k) * 1.05) * mark.radius)
-    around.map(place => in_window(lookout, place)).all(at => {
-      if not (0 < at.x < lookout.window.x - 1 and 0 < at.y < lookout.window.y - 1) { return false }
-      color = tab.color_at(forest_canvas, F64(at.x), F64(at.y))
-      color.g > 190 and color.g > color.b + 30 and color.g > color.r
-    })
-  })
+  marks.places_to_sow(Forest.new(1))
+    .filter(mark => has_ring(tab, lookout, mark.at, mark.radius, is_mark_green))
 }
 
 test "Sow slides a phone's view to a mark that's behind no panel, and leaves a large window's"

@@ -1,17 +1,12 @@
 import shading { direction, vec2 }
-import ../life/dice { Dice }
+import ../life/hillside { hillside_of }
 import ../picture/figs
-
-fn first_hillside() -> Hillside {
-  var dice = Dice.new(1)
-  Hillside.new(edit dice)
-}
 
 // From the closest zoom to the whole forest on a small phone.
 const pixels: List<F32> = [0.1, 1, 2, 3, 6]
 
 test "at any size, a touch on a fig goes to its tree, unless a hollow is drawn there" {
-  (trees, pixel) = (first_hillside(), pixels[each(0..5)])
+  (trees, pixel) = (hillside_of(1), pixels[each(0..5)])
   for number, tree in trees.fig_trees {
     for dot in 0..60 {
       place = figs.place_on(tree, number, dot)
@@ -23,7 +18,7 @@ test "at any size, a touch on a fig goes to its tree, unless a hollow is drawn t
 }
 
 test "at any size, a touch anywhere in a hollow goes to that nest" {
-  (trees, pixel) = (first_hillside(), pixels[each(0..5)])
+  (trees, pixel) = (hillside_of(1), pixels[each(0..5)])
   for number, tree in trees.nest_trees {
     for turn in 0..8 {
       edge = tree.hollow + direction(F32(turn) * 0.8) * hollow_size * (0.99 * tree.scale)
@@ -33,7 +28,7 @@ test "at any size, a touch anywhere in a hollow goes to that nest" {
 }
 
 test "a finger can miss a tiny hollow by a few pixels" {
-  trees = first_hillside()
+  trees = hillside_of(1)
   above = trees.nest_trees[0].hollow - vec2(0, 25)
   expect at(above, trees, 3) == :nest(0)
   expect at(above, trees, 1) is :fig_tree(_)
@@ -45,7 +40,7 @@ fn everywhere() -> List<Vec2> {
 }
 
 test "with no stranglers, a touch that's for a fig tree goes to the nearest" {
-  trees = first_hillside()
+  trees = hillside_of(1)
   for place in everywhere() {
     expect fig_tree_at(place, trees) == trees.fig_trees_around(place)[0]
   }
@@ -53,7 +48,7 @@ test "with no stranglers, a touch that's for a fig tree goes to the nearest" {
 
 test "a touch on a strangler goes to it, and one on the hollow below still goes to the nest" {
   set_time_limit(120s)
-  (wild, pixel) = (first_hillside(), pixels[each(0, 4)])
+  (wild, pixel) = (hillside_of(1), pixels[each(0, 4)])
   for nest, host in wild.nest_trees {
     var trees = copy wild
     trees.add_stranglers([nest])
@@ -74,7 +69,7 @@ test "a touch on a strangler goes to it, and one on the hollow below still goes 
 }
 
 test "at any size, Sow opens the hollow that's touched, and sows in the crown that's touched" {
-  (trees, pixel) = (first_hillside(), pixels[each(0..5)])
+  (trees, pixel) = (hillside_of(1), pixels[each(0..5)])
   for number, tree in trees.nest_trees {
     expect for_sowing(tree.crown, trees, pixel) == :crown(number)
     for turn in 0..8 {
@@ -86,7 +81,7 @@ test "at any size, Sow opens the hollow that's touched, and sows in the crown th
 
 test "away from the hollows, Sow goes to the nearest crown, even from the sky or a fig tree" {
   set_time_limit(120s)
-  trees = first_hillside()
+  trees = hillside_of(1)
   for place in everywhere() {
     if trees.nest_trees.any(tree => (place - tree.hollow).length() < 17 * tree.scale) { continue }
     :crown(nest) = for_sowing(place, trees, 0.5) else panic("no crown was chosen")

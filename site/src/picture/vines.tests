@@ -1,16 +1,10 @@
-import ../life/dice { Dice }
 import ../life/forest { strangler_at, with_saplings_grown }
-import ../life/hillside { hollow_size }
+import ../life/hillside { hillside_of, hollow_size }
 import ./effects { Effects }
 import ./figs
 import ./grove { Grove }
 import ./hollows { slit }
 import ./paint { stroke }
-
-fn first_hillside() -> Hillside {
-  var dice = Dice.new(1)
-  Hillside.new(edit dice)
-}
 
 fn vines_over(trees: Hillside, nest: Size, growth: F32) -> Vines {
   var vines = Vines {}
@@ -19,7 +13,7 @@ fn vines_over(trees: Hillside, nest: Size, growth: F32) -> Vines {
 }
 
 test "in any tree a sapling shows at once, and its leaves spread as its roots creep to the ground" {
-  trees = first_hillside()
+  trees = hillside_of(1)
   for nest, host in trees.nest_trees {
     stages = [0, 1, 2, 3].map(third => vines_over(trees, nest, F32(third) / 3))
     spreads = stages.map(stage => stage.leaves.map(leaf => abs(leaf.stalk.x - host.crown.x)).max())
@@ -47,7 +41,7 @@ fn places_near(trees: Hillside, nest: Size) -> List<Vec2> {
 
 test "in no tree does a leaf or a root hide a hollow, a slit or a perch" {
   set_time_limit(120s)
-  (trees, growth) = (first_hillside(), F32(each(0.3, 1.0)))
+  (trees, growth) = (hillside_of(1), F32(each(0.3, 1.0)))
   for nest in 0..trees.nest_trees.size {
     (vines, places) = (vines_over(trees, nest, growth), places_near(trees, nest))
     for leaf in vines.leaves {
@@ -88,7 +82,7 @@ test "in no tree does a strangler's fig hide one, whether it hangs or falls" {
 
 // The groves are grown again when a lost GPU comes back.
 test "a strangler is never drawn as a wild fig tree" {
-  wild = first_hillside()
+  wild = hillside_of(1)
   var trees = copy wild
   trees.add_stranglers([150])
   terrace = trees.nest_trees[150].terrace
