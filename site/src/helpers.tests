@@ -11,6 +11,8 @@ pub const forest_canvas = css("#forest")
 pub const whole_page = css("main")
 pub const first_sun = vec2(1135, 96)
 
+// ## Opening the page
+
 pub type Device = mouse | touch_screen
 
 // Time passes only on a page that has a GPU.
@@ -46,8 +48,17 @@ pub fn open_forest(device: Device = :mouse) -> BrowserTab {
   tab
 }
 
+// The view that the page starts with in a window of this size.
+pub fn lookout_of(width: Int, height: Int) -> Lookout {
+  var lookout = Lookout.new()
+  lookout.resize(vec2(F32(width), F32(height)))
+  lookout
+}
+
 // Where a place in the forest is in `open_forest`'s window.
 pub fn pixel_of(place: Vec2) -> Vec2 { place / 2 }
+
+// ## Touching it
 
 // Presses at the path's first pixel, moves through the rest, and lifts. The test fails if it
 // begins on anything but `target`.
@@ -84,6 +95,62 @@ pub fn strip_every_tree(tab: BrowserTab, world: Forest) {
 // This takes the mouse's ring off the forest.
 pub fn move_mouse_away(tab: BrowserTab) { tab.hover("Help") }
 
+// Zooms in eight times, and brings `place` to the middle of the window in eight drags.
+pub fn close_in_on(tab: BrowserTab, place: Vec2, tool: Str = "Explore") {
+  tab.click(tool)
+  for _ in 0..3 { tab.click("Zoom in") }
+  end = vec2(500, 312) + (vec2(1000, 625) - place) / 2
+  for _ in 0..8 { drag(tab, [vec2(500, 312), end]) }
+  look(tab)
+}
+
+// ## Letting time pass
+
+pub fn run_for(tab: BrowserTab, time: Duration) {
+  tab.click("Pause")
+  wait(time)
+  tab.click("Pause")
+}
+
+// Lets this much of the forest's time pass, in as few frames as it can.
+pub fn hurry(tab: BrowserTab, time: Duration) {
+  tab.set_frame_rate(4)
+  tab.click("Fast forward")
+  run_for(tab, time / 4)
+  tab.click("Fast forward")
+  tab.set_frame_rate(60)
+  wait(250ms)
+}
+
+// Waits for ripples to fade and figs to fall.
+pub fn settle(tab: BrowserTab) {
+  tab.set_frame_rate(4)
+  wait(4s)
+  tab.set_frame_rate(60)
+  wait(250ms)
+}
+
+// ## Reading the panels
+
+pub const sow_button = css(".segmented button:last-child")
+
+pub fn seeds_shown(tab: BrowserTab) -> Int {
+  tab.texts(sow_button)[0].strip_prefix("Sow ")?.to_int() else panic("no seeds show")
+}
+
+// The card has a list of bars for each size of screen, and shows one of them.
+pub table Bars | selector: Str {
+  in_full      | ".signs"
+  in_brief     | ".brief"
+}
+
+// The figure beside each bar: her feathers, then the figs, and then the chicks.
+pub fn readings(tab: BrowserTab, bars: Bars) -> List<Text> {
+  tab.texts(css("{bars.selector} .reading"))
+}
+
+// ## Reading the picture
+
 // The GPU is drawn in software, so it's only turned on for the frames that a test looks at.
 pub fn look(tab: BrowserTab) -> ignorable BrowserTab {
   tab.set_gpu_drawing(true)
@@ -92,14 +159,12 @@ pub fn look(tab: BrowserTab) -> ignorable BrowserTab {
   tab
 }
 
-// The view that the page starts with in a window of this size.
-pub fn lookout_of(width: Int, height: Int) -> Lookout {
-  var lookout = Lookout.new()
-  lookout.resize(vec2(F32(width), F32(height)))
-  lookout
+// Looks at the forest with no ripple, falling fig or mouse's ring on it.
+pub fn look_at_rest(tab: BrowserTab) -> ignorable BrowserTab {
+  move_mouse_away(tab)
+  settle(tab)
+  look(tab)
 }
-
-pub fn brightness(color: TestColor) -> Int { color.r + color.g + color.b }
 
 pub fn color_at(tab: BrowserTab, pixel: Vec2) -> TestColor {
   tab.color_at(forest_canvas, F64(pixel.x), F64(pixel.y))
@@ -107,10 +172,59 @@ pub fn color_at(tab: BrowserTab, pixel: Vec2) -> TestColor {
 
 pub fn color_of(tab: BrowserTab, place: Vec2) -> TestColor { color_at(tab, pixel_of(place)) }
 
+// The color at a place, once the window has closed in on `middle`.
+pub fn color_near(tab: BrowserTab, middle: Vec2, at: Vec2) -> TestColor {
+  color_at(tab, vec2(500, 312.5) + (at - middle) * 4)
+}
+
 // Whether a pixel's color can be read in this view's window.
 pub fn is_in_window(pixel: Vec2, lookout: Lookout) -> Bool {
   0 < pixel.x < lookout.window.x - 1 and 0 < pixel.y < lookout.window.y - 1
 }
+
+pub fn brightness(color: TestColor) -> Int { color.r + color.g + color.b }
+
+pub fn is_black(color: TestColor) -> Bool { brightness(color) < 150 }
+
+pub fn is_white(color: TestColor) -> Bool { min(color.r, color.b) > 190 }
+
+pub fn is_dark_fig(color: TestColor) -> Bool {
+  color.r > 170 and color.g < 110 and color.b >= color.g
+}
+
+pub fn is_mark_green(color: TestColor) -> Bool {
+  color.g > 190 and color.g > color.b + 30 and color.g > color.r
+}
+
+pub fn glow_in(tab: BrowserTab, world: Forest, is_wanted: fn(Family) -> Bool) -> TestColor {
+  color_of(tab, world.hillside.nest_trees[nest_where(world, is_wanted)].place(2, -11))
+}
+
+pub fn count_red(tab: BrowserTab, places: [Vec2]) -> Int {
+  places.map(at => color_of(tab, at)).count(color => color.r > 170 and max(color.g, color.b) < 90)
+}
+
+// How many of a tree's first twelve figs show where they would hang.
+pub fn figs_seen_on(tab: BrowserTab, trees: Hillside, number: Size) -> Int {
+  places = List.filled_by(12, dot => figs.place_on(trees.fig_trees[number], number, dot))
+  places
+    .map(at => color_of(tab, at))
+    .count(color => color.r > 200 and color.r > color.b + 70 and color.g < 205)
+}
+
+// The colors of a few figs' places on each fig tree that's in view.
+pub fn fig_colors(tab: BrowserTab) -> List<TestColor> {
+  (window, trees) = (tab.bounding_box(forest_canvas), Forest.new(1).hillside.fig_trees)
+  lookout = lookout_of(window.width.to_int_clamped(), window.height.to_int_clamped())
+  look(tab)
+  places = List.filled_by(trees.size * 2, k => figs.place_on(trees[k / 2], k / 2, k % 2))
+  places
+    .map(place => lookout.in_window(place))
+    .filter(at => is_in_window(at, lookout))
+    .map(at => color_at(tab, at))
+}
+
+// ## Finding a nest or a tree
 
 pub fn nests_of(world: Forest) -> List<Size> { List.filled_by(world.nests.size, nest => nest) }
 
@@ -140,106 +254,4 @@ pub fn forsaken_tree(world: Forest) -> Size {
       world.trails.any(trail => (trail.flight.arc.from.at - tree.crown).length() < 50 * tree.scale)
     world.ledger.crops[number] == 0 and not is_under_fan
   }) else panic("no tree is bare and forsaken")
-}
-
-pub fn glow_in(tab: BrowserTab, world: Forest, is_wanted: fn(Family) -> Bool) -> TestColor {
-  color_of(tab, world.hillside.nest_trees[nest_where(world, is_wanted)].place(2, -11))
-}
-
-// The colors of a few figs' places on each fig tree that's in view.
-pub fn fig_colors(tab: BrowserTab) -> List<TestColor> {
-  (window, trees) = (tab.bounding_box(forest_canvas), Forest.new(1).hillside.fig_trees)
-  lookout = lookout_of(window.width.to_int_clamped(), window.height.to_int_clamped())
-  look(tab)
-  places = List.filled_by(trees.size * 2, k => figs.place_on(trees[k / 2], k / 2, k % 2))
-  places
-    .map(place => lookout.in_window(place))
-    .filter(at => is_in_window(at, lookout))
-    .map(at => color_at(tab, at))
-}
-
-// Zooms in eight times, and brings `place` to the middle of the window in eight drags.
-pub fn close_in_on(tab: BrowserTab, place: Vec2, tool: Str = "Explore") {
-  tab.click(tool)
-  for _ in 0..3 { tab.click("Zoom in") }
-  end = vec2(500, 312) + (vec2(1000, 625) - place) / 2
-  for _ in 0..8 { drag(tab, [vec2(500, 312), end]) }
-  look(tab)
-}
-
-// The color at a place, once the window has closed in on `middle`.
-pub fn color_near(tab: BrowserTab, middle: Vec2, at: Vec2) -> TestColor {
-  color_at(tab, vec2(500, 312.5) + (at - middle) * 4)
-}
-
-pub fn is_black(color: TestColor) -> Bool { brightness(color) < 150 }
-
-pub fn is_white(color: TestColor) -> Bool { min(color.r, color.b) > 190 }
-
-pub fn is_dark_fig(color: TestColor) -> Bool {
-  color.r > 170 and color.g < 110 and color.b >= color.g
-}
-
-pub fn is_mark_green(color: TestColor) -> Bool {
-  color.g > 190 and color.g > color.b + 30 and color.g > color.r
-}
-
-// How many of a tree's first twelve figs show where they would hang.
-pub fn figs_seen_on(tab: BrowserTab, trees: Hillside, number: Size) -> Int {
-  places = List.filled_by(12, dot => figs.place_on(trees.fig_trees[number], number, dot))
-  places
-    .map(at => color_of(tab, at))
-    .count(color => color.r > 200 and color.r > color.b + 70 and color.g < 205)
-}
-
-pub fn run_for(tab: BrowserTab, time: Duration) {
-  tab.click("Pause")
-  wait(time)
-  tab.click("Pause")
-}
-
-// Lets this much of the forest's time pass, in as few frames as it can.
-pub fn hurry(tab: BrowserTab, time: Duration) {
-  tab.set_frame_rate(4)
-  tab.click("Fast forward")
-  run_for(tab, time / 4)
-  tab.click("Fast forward")
-  tab.set_frame_rate(60)
-  wait(250ms)
-}
-
-// Waits for ripples to fade and figs to fall.
-pub fn settle(tab: BrowserTab) {
-  tab.set_frame_rate(4)
-  wait(4s)
-  tab.set_frame_rate(60)
-  wait(250ms)
-}
-
-// Looks at the forest with no ripple, falling fig or mouse's ring on it.
-pub fn look_at_rest(tab: BrowserTab) -> ignorable BrowserTab {
-  move_mouse_away(tab)
-  settle(tab)
-  look(tab)
-}
-
-pub fn count_red(tab: BrowserTab, places: [Vec2]) -> Int {
-  places.map(at => color_of(tab, at)).count(color => color.r > 170 and max(color.g, color.b) < 90)
-}
-
-pub const sow_button = css(".segmented button:last-child")
-
-pub fn seeds_shown(tab: BrowserTab) -> Int {
-  tab.texts(sow_button)[0].strip_prefix("Sow ")?.to_int() else panic("no seeds show")
-}
-
-// The card has a list of bars for each size of screen, and shows one of them.
-pub table Bars | selector: Str {
-  in_full      | ".signs"
-  in_brief     | ".brief"
-}
-
-// The figure beside each bar: her feathers, then the figs, and then the chicks.
-pub fn readings(tab: BrowserTab, bars: Bars) -> List<Text> {
-  tab.texts(css("{bars.selector} .reading"))
 }
