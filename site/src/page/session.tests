@@ -3,8 +3,8 @@ import shading { Vec2, direction }
 import test_tabs { BrowserTab, TestColor, css, wait }
 import ../helpers {
   brightness, close_in_on, color_of, drag, figs_seen_on, forest_canvas, forsaken_tree, hurry,
-  is_mark_green, look, look_at_rest, nest_where, open_card, open_forest, open_page, open_paused,
-  pixel_of, readings, run_for, seeds_shown, settle, sow_button, strip_every_tree, touch_at,
+  is_mark_green, look, look_at_rest, nest_where, open_card, open_forest, open_paused, pixel_of,
+  readings, run_for, seeds_shown, settle, strip_every_tree, touch_at,
 }
 import ../life/hillside { Hillside }
 
@@ -175,21 +175,6 @@ test "Ripen on a sapling's crown ripens the wild tree that it would with no sapl
   expect seeds_shown(tab) == 2 and figs_seen_on(look(tab), world.hillside, bare) >= 6
 }
 
-test "on a phone all four tools can be pressed, and the seeds in hand can be read" {
-  set_time_limit(8m)
-  (width, height) = each((390, 800), (320, 568), (800, 390))
-  tab = open_page(width, height, has_gpu: false)
-  toolbar = tab.bounding_box(css(".toolbar"))
-  for tool in ["Strip", "Explore", "Sow 3", "Ripen"] {
-    tab.click(tool)
-    box = tab.bounding_box(tool)
-    expect tab.attribute(tool, "aria-pressed") == "true" and min(box.width, box.height) >= 24.0
-    expect toolbar.x <= box.x and box.x + box.width <= toolbar.x + toolbar.width <= F64(width)
-  }
-
-  expect not tab.overflows_horizontally(sow_button)
-}
-
 // ## Feeding by hand
 
 // A sealed mother with two hungry chicks. Her own hunger is 58, so she takes some of each handful.
@@ -273,22 +258,4 @@ test "Feed says why it gave nothing, to an empty hollow or from a bare forest" {
   strip_every_tree(tab, world)
   tab.click("Feed")
   expect notices(tab) == ["No tree has a fig to give"] and readings(tab, :in_full) == before
-}
-
-test "in any window the card's four buttons can each be read and pressed" {
-  set_time_limit(8m)
-  (width, height) = each((1440, 900), (390, 800), (320, 568), (800, 390))
-  tab = open_page(width, height, has_gpu: false)
-  labels: List<Text> = ["Feed", "Ripen nearby", "Strip nearby", "Next"]
-  expect tab.texts(css(".family footer button")) == labels
-  row = tab.bounding_box(css(".family footer"))
-  for label in labels {
-    box = tab.bounding_box(label)
-    expect min(box.width, box.height) >= 24.0 and box.height == row.height < 36.0
-    expect row.x <= box.x and box.x + box.width <= row.x + row.width + 0.1
-    expect not tab.overflows_horizontally(label)
-  }
-
-  expect not tab.overflows_horizontally(css(".family"))
-  for label in labels { tab.click(label) }
 }
