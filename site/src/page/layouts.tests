@@ -2,7 +2,6 @@
 import test_tabs { BoundingBox, BrowserTab, css, open_tab, role }
 import ../helpers {
   Device, hurry, is_inland, nest_where, nests_of, open_card, open_forest, open_page, seeds_shown,
-  sow_button,
 }
 import ../life/forest { Forest }
 import ./words
@@ -73,8 +72,8 @@ test "in any window the panels fit, and don't cover each other" {
   while tab.count(css(".signs li")) < 6 { tab.click("Next") }
   expect tab.count(css(".record")) == tab.count(css(".stayed"))
   for width in [
-    320, 360, 399, 400, 440, 441, 459, 460, 500, 501, 559, 560, 568, 667, 820, 821, 879, 880, 900,
-    960, 1079, 1080, 1280, 1920,
+    320, 360, 399, 400, 440, 441, 459, 460, 500, 501, 559, 560, 568, 667, 820, 821, 834, 879, 880,
+    900, 960, 1079, 1080, 1280, 1920,
   ] {
     for height in [320, 359, 360, 500, 501, 560, 561, 568, 599, 600, 700, 1112] {
       if width < 560 and height < 500 { continue }
@@ -124,6 +123,7 @@ test "in the tightest windows the panels fit, whichever the family and the tool"
 
 // ## What the sweeps leave out
 
+// The sweeps don't try these phones and tablets with a mother whose words reach the close button.
 test "on a touch screen the panels fit six windows, and the close button covers no word" {
   set_time_limit(8m)
   (tab, world) = (open_forest(device: :touch_screen), Forest.new(1))
@@ -147,13 +147,7 @@ test "on a touch screen the panels fit six windows, and the close button covers 
   expect seeds_shown(tab) >= 10
 }
 
-test "on a tablet the toolbar doesn't cover the card's last button" {
-  set_time_limit(8m)
-  tab = open_tab("/")
-  tab.resize(834, 1112)
-  expect not tab.bounding_box("Next").overlaps(tab.bounding_box(css(".toolbar")))
-}
-
+// The sweeps skip these windows, which are too small for every panel to fit.
 test "in a window that's both narrow and short, the card stays below the zoom buttons" {
   set_time_limit(8m)
   tab = open_tab("/")
@@ -163,22 +157,7 @@ test "in a window that's both narrow and short, the card stays below the zoom bu
   }
 }
 
-test "on a phone all four tools can be pressed, and the seeds in hand can be read" {
-  set_time_limit(8m)
-  (width, height) = each((390, 800), (320, 568), (800, 390))
-  tab = open_page(width, height, has_gpu: false)
-  toolbar = tab.bounding_box(css(".toolbar"))
-  for tool in ["Strip", "Explore", "Sow 3", "Ripen"] {
-    tab.click(tool)
-    box = tab.bounding_box(tool)
-    expect tab.attribute(tool, "aria-pressed") == "true" and min(box.width, box.height) >= 24.0
-    expect toolbar.x <= box.x and box.x + box.width <= toolbar.x + toolbar.width <= F64(width)
-  }
-
-  expect not tab.overflows_horizontally(sow_button)
-}
-
-test "in any window the card's four buttons can each be read and pressed" {
+test "with a mouse, each tool and each of the card's four buttons can be read and pressed" {
   set_time_limit(8m)
   (width, height) = each((1440, 900), (390, 800), (320, 568), (800, 390))
   tab = open_page(width, height, has_gpu: false)
@@ -193,6 +172,13 @@ test "in any window the card's four buttons can each be read and pressed" {
   }
 
   expect not tab.overflows_horizontally(css(".family"))
+  for tool in ["Strip", "Explore", "Sow 3", "Ripen"] {
+    tab.click(tool)
+    box = tab.bounding_box(tool)
+    expect tab.attribute(tool, "aria-pressed") == "true" and min(box.width, box.height) >= 24.0
+    expect_panels_to_fit(tab, width, height, :mouse)
+  }
+
   for label in labels { tab.click(label) }
 }
 
