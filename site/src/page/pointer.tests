@@ -1,10 +1,7 @@
+// What the mouse and a finger touch.
 import shading { direction, round }
 import test_tabs { BoundingBox, BrowserTab, css, wait }
-import ../helpers {
-  Device, color_at, color_of, drag, fig_colors, figs_seen_on, forsaken_tree, is_white, look,
-  lookout_of, move_mouse_away, nest_where, open_forest, open_page, open_paused, pixel_of, readings,
-  seeds_shown, settle, touch_at, whole_page,
-}
+import ../helpers { Device, color_of, drag, fig_colors, figs_seen_on, forsaken_tree, look, lookout_of, move_mouse_away, open_forest, open_page, open_paused, pixel_of, readings, seeds_shown, settle, touch_at, whole_page }
 import ../life/dice { Dice }
 import ../life/forest { Forest }
 import ./lookout { Lookout }
@@ -226,81 +223,4 @@ test "the wheel zooms the forest over the title and the census too" {
   tab = open_forest()
   tab.scroll_by(css(each(".title", ".census")), 0.0, -200.0)
   expect tab.is_enabled("Zoom out")
-}
-
-// ## The keyboard
-
-// Steers the pointer by this many presses of Shift and an arrow, and touches what's there.
-fn touch_by_keys(tab: BrowserTab, across: Int, down: Int) {
-  for _ in 0..across.abs() {
-    tab.press(if across < 0 { "shift+left" } else { "shift+right" })
-  }
-
-  for _ in 0..down.abs() {
-    tab.press(if down < 0 { "shift+up" } else { "shift+down" })
-  }
-
-  tab.press("t")
-}
-
-// The pointer starts in the middle, and a press moves it eight pixels, or 16 of the forest's units.
-fn presses_to(place: Vec2) -> (Int, Int) {
-  presses = (place - vec2(1000, 625)) / 16
-  (presses.x.round().to_int_clamped(), presses.y.round().to_int_clamped())
-}
-
-test "the keyboard alone can ripen one tree, and follow a mother who's out" {
-  set_time_limit(8m)
-  (tab, world) = (open_forest(), Forest.new(1))
-  tree = forsaken_tree(world)
-  (across, down) = presses_to(world.hillside.fig_trees[tree].crown)
-  touch_by_keys(tab, across, down)
-  settle(tab)
-  expect figs_seen_on(look(tab), world.hillside, tree) >= 6
-
-  nest = nest_where(world, family => family.stage == :helping)
-  (farther, lower) = presses_to(world.hillside.nest_trees[nest].hollow)
-  touch_by_keys(tab, farther - across, lower - down)
-  expect tab.texts(css(".family h2")) == ["The mother is out"]
-}
-
-test "with any tool, the keys open the card that a click in the same place does" {
-  set_time_limit(8m)
-  clicked = open_page(1000, 624, has_gpu: false)
-  keyed = open_page(1000, 624, has_gpu: false)
-  for tab in [clicked, keyed] { tab.click("Close the card") }
-  var at = (0, 0), cards = List<List<Text>>()
-  for k in 0..16 {
-    // The places zigzag from edge to edge, between the panels.
-    next = (k * 8 - 61, (k * 7 % 108 - 54).abs() - 24)
-    for tool in ["r", "s", "e", "g"] {
-      for tab in [clicked, keyed] { tab.press(tool) }
-      touch_at(clicked, vec2(F32(500 + next.0 * 8), F32(312 + next.1 * 8)))
-      touch_by_keys(keyed, next.0 - at.0, next.1 - at.1)
-      at = next
-
-      card = clicked.texts(css(".family"))
-      expect keyed.texts(css(".family")) == card
-      cards.push(card)
-      if card.is_empty() { continue }
-      for tab in [clicked, keyed] { tab.press_in("Close the card", "enter") }
-    }
-  }
-
-  // Exploring always opens a card, and the other tools do so only on a hollow.
-  expect 16 < cards.count(card => not card.is_empty()) < 48
-  expect seeds_shown(keyed) == seeds_shown(clicked) < 3
-}
-
-test "a held key keeps the pointer moving, as far as the window's edge" {
-  set_time_limit(8m)
-  tab = open_forest()
-  tab.key_down("shift")
-  tab.key_down("left")
-  for _ in 0..80 { tab.key_repeat("left") }
-  tab.key_up("left")
-  tab.key_up("shift")
-  for _ in 0..2 { tab.press("shift+right") }
-  expect is_white(color_at(look(tab), vec2(20.5, 312.5)))
-  expect tab.is_disabled("Zoom out")
 }
