@@ -21,13 +21,14 @@ main:has([aria-label="Pause"][aria-pressed="true"]) {
 EDGE = 6
 
 scenes = {
-    f"{device}-{width}-{height}": f"tab = open_blank_tab(); {set_up} tab.resize({width}, {height})"
+    f"{device}-{width}-{height}":
+        f"tab = open_page({width}, {height}, device: :{device}, has_gpu: false)"
     for width, height in [(320, 568), (568, 320), (600, 568), (800, 390), (821, 561)]
-    for device, set_up in {"mouse": "", "touch": "tab.add_touch_screen();"}.items()
+    for device in ["mouse", "touch_screen"]
 }
 
 lines = [
-    f'{steps}; tab.visit("/"); expect not tab.overflows_horizontally(role(:alert)); '
+    f'{steps}; expect not tab.overflows_horizontally(role(:alert)); '
     f'tab.screenshot("{name}-dark"); tab.press("p"); tab.screenshot("{name}"); '
     f'box = tab.bounding_box(role(:alert)); '
     f'"{name} is at {{box.x}} {{box.y}} {{box.width}} {{box.height}}"'

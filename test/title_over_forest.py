@@ -6,7 +6,7 @@ sys.dont_write_bytecode = True
 sys.path.insert(0, "test/lib")
 import lettering
 
-SUN = "tab = helpers.open_forest(); tab.resize(390, 800); wait(50ms)"
+SUN = "tab = open_forest(); tab.resize(390, 800); wait(50ms)"
 
 # This zooms in to 2.88 pixels for each of the forest's units, and drags a hollow up to the hint.
 HOLLOW = "; ".join([
@@ -14,10 +14,9 @@ HOLLOW = "; ".join([
     "nest = world.hillside.nests_around(vec2(1000, 625))"
     ".first_where(n => world.ledger.families[n].wall == 12) else panic(\"no mother is in\")",
     "at = vec2(720, 450) + (world.hillside.nest_trees[nest].hollow - vec2(1000, 625)) * 2.88",
-    "tab = helpers.open_forest(); tab.resize(1440, 900); wait(50ms)",
+    "tab = open_forest(); tab.resize(1440, 900); wait(50ms)",
     'tab.click("Explore"); tab.click("Zoom in"); tab.click("Zoom in")',
-    'tab.point_at(css("#forest"), F64(at.x), F64(at.y)); tab.pointer_down()',
-    'tab.point_at(css("#forest"), 280.0, 60.0); tab.pointer_up(); tab.click("Ripen")',
+    'drag(tab, [at, vec2(280, 60)]); tab.click("Ripen")',
 ])
 
 # In both scenes, the forest has to be bright behind the end of the hint.

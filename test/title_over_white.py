@@ -16,7 +16,7 @@ main:has([aria-label="Pause"][aria-pressed="true"]) #forest { background: white;
 """
 
 scenes = {
-    f"{tool}-{width}": f'tab = open_tab("/"); tab.resize({width}, {height}); tab.press("{key}")'
+    f"{tool}-{width}": f'tab = open_page({width}, {height}, has_gpu: false); tab.press("{key}")'
     for width, height in [(320, 568), (1440, 900)]
     for tool, key in {"Ripen": "r", "Strip": "s", "Explore": "e", "Sow": "g"}.items()
 }

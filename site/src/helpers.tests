@@ -138,6 +138,11 @@ pub fn seeds_shown(tab: BrowserTab) -> Int {
   tab.texts(sow_button)[0].strip_prefix("Sow ")?.to_int() else panic("no seeds show")
 }
 
+// The first sentence of each notice that shows.
+pub fn notices(tab: BrowserTab) -> List<Text> {
+  tab.texts(css(".toast")).map(text => text.cut('.').0)
+}
+
 // The card has a list of bars for each size of screen, and shows one of them.
 pub table Bars | selector: Str {
   in_full      | ".signs"

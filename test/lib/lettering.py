@@ -54,8 +54,11 @@ def copy_of_page(more_styles):
 
 
 def boxes_from(project, lines, count):
-    """Runs the lines, which have to print "NAME is at X Y WIDTH HEIGHT" this many times."""
-    command = ["stet", "eval", "site/src/app.stet", "--for", "8m"]
+    """Runs the lines, which have to print "NAME is at X Y WIDTH HEIGHT" this many times.
+
+    They can use whatever the page's tests share.
+    """
+    command = ["stet", "eval", "site/src/helpers.tests", "--for", "8m"]
     run = subprocess.run(command, cwd=project, input="\n".join(lines), capture_output=True, text=True)
     boxes = re.findall(r'"([\w-]+) is at ([-\d. ]+)"', run.stdout)
     if len(boxes) != count:

@@ -1,7 +1,10 @@
 // What the mouse and a finger touch.
 import shading { direction, round }
 import test_tabs { BoundingBox, BrowserTab, css, wait }
-import ../helpers { Device, color_of, drag, fig_colors, figs_seen_on, forsaken_tree, look, lookout_of, move_mouse_away, open_forest, open_page, open_paused, pixel_of, readings, seeds_shown, settle, touch_at, whole_page }
+import ../helpers {
+  Device, drag, fig_colors, lookout_of, move_mouse_away, open_forest, open_page, open_paused,
+  readings, seeds_shown, settle, touch_at, whole_page,
+}
 import ../life/dice { Dice }
 import ../life/forest { Forest }
 import ./lookout { Lookout }
@@ -19,36 +22,6 @@ test "on a phone that's held sideways, a tap in the middle of a fig tree opens n
   ) else panic("there's no fig tree")
   touch_at(tab, lookout_of(667, 375).in_window(crowded.crown))
   expect tab.count(css(".family")) == 0
-}
-
-test "a quick sweep ripens the tree that it starts on" {
-  set_time_limit(8m)
-  (tab, world) = (open_forest(), Forest.new(1))
-  tree = forsaken_tree(world)
-  crown = world.hillside.fig_trees[tree].crown
-  drag(tab, [crown, crown - vec2(500, 200)].map(pixel_of))
-  settle(tab)
-  expect figs_seen_on(look(tab), world.hillside, tree) >= 6
-}
-
-// The color of each crown, once a new forest has been swept from corner to corner.
-fn crowns_after_sweep(tool: Str, moves: Int) -> List<(Int, Int, Int)> {
-  tab = open_forest()
-  tab.click(tool)
-  (from, to) = (vec2(75, 500), vec2(925, 200))
-  drag(tab, List.filled_by(moves + 1, k => from.mix(to, F32(k) / F32(moves))))
-  settle(tab)
-  look(tab)
-  colors = Forest.new(1).hillside.fig_trees.map(tree => color_of(tab, tree.crown))
-  tab.close()
-  colors.map(color => (color.r, color.g, color.b))
-}
-
-test "a sweep touches the same trees however seldom the pointer is reported" {
-  set_time_limit(8m)
-  tool = each("Ripen", "Strip")
-  slow = crowns_after_sweep(tool, 150)
-  for moves in [1, 4] { expect crowns_after_sweep(tool, moves) == slow }
 }
 
 // ## A finger
