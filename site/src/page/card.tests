@@ -1,8 +1,9 @@
 // What the card says and shows of a family.
+import shading { vec2 }
 import test_tabs { BrowserTab, css }
 import ../helpers {
   color_of, hurry, is_dark_fig, is_inland, is_white, look, nest_where, nests_of, open_card,
-  open_forest, readings, run_for,
+  open_forest, readings, run_for, touch_at,
 }
 import ../life/chronicle { Record }
 import ../life/forest { Forest }
@@ -37,6 +38,21 @@ test "a click on a hollow opens a card with its close-up, and with what each par
   glow = tab.color_at(css("#close-up"), x, box.height / 2.0 - 11.0 * unit)
   expect glow.r > 190 and glow.r > glow.g > glow.b
   expect is_white(color_of(tab, tree.place(0, -27)))
+}
+
+test "the card has a row for each of the brood, whether it's an egg, a chick or gone" {
+  set_time_limit(8m)
+  tab = open_forest()
+  labels = css(".signs li > :first-child")
+  touch_at(tab, vec2(95, 377))
+  expect tab.texts(labels)[..2] == ["Flight feathers", "Figs in the last 20 s"]
+  expect tab.texts(labels)[2..]
+    == ["Fledged", "Chick, 95% grown", "Chick, 88% grown", "Taken by a marten"]
+  touch_at(tab, vec2(535, 351))
+  expect tab.texts(labels)[2..] == ["Chick, 10% grown", "Chick, 4% grown", "Egg", "Egg"]
+  touch_at(tab, vec2(751, 374))
+  expect tab.texts(css(".family h2")) == ["An empty hollow"]
+  expect tab.texts(css(".family li")) == ["Fledged", "Fledged", "Fledged", "Fledged"]
 }
 
 test "the card sets what an absent father last heard beside what there is to hear now" {

@@ -1,9 +1,9 @@
 // What each key does.
 import shading { Vec2, vec2 }
-import test_tabs { BrowserTab, css, open_tab, role }
+import test_tabs { BoundingBox, BrowserTab, css, open_tab, role }
 import ../helpers {
   color_at, figs_seen_on, forsaken_tree, is_white, look, nest_where, open_forest, open_page,
-  seeds_shown, settle, touch_at,
+  readings, seeds_shown, settle, touch_at,
 }
 import ../life/forest { Forest }
 
@@ -20,6 +20,50 @@ test "keys choose a tool, pause, and open the help" {
   expect tab.has_text(role(:dialog), "Blue is a hollow that she has left")
   tab.click("Back to the forest")
   expect tab.count(role(:dialog)) == 0
+}
+
+test "each tool's key brings up its hint, and f turns Fast forward on and off" {
+  set_time_limit(8m)
+  tab = open_forest()
+  for (key, hint) in [
+    ("s", "Sweep across the forest to strip its fig trees bare."),
+    ("e", "Drag to wander, and touch a hollow to look inside."),
+    ("r", "Touch a fig tree to ripen it, or a hollow to look inside."),
+  ] {
+    tab.press(key)
+    expect tab.texts(css(".title p")) == [hint]
+  }
+
+  for is_on in [true, false] {
+    tab.press("f")
+    expect tab.attribute("Fast forward", "aria-pressed") == "{is_on}"
+  }
+}
+
+test "while Help is open the keys do nothing to the forest, and Escape closes it" {
+  set_time_limit(8m)
+  tab = open_forest()
+  touch_at(tab, vec2(535, 351))
+  card = tab.texts(css(".family"))
+  for key in ["?", "s", "h", "n"] { tab.press(key) }
+  expect tab.count(role(:dialog)) == 1
+  tab.press("escape")
+  expect tab.count(role(:dialog)) == 0 and tab.attribute("Ripen", "aria-pressed") == "true"
+  expect tab.texts(css(".family")) == card and readings(tab, :in_full)[1] == "6 of 5 needed"
+}
+
+test "the arrows slide a zoomed view to another family, and back" {
+  set_time_limit(8m)
+  tab = open_forest()
+  for key in ["e", "+", "+", "+", "t"] { tab.press(key) }
+  first = tab.texts(css(".family"))
+  expect readings(tab, :in_full)[1] == "7 of 9 needed"
+  for _ in 0..5 { tab.press("left") }
+  tab.press("t")
+  expect readings(tab, :in_full)[1] == "4 of 9 needed"
+  for _ in 0..5 { tab.press("right") }
+  tab.press("t")
+  expect tab.texts(css(".family")) == first
 }
 
 test "the zoom keys work while a button has the focus" {
@@ -105,4 +149,14 @@ test "a held key keeps the pointer moving, as far as the window's edge" {
   for _ in 0..2 { tab.press("shift+right") }
   expect is_white(color_at(look(tab), vec2(20.5, 312.5)))
   expect tab.is_disabled("Zoom out")
+}
+
+test "the keyboard's pointer touches the forest even behind the toolbar" {
+  set_time_limit(8m)
+  tab = open_forest()
+  pointer = BoundingBox { x: 500.0 - 2.0 * 8.0, y: 312.5 + 33.0 * 8.0, width: 1.0, height: 1.0 }
+  expect tab.bounding_box(css(".toolbar")).overlaps(pointer)
+  touch_by_keys(tab, -2, 33)
+  expect readings(tab, :in_full)[..2] == ["36%", "3 of 4 needed"]
+  expect tab.attribute("Ripen", "aria-pressed") == "true"
 }

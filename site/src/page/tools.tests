@@ -2,8 +2,8 @@
 import shading { direction, vec2 }
 import test_tabs
 import ../helpers {
-  color_of, drag, figs_seen_on, forsaken_tree, look, look_at_rest, open_forest, pixel_of, run_for,
-  settle, touch_at,
+  color_of, drag, figs_seen_on, forsaken_tree, look, look_at_rest, notices, open_forest, pixel_of,
+  readings, run_for, settle, strip_every_tree, touch_at,
 }
 import ../life/forest { Forest }
 
@@ -87,4 +87,19 @@ test "a sweep touches the same trees however seldom the pointer is reported" {
   tool = each("Ripen", "Strip")
   slow = crowns_after_sweep(tool, 150)
   for moves in [1, 4] { expect crowns_after_sweep(tool, moves) == slow }
+}
+
+// A full tree has 300 figs, and each press of `h` takes 5.
+test "Ripen nearby fills five trees, and no more" {
+  set_time_limit(8m)
+  tab = open_forest()
+  strip_every_tree(tab, Forest.new(1))
+  touch_at(tab, vec2(535, 351))
+  expect readings(tab, :in_full)[1] == "6 of 5 needed"
+  tab.click("Ripen nearby")
+  for _ in 0..300 { tab.press("h") }
+  expect readings(tab, :in_full)[1] == "1506 of 5 needed" and notices(tab) == []
+  tab.press("h")
+  expect readings(tab, :in_full)[1] == "1506 of 5 needed"
+  expect notices(tab) == ["No tree has a fig to give"]
 }

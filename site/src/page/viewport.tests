@@ -22,6 +22,17 @@ test "zooming in enlarges the middle, and a drag slides the forest" {
   expect brightness(color_of(tab, first_sun)) < 680
 }
 
+test "Zoom in is disabled by its fourth press, and Zoom out by Show all" {
+  set_time_limit(8m)
+  tab = open_forest()
+  for _ in 0..3 { tab.click("Zoom in") }
+  expect tab.is_enabled("Zoom in")
+  tab.click("Zoom in")
+  expect tab.is_disabled("Zoom in")
+  tab.click("Show all")
+  expect tab.is_enabled("Zoom in") and tab.is_disabled("Zoom out")
+}
+
 test "two fingers zoom the forest, and don't strip it" {
   set_time_limit(8m)
   (tab, world) = (open_forest(), Forest.new(1))
