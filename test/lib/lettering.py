@@ -46,7 +46,7 @@ def copy_of_page(more_styles):
     with tempfile.TemporaryDirectory() as project:
         shutil.copy("package.stet", project)
         shutil.copytree("site/src", f"{project}/site/src")
-        for name in ["index.html", "style.css"]:
+        for name in ["index.html", "layouts.css", "style.css"]:
             shutil.copy(f"site/{name}", f"{project}/site")
         with open(f"{project}/site/style.css", "a") as styles:
             styles.write(more_styles)

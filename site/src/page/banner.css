@@ -1,5 +1,4 @@
 .banner {
-  grid-area: banner;
   display: flex;
   gap: 0.25rem;
   justify-content: space-between;
@@ -35,21 +34,3 @@ polyline { fill: none; stroke: var(--tone); stroke-width: 1.5; vector-effect: no
 .sealed { --tone: #ffbb55; }
 .helping { --tone: #5ccbf2; }
 .hungry { --tone: #ff6b78; }
-
-@media (max-width: 820px), (max-height: 500px) {
-  /* The hint may take two lines, so the census follows the title down. */
-  .banner { flex-direction: column; }
-  .title { padding: 0.2rem 0.5rem; }
-  h1 { font-size: 1.4rem; }
-  .title p { font-size: 0.75rem; }
-  .census { display: block; margin: 0; padding: 0.2rem 0.6rem; font-size: 0.7rem; }
-  ul { display: flex; gap: 0.6rem; }
-  svg, .census p { display: none; }
-}
-
-/* In the shortest windows, the card needs the room that the census would take under the title. */
-@media (min-width: 560px) and (height < 360px) {
-  .banner { flex-direction: row; }
-  ul { display: block; }
-  li { line-height: 1.35; }
-}

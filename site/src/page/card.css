@@ -1,6 +1,4 @@
 .family {
-  grid-area: card;
-  place-self: end start;
   display: flex;
   flex-direction: column;
   gap: 0.55rem;
@@ -15,7 +13,6 @@
 /* In a short window the close-up gives way, though it always holds the close button. */
 .family :global(canvas) { width: calc(100% + 1.6rem); max-width: none; height: 10.5rem; min-height: 2.6rem; margin: 0 -0.8rem; }
 .close { position: absolute; top: 0.3rem; right: 0.3rem; background: #08131c99; }
-@media (height < 600px) { .family { gap: 0.3rem; } }
 
 h2 { margin: 0; font: 600 1.1rem/1.2 var(--font-heading); }
 header p { margin: 0.15rem 0 0; min-height: 2.6em; color: #cfdbe0; }
@@ -38,45 +35,3 @@ header p { margin: 0.15rem 0 0; min-height: 2.6em; color: #cfdbe0; }
 
 footer { display: flex; gap: 0.25rem; }
 footer button { flex: auto; padding-inline: 0.15rem; font-size: 0.78rem; }
-
-/* On a small screen the card is a strip above the toolbar, with the close-up beside the words. */
-@media (max-width: 820px), (max-height: 560px) {
-  .family {
-    display: grid;
-    grid-template:
-      "close-up header close"
-      "close-up father father"
-      "bars     bars   bars"
-      "footer   footer footer"
-      / min(7.5rem, 31vw) 1fr auto;
-    gap: 0 0.6rem;
-    width: min(26rem, 100%);
-    padding: 0.5rem;
-    font-size: 0.72rem;
-  }
-
-  .family :global(canvas) { grid-area: close-up; width: 100%; height: 7rem; margin: 0; border-radius: 8px; }
-  .close { position: static; grid-area: close; place-self: start end; margin: -0.2rem -0.2rem 0 -0.4rem; }
-  header { grid-area: header; }
-  h2 { font-size: 0.95rem; }
-  .signs, .record { display: none; }
-  .brief:has(li) { display: flex; grid-area: bars; }
-  .father { grid-area: father; }
-  footer { grid-area: footer; }
-  .father, .brief, footer { margin-top: 0.3rem; }
-}
-
-/* A sideways phone has no height to spare, so the bars go beside the words. */
-@media (min-width: 560px) and (max-height: 560px) {
-  .family {
-    grid-template:
-      "close-up header close" auto
-      "close-up header bars" auto
-      "close-up father bars" 1fr
-      "footer   footer bars" auto
-      / minmax(0, 7.5rem) minmax(14rem, 1fr) auto;
-    width: min(36rem, 100%);
-  }
-
-  .brief:has(li) { flex-direction: column; align-self: end; min-width: 6.4rem; margin: 0; white-space: nowrap; }
-}
