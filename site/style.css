@@ -19,6 +19,11 @@ html, body { margin: 0; height: 100%; overflow: hidden; background: #07141c; }
 /* Nothing else says why there's no forest, so the message goes over the other panels. */
 [role="alert"].panel { position: absolute; z-index: 1; top: 40%; left: 50%; translate: -50%; background: #08131c; }
 
+/* The colors of the hollows, for the census and for Help's legend. */
+.sealed { --tone: #ffbb55; }
+.helping { --tone: #5ccbf2; }
+.starving { --tone: #ff6b78; }
+
 #forest.tool-ripen, #forest.tool-strip, #forest.tool-sow { cursor: crosshair; }
 #forest.tool-explore { cursor: grab; }
 

@@ -30,7 +30,3 @@ b { display: inline-block; min-width: 3ch; text-align: right; color: var(--tone)
 svg { width: 100%; height: 3.4rem; overflow: visible; }
 polyline { fill: none; stroke: var(--tone); stroke-width: 1.5; vector-effect: non-scaling-stroke; }
 .census p { grid-column: 1 / -1; margin: 0; font-size: 0.74rem; color: #b9c8ce; }
-
-.sealed { --tone: #ffbb55; }
-.helping { --tone: #5ccbf2; }
-.hungry { --tone: #ff6b78; }

@@ -19,7 +19,7 @@ pub view Banner() {
       <ul>
         <li class="sealed"><b>"{@now.sealed}"</b>" {words.sealed_in(@now.sealed)}"</li>
         <li class="helping"><b>"{@now.helping}"</b>" out helping"</li>
-        <li class="hungry"><b>"{@now.hungry}"</b>" {words.starving(@now.hungry)}"</li>
+        <li class="starving"><b>"{@now.hungry}"</b>" {words.starving(@now.hungry)}"</li>
       </ul>
       <History/>
       <p>
@@ -53,7 +53,7 @@ view History() {
   >
     <polyline class="sealed" points={line(@history.map(census => @top - census.sealed))}/>
     <polyline class="helping" points={line(@history.map(census => @top - census.helping))}/>
-    <polyline class="hungry" points={line(@history.map(census => @top - census.hungry))}/>
+    <polyline class="starving" points={line(@history.map(census => @top - census.hungry))}/>
   </svg>
 }
 

@@ -88,13 +88,13 @@ pub view Help() {
       "limit, which is the white tick on its bar."
     </p>
     <ul class="legend">
-      <li class="amber">"Amber is a mother sealed in, or a father's path home."</li>
-      <li class="blue">"Blue is a hollow that she has left, or her own path home."</li>
-      <li class="pink">"Pink or lilac is a hollow on its way to red."</li>
-      <li class="red">"Red is a hollow where a chick is starving."</li>
-      <li class="violet">"Violet is the path of an empty beak."</li>
-      <li class="jade">"Jade is a strangler fig that you've sown."</li>
-      <li class="lime">"Green rings mark where to sow."</li>
+      <li class="sealed">"Amber is a mother sealed in, or a father's path home."</li>
+      <li class="helping">"Blue is a hollow that she has left, or her own path home."</li>
+      <li class="hungry">"Pink or lilac is a hollow on its way to red."</li>
+      <li class="starving">"Red is a hollow where a chick is starving."</li>
+      <li class="empty-beak">"Violet is the path of an empty beak."</li>
+      <li class="strangler">"Jade is a strangler fig that you've sown."</li>
+      <li class="mark">"Green rings mark where to sow."</li>
     </ul>
     <p>
       "To help by hand, press Feed on a family's card. It takes 5 figs from the nearest fig tree "
