@@ -4,6 +4,7 @@ import widgets/toasts
 import ./page/banner { Banner }
 import ./page/card { Card }
 import ./page/help { Help }
+import ./page/keys
 import ./page/lookout { closest_zoom }
 import ./page/pointer
 import ./page/session
@@ -13,7 +14,7 @@ import ./page/toolbar { Toolbar }
 task follow_a_first_family { session.watch_another() }
 
 view Page() {
-  <main class="dark" on.keydown={help.press_key(event)} on.touchend={pointer.end_touch(event)}>
+  <main class="dark" on.keydown={keys.press(event)} on.touchend={pointer.end_touch(event)}>
     <Stage/>
     <Banner/>
     if session.watched is some(nest) { <Card nest={nest}/> }

@@ -1,76 +1,11 @@
-// The keyboard's commands, and the dialog that explains them and the forest.
-import shading { vec2 }
-import extra/gestures
+// The dialog that explains the forest, and lists the keys.
 import widgets/dialog
-import widgets/shortcuts { Command }
-import ./pointer
-import ./session
+import widgets/shortcuts
+import ./keys
 
-type Action =
-  | ripen
-  | strip
-  | explore
-  | sow
-  | left
-  | right
-  | up
-  | down
-  | touch
-  | pause
-  | hurry
-  | feed
-  | next_family
-  | explain
-
-live commands = [
-  Command { id: Action.ripen, label: "Ripen trees", keys: "r" },
-  Command { id: Action.strip, label: "Strip trees", keys: "s" },
-  Command { id: Action.explore, label: "Explore", keys: "e" },
-  Command { id: Action.sow, label: "Sow strangler figs", keys: "g" },
-  Command { id: Action.left, label: "Point left", keys: "shift+left" },
-  Command { id: Action.right, label: "Point right", keys: "shift+right" },
-  Command { id: Action.up, label: "Point up", keys: "shift+up" },
-  Command { id: Action.down, label: "Point down", keys: "shift+down" },
-  Command { id: Action.touch, label: "Touch what you're pointing at", keys: "t" },
-  Command { id: Action.pause, label: "Pause", keys: "p" },
-  Command { id: Action.hurry, label: "Fast forward", keys: "f" },
-  Command { id: Action.feed, label: "Feed the family that you're following", keys: "h" },
-  Command { id: Action.next_family, label: "Follow another family", keys: "n" },
-  Command { id: Action.explain, label: "Show this", keys: "?" },
-]
-
-var listener = shortcuts.Listener()
 var is_open = false
 
 pub fn open() { @is_open = true }
-
-pub fn press_key(event: KeyEvent) {
-  if @listener.press(event, @commands) is some(chosen) { return perform(chosen) }
-  (width, height) = Window.size()
-
-  // None of the page's buttons uses these keys, so they move the view whichever has the focus.
-  for_forest = KeyEvent { ..event, target_is_self: true }
-  if gestures.key(for_forest, F64(width), F64(height)) is some(motion) { session.follow(motion) }
-}
-
-fn perform(chosen: Action) {
-  match chosen {
-    :ripen => session.choose(:ripen)
-    :strip => session.choose(:strip)
-    :explore => session.choose(:explore)
-    :sow => session.choose(:sow)
-    :left => pointer.steer(vec2(-1, 0))
-    :right => pointer.steer(vec2(1, 0))
-    :up => pointer.steer(vec2(0, -1))
-    :down => pointer.steer(vec2(0, 1))
-    :touch => pointer.click_by_key()
-    :pause => session.toggle_pause()
-    :hurry => session.toggle_speed()
-    :feed => session.feed_watched()
-    :next_family => session.watch_another()
-    :explain => open()
-  }
-}
 
 pub view Help() {
   if not @is_open { return }
@@ -121,7 +56,7 @@ pub view Help() {
     <p>
       "Scroll or pinch to zoom. The arrow keys, or a drag with the right button, move the view."
     </p>
-    <shortcuts.Sheet commands={@commands}/>
+    <shortcuts.Sheet commands={keys.commands}/>
     <button class="primary" on.click={@is_open = false}>"Back to the forest"</button>
   </dialog.Dialog>
 }

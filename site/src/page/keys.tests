@@ -1,5 +1,4 @@
-// What each key does.
-import shading { Vec2, vec2 }
+import shading { Vec2 }
 import test_tabs { BoundingBox, BrowserTab, css, open_tab, role }
 import ../helpers {
   color_at, figs_seen_on, forsaken_tree, is_white, look, nest_where, open_forest, open_page,
