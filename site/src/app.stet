@@ -3,27 +3,28 @@ import extra/zoomable/buttons
 import widgets/toasts
 import ./page/banner { Banner }
 import ./page/card { Card }
+import ./page/following
 import ./page/help { Help }
 import ./page/keys
 import ./page/lookout { closest_zoom }
 import ./page/pointer
-import ./page/session
 import ./page/stage { Stage }
 import ./page/toolbar { Toolbar }
+import ./page/viewport
 
-task follow_a_first_family { session.watch_another() }
+task follow_a_first_family { following.move_on() }
 
 view Page() {
   <main class="dark" on.keydown={keys.press(event)} on.touchend={pointer.end_touch(event)}>
     <Stage/>
     <Banner/>
-    if session.watched is some(nest) { <Card nest={nest}/> }
+    if following.nest is some(nest) { <Card nest={nest}/> }
     <Toolbar/>
     <div class="zoom">
       <buttons.Buttons
-        can_zoom_in={session.lookout.zoom < closest_zoom}
-        can_zoom_out={session.lookout.zoom > 1}
-        on.zoom={session.zoom_by(value)}
+        can_zoom_in={viewport.lookout.zoom < closest_zoom}
+        can_zoom_out={viewport.lookout.zoom > 1}
+        on.zoom={viewport.zoom_by(value)}
       />
     </div>
     <Help/>

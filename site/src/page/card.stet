@@ -1,6 +1,7 @@
 // The card that follows one family: a close-up of its nest, and what each parent has to go on.
 import icons { Icon }
 import ../rules/provider { begging_of }
+import ./following
 import ./session
 import ./signs { Sign }
 import ./stage { CloseUp }
@@ -11,11 +12,7 @@ pub view Card(nest: Size) {
 
   <aside class="panel family" aria-label="The family that you're following">
     <CloseUp/>
-    <button
-      class="ghost icon small close"
-      aria-label="Close the card"
-      on.click={session.stop_watching()}
-    >
+    <button class="ghost icon small close" aria-label="Close the card" on.click={following.stop()}>
       <Icon name={icons.x}/>
     </button>
     <header>
@@ -41,14 +38,14 @@ pub view Card(nest: Size) {
       <p class="record">{record}</p>
     }
     <footer>
-      <button class="small" on.click={session.feed_watched()}>"Feed"</button>
+      <button class="small" on.click={session.feed_followed()}>"Feed"</button>
       <button class="small" on.click={session.touch_trees_near(nest, :ripen)}>
         "Ripen nearby"
       </button>
       <button class="small" on.click={session.touch_trees_near(nest, :strip)}>
         "Strip nearby"
       </button>
-      <button class="small" on.click={session.watch_another()}>"Next"</button>
+      <button class="small" on.click={following.move_on()}>"Next"</button>
     </footer>
   </aside>
 }

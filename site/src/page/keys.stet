@@ -2,9 +2,11 @@
 import shading { vec2 }
 import extra/gestures
 import widgets/shortcuts { Command }
+import ./following
 import ./help
 import ./pointer
 import ./session { Tool }
+import ./viewport
 
 pub type Action =
   | choose(Tool)
@@ -44,7 +46,7 @@ pub fn press(event: KeyEvent) {
 
   // None of the page's buttons uses these keys, so they move the view whichever has the focus.
   for_forest = KeyEvent { ..event, target_is_self: true }
-  if gestures.key(for_forest, F64(width), F64(height)) is some(motion) { session.follow(motion) }
+  if gestures.key(for_forest, F64(width), F64(height)) is some(motion) { viewport.follow(motion) }
 }
 
 fn perform(chosen: Action) {
@@ -57,8 +59,8 @@ fn perform(chosen: Action) {
     :touch => pointer.click_by_key()
     :pause => session.toggle_pause()
     :hurry => session.toggle_speed()
-    :feed => session.feed_watched()
-    :next_family => session.watch_another()
+    :feed => session.feed_followed()
+    :next_family => following.move_on()
     :explain => help.open()
   }
 }

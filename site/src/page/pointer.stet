@@ -4,8 +4,10 @@ import shading { Vec2, vec2 }
 import extra/gestures
 import ../picture/effects { Ring }
 import ../picture/marks
+import ./following
 import ./session
 import ./targets { Target }
+import ./viewport
 
 // How many pixels one press of a key moves the keyboard's pointer.
 const key_stride: F32 = 8
@@ -31,7 +33,7 @@ var last_touched: Size? = none
 
 pub fn press(event: PointerEvent) {
   @pointers.press(event)
-  @pressed = session.lookout.place_under(position_of(event))
+  @pressed = viewport.lookout.place_under(position_of(event))
   @aim = none
   (@is_sliding, @last_touched) = (event.button != 0 or @pointers.count() > 1, none)
 }
@@ -39,10 +41,10 @@ pub fn press(event: PointerEvent) {
 pub fn move(event: PointerEvent) {
   @hover = if event.touch { none } else { position_of(event) }
   motion = @pointers.move(event) else return
-  if @is_sliding or session.tool is :explore | :sow { return session.follow(motion) }
+  if @is_sliding or session.tool is :explore | :sow { return viewport.follow(motion) }
 
-  to = session.lookout.place_under(position_of(event))
-  from = to - vec2(F32(motion.dx), F32(motion.dy)) * session.lookout.pixel()
+  to = viewport.lookout.place_under(position_of(event))
+  from = to - vec2(F32(motion.dx), F32(motion.dy)) * viewport.lookout.pixel()
   for tree in targets.fig_trees_along(from, to, session.forest.hillside) {
     if replace(edit @last_touched, tree) != tree { session.touch(tree, session.tool) }
   }
@@ -66,7 +68,7 @@ pub fn leave() { @hover = none }
 // The wheel also turns over the title and the census, whose corner isn't the window's.
 pub fn turn_wheel(event: PointerEvent) {
   in_window = PointerEvent { ..event, x: event.client_x, y: event.client_y }
-  session.follow(gestures.wheel(in_window, always_zooms: true))
+  viewport.follow(gestures.wheel(in_window, always_zooms: true))
 }
 
 pub fn steer(direction: Vec2) { @aim = aim_after(direction * key_stride) }
@@ -74,12 +76,12 @@ pub fn steer(direction: Vec2) { @aim = aim_after(direction * key_stride) }
 pub fn click_by_key() {
   at = aim_after(Vec2.zero())
   @aim = at
-  click_at(session.lookout.place_under(at))
+  click_at(viewport.lookout.place_under(at))
 }
 
 // The keyboard's pointer starts in the middle of the window, and stays inside it.
 fn aim_after(shift: Vec2) -> Vec2 {
-  window = session.lookout.window
+  window = viewport.lookout.window
   ((@aim else window / 2) + shift).max(Vec2.zero()).min(window)
 }
 
@@ -87,7 +89,7 @@ fn aim_after(shift: Vec2) -> Vec2 {
 pub fn rings() -> List<Ring> {
   var all = [@hover, @aim].filter_map(at => at.map(ring_around_target))
   if @aim is some(at) {
-    all.push(marks.pointer_at(session.lookout.place_under(at), session.lookout.pixel()))
+    all.push(marks.pointer_at(viewport.lookout.place_under(at), viewport.lookout.pixel()))
   }
 
   all
@@ -95,7 +97,7 @@ pub fn rings() -> List<Ring> {
 
 fn ring_around_target(in_window: Vec2) -> Ring {
   trees = session.forest.hillside
-  match target_at(session.lookout.place_under(in_window)) {
+  match target_at(viewport.lookout.place_under(in_window)) {
     :nest(nest) => marks.around_nest(trees.nest_trees[nest])
     :fig_tree(tree) => marks.around_fig_tree(trees.fig_trees[tree], session.tool == :ripen)
     :crown(nest) => marks.around_crown(trees.nest_trees[nest])
@@ -104,7 +106,7 @@ fn ring_around_target(in_window: Vec2) -> Ring {
 
 fn click_at(place: Vec2) {
   match target_at(place) {
-    :nest(nest) => session.watch(nest)
+    :nest(nest) => following.start(nest)
     :fig_tree(tree) => session.touch(tree, session.tool)
     :crown(nest) => session.sow(nest)
   }
@@ -116,8 +118,8 @@ fn position_of(event: PointerEvent) -> Vec2 { vec2(F32(event.x), F32(event.y)) }
 fn target_at(place: Vec2) -> Target {
   trees = session.forest.hillside
   match session.tool {
-    :ripen | :strip => targets.at(place, trees, session.lookout.pixel())
+    :ripen | :strip => targets.at(place, trees, viewport.lookout.pixel())
     :explore => :nest(trees.nests_around(place)[0])
-    :sow => targets.for_sowing(place, trees, session.lookout.pixel())
+    :sow => targets.for_sowing(place, trees, viewport.lookout.pixel())
   }
 }

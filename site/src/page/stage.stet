@@ -5,9 +5,11 @@ import graphics
 import ../picture/cast { Cast }
 import ../picture/marks
 import ../picture/scene { Scene }
+import ./following
 import ./lookout { close_up_of }
 import ./pointer
 import ./session
+import ./viewport
 
 // A hidden tab gets no frames, so the gap between two is limited.
 const longest_frame = 0.25
@@ -44,7 +46,7 @@ task play {
 
 fn draw(scene: Scene, canvas: HTMLCanvasElement) {
   cast = Cast.new(session.forest)
-  var rings = if session.watched is some(nest) {
+  var rings = if following.nest is some(nest) {
     marks.around_family(session.forest, nest)
   } else {
     []
@@ -53,10 +55,10 @@ fn draw(scene: Scene, canvas: HTMLCanvasElement) {
   if session.tool == :sow { rings.append(marks.places_to_sow(session.forest)) }
   rings.append(pointer.rings())
 
-  session.fit_window()
+  viewport.fit_window()
   graphics.resize_to_display(canvas)
-  scene.draw(canvas, session.lookout.camera(), cast, rings)
-  if session.watched is some(nest) and @close_up is some(small) and small.is_connected {
+  scene.draw(canvas, viewport.lookout.camera(), cast, rings)
+  if following.nest is some(nest) and @close_up is some(small) and small.is_connected {
     graphics.resize_to_display(small)
     aspect = F32(small.width) / F32(max(small.height, 1))
     scene.draw(small, close_up_of(session.forest.hillside.nest_trees[nest], aspect), cast, [])

@@ -1,5 +1,3 @@
-// Zooming and sliding the view.
-import shading { vec2 }
 import test_tabs
 import ../helpers {
   brightness, color_of, drag, figs_seen_on, first_sun, forest_canvas, look, open_forest, pixel_of,
