@@ -3,17 +3,18 @@ import ../life/census { Census }
 import ../life/forest { history_length }
 import ../life/stranglers { Stranglers }
 import ./pointer
-import ./session { Tool }
+import ./simulation
+import ./tools { Tool }
 import ./words
 
 pub view Banner() {
-  live now = Census.of(session.forest.ledger.families)
-  live tally = session.forest.chronicle.tally
+  live now = Census.of(simulation.forest.ledger.families)
+  live tally = simulation.forest.chronicle.tally
 
   <div class="banner" on.contextmenu.prevent={} on.wheel.prevent={pointer.turn_wheel(event)}>
     <header class="panel title">
       <h1>"The Sealed Nursery"</h1>
-      <p>{hint_for(session.tool, session.forest.stranglers)}</p>
+      <p>{hint_for(tools.chosen, simulation.forest.stranglers)}</p>
     </header>
     <section class="panel census" aria-label="Census">
       <ul>
@@ -25,7 +26,7 @@ pub view Banner() {
       <p>
         "Chicks: {@tally.fledged.with_commas()} fledged, {@tally.starved.with_commas()} starved, {@tally.taken.with_commas()} taken by martens"
       </p>
-      if words.share_who_stayed(session.forest.chronicle.outcomes) is some(share) {
+      if words.share_who_stayed(simulation.forest.chronicle.outcomes) is some(share) {
         <p class="stayed">{share}</p>
       }
     </section>
@@ -42,8 +43,8 @@ fn hint_for(tool: Tool, stranglers: Stranglers) -> Text {
 }
 
 view History() {
-  live history = session.forest.history
-  live top = session.forest.nests.size
+  live history = simulation.forest.history
+  live top = simulation.forest.nests.size
 
   <svg
     viewBox="0 0 {history_length - 1} {@top}"

@@ -2,13 +2,14 @@
 import icons { Icon }
 import ../rules/provider { begging_of }
 import ./following
-import ./session
 import ./signs { Sign }
+import ./simulation
 import ./stage { CloseUp }
+import ./tools
 import ./words
 
 pub view Card(nest: Size) {
-  live family = session.forest.ledger.families[nest]
+  live family = simulation.forest.ledger.families[nest]
 
   <aside class="panel family" aria-label="The family that you're following">
     <CloseUp/>
@@ -28,23 +29,19 @@ pub view Card(nest: Size) {
     </ul>
     <dl class="father">
       <dt>"Father"</dt>
-      <dd>{words.fathers_errand(session.forest, nest)}</dd>
+      <dd>{words.fathers_errand(simulation.forest, nest)}</dd>
       <dt>"He heard"</dt>
-      <dd>{words.fathers_memory(session.forest, nest)}</dd>
+      <dd>{words.fathers_memory(simulation.forest, nest)}</dd>
       <dt>"Now there's"</dt>
       <dd>{words.sound_of(begging_of(@family))}</dd>
     </dl>
-    if words.record_of(session.forest.chronicle.records[nest]) is some(record) {
+    if words.record_of(simulation.forest.chronicle.records[nest]) is some(record) {
       <p class="record">{record}</p>
     }
     <footer>
-      <button class="small" on.click={session.feed_followed()}>"Feed"</button>
-      <button class="small" on.click={session.touch_trees_near(nest, :ripen)}>
-        "Ripen nearby"
-      </button>
-      <button class="small" on.click={session.touch_trees_near(nest, :strip)}>
-        "Strip nearby"
-      </button>
+      <button class="small" on.click={tools.feed_followed()}>"Feed"</button>
+      <button class="small" on.click={tools.touch_trees_near(nest, :ripen)}>"Ripen nearby"</button>
+      <button class="small" on.click={tools.touch_trees_near(nest, :strip)}>"Strip nearby"</button>
       <button class="small" on.click={following.move_on()}>"Next"</button>
     </footer>
   </aside>

@@ -1,4 +1,3 @@
-// Pausing and hurrying the forest.
 import test_tabs { BrowserTab, wait }
 import ../helpers { is_inland, nests_of, open_card, open_forest, readings, run_for }
 import ../life/forest { Forest }

@@ -1,7 +1,7 @@
 // Which family the card follows.
 import page { Rect }
 import ./panels
-import ./session
+import ./simulation
 import ./spotlight
 import ./viewport
 
@@ -28,7 +28,7 @@ pub action move_on() {
   last = @nest
   var hidden = List<Rect>()
   loop {
-    nests = spotlight.best_first(session.forest, viewport.lookout, hidden, @seen)
+    nests = spotlight.best_first(simulation.forest, viewport.lookout, hidden, @seen)
     best = nests.filter(other => other != last)[0]
     @nest = best
     await next_draw()

@@ -2,10 +2,11 @@
 import shading { vec2 }
 import extra/gestures
 import widgets/shortcuts { Command }
+import ./clock
 import ./following
 import ./help
 import ./pointer
-import ./session { Tool }
+import ./tools { Tool }
 import ./viewport
 
 pub type Action =
@@ -51,15 +52,15 @@ pub fn press(event: KeyEvent) {
 
 fn perform(chosen: Action) {
   match chosen {
-    :choose(tool) => session.choose(tool)
+    :choose(tool) => tools.choose(tool)
     :left => pointer.steer(vec2(-1, 0))
     :right => pointer.steer(vec2(1, 0))
     :up => pointer.steer(vec2(0, -1))
     :down => pointer.steer(vec2(0, 1))
     :touch => pointer.click_by_key()
-    :pause => session.toggle_pause()
-    :hurry => session.toggle_speed()
-    :feed => session.feed_followed()
+    :pause => clock.toggle_pause()
+    :hurry => clock.toggle_speed()
+    :feed => tools.feed_followed()
     :next_family => following.move_on()
     :explain => help.open()
   }

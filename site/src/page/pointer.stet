@@ -5,8 +5,9 @@ import extra/gestures
 import ../picture/effects { Ring }
 import ../picture/marks
 import ./following
-import ./session
+import ./simulation
 import ./targets { Target }
+import ./tools
 import ./viewport
 
 // How many pixels one press of a key moves the keyboard's pointer.
@@ -41,12 +42,12 @@ pub fn press(event: PointerEvent) {
 pub fn move(event: PointerEvent) {
   @hover = if event.touch { none } else { position_of(event) }
   motion = @pointers.move(event) else return
-  if @is_sliding or session.tool is :explore | :sow { return viewport.follow(motion) }
+  if @is_sliding or tools.chosen is :explore | :sow { return viewport.follow(motion) }
 
   to = viewport.lookout.place_under(position_of(event))
   from = to - vec2(F32(motion.dx), F32(motion.dy)) * viewport.lookout.pixel()
-  for tree in targets.fig_trees_along(from, to, session.forest.hillside) {
-    if replace(edit @last_touched, tree) != tree { session.touch(tree, session.tool) }
+  for tree in targets.fig_trees_along(from, to, simulation.forest.hillside) {
+    if replace(edit @last_touched, tree) != tree { tools.touch(tree, tools.chosen) }
   }
 }
 
@@ -96,10 +97,10 @@ pub fn rings() -> List<Ring> {
 }
 
 fn ring_around_target(in_window: Vec2) -> Ring {
-  trees = session.forest.hillside
+  trees = simulation.forest.hillside
   match target_at(viewport.lookout.place_under(in_window)) {
     :nest(nest) => marks.around_nest(trees.nest_trees[nest])
-    :fig_tree(tree) => marks.around_fig_tree(trees.fig_trees[tree], session.tool == :ripen)
+    :fig_tree(tree) => marks.around_fig_tree(trees.fig_trees[tree], tools.chosen == :ripen)
     :crown(nest) => marks.around_crown(trees.nest_trees[nest])
   }
 }
@@ -107,8 +108,8 @@ fn ring_around_target(in_window: Vec2) -> Ring {
 fn click_at(place: Vec2) {
   match target_at(place) {
     :nest(nest) => following.start(nest)
-    :fig_tree(tree) => session.touch(tree, session.tool)
-    :crown(nest) => session.sow(nest)
+    :fig_tree(tree) => tools.touch(tree, tools.chosen)
+    :crown(nest) => tools.sow(nest)
   }
 }
 
@@ -116,8 +117,8 @@ fn position_of(event: PointerEvent) -> Vec2 { vec2(F32(event.x), F32(event.y)) }
 
 // There's nothing to do to a tree while exploring, so a click then follows the nearest family.
 fn target_at(place: Vec2) -> Target {
-  trees = session.forest.hillside
-  match session.tool {
+  trees = simulation.forest.hillside
+  match tools.chosen {
     :ripen | :strip => targets.at(place, trees, viewport.lookout.pixel())
     :explore => :nest(trees.nests_around(place)[0])
     :sow => targets.for_sowing(place, trees, viewport.lookout.pixel())

@@ -5,10 +5,12 @@ import graphics
 import ../picture/cast { Cast }
 import ../picture/marks
 import ../picture/scene { Scene }
+import ./clock
 import ./following
 import ./lookout { close_up_of }
 import ./pointer
-import ./session
+import ./simulation
+import ./tools
 import ./viewport
 
 // A hidden tab gets no frames, so the gap between two is limited.
@@ -34,25 +36,25 @@ task find_gpu {
 task play {
   run while @has_gpu == true and @screen is some(canvas)
 
-  scene = Scene.new(session.forest.hillside)
+  scene = Scene.new(simulation.forest.hillside)
   var last_frame = await Window.next_frame()
   loop {
     now = await Window.next_frame()
-    session.advance(min((now - last_frame) / 1000.0, longest_frame))
+    clock.advance(min((now - last_frame) / 1000.0, longest_frame))
     last_frame = now
     draw(scene, canvas)
   }
 }
 
 fn draw(scene: Scene, canvas: HTMLCanvasElement) {
-  cast = Cast.new(session.forest)
+  cast = Cast.new(simulation.forest)
   var rings = if following.nest is some(nest) {
-    marks.around_family(session.forest, nest)
+    marks.around_family(simulation.forest, nest)
   } else {
     []
   }
 
-  if session.tool == :sow { rings.append(marks.places_to_sow(session.forest)) }
+  if tools.chosen == :sow { rings.append(marks.places_to_sow(simulation.forest)) }
   rings.append(pointer.rings())
 
   viewport.fit_window()
@@ -61,14 +63,14 @@ fn draw(scene: Scene, canvas: HTMLCanvasElement) {
   if following.nest is some(nest) and @close_up is some(small) and small.is_connected {
     graphics.resize_to_display(small)
     aspect = F32(small.width) / F32(max(small.height, 1))
-    scene.draw(small, close_up_of(session.forest.hillside.nest_trees[nest], aspect), cast, [])
+    scene.draw(small, close_up_of(simulation.forest.hillside.nest_trees[nest], aspect), cast, [])
   }
 }
 
 pub view Stage() {
   <canvas
     id="forest"
-    class="tool-{session.tool.name}"
+    class="tool-{tools.chosen.name}"
     role="img"
     aria-label="A forest at dusk, where hornbills carry figs to families that are sealed in trees."
     on.mount={@screen = element}

@@ -1,8 +1,10 @@
 // The buttons along the bottom of the window.
 import icons { Icon }
 import widgets/tooltips
+import ./clock
 import ./help
-import ./session { Tool }
+import ./simulation
+import ./tools { Tool }
 
 pub view Toolbar() {
   <div class="panel toolbar">
@@ -17,13 +19,13 @@ pub view Toolbar() {
         <Icon name={icons.hand}/>"Explore"
       </ToolButton>
       <ToolButton tool={:sow} tip="Click a crown to sow one of your seeds">
-        <Icon name={icons.sprout}/>"Sow {session.forest.stranglers.seeds}"
+        <Icon name={icons.sprout}/>"Sow {simulation.forest.stranglers.seeds}"
       </ToolButton>
     </div>
-    <Toggle label="Pause" is_on={session.is_paused} on.toggle={session.toggle_pause()}>
+    <Toggle label="Pause" is_on={clock.is_paused} on.toggle={clock.toggle_pause()}>
       <Icon name={icons.pause}/>
     </Toggle>
-    <Toggle label="Fast forward" is_on={session.speed > 1} on.toggle={session.toggle_speed()}>
+    <Toggle label="Fast forward" is_on={clock.speed > 1} on.toggle={clock.toggle_speed()}>
       <Icon name={icons.fast_forward}/>
     </Toggle>
     <button class="ghost icon" aria-label="Help" data-tip="Help" on.click={help.open()}>
@@ -34,7 +36,7 @@ pub view Toolbar() {
 }
 
 view ToolButton(tool: Tool, tip: Str, children: view()) {
-  <button aria-pressed={session.tool == tool} data-tip={tip} on.click={session.choose(tool)}>
+  <button aria-pressed={tools.chosen == tool} data-tip={tip} on.click={tools.choose(tool)}>
     children()
   </button>
 }

@@ -1,4 +1,4 @@
-// Ripen and Strip. Sow has sowing.tests.
+// Ripen and Strip. Sow has sowing.tests, and Feed has feeding.tests.
 import shading { direction, vec2 }
 import test_tabs
 import ../helpers {
@@ -48,8 +48,8 @@ test "while it's paused, touches that leave a tree as it was leave the picture a
   before = places.map(at => color_of(tab, at))
 
   rounds: List<List<Text>> = [["Strip"], ["Ripen", "Strip"], ["Ripen", "Ripen", "Strip", "Strip"]]
-  for tools in rounds {
-    for tool in tools {
+  for round in rounds {
+    for tool in round {
       tab.click(tool)
       touch_at(tab, pixel_of(tree.crown))
     }
