@@ -40,9 +40,7 @@ pub fn in_brief(family: Family) -> List<Sign> {
 
   claim raises_no_false_alarm(result, family)
 
-  if not family.is_mother_inside() and not family.chicks.any(chick => chick.is_in_nest()) {
-    return []
-  }
+  if not family.is_mother_inside() and not family.has_young() { return [] }
 
   var signs: List<Sign> = [of_feathers(family), of_figs(family)]
   if family.chicks.any(chick => chick.is_nestling()) {

@@ -22,7 +22,7 @@ pub fn mothers_mind(family: Family) -> Str {
     :courting => "The pair will nest here again soon."
     _ if family.mother.is_molt_slowed() => "Hunger is slowing her feathers. She can't leave yet."
     _ if not family.mother.can_fly() => reason_for(:cannot_fly)
-    _ if not family.chicks.any(chick => chick.is_in_nest()) => "No chick is left in the hollow."
+    _ if not family.has_young() => "No chick is left in the hollow."
     _ if family.is_brood_raised() => "Her chicks are grown, and ready to fly."
     :sealed => reason_for(family.verdict())
     :breaking_out => "Too little came. She has made up her mind to help."

@@ -87,6 +87,13 @@ pub fn Family.is_mother_inside(self) -> Bool {
   @stage is :sealed | :breaking_out
 }
 
+// Whether any egg or chick is left in the hollow.
+pub fn Family.has_young(self) -> Bool {
+  claim result == any chick in @chicks { chick.life is :egg(_) | :nestling }
+
+  @chicks.any(chick => chick.is_in_nest())
+}
+
 // The mother enters an empty hollow, drops her flight feathers and lays.
 pub fn Family.seal_in(edit self, eggs: Clutch) {
   claim @delivered == old @delivered and @recent == old @recent
@@ -344,7 +351,7 @@ fn Family.wait_for_parents(edit self) {
   if @chicks.find_where(chick => chick.is_nestling() and chick.is_grown()) is some(k) {
     @chicks[k].life = :fledged
     @wall = 0
-  } else if @chicks.any(chick => chick.is_in_nest()) {
+  } else if @has_young() {
     @wall = min(@wall + 1, chicks_wall)
   } else {
     @stage = :courting
@@ -366,8 +373,7 @@ pub fn outcome_between(before: Family, after: Family) -> Outcome? {
   }
 
   if before.stage != :sealed or after.stage == :sealed { return none }
-  has_young = before.chicks.any(chick => chick.is_in_nest())
-  if has_young and before.is_brood_raised() { :stayed } else { :left }
+  if before.has_young() and before.is_brood_raised() { :stayed } else { :left }
 }
 
 // ## Martens

@@ -30,8 +30,7 @@ pub fn begging_of(family: Family) -> Begging {
   claim if hunger_within(family) >= hunger.starving { result.figs_to_fetch == largest_load }
 
   if not family.is_mother_inside() {
-    has_young = family.chicks.any(chick => chick.is_in_nest())
-    return if has_young { loudness(family.worst_hunger()) } else { :silence }
+    return if family.has_young() { loudness(family.worst_hunger()) } else { :silence }
   }
 
   loudness(max(family.worst_hunger(), family.mother.hunger))
