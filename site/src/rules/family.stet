@@ -265,8 +265,6 @@ pub fn Family.pass_second(edit self) {
   }
 
   claim @mother.feathers == (old @mother).next_feathers()
-  claim if old @stage == :sealed { @mother.can_fly() or @mother.feathers > old @mother.feathers }
-  claim old @mother.feathers <= @mother.feathers <= old @mother.feathers + 2
 
   // She gets hungrier by just what the family's need allows for her, until she's through the wall.
   claim if old @stage != :breaking_out or @stage == :breaking_out {

@@ -162,6 +162,11 @@ pub fn Ledger.pick(edit self, parent: Size, tree: Size) -> Bool {
 
 // ## At the slit
 
+// Whether a mother or a hatched chick is inside.
+pub spec fn can_be_fed(family: Family) -> Bool {
+  family.stage is :sealed | :breaking_out or any chick in family.chicks { chick.life == :nestling }
+}
+
 // Passes one fig to the parent's own family, and returns who ate it. If nobody is inside to take
 // it, the parent eats it.
 pub fn Ledger.hand_over(edit self, parent: Size) -> Mouth? {
@@ -173,8 +178,7 @@ pub fn Ledger.hand_over(edit self, parent: Size) -> Mouth? {
 
   // Each fig is eaten once: inside if a mother or a chick is there, and otherwise by this parent,
   // which leaves the family's hunger and its counts of figs as they were.
-  spec has_mouth = family.stage is :sealed | :breaking_out
-    or any chick in family.chicks { chick.life == :nestling }
+  spec has_mouth = can_be_fed(family)
   claim @families[nest].delivered == family.delivered + (if has_fig and has_mouth { 1 } else { 0 })
   claim @eaten_on_perch[parent]
     == (old @eaten_on_perch)[parent] + (if has_fig and not has_mouth { 1 } else { 0 })
@@ -197,11 +201,6 @@ pub fn Ledger.hand_over(edit self, parent: Size) -> Mouth? {
   if @families[nest_of(parent)].feed() is some(eater) { return :inside(eater) }
   @eaten_on_perch[parent] += 1
   :on_perch(parent)
-}
-
-// Whether a mother or a hatched chick is inside.
-pub spec fn can_be_fed(family: Family) -> Bool {
-  family.stage is :sealed | :breaking_out or any chick in family.chicks { chick.life == :nestling }
 }
 
 // Nobody is hungrier or gone, and a mother who had no reason to leave still has none.

@@ -35,6 +35,12 @@ pub fn Mother.is_molt_slowed(self) -> Bool {
 
 // The feathers that she has after one more second inside.
 pub spec fn Mother.next_feathers(self) -> Int {
+  // Hunger slows her feathers but never stops them, so a famine can't trap her for good.
+  claim result == full_feathers or result > @feathers
+
+  // Nor can anything hurry them.
+  claim @feathers <= result <= @feathers + 2
+
   min(@feathers + (if @hunger < 25 { 2 } else { 1 }), full_feathers)
 }
 
@@ -48,12 +54,6 @@ pub fn Mother.after_fig(self) -> Mother {
 
 pub fn Mother.after_second_inside(self) -> Mother {
   claim result.feathers == @next_feathers()
-
-  // Hunger slows her feathers but never stops them, so a famine can't trap her for good.
-  claim result.can_fly() or result.feathers > @feathers
-
-  // Nor can anything hurry them.
-  claim @feathers <= result.feathers <= @feathers + 2
   claim result.patience == @patience and result.figs_eaten == @figs_eaten
 
   gain = if @is_molt_slowed() { 1 } else { 2 }
