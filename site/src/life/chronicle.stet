@@ -60,7 +60,7 @@ pub fn Chronicle.age_touches(edit self, seconds: F64, now: F64) {
 }
 
 // Notes how a family has changed. It has to have the same brood before and after.
-pub fn Chronicle.compare(edit self, nest: Size, before: Family, after: Family, time: F64) {
+pub fn Chronicle.record_changes(edit self, nest: Size, before: Family, after: Family, time: F64) {
   require nest < @records.size
 
   // A brood goes on its own nest's record, and no other record changes.

@@ -4,9 +4,9 @@ fn brood(is_fed: Bool) -> Chronicle {
   family.seal_in(3)
   for second in 0..200 {
     before = copy family
-    if is_fed { _ = family.feed() }
+    if is_fed { _ = family.take_fig() }
     family.pass_second()
-    chronicle.compare(7, before, family, F64(second))
+    chronicle.record_changes(7, before, family, F64(second))
   }
 
   chronicle
@@ -44,7 +44,7 @@ test "a pause ages and forgets the viewer's touches, and nothing else" {
 fn Chronicle.watch_second(edit self, edit family: Family) {
   before = copy family
   family.pass_second()
-  @compare(7, before, family, 0.0)
+  @record_changes(7, before, family, 0.0)
 }
 
 // One nest's first brood is well fed. Its second gets nothing until the mother is out, and then
@@ -54,18 +54,18 @@ pub fn after_two_broods() -> Chronicle {
   for is_fed in [true, false] {
     family.seal_in(3)
     while family.stage != :helping {
-      if is_fed { _ = family.feed() }
+      if is_fed { _ = family.take_fig() }
       chronicle.watch_second(edit family)
     }
 
     if not is_fed {
       before = copy family
       expect family.suffer_raid() == :took_chick
-      chronicle.compare(7, before, family, 0.0)
+      chronicle.record_changes(7, before, family, 0.0)
     }
 
     while family.stage != :courting {
-      _ = family.feed()
+      _ = family.take_fig()
       chronicle.watch_second(edit family)
     }
   }
@@ -85,7 +85,7 @@ test "a brood counts as she starts on the wall, before any of its chicks do" {
   family.seal_in(2)
   while family.stage == :sealed {
     expect chronicle.records[7] == Record {}
-    _ = family.feed()
+    _ = family.take_fig()
     chronicle.watch_second(edit family)
   }
 

@@ -351,7 +351,7 @@ fn Forest.pass_second_in(edit self, nest: Size, now: F64) {
 
   before = copy @ledger.families[nest]
   @ledger.pass_second(nest)
-  @chronicle.compare(nest, before, @ledger.families[nest], now)
+  @chronicle.record_changes(nest, before, @ledger.families[nest], now)
   if outcome_between(before, @ledger.families[nest]) == :stayed { @stranglers.count_stay() }
   if @ledger.families[nest].stage != :courting { return }
   if not @is_idle_at_home(father_of(nest), now) or not @is_idle_at_home(mother_of(nest), now) {
@@ -531,7 +531,7 @@ fn Forest.raid(edit self, nest: Size, now: F64) -> Raid {
 
   before = copy @ledger.families[nest]
   outcome = @ledger.suffer_raid(nest)
-  @chronicle.compare(nest, before, @ledger.families[nest], now)
+  @chronicle.record_changes(nest, before, @ledger.families[nest], now)
   outcome
 }
 

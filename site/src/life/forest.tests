@@ -715,10 +715,10 @@ test "a hungry mother shares a handful with her chick, and an egg gets none" {
 
 test "chicks are fed while their mother is out, and their nest is no longer starving" {
   var forest = forest_with(with_mother_out(family_with([90, 70])))
-  starving = Census.of(forest.ledger.families).hungry
+  starving = Census.of(forest.ledger.families).starving
   expect forest.feed(fed_nest) == :fed
   expect forest.hungers() == (0, [54, 46])
-  expect Census.of(forest.ledger.families).hungry == starving - 1
+  expect Census.of(forest.ledger.families).starving == starving - 1
 }
 
 test "a handful comes from a grown strangler, past a sapling and a bare tree, and costs no seed" {

@@ -20,7 +20,7 @@ pub view Banner() {
       <ul>
         <li class="sealed"><b>"{@now.sealed}"</b>" {words.sealed_in(@now.sealed)}"</li>
         <li class="helping"><b>"{@now.helping}"</b>" out helping"</li>
-        <li class="starving"><b>"{@now.hungry}"</b>" {words.starving(@now.hungry)}"</li>
+        <li class="starving"><b>"{@now.starving}"</b>" {words.starving(@now.starving)}"</li>
       </ul>
       <History/>
       <p>
@@ -54,7 +54,7 @@ view History() {
   >
     <polyline class="sealed" points={line(@history.map(census => @top - census.sealed))}/>
     <polyline class="helping" points={line(@history.map(census => @top - census.helping))}/>
-    <polyline class="starving" points={line(@history.map(census => @top - census.hungry))}/>
+    <polyline class="starving" points={line(@history.map(census => @top - census.starving))}/>
   </svg>
 }
 

@@ -27,7 +27,7 @@ test "a small screen has two bars for eggs, three for chicks, and none once the 
   is_fed = each(true, false)
   family.seal_in(2)
   while family.chicks.any(chick => chick.is_in_nest()) {
-    if is_fed { _ = family.feed() }
+    if is_fed { _ = family.take_fig() }
     family.pass_second()
     if counts.last() != in_brief(family).size { counts.push(in_brief(family).size) }
   }

@@ -11,7 +11,7 @@ fn story(gap: Int) -> List<Text> {
   for second in 0..300 {
     line = "{headline(family)}: {mothers_mind(family)}"
     if not lines.has(line) { lines.push(line) }
-    if second % gap == 0 { _ = family.feed() }
+    if second % gap == 0 { _ = family.take_fig() }
     family.pass_second()
   }
 
@@ -46,7 +46,7 @@ test "a mother whom a fig can still keep in isn't said to have decided" {
   while family.verdict() != :must_help { family.pass_second() }
   said = mothers_mind(family)
 
-  for _ in 0..12 { _ = family.feed() }
+  for _ in 0..12 { _ = family.take_fig() }
   family.pass_second()
   expect family.stage == :sealed
   expect said == "Too little is coming. Unless more comes now, she'll leave."
@@ -70,7 +70,7 @@ test "with a fig before every second, hunger is never said to slow her feathers"
   var family = Family.new(50)
   family.seal_in(2)
   while family.stage != :courting {
-    _ = family.feed()
+    _ = family.take_fig()
     family.pass_second()
     expect not mothers_mind(family).starts_with("Hunger is slowing")
   }
@@ -93,7 +93,7 @@ fn forecast_in(line: Str) -> Forecast {
 
 fn leaves_after(figs: Int, family: Family) -> Bool {
   var later = family
-  for _ in 0..figs { _ = later.feed() }
+  for _ in 0..figs { _ = later.take_fig() }
   later.pass_second()
   later.stage != :sealed
 }
@@ -115,7 +115,7 @@ test "a sealed mother does as the card says she will, however the figs come" (
     }
 
     if second % (gap % 16 + 1) == 0 {
-      for _ in 0..load { _ = family.feed() }
+      for _ in 0..load { _ = family.take_fig() }
     }
 
     family.pass_second()
@@ -150,9 +150,9 @@ test "the card's words never contradict its bars, whenever the family is fed by 
   var family = Family.new(patience), second = 0
   family.seal_in(eggs)
   while family.stage != :courting {
-    if second % (gap % 16 + 1) == 0 { _ = family.feed() }
+    if second % (gap % 16 + 1) == 0 { _ = family.take_fig() }
     var fed = copy family
-    for _ in 0..figs_by_hand % 32 { _ = fed.feed() }
+    for _ in 0..figs_by_hand % 32 { _ = fed.take_fig() }
     expect agrees_with_bars(mothers_mind(fed), fed)
     family.pass_second()
     second += 1

@@ -75,7 +75,7 @@ fn Effects.add(edit self, happening: Happening, trees: Hillside, now: F64) {
     }
     :lost_chick(nest) => {
       tree = trees.nest_trees[nest]
-      @add_ripple(tree.hollow, 55 * tree.scale, hollows.hungry_glow * 2, age)
+      @add_ripple(tree.hollow, 55 * tree.scale, hollows.starving_glow * 2, age)
     }
     :fledged(nest) => {
       flight = first_flight(trees.nest_trees[nest], happening.time)

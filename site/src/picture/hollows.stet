@@ -15,7 +15,7 @@ pub const mud = rgb(0.3, 0.13, 0.06)
 
 const guarded_glow = rgb(1.0, 0.31, 0.035)
 pub const unguarded_glow = rgb(0.05, 0.42, 0.85)
-pub const hungry_glow = rgb(0.95, 0.022, 0.05)
+pub const starving_glow = rgb(0.95, 0.022, 0.05)
 const empty_glow = rgb(0.018, 0.013, 0.018)
 
 // `wall` and `begging` run from 0.0 to 1.0.
@@ -48,7 +48,7 @@ fn glow_of(family: Family) -> Rgb {
   }
 
   calm.mix(
-    hungry_glow,
+    starving_glow,
     smoothstep(hunger.underfed + 10, hunger.starving, F32(family.worst_hunger())),
   )
 }

@@ -149,7 +149,7 @@ fn Family.next_eater(self) -> Eater? {
 }
 
 // Takes one fig through the slit, and returns who ate it. That's none if there's nobody to.
-pub fn Family.feed(edit self) -> Eater? {
+pub fn Family.take_fig(edit self) -> Eater? {
   // The fig goes to exactly one of those in the hollow, and nobody else changes.
   claim match result {
     none => identical(self, old self)

@@ -14,37 +14,37 @@ pub fn with_mother_out(family: Family) -> Family { Family { ..family, stage: :he
 
 test "a fig goes to the hungriest chick, and to the eldest in a tie" {
   var family = family_with([20, 40, 40])
-  expect family.feed() == some(:chick(1))
+  expect family.take_fig() == some(:chick(1))
   expect family.chicks.map(chick => chick.hunger) == [20, 28, 40]
-  expect family.feed() == some(:chick(2))
+  expect family.take_fig() == some(:chick(2))
   expect family.delivered == 2 and family.recent.sum() == 2
 }
 
 test "the mother eats only when she's much hungrier than any chick" {
   var peckish = family_with([20], mother_hunger: 35)
   var famished = family_with([20], mother_hunger: 36)
-  expect peckish.feed() == some(:chick(0))
-  expect famished.feed() == some(:mother)
+  expect peckish.take_fig() == some(:chick(0))
+  expect famished.take_fig() == some(:mother)
   expect famished.mother.hunger == 24
 }
 
 test "eggs don't eat, and an empty hollow takes nothing" {
   var family = Family.new(50)
-  expect family.feed() is none
+  expect family.take_fig() is none
   family.seal_in(3)
-  expect family.feed() == some(:mother)
+  expect family.take_fig() == some(:mother)
 }
 
 // Lets time pass, and delivers a fig every `gap` seconds.
 fn live(edit family: Family, seconds: Int, gap: Int? = none) {
   for second in 0..seconds {
-    if gap is some(every_seconds) and second % every_seconds == 0 { _ = family.feed() }
+    if gap is some(every_seconds) and second % every_seconds == 0 { _ = family.take_fig() }
     family.pass_second()
   }
 }
 
 fn deliver(edit family: Family, figs: Int) {
-  for _ in 0..figs { _ = family.feed() }
+  for _ in 0..figs { _ = family.take_fig() }
 }
 
 fn newly_sealed(eggs: Clutch) -> Family {
@@ -82,7 +82,7 @@ test "in a famine she's trapped until her feathers are back" {
 
 test "she remembers twenty seconds of deliveries, and counts every mouth" {
   var family = family_with([30, 10])
-  _ = family.feed()
+  _ = family.take_fig()
   live(edit family, 19)
   expect family.evidence() == Evidence { figs_delivered: 1, figs_needed: 5, worst_hunger: 37 }
   live(edit family, 1)
@@ -110,8 +110,8 @@ test "no chick starves while its mother is inside, however meanly she's supplied
   var family = Family.new(patience), second = 0
   family.seal_in(eggs)
   while family.is_mother_inside() {
-    for _ in 0..(loads.get(second) else 0) % 7 { _ = family.feed() }
-    while family.stage == :sealed and family.verdict() == :must_help { _ = family.feed() }
+    for _ in 0..(loads.get(second) else 0) % 7 { _ = family.take_fig() }
+    while family.stage == :sealed and family.verdict() == :must_help { _ = family.take_fig() }
     family.pass_second()
     expect family.chicks.all(chick => chick.life != :starved)
     second += 1
@@ -207,7 +207,7 @@ test "a marten claws through the chicks' wall and takes the youngest, unless the
 test "a mother who's still breaking the wall keeps a marten off, and is fed" {
   var family = Family { ..family_with([0], mother_hunger: 40), stage: :breaking_out, wall: 3 }
   expect family.suffer_raid() == :repelled and family.wall == 3
-  expect family.feed() == some(:mother)
+  expect family.take_fig() == some(:mother)
 }
 
 test "a brood is raised only when no egg or growing chick is left" {

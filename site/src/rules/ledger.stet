@@ -67,7 +67,7 @@ pub spec fn agree_but_for<T>(changed: Int, before: [T], after: [T]) -> Bool {
 // family's own claims hold of it in the ledger and the forest too.
 pub fn after_fig(family: Family) -> Family {
   var fed = family
-  _ = fed.feed()
+  _ = fed.take_fig()
   fed
 }
 
@@ -198,7 +198,7 @@ pub fn Ledger.hand_over(edit self, parent: Size) -> Mouth? {
 
   if @parents[parent].load == 0 { return none }
   @parents[parent].load -= 1
-  if @families[nest_of(parent)].feed() is some(eater) { return :inside(eater) }
+  if @families[nest_of(parent)].take_fig() is some(eater) { return :inside(eater) }
   @eaten_on_perch[parent] += 1
   :on_perch(parent)
 }
@@ -238,7 +238,7 @@ pub fn Ledger.feed_by_hand(edit self, nest: Size, tree: Size) -> Size {
 
   handful = min(figs_to_a_handful, @crops[tree])
   for given in 0..handful {
-    if @families[nest].feed() is none { return given }
+    if @families[nest].take_fig() is none { return given }
     @crops[tree] -= 1
   }
 
