@@ -2,8 +2,9 @@
 import gpu { Buffer }
 import graphics { RenderPass }
 import ../life/forest { Forest }
+import ./balls { Ball }
 import ./effects { Effects, Ring }
-import ./figs { Fig, Glow }
+import ./figs { Glow }
 import ./hollows { Hollow }
 import ./hornbills { Hornbill }
 import ./inmates { Hatchling, Sitter }
@@ -20,7 +21,7 @@ pub type Cast {
   hollows: Buffer<Hollow>,
   sitters: Buffer<Sitter>,
   hatchlings: Buffer<Hatchling>,
-  figs: Buffer<Fig>,
+  balls: Buffer<Ball>,
   martens: Buffer<Prowler>,
   birds: Buffer<Hornbill>,
   rings: Buffer<Ring>,
@@ -36,7 +37,7 @@ pub fn Cast.new(forest: Forest) -> Cast {
     hollows: Buffer.of(hollows.all(forest)),
     sitters: Buffer.of(inmates.sitters(forest)),
     hatchlings: Buffer.of(inmates.hatchlings(forest)),
-    figs: Buffer.of(figs.on_trees(forest) + inmates.figs_being_eaten(forest) + passing.figs),
+    balls: Buffer.of(figs.on_trees(forest) + inmates.figs_being_eaten(forest) + passing.balls),
     martens: Buffer.of(martens.all(forest)),
     birds: Buffer.of(hornbills.parents(forest) + passing.fledglings),
     rings: Buffer.of(passing.rings),
@@ -85,10 +86,10 @@ fn Cast.draw_nests(self, edit pass: RenderPass, light: Light) {
 
 fn Cast.draw_open_air(self, edit pass: RenderPass, light: Light) {
   pass.draw_quads(
-    @figs,
+    @balls,
     :alpha,
-    fig => fig.quad(light),
-    (pixel, fig) => fig.color_at(pixel.position_2d(), light),
+    ball => ball.quad(light),
+    (pixel, ball) => ball.color_at(pixel.position_2d(), light),
   )
   pass.draw_quads(
     @martens,

@@ -7,7 +7,8 @@ import ../life/chronicle { Happening }
 import ../life/flight { Arc, Flight, Perch }
 import ../life/forest { Forest }
 import ../life/hillside { Hillside, NestTree }
-import ./figs { Fig, Glow }
+import ./balls { Ball }
+import ./figs { Glow }
 import ./hollows
 import ./hornbills { Hornbill }
 import ./light { Light }
@@ -38,7 +39,7 @@ pub fn draw_rings(edit pass: RenderPass, rings: Buffer<Ring>, light: Light) {
 pub data Effects {
   rings: List<Ring> = [],
   glows: List<Glow> = [],
-  figs: List<Fig> = [],
+  balls: List<Ball> = [],
   fledglings: List<Hornbill> = [],
 }
 
@@ -110,7 +111,7 @@ fn Effects.add_windfall(edit self, trees: Hillside, number: Size, crop: Int, age
     ground = tree.foot.y + random(dot + 99) * 7 * tree.scale
     at = vec2(start.x, min(start.y + drop, ground))
     if openings.room_at(at) > radius {
-      @figs.push(Fig { at, radius, color: figs.color_of(number, dot) })
+      @balls.push(Ball { at, radius, color: figs.color_of(number, dot) })
     }
   }
 }
@@ -121,7 +122,7 @@ fn Effects.add_rubble(edit self, tree: NestTree, age: F32) {
   for lump in 0..8 {
     thrown = vec2(4 + random(lump) * 18, random(lump + 50) * -22 + age * 55) * age
     at = tree.place(hollows.slit.x + thrown.x, hollows.slit.y + thrown.y)
-    @figs.push(Fig { at, radius: (1 - age * age) * 1.1 * tree.scale + 0.01, color: hollows.mud })
+    @balls.push(Ball { at, radius: (1 - age * age) * 1.1 * tree.scale + 0.01, color: hollows.mud })
   }
 }
 

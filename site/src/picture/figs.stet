@@ -1,10 +1,10 @@
 // Figs, and the glow of a tree that's heavy with them.
 import math { tau }
-import shading { Quad, Rgb, Rgba, Vec2, direction, random, rgb, saturate, smoothstep, sqrt, vec2 }
+import shading { Quad, Rgb, Rgba, Vec2, direction, random, rgb, saturate, sqrt, vec2 }
 import ../life/forest { Forest }
 import ../life/hillside { FigTree }
 import ../rules/ledger { full_crop }
-import ./light { Light }
+import ./balls { Ball }
 import ./openings { Openings }
 
 // Each fig that's drawn on a tree stands for this many.
@@ -12,18 +12,6 @@ pub const figs_to_a_dot = 5
 
 pub const fig_color = rgb(1.7, 0.3, 0.035)
 pub const dark_fig_color = rgb(1.2, 0.07, 0.09)
-
-pub data Fig { at: Vec2, radius: F32, color: Rgb = fig_color }
-
-pub fn Fig.quad(self, light: Light) -> Quad { Quad.square(@at, @radius + light.pixel) }
-
-pub fn Fig.color_at(self, at: Vec2, light: Light) -> Rgba {
-  offset = (at - @at) / @radius
-  shine = smoothstep(1.3, 0, (offset - vec2(0.3, -0.4)).length())
-  (@color * (0.4 + shine) + rgb(0.9, 0.7, 0.3) * shine.powi(5)).with_alpha(
-    light.coverage((offset.length() - 1) * @radius)
-  )
-}
 
 // Where one of a tree's figs hangs. They grow in bunches of three.
 pub fn place_on(tree: FigTree, tree_number: Int, dot: Int) -> Vec2 {
@@ -37,14 +25,14 @@ pub fn color_of(tree_number: Int, dot: Int) -> Rgb {
   fig_color.mix(dark_fig_color, random(tree_number * 100 + dot).powi(2))
 }
 
-pub fn on_trees(forest: Forest) -> List<Fig> {
-  var figs = List<Fig>()
+pub fn on_trees(forest: Forest) -> List<Ball> {
+  var figs = List<Ball>()
   for number, tree in forest.hillside.fig_trees {
     openings = Openings.around(tree, forest.hillside)
     for dot in 0..forest.ledger.crops[number].ceil_div(figs_to_a_dot) {
       (at, radius) = (place_on(tree, number, dot), 2 * tree.scale)
       if openings.room_at(at) > radius {
-        figs.push(Fig { at, radius, color: color_of(number, dot) })
+        figs.push(Ball { at, radius, color: color_of(number, dot) })
       }
     }
   }

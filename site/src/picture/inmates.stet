@@ -5,7 +5,8 @@ import ../life/forest { Forest }
 import ../rules/chick { full_growth }
 import ../rules/family { Eater }
 import ../rules/mother { full_feathers }
-import ./figs { Fig, dark_fig_color }
+import ./balls { Ball }
+import ./figs { dark_fig_color }
 import ./hollows
 import ./light { Light }
 import ./paint { Brush, Pose, circle, oval, stroke, turned }
@@ -16,13 +17,13 @@ const mothers_head = vec2(1.2, -5.2)
 // Where each chick sits in the chamber, eldest first.
 const seats: [Vec2; 4] = [vec2(6.2, 9.8), vec2(2, 11.6), vec2(-2.4, 11.9), vec2(-6.2, 10.4)]
 
-pub fn figs_being_eaten(forest: Forest) -> List<Fig> {
-  var figs = List<Fig>()
+pub fn figs_being_eaten(forest: Forest) -> List<Ball> {
+  var figs = List<Ball>()
   for nest, tree in forest.hillside.nest_trees {
     for meal in forest.nests[nest].meals {
       :inside(eater) = meal.eater else continue
       at = place_of(eater, meal.progress(forest.time) else continue)
-      figs.push(Fig {
+      figs.push(Ball {
         at: tree.place(at.x, at.y),
         radius: 1.15 * tree.scale,
         color: dark_fig_color,

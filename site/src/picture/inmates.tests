@@ -1,4 +1,4 @@
-fn nest_with(fig: Fig, forest: Forest) -> Size { forest.hillside.nests_around(fig.at)[0] }
+fn nest_with(fig: Ball, forest: Forest) -> Size { forest.hillside.nests_around(fig.at)[0] }
 
 test "both figs show when two parents hand them over at once" {
   var forest = Forest.new(1)

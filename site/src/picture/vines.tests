@@ -1,5 +1,6 @@
 import ../life/forest { strangler_at, with_saplings_grown }
 import ../life/hillside { hillside_of, hollow_size }
+import ./balls { Ball }
 import ./effects { Effects }
 import ./figs
 import ./grove { Grove }
@@ -65,14 +66,14 @@ test "in no tree does a strangler's fig hide one, whether it hangs or falls" {
     forest = with_saplings_grown(forest)
     tree = strangler_at(forest, nest)
     forest.ripen(tree)
-    var shown: List<figs.Fig> = copy figs.on_trees(forest)[figs.on_trees(first).size..]
+    var shown: List<Ball> = copy figs.on_trees(forest)[figs.on_trees(first).size..]
     expect shown.size >= 40
 
-    others = Effects.of(forest).figs.size
+    others = Effects.of(forest).balls.size
     forest.strip(tree)
     for _ in 0..8 {
       forest.stand_still(0.25)
-      shown += Effects.of(forest).figs[others..]
+      shown += Effects.of(forest).balls[others..]
     }
 
     places = places_near(forest.hillside, nest)
