@@ -120,8 +120,12 @@ pub fn Forest.new(seed: Int) -> Forest {
     }
   }
 
-  martens =
-    List.filled_by(nests.size / nests_to_a_marten, k => Marten { nest: k * nests_to_a_marten + 10 })
+  // Each marten starts in the middle of its share of the nests, and never leaves that terrace. If
+  // each started at the first, the nearest terrace would have none.
+  martens = List.filled_by(nests.size / nests_to_a_marten, k => Marten {
+    nest: k * nests_to_a_marten + nests_to_a_marten / 2,
+  })
+
   orchard = Orchard.new(hillside.fig_trees.size, edit dice)
   var forest = Forest {
     ledger: Ledger.new(hillside.fig_trees.size, mothers),
@@ -136,6 +140,8 @@ pub fn Forest.new(seed: Int) -> Forest {
   }
 
   forest.advance(settling_seconds)
+
+  // Counts begin when the page opens, so the mothers who stayed before then earn no seeds.
   forest.chronicle.restart_counts()
   forest.stranglers = Stranglers.new(forest.nests.size)
   forest

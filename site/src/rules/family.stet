@@ -61,7 +61,9 @@ pub type Family {
 
 spec fn figs_eaten_by(chicks: [Chick]) -> Int { chicks.sum(chick => chick.figs_eaten) }
 
-// The most seconds that she can have been inside, to judge by her feathers.
+// The most seconds that she can have been inside, to judge by her feathers. She lays with no
+// hunger and gains 1 a second, so for 25 seconds they're sure to grow by 2%, and reach 50%. After
+// that they grow by at least 1%, so it takes at most 25 + (feathers - 50) seconds in all.
 spec fn longest_wait(molting: Mother) -> Int { max(molting.feathers / 2, molting.feathers - 25) }
 
 // A chick gains at most 2 of hunger in a second, so it grows for 42 before it can be starving.
