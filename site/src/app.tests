@@ -4,6 +4,7 @@ import ./helpers { open_page }
 
 with test_tabs
 
+// README.md gives this as its example.
 test "stripping the trees near a family brings its mother out" {
   set_time_limit(8m)
   tab = open_page(1280, 800)
