@@ -1,4 +1,4 @@
-// The title, the hint and the census.
+// What the census says.
 import test_tabs { css, wait }
 import ../helpers { hurry, open_forest, run_for }
 import ../life/forest { Forest }

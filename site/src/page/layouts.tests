@@ -147,7 +147,7 @@ test "on a touch screen the panels fit six windows, and the close button covers 
   expect seeds_shown(tab) >= 10
 }
 
-// The sweeps skip these windows, which are too small for every panel to fit.
+// The sweeps skip these windows, which are smaller than the panels have to fit.
 test "in a window that's both narrow and short, the card stays below the zoom buttons" {
   set_time_limit(8m)
   tab = open_tab("/")
