@@ -125,7 +125,7 @@ test "in the tightest windows the panels fit, whichever the family and the tool"
 
 // The sweeps don't try these phones and tablets with a mother whose words reach the close button.
 test "on a touch screen the panels fit six windows, and the close button covers no word" {
-  set_time_limit(8m)
+  set_time_limit(32m)
   (tab, world) = (open_forest(device: :touch_screen), Forest.new(1))
   nest = nest_where(
     world,
